@@ -1,0 +1,35 @@
+# Notes
+
+## Open questions about the spec
+The spec leaves these open. Each says what the app does until the owner decides otherwise.
+
+1. **When does a post with no quake in its chain open?** At once, since it has nothing to wait for. Its author is asked to confirm first.
+2. **Can a release be taken back?** Yes, because a mistyped year has to be mendable. The posts are hidden again, though visitors may have read them by then.
+3. **What does a quake's code look like?** Like S0173a, as on the InSight mission: an S, four digits and a letter. That's how a mention is recognized. A quake that's only described, as "last night's big one", has to be tagged by hand.
+4. **When does a release date begin?** At 00:00 UTC, for everyone.
+5. **Is it a secret that an unreleased quake exists?** Yes. Visitors don't see its code or its date.
+
+## Rules that must always hold
+Who may do what:
+- A **visitor** has no account. They read public posts and released quakes, and change nothing.
+- A **scientist** is invited, and reads everything that the team has written. They start topics and reply, and edit, retag or delete their own posts.
+- A **data manager** is a scientist who also keeps the catalog and its dates, sees what each quake is holding back, retags or deletes anyone's post, and invites or disables scientists.
+- An **admin** is a data manager who also gives out roles.
+
+What visitors see:
+- A post's public date is the latest release date among its own quakes and those of every post above it.
+- A visitor can read a post exactly when all its quakes are released and the post that it answers is public.
+- Until then a visitor learns nothing of it: no text, no author, no count, and no change in a list's order or a search's results.
+- A quake with no date, or one that isn't in the catalog yet, holds its posts back until it has a date and that date has come.
+- A visitor learns nothing of a quake until it's released.
+
+What the team can rely on:
+- A post is tagged with every quake whose code is in its title or text.
+- A post is saved only if it would open when its author was told that it would.
+- Nobody posts in someone else's name, or changes someone else's words.
+- A post never moves to another place in a thread, and isn't deleted while it has replies.
+- Once a post has replies, only a data manager can take a tag off it, since those who replied relied on it.
+- Only a data manager changes the catalog or a date.
+- Every change of a date is recorded with who made it, and that record is never altered.
+
+## Other rules
