@@ -1,0 +1,56 @@
+// The catalog. The server sends a visitor only the quakes that are released.
+import icons { Icon }
+import locale
+import extra/data_table { DataTable }
+import ../../src/account
+import ../../src/quakes
+import ./layout { Shell }
+import ./quake_forms { NewQuakeDialog }
+
+view QuakesScreen() at "/quakes" in Shell {
+  live me = await Server.account.me()
+  live catalog = await Server.quakes.list()
+  live columns = [
+    data_table.column("code", "Quake"),
+    data_table.column("details.summary", "Summary", cell_class: "wrap"),
+    data_table.column("details.recorded_on", "Recorded"),
+    data_table.column("details.magnitude", "Magnitude"),
+    data_table.column("release", "Release"),
+  ]
+  live table = data_table.table(@catalog, quake => quake.code, @columns, default_sort: "-code")
+  var is_adding = false
+
+  <title>"Quakes"</title>
+  <header>
+    <hgroup>
+      <h1>"Quakes"</h1>
+      <p>
+        if @me.is_team {
+          "Everything that we've recorded. A quake's data is released at 00:00 UTC on its date."
+        } else {
+          "The quakes whose data has been released."
+        }
+      </p>
+    </hgroup>
+    if @me.is_manager {
+      <button class="primary" on.click={@is_adding = true}>
+        <Icon name={icons.plus}/>
+        "Add a quake"
+      </button>
+    }
+  </header>
+  <DataTable
+    table={@table}
+    label="Quakes"
+    empty={if @me.is_team { "The catalog is empty." } else { "No quakes have been released yet." }}
+  >
+    view cell(quake, field) {
+      match field {
+        "details.recorded_on" => "{locale.date(quake.details.recorded_on)}"
+        "release" => if quake.release is some(day) { "{locale.date(day)}" } else { "No date yet" }
+        else => "{@table.cell_text(quake, field)}"
+      }
+    }
+  </DataTable>
+  if @is_adding { <NewQuakeDialog on.close={@is_adding = false}/> }
+}
