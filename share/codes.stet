@@ -21,3 +21,52 @@ pub fn parse(typed: Str) -> Code? {
 
 expect parse("S0173a") == "S0173a" and parse(" s0173A ") == "S0173a"
 expect parse(each("", "S173a", "S0173", "S01733", "S0173ab", "T0173a", "S017é")) is none
+
+// ## Mentions
+
+// Returns the code that begins at this byte. It has to start a word, or "Mars2020rover" would be
+// one.
+fn code_at(text: Str, at: Int) -> Code? {
+  require 0 <= at < text.size
+
+  if text[at] is not 'S' | 's' or at + code_size > text.size { return none }
+  if at > 0 and text[at - 1] is 'a'..='z' | 'A'..='Z' | '0'..='9' { return none }
+  parse(try text.bytes[at..at + code_size].utf8())
+}
+
+// The quakes that a text names, each once and in order.
+pub fn mentioned_in(text: Str) -> List<Code> {
+  var found = List<Code>()
+  for at in 0..text.size {
+    if code_at(text, at) is some(code) { found.push(code) }
+  }
+
+  distinct(found)
+}
+
+pub fn distinct(found: [Code]) -> List<Code> {
+  claim every code: Code { result.has(code) == found.has(code) }
+
+  var unique = List<Code>()
+  for code in found.sorted() {
+    if unique.last() != code { unique.push(code) }
+  }
+
+  unique
+}
+
+pub type Piece = words(Text) | mention(Code)
+
+// Cuts a text at its mentions, so that a page can make each a link.
+pub fn pieces(text: Str) -> List<Piece> {
+  var found = List<Piece>(), start = 0
+  for at in 0..text.size {
+    code = code_at(text, at) else continue
+    if start < at { found.push(:words(text[start..at])) }
+    found.push(:mention(code))
+    start = at + code_size
+  }
+
+  if start < text.size { found.push(:words(text[start..])) }
+  found
+}

@@ -1,0 +1,29 @@
+test "a code is found in either case, whatever punctuation is round it" {
+  expect mentioned_in("S1222a") == ["S1222a"]
+  expect mentioned_in("Compare s0235B (and S0173a/S0235b).") == ["S0173a", "S0235b"]
+  expect mentioned_in("plots/run_S1222a_BHZ.png") == ["S1222a"]
+  expect mentioned_in("“S1222a”—é S0173a's coda") == ["S0173a", "S1222a"]
+  expect mentioned_in("Both S1222as") == ["S1222a"]
+}
+
+test "what only looks like a code isn't one" {
+  expect mentioned_in(each("", "S", "Mars2020rover", "S122a", "S12222a", "S1222é", "s1222 a")) == []
+}
+
+test "a text is cut at each mention" {
+  expect pieces("") == []
+  expect pieces("é s0173a,S0235b")
+    == [:words("é "), :mention("S0173a"), :words(","), :mention("S0235b")]
+}
+
+test "a code that starts a word is found and linked in any text" (before: Text, after: Text) {
+  text = "{before} S0173a{after}"
+  expect mentioned_in(text).has("S0173a") and pieces(text).has(:mention("S0173a"))
+
+  rejoined = pieces(text).map(piece => match piece {
+    :words(words) => copy words
+    :mention(code) => copy code
+  })
+
+  expect rejoined.join("").lower_ascii() == text.lower_ascii()
+}
