@@ -39,3 +39,58 @@ pub fn State.quake(self, viewer: Viewer, code: Str) -> Quake? {
 pub fn State.catalog(self, viewer: Viewer) -> List<(Text, Quake)> {
   @quakes.all().keys().filter_map(code => some((copy code, try @quake(viewer, code))))
 }
+
+// ## Posts
+
+// A post that the viewer may read. `waits_for` has its own quakes and those of every post above it.
+pub data Readable { id: Text, post: Post, waits_for: List<Code>, opening: Opening }
+
+// To a visitor, a post that's held back is the same as one that doesn't exist.
+pub fn State.post(self, viewer: Viewer, id: Str) -> Readable? {
+  claim (result is not none) == @may_read(viewer, id)
+  claim if result is some(found) { @is_public_date(id, found.opening) }
+  claim if result is some(found) {
+    every code: Code { found.waits_for.has(code) == @is_in_chain(id, code) }
+  }
+
+  // Whatever the rule says, no visitor reads a post in a discussion of data that's still private.
+  claim if result is not none and not viewer.is_team {
+    every code: Code {
+      if @is_in_chain(id, code) { @is_released(code, viewer.today) }
+    }
+  }
+
+  post = try @posts.get(id)
+  waits_for = @chain_tags(id)
+  opens = @opening_after(waits_for)
+  if not viewer.is_team and not opens.has_come(viewer.today) { return none }
+  Readable { id, post, waits_for, opening: opens }
+}
+
+spec fn State.may_read(self, viewer: Viewer, id: Str) -> Bool {
+  if viewer.is_team { @posts.row(id) is not none } else { @is_public(id, viewer.today) }
+}
+
+pub fn State.writing(self, viewer: Viewer, id: Str) -> Writing? {
+  claim if result is not none { @may_read(viewer, id) }
+
+  _ = try @post(viewer, id)
+  stored = try @writings.get(id)
+  stored.read(private_rows.read_as(stored.owner))
+}
+
+// Every list and count of posts starts from one of the next two.
+
+pub fn State.posts_in(self, viewer: Viewer, topic_id: Str) -> List<Readable> {
+  @readable(viewer, @posts.all_with_key(it => it.topic, topic_id).keys())
+}
+
+pub fn State.all_posts(self, viewer: Viewer) -> List<Readable> {
+  @readable(viewer, @posts.all().keys())
+}
+
+fn State.readable(self, viewer: Viewer, ids: [Text]) -> List<Readable> {
+  claim every found in result { @may_read(viewer, found.id) }
+
+  ids.filter_map(id => @post(viewer, id))
+}

@@ -21,3 +21,57 @@ pub fn State.add_quake(edit self, tx: Tx, code: Code, details: Details) {
 
   @quakes.insert(code, Quake { details })
 }
+
+// ## Posts
+
+// Every quake that a post names is a tag, whether or not its author picked it.
+fn tags_for(writing: Writing, picked: [Code]) -> List<Code> {
+  codes.distinct(writing.mentions() + picked)
+}
+
+// Starts a topic, or answers `parent_id`. Returns the new post's id.
+pub fn State.add_post(
+  edit self,
+  edit tx: Tx,
+  parent_id: Text?,
+  writing: Writing,
+  picked: [Code],
+) -> Text {
+  if tx.user_id == "" { fail calls.forbidden("Sign in to post.") }
+  check_title(writing, starts_topic: parent_id is none)
+
+  id = new_post_id(edit tx)
+  tags = tags_for(writing, picked)
+  var post = Post {
+    topic_id: id,
+    parent_id,
+    depth: 0,
+    author_id: tx.user_id,
+    tags,
+    posted_at: tx.now,
+  }
+
+  if parent_id is some(answered_id) {
+    answered = @posts.get(answered_id) else fail post_is_gone()
+    post.topic_id = answered.topic_id
+    post.depth = answered.depth + 1
+  }
+
+  @posts.insert(id, post)
+  @writings.insert(id, Private(tx.user_id, writing))
+  id
+}
+
+// The first 14 digits of the store's ids count up, which would let a visitor count hidden posts.
+// The rest are random.
+fn new_post_id(edit tx: Tx) -> Text { tx.new_id()[14..] }
+
+fn check_title(writing: Writing, starts_topic: Bool) {
+  if starts_topic and writing.title is none {
+    fail calls.invalid("Give the topic a title.", field: "title")
+  }
+
+  if not starts_topic and writing.title is not none { fail calls.invalid("A reply has no title.") }
+}
+
+fn post_is_gone() -> calls.CallError { calls.invalid("That post has been deleted.") }

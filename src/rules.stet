@@ -8,7 +8,7 @@ pub State is saved_state.Stored {
   staff_role = Role.manager.rank()  // The lowest rank for an export that takes `Staff`.
 
   fn rules(before: State, after: State, edit tx: Tx) {
-    State { names, quakes } = after
+    State { names, quakes, posts, writings } = after
     by_manager = tx.role >= Role.manager.rank()
 
     only_own_name = names.all_changes(before.names, (member_id, _, _) => member_id == tx.user_id)
@@ -17,5 +17,65 @@ pub State is saved_state.Stored {
     only_managers = quakes.all_changes(before.quakes, (_, _, _) => by_manager)
     kept_catalog = tx.keeps_rule("only a data manager changes the catalog", only_managers)
     proved require kept_catalog
+
+    is_author = posts.all_new_values(
+      before.posts,
+      post => post.author_id,
+      author_id => author_id == tx.user_id and author_id != "",
+    )
+    kept_authors = tx.keeps_rule("a post is in the name of whoever wrote it", is_author)
+    proved require kept_authors
+
+    only_own_words = writings.all_changes(before.writings, (id, _, writing) => {
+      writing is none or (writing?.owner == tx.user_id and posts.get(id)?.author_id == tx.user_id)
+    })
+
+    kept_words = tx.keeps_rule("nobody changes someone else's words", only_own_words)
+    proved require kept_words
+
+    stays_put = posts.all_changes(before.posts, (_, old_post, new_post) => {
+      (some(was), some(post)) = (old_post, new_post) else return true
+      was.topic_id == post.topic_id and was.parent_id == post.parent_id and was.depth == post.depth
+    })
+
+    kept_places = tx.keeps_rule("a post never moves", stays_put)
+    proved require kept_places
+
+    tx.guard_rule(
+      "a post is tagged with every quake that it names",
+      writings.all_changes(before.writings, (id, _, _) => {
+        stored = writings.get(id) else return true
+        tags_cover(posts.get(id), stored.read(private_rows.read_as(stored.owner)))
+      })
+        and posts.all_changes(before.posts, (id, _, post) => {
+          stored = writings.get(id) else return true
+          tags_cover(post, stored.read(private_rows.read_as(stored.owner)))
+        }),
+    )
   }
+
+  // These are also tested on the saved rows whenever a new release starts.
+  fn invariants(before: State, after: State, edit checks: saved_state.Checks) {
+    State { posts, writings, .. } = after
+
+    is_below_parent = posts.all_changes(before.posts, (id, _, new_post) => {
+      post = new_post else return true
+      parent_id = post.parent_id else return post.topic_id == id and post.depth == 0
+      posts.get(parent_id) is some(parent)
+        and post.topic_id == parent.topic_id
+        and post.depth - 1 == parent.depth
+    })
+
+    checks.guard_rule("a reply is just below the post that it answers", is_below_parent)
+
+    has_words = posts.all_changes(before.posts, (id, _, _) => posts.has(id) == writings.has(id))
+      and writings.all_changes(before.writings, (id, _, _) => posts.has(id) == writings.has(id))
+    kept_has_words = checks.keeps_rule("a post and its words come and go together", has_words)
+    proved require kept_has_words
+  }
+}
+
+fn tags_cover(post: Post?, writing: Writing?) -> Bool {
+  (some(tagged), some(written)) = (post, writing) else return false
+  written.mentions().all(code => tagged.tags.has(code))
 }

@@ -1,9 +1,11 @@
 // What the server saves. The tables that hold the team's secrets are private to this module, whose
 // parts each have one job:
 // - access.stet says who may see what, and is the only way to read those tables.
+// - chain.stet works out when a post opens.
 // - changes.stet says who may change what, and is the only way to write them.
 // - rules.stet has the rules that every change has to follow.
 part access
+part chain
 part changes
 part rules
 
@@ -11,9 +13,11 @@ import calls
 import time
 import server/backend { User }
 import server/members
+import server/private_rows { Private }
 import server/saved_state { Tx }
 import server/store
 import ../share/codes { Code }
+import ../share/opening { Opening }
 import ../share/roles { Role }
 
 // A form shows the message that follows each `where`.
@@ -28,9 +32,42 @@ pub data Details { recorded_on: time.Date, magnitude: Magnitude?, summary: Summa
 // `release` is none until the data manager has set a date.
 pub data Quake { details: Details, release: time.Date? = none }
 
+pub type Title = Text
+  where not it.is_blank() and it.char_count() <= 150, "Enter a title of up to 150 characters."
+
+pub type Body = Text
+  where not it.is_blank() and it.char_count() <= 10_000, "Write a post of up to 10,000 characters."
+
+// What an author wrote. Only the post that starts a topic has a title.
+pub data Writing { title: Title? = none, text: Body }
+
+pub fn Writing.mentions(self) -> List<Code> { codes.mentioned_in("{@title else ""}\n{@text}") }
+
+// A topic goes by the id of the post that starts it, whose `depth` is 0. A post's public date isn't
+// saved, since a copy could fall behind when a date or a tag changes.
+pub data Post {
+  topic_id: Text,
+  parent_id: Text?,
+  depth: Size,
+  author_id: Text,
+  tags: List<Code>,
+  posted_at: Moment,
+}
+
+data PostIndexes { topic: store.Index<Text>, parent: store.Index<Text> }
+
+PostIndexes is store.Indexes<Text, Post> {
+  fn add_keys(edit self, _id: Text, post: Post) {
+    @topic.add(post.topic_id)
+    if post.parent_id is some(parent_id) { @parent.add(parent_id) }
+  }
+}
+
 pub type State {
   pub names: store.Table<Text, UserName> = store.Table(),  // by user id
-  quakes: store.Table<Text, Quake> = store.Table(),        // by code
+  quakes: store.Table<Text, Quake> = store.Table(),  // by code
+  posts: store.Table<Text, Post, store.InMemory, PostIndexes> = store.Table(),  // by id
+  writings: store.Table<Text, Private<Writing>> = store.Table(),  // by post id, owned by the author
 }
 
 pub State is store.Tables

@@ -7,10 +7,32 @@ const some_details = Details {
   summary: "",
 }
 
+// Ann has started a topic, and Bo has replied.
 fn sample_state() -> State {
   var sample = State {}
   sample.quakes.insert("S0001a", Quake { details: some_details })
+  force_post(edit sample, "topic", first_post, "About S0001a")
+  force_post(edit sample, "reply", reply_by("bo"), "I agree")
   sample
+}
+
+const first_post = Post {
+  topic_id: "topic",
+  parent_id: none,
+  depth: 0,
+  author_id: "ann",
+  tags: ["S0001a", "S0002a"],
+  posted_at: Moment.epoch(),
+}
+
+fn reply_by(author_id: Str) -> Post {
+  Post { ..first_post, parent_id: "topic", depth: 1, author_id, tags: ["S0003a"] }
+}
+
+// Saves a post without any of the checks in changes.stet.
+fn force_post(edit db: State, id: Str, post: Post, text: Body) {
+  db.posts.put(id, post)
+  db.writings.put(id, Private(post.author_id, Writing { text }))
 }
 
 // Returns the name of the rule that refuses this edit, if any does. Mia is the data manager.
@@ -34,4 +56,55 @@ test "only a data manager changes the catalog" {
   expect refusal("mia", db => db.quakes.put("S0009a", Quake { details: some_details })) is none
   expect refusal("ann", db => db.quakes.put("S0009a", Quake { details: some_details })) == rule
   expect refusal("ann", db => db.quakes.remove("S0001a")) == rule
+}
+
+test "a post is in the name of whoever wrote it" {
+  rule = "a post is in the name of whoever wrote it"
+  expect refusal("bo", db => force_post(edit db, "new", reply_by("bo"), "Hi")) is none
+  expect refusal(each("bo", "mia"), db => force_post(edit db, "new", reply_by("ann"), "Hi")) == rule
+  expect refusal("", db => force_post(edit db, "new", reply_by(""), "Hi")) == rule
+}
+
+test "nobody changes someone else's words" {
+  expect refusal("bo", db => force_post(edit db, "reply", reply_by("bo"), "No")) is none
+
+  forger = each("ann", "mia")
+  forged = Private(each("bo", forger), Writing { text: "No" })
+  expect refusal(forger, db => db.writings.put("reply", forged))
+    == "nobody changes someone else's words"
+}
+
+test "a post never moves" {
+  moved = Post { ..reply_by("bo"), topic_id: "reply", parent_id: none, depth: 0 }
+  expect refusal("bo", db => db.posts.put("reply", moved)) == "a post never moves"
+}
+
+test "a post is tagged with every quake that it names" {
+  rule = "a post is tagged with every quake that it names"
+  expect refusal("bo", db => force_post(edit db, "reply", reply_by("bo"), "See s0003a")) is none
+  expect refusal(
+    "bo",
+    db => force_post(edit db, each("reply", "new"), reply_by("bo"), "See s0004a"),
+  ) == rule
+  expect refusal("mia", db => db.posts.put("topic", Post { ..first_post, tags: [] })) == rule
+}
+
+test "a reply is just below the post that it answers" {
+  reply = reply_by("bo")
+  misplaced = each(
+    Post { ..reply, parent_id: "gone" },
+    Post { ..reply, parent_id: "new" },
+    Post { ..reply, parent_id: none },
+    Post { ..reply, topic_id: "other" },
+    Post { ..reply, depth: 2 },
+  )
+
+  expect refusal("bo", db => force_post(edit db, "new", misplaced, "Hi"))
+    == "a reply is just below the post that it answers"
+}
+
+test "a post and its words come and go together" {
+  rule = "a post and its words come and go together"
+  expect refusal("bo", db => db.writings.remove("reply")) == rule
+  expect refusal("bo", db => db.posts.put("new", reply_by("bo"))) == rule
 }
