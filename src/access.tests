@@ -14,6 +14,9 @@ test "each route keeps users apart" with scenarios {
     :shared("/_calls/account/join"),
     :shared("/_calls/reset/*"),
     :shared("/_calls/quakes/list"),
+    :shared("/_calls/posts/forecast"),
+    :shared("/_calls/posts/add"),
+    :shared("/_calls/threads/*"),
   ])
 }
 

@@ -36,7 +36,10 @@ pub fn State.add_post(
   parent_id: Text?,
   writing: Writing,
   picked: [Code],
+  expected: Opening,
 ) -> Text {
+  claim if succeeds { @is_public_date(result, expected) }
+
   if tx.user_id == "" { fail calls.forbidden("Sign in to post.") }
   check_title(writing, starts_topic: parent_id is none)
 
@@ -59,7 +62,20 @@ pub fn State.add_post(
 
   @posts.insert(id, post)
   @writings.insert(id, Private(tx.user_id, writing))
+  @check_opens(id, expected)
   id
+}
+
+// A date or a tag above may have changed since the person was told when their post would open. This
+// looks at the post as it has just been saved, and a refusal undoes the whole change.
+fn State.check_opens(self, id: Str, expected: Opening) {
+  claim if succeeds { @is_public_date(id, expected) }
+
+  if @opening_after(@chain_tags(id)) != expected {
+    fail calls.invalid(
+      "The date on which this would open has just changed, so nothing was saved. Check the new date, and try again."
+    )
+  }
 }
 
 // The first 14 digits of the store's ids count up, which would let a visitor count hidden posts.
@@ -74,4 +90,4 @@ fn check_title(writing: Writing, starts_topic: Bool) {
   if not starts_topic and writing.title is not none { fail calls.invalid("A reply has no title.") }
 }
 
-fn post_is_gone() -> calls.CallError { calls.invalid("That post has been deleted.") }
+pub fn post_is_gone() -> calls.CallError { calls.invalid("That post has been deleted.") }

@@ -3,7 +3,7 @@ import calls
 import fields
 import time
 import server/backend { Now, Staff, Tx, User }
-import ../share/codes
+import ../share/codes { Code }
 import ./state { State, Viewer }
 
 pub type Details = state.Details
@@ -11,6 +11,13 @@ pub type Details = state.Details
 pub data ListedQuake { key code: Text, details: Details, release: time.Date? }
 
 pub ListedQuake is fields.Fields
+
+// A quake as a post shows it. `release` is none if it has no date, or isn't in the catalog yet.
+pub data Tag { key code: Code, release: time.Date? }
+
+pub fn tags(db: State, viewer: Viewer, tagged: [Code]) -> List<Tag> {
+  tagged.map(code => Tag { code, release: db.quake(viewer, code)?.release })
+}
 
 export query list(user: User?, db: State, now: Now) -> List<ListedQuake> by anyone {
   db.catalog(Viewer(user, now))

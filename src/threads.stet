@@ -1,0 +1,71 @@
+// One topic, with as many of its posts as the viewer may read.
+import calls
+import server/backend { Now, User }
+import ../share/opening { Opening }
+import ./account
+import ./quakes { Tag }
+import ./state { Readable, State, Viewer, Writing }
+
+// `inherited` has the quakes that a post waits for only because of a post above it.
+pub data ShownPost {
+  key id: Text,
+  parent_id: Text?,
+  depth: Int,
+  author: Text,
+  posted_at: Moment,
+  text: Text,
+  tags: List<Tag>,
+  inherited: List<Tag>,
+  opening: Opening,
+}
+
+// The first post starts the topic, and each reply follows the post that it answers.
+pub data Thread { title: Text, posts: List<ShownPost> }
+
+// A topic that's held back gets the same answer as one that never existed.
+export query get(user: User?, db: State, now: Now, id: Text) -> Thread by anyone {
+  viewer = Viewer(user, now)
+  title = db.writing(viewer, id)?.title else fail calls.not_found("There's no topic to show here.")
+  posts = in_reading_order(db.posts_in(viewer, id))
+  Thread { title, posts: posts.map(found => shown(db, viewer, found)) }
+}
+
+pub fn writing_of(db: State, viewer: Viewer, found: Readable) -> Writing {
+  db.writing(viewer, found.id) else panic("a post and its words come and go together")
+}
+
+fn shown(db: State, viewer: Viewer, found: Readable) -> ShownPost {
+  Readable { id, post, waits_for, opening: opens } = found
+  ShownPost {
+    id,
+    parent_id: post.parent_id,
+    depth: post.depth,
+    author: account.name_of(db, post.author_id),
+    posted_at: post.posted_at,
+    text: writing_of(db, viewer, found).text,
+    tags: quakes.tags(db, viewer, post.tags),
+    inherited: quakes.tags(db, viewer, waits_for.filter(code => not post.tags.has(code))),
+    opening: opens,
+  }
+}
+
+// Puts each post's replies straight after it, oldest first.
+fn in_reading_order(posts: [Readable]) -> List<Readable> {
+  // Posts are taken from the end of `waiting`, so these lists have the newest first.
+  var waiting = List<Readable>(), replies = Map<Text, List<Readable>>()
+  for found in posts.sorted_by(it => it.post.posted_at).reversed() {
+    if found.post.parent_id is some(parent_id) {
+      replies.get_or_insert(parent_id, []).push(found)
+    } else {
+      waiting.push(found)
+    }
+  }
+
+  var ordered = List<Readable>()
+  while waiting.pop() is some(next) {
+    waiting.append(replies.swap_remove(next.id) else [])
+    ordered.push(next)
+  }
+
+  ordered
+}
