@@ -36,7 +36,7 @@ pub fn State.quake(self, viewer: Viewer, code: Str) -> Quake? {
 }
 
 // The quakes that the viewer may see, in the order of their codes.
-pub fn State.catalog(self, viewer: Viewer) -> List<(Text, Quake)> {
+pub fn State.catalog(self, viewer: Viewer) -> List<(Code, Quake)> {
   @quakes.all().keys().filter_map(code => some((copy code, try @quake(viewer, code))))
 }
 

@@ -22,6 +22,21 @@ pub fn State.add_quake(edit self, tx: Tx, code: Code, details: Details) {
   @quakes.insert(code, Quake { details })
 }
 
+// `to` is none to take the date away, which holds the quake's posts back until it has another.
+pub fn State.set_release(edit self, tx: Tx, code: Str, to: time.Date?) {
+  check_keeps_catalog(tx)
+  quake = @quakes.get(code) else fail not_in_catalog(code)
+  if quake.release == to { return }
+
+  change = DateChange { from: quake.release, to, manager_id: tx.user_id, made_at: tx.now }
+  @date_changes.insert((code, @date_changes.count_under(code)), change)
+  @quakes.put(code, Quake { ..quake, release: to })
+}
+
+pub fn not_in_catalog(code: Str) -> calls.CallError {
+  calls.invalid("{code} isn't in the catalog.")
+}
+
 // ## Posts
 
 // Every quake that a post names is a tag, whether or not its author picked it.

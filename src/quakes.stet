@@ -8,7 +8,7 @@ import ./state { State, Viewer }
 
 pub type Details = state.Details
 
-pub data ListedQuake { key code: Text, details: Details, release: time.Date? }
+pub data ListedQuake { key code: Code, details: Details, release: time.Date? }
 
 pub ListedQuake is fields.Fields
 

@@ -6,6 +6,7 @@ import ./account_mail
 import ./people
 import ./posts
 import ./quakes
+import ./releases
 import ./reset
 import ./state { database }
 import ./threads
@@ -23,6 +24,7 @@ pub fn add(edit router: backend.Router) {
   people.add_routes(edit router)
   posts.add_routes(edit router)
   quakes.add_routes(edit router)
+  releases.add_routes(edit router)
   reset.add_routes(edit router)
   threads.add_routes(edit router)
   backend.add_sign_out(edit router, database)

@@ -8,7 +8,7 @@ pub State is saved_state.Stored {
   staff_role = Role.manager.rank()  // The lowest rank for an export that takes `Staff`.
 
   fn rules(before: State, after: State, edit tx: Tx) {
-    State { names, quakes, posts, writings } = after
+    State { names, quakes, date_changes, posts, writings } = after
     by_manager = tx.role >= Role.manager.rank()
 
     only_own_name = names.all_changes(before.names, (member_id, _, _) => member_id == tx.user_id)
@@ -17,6 +17,19 @@ pub State is saved_state.Stored {
     only_managers = quakes.all_changes(before.quakes, (_, _, _) => by_manager)
     kept_catalog = tx.keeps_rule("only a data manager changes the catalog", only_managers)
     proved require kept_catalog
+
+    is_recorded = quakes.all_changes(before.quakes, (code, old_quake, new_quake) => {
+      (from, to) = (old_quake?.release, new_quake?.release)
+      from == to
+        or date_changes.get((code, before.date_changes.count_under(code)))
+          == DateChange { from, to, manager_id: tx.user_id, made_at: tx.now }
+    })
+
+    tx.guard_rule("every change of a date is recorded", is_recorded)
+
+    is_fixed = date_changes.all_old_rows(before.date_changes, _ => false)
+    kept_record = tx.keeps_rule("the record of dates is never altered", is_fixed)
+    proved require kept_record
 
     is_author = posts.all_new_values(
       before.posts,

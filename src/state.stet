@@ -32,6 +32,8 @@ pub data Details { recorded_on: time.Date, magnitude: Magnitude?, summary: Summa
 // `release` is none until the data manager has set a date.
 pub data Quake { details: Details, release: time.Date? = none }
 
+pub data DateChange { from: time.Date?, to: time.Date?, manager_id: Text, made_at: Moment }
+
 pub type Title = Text
   where not it.is_blank() and it.char_count() <= 150, "Enter a title of up to 150 characters."
 
@@ -65,7 +67,8 @@ PostIndexes is store.Indexes<Text, Post> {
 
 pub type State {
   pub names: store.Table<Text, UserName> = store.Table(),  // by user id
-  quakes: store.Table<Text, Quake> = store.Table(),  // by code
+  quakes: store.Table<Code, Quake> = store.Table(),
+  date_changes: store.Table<(Text, Int), DateChange> = store.Table(),  // by code, and then in order
   posts: store.Table<Text, Post, store.InMemory, PostIndexes> = store.Table(),  // by id
   writings: store.Table<Text, Private<Writing>> = store.Table(),  // by post id, owned by the author
 }

@@ -11,10 +11,13 @@ const some_details = Details {
 fn sample_state() -> State {
   var sample = State {}
   sample.quakes.insert("S0001a", Quake { details: some_details })
+  sample.date_changes.insert(("S0002a", 0), old_record)
   force_post(edit sample, "topic", first_post, "About S0001a")
   force_post(edit sample, "reply", reply_by("bo"), "I agree")
   sample
 }
+
+const old_record = DateChange { from: none, to: none, manager_id: "mia", made_at: Moment.epoch() }
 
 const first_post = Post {
   topic_id: "topic",
@@ -56,6 +59,28 @@ test "only a data manager changes the catalog" {
   expect refusal("mia", db => db.quakes.put("S0009a", Quake { details: some_details })) is none
   expect refusal("ann", db => db.quakes.put("S0009a", Quake { details: some_details })) == rule
   expect refusal("ann", db => db.quakes.remove("S0001a")) == rule
+}
+
+fn release_with_record(edit db: State, record: DateChange?) {
+  db.quakes.put("S0001a", Quake { details: some_details, release: some_details.recorded_on })
+  if record is some(change) { db.date_changes.put(("S0001a", 0), change) }
+}
+
+test "every change of a date is recorded" {
+  true_record = DateChange { ..old_record, to: some_details.recorded_on }
+  expect refusal("mia", db => release_with_record(edit db, true_record)) is none
+
+  false_record: DateChange? =
+    each(none, old_record, DateChange { ..true_record, manager_id: "ann" })
+  expect refusal("mia", db => release_with_record(edit db, false_record))
+    == "every change of a date is recorded"
+}
+
+test "the record of dates is never altered" {
+  rule = "the record of dates is never altered"
+  altered = DateChange { ..old_record, manager_id: "ann" }
+  expect refusal("mia", db => db.date_changes.put(("S0002a", 0), altered)) == rule
+  expect refusal("mia", db => db.date_changes.remove(("S0002a", 0))) == rule
 }
 
 test "a post is in the name of whoever wrote it" {

@@ -2,10 +2,12 @@
 import icons { Icon }
 import locale
 import extra/data_table { DataTable }
+import ../../share/codes { Code }
 import ../../src/account
 import ../../src/quakes
 import ./layout { Shell }
 import ./quake_forms { NewQuakeDialog }
+import ./release_dialog { ReleaseDialog }
 
 view QuakesScreen() at "/quakes" in Shell {
   live me = await Server.account.me()
@@ -17,8 +19,15 @@ view QuakesScreen() at "/quakes" in Shell {
     data_table.column("details.magnitude", "Magnitude"),
     data_table.column("release", "Release"),
   ]
-  live table = data_table.table(@catalog, quake => quake.code, @columns, default_sort: "-code")
+  live table = data_table.table(
+    @catalog,
+    quake => copy quake.code,
+    @columns,
+    default_sort: "-code",
+    selectable: @me.is_manager,
+  )
   var is_adding = false
+  var dating = List<Code>()
 
   <title>"Quakes"</title>
   <header>
@@ -51,6 +60,26 @@ view QuakesScreen() at "/quakes" in Shell {
         else => "{@table.cell_text(quake, field)}"
       }
     }
+    view buttons() {
+      if @me.is_manager {
+        <button
+          disabled={@table.selected.size == 0}
+          on.click={@dating = @table.selected_rows().map(quake => copy quake.code)}
+        >
+          <Icon name={icons.calendar}/>
+          "Set a date for the ticked quakes"
+        </button>
+      }
+    }
   </DataTable>
   if @is_adding { <NewQuakeDialog on.close={@is_adding = false}/> }
+  if not @dating.is_empty() {
+    <ReleaseDialog
+      chosen={@dating}
+      on.close={
+        @dating = []
+        @table.clear_selection()
+      }
+    />
+  }
 }

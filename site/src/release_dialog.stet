@@ -1,0 +1,57 @@
+// Where the data manager sets the release date of one quake or a batch, and sees first what that
+// does.
+import calls { Seen }
+import locale
+import time
+import widgets/dialog
+import widgets/toasts
+import ../../share/codes { Code }
+import ../../src/releases { Plan }
+import ./layout { Field }
+
+pub view ReleaseDialog(chosen: List<Code>, current: time.Date? = none, on.close) {
+  var day = current
+  live plan = Server.releases.plan(chosen, @day)
+
+  <dialog.Dialog aria-label="Set a release date" on.close={on.close()}>
+    <form
+      on.submit={
+        shown = @plan else return
+        await Server.releases.set_dates(Seen.of(shown))
+        toasts.show("The date has been saved.", kind: :success)
+        await on.close()
+      }
+    >
+      <h2>"Set a release date"</h2>
+      <p>"For {locale.list(chosen.map(code => "{code}"))}."</p>
+      <Field label="Release date" type="date" value={edit @day} autofocus/>
+      <small class="muted">"From 00:00 UTC. With no date, the data stays private until you set one."</small>
+      <div class="effect" role="status">
+        if @plan is some(plan) { <Effect plan={plan}/> }
+      </div>
+      <footer>
+        <button type="button" on.click={on.close()}>"Cancel"</button>
+        <button class="primary" disabled={@plan is none}>
+          if @plan?.releases_now == true { "Release now" } else { "Save date" }
+        </button>
+      </footer>
+    </form>
+  </dialog.Dialog>
+}
+
+view Effect(plan: Plan) {
+  if plan.opened > 0 {
+    <p class="alert warning">"{posts(plan.opened)} will open to visitors at once."</p>
+  }
+  if plan.hidden > 0 {
+    <p class="alert warning">"{posts(plan.hidden)} that visitors can read now will be hidden."</p>
+  }
+  if plan.moved > 0 {
+    <p class="alert">"{posts(plan.moved)} will get a different public date."</p>
+  }
+  if plan.opened + plan.hidden + plan.moved == 0 {
+    <p class="alert">"No post's public date will change."</p>
+  }
+}
+
+fn posts(count: Int) -> Text { count.with_noun("post", "posts") }

@@ -1,0 +1,162 @@
+// A scene starts on March 1, 2027, just after 09:00 UTC.
+import tasks
+import test_tabs { css, open_tab }
+import server/scenarios { TestClient, anonymous, kill, start, wait }
+import ./account { joined, signed_in }
+import ./main { play }
+import ./people { invited }
+import ./posts { NewPost, reply, start_topic, texts_in }
+import ./quakes { add_quake, day }
+import ./threads
+
+// `date` is "" for none.
+fn plan_of(manager: TestClient, code: Code, date: Str) -> Plan {
+  manager.send(Server.releases.plan([code], time.Date.parse(date)))
+}
+
+pub fn set_date(manager: TestClient, code: Code, date: Str) {
+  manager.send(Server.releases.set_dates(Seen.of(plan_of(manager, code, date))))
+}
+
+pub fn add_dated_quake(manager: TestClient, code: Code, date: Str) {
+  add_quake(manager, code)
+  set_date(manager, code, date)
+}
+
+// A topic on a released quake. One reply brings in a quake that's due tomorrow, and a reply to that
+// brings in one that's due the day after. Returns the topic's id.
+pub fn staggered_topic(manager: TestClient, author: TestClient) -> Text {
+  add_dated_quake(manager, "S0001a", "2027-02-01")
+  add_dated_quake(manager, "S0002a", "2027-03-02")
+  add_dated_quake(manager, "S0003a", "2027-03-03")
+  topic = start_topic(author, "Crust", "top", picked: ["S0001a"])
+  second = reply(author, topic, "second", picked: ["S0002a"])
+  _ = reply(author, reply(author, second, "third", picked: ["S0003a"]), "early", picked: ["S0001a"])
+  _ = reply(author, second, "untagged")
+  _ = reply(author, topic, "beside")
+  topic
+}
+
+test "each post opens at midnight UTC on the latest date in its chain" with scenarios {
+  play(() => {
+    topic = staggered_topic(signed_in("admin"), joined("ann"))
+    wait(14h + 58m)
+    expect texts_in(anonymous(), topic) == ["top", "beside"]
+    wait(3m)
+    expect texts_in(anonymous(), topic) == ["top", "second", "untagged", "beside"]
+
+    // A date that passes while the server is down counts too.
+    kill()
+    wait(24h)
+    start([])
+    expect texts_in(anonymous(), topic) == ["top", "second", "third", "early", "untagged", "beside"]
+  })
+}
+
+test "a plan counts the posts that a date would open, hide or move" with scenarios {
+  play(() => {
+    admin = signed_in("admin")
+    _ = staggered_topic(admin, admin)
+    (code, date, effect) = each(
+      ("S0002a", "2027-03-01", (2, 0, 0)),
+      ("S0002a", "2027-03-03", (0, 0, 2)),
+      ("S0002a", "9999-12-31", (0, 0, 4)),
+      ("S0003a", "2027-01-01", (0, 0, 2)),
+      ("S0001a", "2027-03-02", (0, 2, 0)),
+      ("S0001a", "", (0, 2, 4)),
+    )
+    planned = plan_of(admin, code, date)
+    expect (planned.opened, planned.hidden, planned.moved) == effect
+  })
+}
+
+test "taking a release back hides its posts again" with scenarios {
+  play(() => {
+    admin = signed_in("admin")
+    topic = staggered_topic(admin, admin)
+    set_date(admin, "S0001a", each("2027-03-02", ""))
+    expect texts_in(anonymous(), topic) fails e and e.kind is :not_found
+    expect anonymous().send(Server.quakes.list()).is_empty()
+  })
+}
+
+test "a release isn't saved if it would open a post that the manager wasn't told of"
+    with scenarios {
+  play(() => {
+    (admin, ann) = (signed_in("admin"), joined("ann"))
+    topic = staggered_topic(admin, ann)
+    seen = Seen.of(plan_of(admin, "S0002a", "2027-03-01"))
+    _ = reply(ann, topic, "More on S0002a")
+    expect admin.send(Server.releases.set_dates(seen)) fails e and e.message.contains("meanwhile")
+    expect texts_in(anonymous(), topic) == ["top", "beside"]
+  })
+}
+
+test "of two managers who move one date at once, only one succeeds" with scenarios {
+  play(() => {
+    managers = [signed_in("admin"), invited("mia", :manager).0]
+    add_dated_quake(managers[0], "S0001a", "2027-04-01")
+    plans = ["2027-05-01", "2027-06-01"].map(date => plan_of(managers[0], "S0001a", date))
+    simulate(only: [], () => {
+      replies = tasks.map_index(2, i => {
+        managers[i].post_call(Server.releases.set_dates(Seen.of(plans[i])))
+      })
+
+      expect replies.count(answer => answer.status() == 200) == 1
+      winner = replies.find_where(answer => answer.status() == 200) else never
+      expect managers[0].send(Server.quakes.list())[0].release == plans[winner].to
+    })
+  })
+}
+
+test "a release and a reply that race never open the reply by surprise" with scenarios {
+  play(() => {
+    (admin, ann) = (signed_in("admin"), joined("ann"))
+    add_dated_quake(admin, "S0001a", "2027-04-01")
+    topic = start_topic(ann, "S0001a", "top")
+    racers = [
+      admin.new_call(Server.releases.set_dates(Seen.of(plan_of(admin, "S0001a", "2027-03-01")))),
+      ann.new_call(Server.posts.add(topic, :on(day("2027-04-01")), NewPost { text: "private" })),
+    ]
+
+    first = each(0, 1)
+    simulate(only: [], () => {
+      replies = tasks.map_index(2, i => racers[(first + i) % 2].send())
+      expect replies.count(answer => answer.status() == 200) == 1
+      expect not anonymous().post_call(Server.threads.get(topic)).body.contains("private")
+    })
+  })
+}
+
+test "only a manager can see a plan or set a date, and only for a known quake" with scenarios {
+  play(() => {
+    (admin, ann) = (signed_in("admin"), joined("ann"))
+    add_quake(admin, "S0001a")
+    setting = Server.releases.set_dates(Seen.of(plan_of(admin, "S0001a", "2027-03-01")))
+    expect plan_of(ann, "S0001a", "2027-03-01") fails e and e.kind is :forbidden
+    expect ann.send(setting) fails e and e.kind is :forbidden
+    expect anonymous().send(setting) fails e and e.kind is :signed_out
+    expect set_date(admin, "S0009a", "2027-03-01") fails e
+      and e.message == "S0009a isn't in the catalog."
+  })
+}
+
+test "a manager sees what a batch's date would do, and releases it" with scenarios, test_tabs {
+  play(() => {
+    admin = signed_in("admin")
+    topic = staggered_topic(admin, admin)
+    tab = admin.open_tab("/quakes")
+    tab.click("Select S0002a")
+    tab.click("Select S0003a")
+    tab.click("Set a date for the ticked quakes")
+    tab.type("Release date", "2027-03-03")
+    expect tab.texts(css(".effect p")) == ["2 posts will get a different public date."]
+    tab.type("Release date", "2027-03-01")
+    expect tab.texts(css(".effect p")) == ["4 posts will open to visitors at once."]
+    tab.click("Release now")
+
+    expect texts_in(anonymous(), topic).size == 6
+    expect open_tab("/quakes").texts(css("tbody td:last-child"))
+      == ["Mar 1, 2027", "Mar 1, 2027", "Feb 1, 2027"]
+  })
+}
