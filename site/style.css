@@ -20,3 +20,51 @@
 .sign-in-again > .row { order: -1 }
 .sign-in-again::backdrop { background: var(--background) }
 fieldset[name=code] { display: contents }
+
+/* Green always means that visitors can read it, and amber that it's held back. */
+:root {
+  --open: light-dark(#2f7d4f, #6cc48f);
+  --held: light-dark(#c98a12, #e2b04a);
+  --held-wash: color-mix(in oklab, var(--held) 9%, var(--card));
+}
+
+.chips { display: flex; flex-wrap: wrap; align-items: center; gap: .375rem }
+.quake-code { font-family: var(--font-code); font-size: .92em }
+a.badge { text-decoration: none }
+.quake-chip small { font: inherit; font-weight: 400 }
+
+/* A thread */
+.reading { width: 100%; max-width: 52rem; margin-inline: auto }
+.reading h1 { overflow-wrap: anywhere }
+.back { display: inline-flex; align-items: center; gap: .25rem; justify-self: start; text-decoration: none }
+.thread { display: grid; gap: .75rem; margin: 0; padding: 0; list-style: none; --step: 1.75rem }
+.thread > li { display: grid; gap: .75rem; min-width: 0; margin-inline-start: calc(var(--indent) * var(--step)) }
+.post {
+  display: grid; gap: .625rem; min-width: 0; padding: .875rem 1.125rem; scroll-margin-top: 6rem;
+  border: 1px solid var(--border); border-inline-start: 4px solid var(--open);
+  border-radius: var(--radius); background: var(--card);
+}
+.post.held { border-inline-start-color: var(--held); background: var(--held-wash) }
+.post:target { outline: 2px solid var(--primary) }
+.post > header, .post > footer { display: flex; flex-wrap: wrap; align-items: center; gap: .25rem .5rem }
+.post > header a { color: inherit }
+.post-text { margin: 0; line-height: 1.6; white-space: pre-wrap; overflow-wrap: anywhere }
+.post-actions { display: flex; margin-inline: auto -.5rem }
+
+/* Writing */
+.composer textarea { min-height: 7rem }
+.tag-picker { display: grid; gap: .375rem }
+.forecast {
+  display: flex; gap: .75rem; min-height: 4.25rem; padding: .75rem 1rem; border-radius: var(--radius);
+  background: color-mix(in oklab, var(--tone, var(--border)) 14%, var(--card));
+}
+.forecast.is-open { --tone: var(--open) }
+.forecast.is-held { --tone: var(--held) }
+.forecast > svg { flex: none; width: 1.25rem; height: 1.25rem; margin-top: .125rem; color: var(--tone) }
+.forecast > div { display: grid; gap: .25rem; align-content: start }
+.forecast p { margin: 0 }
+
+@media (max-width: 40rem) {
+  .thread { --step: .5rem }
+  .post { padding: .75rem }
+}

@@ -25,7 +25,7 @@ pub fn Viewer.new(user: User?, now: Moment) -> Viewer {
 // ## Quakes
 
 // To a visitor, a quake that isn't released is the same as one that doesn't exist.
-pub fn State.quake(self, viewer: Viewer, code: Str) -> Quake? {
+pub fn State.quake(self, viewer: Viewer, code: Code) -> Quake? {
   claim if result is some(shown) and not viewer.is_team {
     shown.release is some(day) and day <= viewer.today
   }

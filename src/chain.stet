@@ -28,7 +28,7 @@ fn State.chain_tags(self, id: Str) -> List<Code> {
 fn State.depth_of(self, id: Str) -> Size { @posts.read(id, post => post.depth) else 0 }
 
 // A quake that isn't in the catalog yet has no date.
-fn State.release_of(self, code: Str) -> time.Date? { @quakes.get(code)?.release }
+fn State.release_of(self, code: Code) -> time.Date? { @quakes.get(code)?.release }
 
 fn State.opening_after(self, waits_for: [Code]) -> Opening {
   claim every today: time.Date { result.has_come(today) == @are_released(waits_for, today) }
@@ -53,7 +53,7 @@ spec fn State.are_released(self, tags: [Code], today: time.Date) -> Bool {
   every code in tags { @is_released(code, today) }
 }
 
-spec fn State.is_released(self, code: Str, today: time.Date) -> Bool {
+spec fn State.is_released(self, code: Code, today: time.Date) -> Bool {
   @quakes.row(code) is some(quake) and quake.release is some(day) and day <= today
 }
 

@@ -23,7 +23,7 @@ pub fn State.add_quake(edit self, tx: Tx, code: Code, details: Details) {
 }
 
 // `to` is none to take the date away, which holds the quake's posts back until it has another.
-pub fn State.set_release(edit self, tx: Tx, code: Str, to: time.Date?) {
+pub fn State.set_release(edit self, tx: Tx, code: Code, to: time.Date?) {
   check_keeps_catalog(tx)
   quake = @quakes.get(code) else fail not_in_catalog(code)
   if quake.release == to { return }
@@ -33,7 +33,7 @@ pub fn State.set_release(edit self, tx: Tx, code: Str, to: time.Date?) {
   @quakes.put(code, Quake { ..quake, release: to })
 }
 
-pub fn not_in_catalog(code: Str) -> calls.CallError {
+pub fn not_in_catalog(code: Code) -> calls.CallError {
   calls.invalid("{code} isn't in the catalog.")
 }
 

@@ -10,7 +10,7 @@ import ./state { Readable, State, Viewer, Writing }
 pub data ShownPost {
   key id: Text,
   parent_id: Text?,
-  depth: Int,
+  depth: Size,
   author: Text,
   posted_at: Moment,
   text: Text,

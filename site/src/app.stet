@@ -3,12 +3,15 @@ import calls { CallError }
 import site
 import ./layout { Shell }
 import ./account_screen
+import ./new_topic_screen
 import ./people_screen
 import ./quakes_screen
 import ./reset_screens
 import ./sign_in { SignInForm }
+import ./topic_screen
 
-const config = site.Config {}
+// A draft may be about private data, so it isn't left on a device after its author has signed out.
+const config = site.Config { erase_unsent_at_sign_out: true }
 
 // This takes a screen's place if there's no such address, or if a query that the screen awaits is
 // refused.

@@ -8,6 +8,7 @@ import widgets/toasts
 import ../../share/codes { Code }
 import ../../src/releases { Plan }
 import ./layout { Field }
+import ./marks { post_count }
 
 pub view ReleaseDialog(chosen: List<Code>, current: time.Date? = none, on.close) {
   var day = current
@@ -17,6 +18,8 @@ pub view ReleaseDialog(chosen: List<Code>, current: time.Date? = none, on.close)
     <form
       on.submit={
         shown = @plan else return
+
+        // allow(unchecked-edit): the plan follows the date as it's typed. The server checks it.
         await Server.releases.set_dates(Seen.of(shown))
         toasts.show("The date has been saved.", kind: :success)
         await on.close()
@@ -25,7 +28,9 @@ pub view ReleaseDialog(chosen: List<Code>, current: time.Date? = none, on.close)
       <h2>"Set a release date"</h2>
       <p>"For {locale.list(chosen.map(code => "{code}"))}."</p>
       <Field label="Release date" type="date" value={edit @day} autofocus/>
-      <small class="muted">"From 00:00 UTC. With no date, the data stays private until you set one."</small>
+      <small class="muted">
+        "From 00:00 UTC. With no date, the data stays private until you set one."
+      </small>
       <div class="effect" role="status">
         if @plan is some(plan) { <Effect plan={plan}/> }
       </div>
@@ -41,17 +46,17 @@ pub view ReleaseDialog(chosen: List<Code>, current: time.Date? = none, on.close)
 
 view Effect(plan: Plan) {
   if plan.opened > 0 {
-    <p class="alert warning">"{posts(plan.opened)} will open to visitors at once."</p>
+    <p class="alert warning">"{post_count(plan.opened)} will open to visitors at once."</p>
   }
   if plan.hidden > 0 {
-    <p class="alert warning">"{posts(plan.hidden)} that visitors can read now will be hidden."</p>
+    <p class="alert warning">
+      "{post_count(plan.hidden)} that visitors can read now will be hidden."
+    </p>
   }
   if plan.moved > 0 {
-    <p class="alert">"{posts(plan.moved)} will get a different public date."</p>
+    <p class="alert">"{post_count(plan.moved)} will get a different public date."</p>
   }
   if plan.opened + plan.hidden + plan.moved == 0 {
     <p class="alert">"No post's public date will change."</p>
   }
 }
-
-fn posts(count: Int) -> Text { count.with_noun("post", "posts") }

@@ -1,0 +1,65 @@
+// The form for a new topic or a reply.
+import drafts
+import editing { Draft }
+import time
+import ../../share/codes
+import ../../src/posts { NewPost }
+import ./forecast { ForecastPanel }
+import ./layout { Field }
+import ./tag_picker { TagPicker }
+
+// `parent_id` is none for a new topic. `on.posted` is given the new post's id.
+pub view Composer(parent_id: Text?, today: time.Date, on.posted: Text, on.cancel) {
+  var draft = Draft<NewPost>.blank()
+  live picked = @draft.picked.value() else []
+  live named = codes.mentioned_in("{@draft.title.text()}\n{@draft.text.text()}")
+  live outlook = Server.posts.forecast(parent_id, @named + @picked)
+
+  // Returns none if the author decides not to post.
+  fn send(post: NewPost) -> Text? {
+    shown = copy try @outlook
+    if not await forecast.is_agreed(shown, today) { return none }
+    await Server.posts.add(parent_id, shown.opening, post)
+  }
+
+  <form
+    class="card composer"
+    edits={edit @draft}
+    key={parent_id else ""}
+    on.submit={
+      id = (await send(form)) else return
+      form.reset()
+      await on.posted(id)
+    }
+  >
+    if parent_id is none {
+      <Field label="Title" value={edit @draft.title} required autofocus autocomplete="off"/>
+    }
+    <label>
+      if parent_id is none { "First post" } else { "Your reply" }
+      <textarea
+        value={edit @draft.text}
+        placeholder="Name a quake by its code, like S0173a, and it's tagged for you."
+        required
+        autofocus={parent_id is not none}
+      ></textarea>
+    </label>
+    <TagPicker label="Also about" picked={@picked} on.change={@draft.picked.set(value)}/>
+    <ForecastPanel forecast={@outlook} today={today}/>
+    <drafts.Autosave name="post {parent_id else ""}"/>
+    <footer>
+      <button
+        type="button"
+        on.click={
+          form.reset()
+          on.cancel()
+        }
+      >
+        "Cancel"
+      </button>
+      <button class="primary" disabled={@outlook is none}>
+        if @outlook?.opening.has_come(today) == true { "Post publicly" } else { "Post to the team" }
+      </button>
+    </footer>
+  </form>
+}

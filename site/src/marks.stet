@@ -1,0 +1,36 @@
+// The small marks that say whether a post or a quake is public, and if not, when it will be.
+import icons { Icon }
+import locale
+import time
+import ../../share/opening { Opening }
+import ../../src/quakes { Tag }
+
+pub fn is_released(tag: Tag, today: time.Date) -> Bool {
+  opening.of_release(tag.release).has_come(today)
+}
+
+pub fn post_count(count: Int) -> Text { count.with_noun("post", "posts") }
+
+pub view OpeningBadge(opens: Opening, today: time.Date) {
+  if opens.has_come(today) {
+    <span class="badge success opening"><Icon name={icons.globe}/>"Public"</span>
+  } else {
+    <span class="badge warning opening">
+      <Icon name={icons.lock}/>
+      if opens is :on(day) { "Opens {locale.date(day)}" } else { "Held, no date yet" }
+    </span>
+  }
+}
+
+pub view QuakeChip(tag: Tag, today: time.Date) {
+  live is_held = not is_released(tag, today)
+
+  <a class="badge quake-chip" class.warning={@is_held} href="/quakes/{tag.code}">
+    <span class="quake-code">{tag.code}</span>
+    if @is_held {
+      <small>
+        if tag.release is some(day) { " · {locale.date(day)}" } else { " · no date" }
+      </small>
+    }
+  </a>
+}

@@ -1,0 +1,137 @@
+// Reading a topic and replying to it, through the page.
+import test_tabs { BrowserTab, css, open_tab }
+import server/scenarios { anonymous, becomes_true, wait }
+import ./account { joined, signed_in }
+import ./main { play }
+import ./posts { reply, start_topic, texts_in }
+import ./releases { add_dated_quake, set_date, staggered_topic }
+
+pub fn forecast_in(tab: BrowserTab) -> List<Text> { tab.texts(css(".forecast p")) }
+
+test "the team sees every post's date, and what it waits for" with scenarios, test_tabs {
+  play(() => {
+    ann = joined("ann")
+    tab = ann.open_tab("/topics/{staggered_topic(signed_in("admin"), ann)}")
+    expect tab.is_visible("6 posts, 4 held back")
+    expect tab.texts(css(".post-text")) == ["top", "second", "third", "early", "untagged", "beside"]
+
+    (second, third) = ("Opens Mar 2, 2027", "Opens Mar 3, 2027")
+    expect tab.texts(css(".opening")) == ["Public", second, third, third, second, "Public"]
+    expect tab.texts(css(".from-above")) == [
+      "Waits for S0002a, from above",
+      "Waits for S0002a and S0003a, from above",
+      "Waits for S0002a, from above",
+    ]
+  })
+}
+
+test "a visitor's page has only what's public, and gains the rest when it opens"
+    with scenarios, test_tabs {
+  play(() => {
+    (admin, bo) = (signed_in("admin"), joined("bolivar"))
+    topic = staggered_topic(admin, admin)
+    _ = reply(bo, topic, "A secret about S0003a")
+    tab = open_tab("/topics/{topic}")
+    expect tab.texts(css(".post-text")) == ["top", "beside"] and tab.is_visible("2 posts")
+    expect not tab.is_visible("Reply to Admin")
+    expect not tab.received_text().contains(each("bolivar", "A secret", "S0003a"))
+
+    set_date(admin, "S0003a", "2027-03-01")
+    wait(61s)
+    expect tab.texts(css(".post-text")) == ["top", "beside", "A secret about S0003a"]
+  })
+}
+
+test "a scientist sees a reply's date change as they write it" with scenarios, test_tabs {
+  play(() => {
+    (admin, ann) = (signed_in("admin"), joined("ann"))
+    add_dated_quake(admin, "S0001a", "2027-03-04")
+    add_dated_quake(admin, "S0002a", "2027-06-01")
+    topic = start_topic(admin, "S0001a", "top")
+    tab = ann.open_tab("/topics/{topic}")
+    tab.click("Reply to Admin")
+    expect forecast_in(tab)
+      == ["Opens to visitors on Mar 4, 2027, in 3 days", "It waits for S0001a (from a post above)."]
+
+    tab.type("Your reply", "Like s0009z")
+    expect forecast_in(tab) == ["Held for the team, with no date yet", "It waits for S0009z."]
+
+    tab.type("Your reply", "Like the deep one")
+    tab.type("Also about", "S0002")
+    tab.click("S0002a Near Cerberus")
+    expect forecast_in(tab)
+      == ["Opens to visitors on Jun 1, 2027, in 3 months", "It waits for S0002a."]
+
+    tab.click("Post to the team")
+    expect tab.texts(css(".opening")) == ["Opens Mar 4, 2027", "Opens Jun 1, 2027"]
+    expect not tab.is_visible("Your reply")
+  })
+}
+
+test "a topic that would be public at once is posted only when its author agrees"
+    with scenarios, test_tabs {
+  play(() => {
+    tab = joined("ann").open_tab("/new")
+    tab.type("Title", "Welcome")
+    tab.type("First post", "Hello, all")
+    expect forecast_in(tab) == ["Public at once", "No quake is tagged here or in a post above."]
+    tab.click("Post publicly")
+    tab.click("Go back")
+    expect tab.address() == "/new" and tab.value("First post") == "Hello, all"
+
+    tab.click("Post publicly")
+    tab.click("Make it public")
+    expect open_tab(tab.address()).texts(css(".post-text")) == ["Hello, all"]
+  })
+}
+
+test "a reply isn't posted if its quake is released while it's on its way"
+    with scenarios, test_tabs {
+  play(() => {
+    admin = signed_in("admin")
+    add_dated_quake(admin, "S0001a", "2027-06-01")
+    topic = start_topic(admin, "S0001a", "top")
+    tab = joined("ann").open_tab("/topics/{topic}")
+    tab.click("Reply to Admin")
+    tab.type("Your reply", "A wild guess")
+    tab.set_network(:late_request(2s))
+    tab.click("Post to the team")
+    set_date(admin, "S0001a", "2027-03-01")
+
+    expect becomes_true(20s, () => tab.has_text(css("form"), "has just changed"))
+    expect tab.value("Your reply") == "A wild guess" and tab.is_visible("Post publicly")
+    expect texts_in(anonymous(), topic) == ["top"]
+  })
+}
+
+test "a reply is posted once, whatever the network does, and others see it come"
+    with scenarios, test_tabs {
+  play(() => {
+    admin = signed_in("admin")
+    address = "/topics/{start_topic(admin, "S0001a", "top")}"
+    (watcher, tab) = (admin.open_tab(address), joined("ann").open_tab(address))
+    tab.click("Reply to Admin")
+    tab.type("Your reply", "once")
+    tab.set_network(each(:lost_request(1), :lost_reply(1), :repeat(5s)))
+    tab.click("Post to the team")
+    wait(45s)
+    expect watcher.texts(css(".post-text")) == ["top", "once"]
+  })
+}
+
+test "a draft keeps its picked quakes through a reload" with scenarios, test_tabs {
+  play(() => {
+    tab = joined("ann").open_tab("/new")
+    tab.type("Title", "Last night's big one")
+    tab.type("Also about", "s1300a")
+    tab.click("S1300a (not in the catalog yet)")
+    wait(5s)
+    tab.reload()
+    expect tab.value("Title") == "Last night's big one"
+    expect forecast_in(tab) == ["Held for the team, with no date yet", "It waits for S1300a."]
+  })
+}
+
+test "a visitor who asks to start a topic is asked to sign in" with scenarios, test_tabs {
+  play(() => { expect open_tab("/new").is_visible("Sign in") })
+}
