@@ -33,6 +33,26 @@ fieldset[name=code] { display: contents }
 a.badge { text-decoration: none }
 .quake-chip small { font: inherit; font-weight: 400 }
 
+/* The front page */
+.welcome { display: grid; gap: .5rem; padding-top: 1rem }
+.welcome h1 { max-width: 20em; font-size: clamp(1.75rem, 4vw, 2.75rem); line-height: 1.15 }
+.welcome p { max-width: 42rem; margin: 0; font-size: 1.0625rem; color: var(--muted-foreground) }
+.trace { width: 100%; height: 4.5rem; fill: none; stroke: var(--primary-text); stroke-width: 1.25 }
+.trace polyline { vector-effect: non-scaling-stroke; stroke-linejoin: round }
+.with-aside { display: grid; grid-template-columns: minmax(0, 1fr) 17rem; gap: 2.5rem; align-items: start }
+.with-aside > aside { display: grid; gap: 1rem }
+.with-aside > aside h2 { font-size: 1.125rem }
+.release-day { display: grid; gap: .375rem }
+.search { flex: 1 1 14rem; width: auto }
+.topics { margin: 0; padding: 0; list-style: none }
+.topic { display: flex; gap: .5rem 1.5rem; padding-block: 1rem; border-top: 1px solid var(--border) }
+.topic-main { flex: 1; display: grid; gap: .3125rem; min-width: 0 }
+.topic h3 { font-size: 1.125rem; overflow-wrap: anywhere }
+.topic h3 a { color: inherit; text-decoration: none }
+.topic h3 a:hover { color: var(--primary-text); text-decoration: underline }
+.excerpt { margin: 0; overflow: hidden; white-space: nowrap; text-overflow: ellipsis; color: var(--muted-foreground) }
+.topic-state { display: flex; flex-direction: column; align-items: end; gap: .375rem; white-space: nowrap }
+
 /* A thread */
 .reading { width: 100%; max-width: 52rem; margin-inline: auto }
 .reading h1 { overflow-wrap: anywhere }
@@ -64,7 +84,13 @@ a.badge { text-decoration: none }
 .forecast > div { display: grid; gap: .25rem; align-content: start }
 .forecast p { margin: 0 }
 
+@media (max-width: 56rem) {
+  .with-aside { grid-template-columns: minmax(0, 1fr) }
+}
+
 @media (max-width: 40rem) {
+  .topic { flex-direction: column }
+  .topic-state { flex-direction: row; align-items: center }
   .thread { --step: .5rem }
   .post { padding: .75rem }
 }

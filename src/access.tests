@@ -17,6 +17,7 @@ test "each route keeps users apart" with scenarios {
     :shared("/_calls/posts/forecast"),
     :shared("/_calls/posts/add"),
     :shared("/_calls/threads/*"),
+    :shared("/_calls/topics/*"),
   ])
 }
 

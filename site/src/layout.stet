@@ -55,6 +55,10 @@ view TopBar(me: Me) {
   <header>
     <a class="brand" href="/"><Icon name={icons.activity}/>"Open When the Data Is"</a>
     <nav>
+      <a href="/" aria-current={if @section is "" | "topics" | "new" { "page" }}>
+        <Icon name={icons.messages_square}/>
+        "Discussions"
+      </a>
       <a href="/quakes" aria-current={if @section == "quakes" { "page" }}>
         <Icon name={icons.radar}/>
         "Quakes"

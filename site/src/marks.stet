@@ -11,6 +11,10 @@ pub fn is_released(tag: Tag, today: time.Date) -> Bool {
 
 pub fn post_count(count: Int) -> Text { count.with_noun("post", "posts") }
 
+pub fn tally(posts: Int, held: Int) -> Text {
+  if held == 0 { post_count(posts) } else { "{post_count(posts)}, {held} held back" }
+}
+
 pub view OpeningBadge(opens: Opening, today: time.Date) {
   if opens.has_come(today) {
     <span class="badge success opening"><Icon name={icons.globe}/>"Public"</span>

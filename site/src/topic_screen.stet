@@ -17,10 +17,7 @@ view TopicScreen(id: Text) at "/topics/{id}" in Shell {
     <a class="back" href="/"><Icon name={icons.arrow_left}/>"All discussions"</a>
     <hgroup>
       <h1>{@thread.title}</h1>
-      <p>
-        {marks.post_count(@thread.posts.size)}
-        if @held > 0 { ", {@held} held back" }
-      </p>
+      <p>{marks.tally(@thread.posts.size, @held)}</p>
     </hgroup>
     <ol class="thread">
       for post in @thread.posts {

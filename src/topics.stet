@@ -1,0 +1,131 @@
+// The list of topics. Its counts, its order and its search all start from the posts that the viewer
+// may read, so none of them can give a hidden post away.
+import text_search
+import server/backend { Now, User }
+import ../share/codes { Code }
+import ../share/opening { Opening }
+import ./account
+import ./quakes { Tag }
+import ./state { Readable, State, Viewer }
+import ./threads { writing_of }
+
+const page_size = 20
+const excerpt_bytes = 240
+
+// A topic is on a shelf if any of its posts is public, held back or the viewer's own.
+pub type Shelf = everything | public | held | mine
+
+// `quake` keeps the topics that have a post with that tag.
+pub data Search { words: Text = "", shelf: Shelf = :everything, quake: Code? = none, page: Int = 1 }
+
+// The last thing that happened in a topic. For a visitor, that may be a release.
+pub type News = posted(author: Text) | opened
+
+// `opening` is the first post's, and `tags` has those of all the posts.
+pub data ListedTopic {
+  key id: Text,
+  title: Text,
+  excerpt: Text,
+  author: Text,
+  opening: Opening,
+  tags: List<Tag>,
+  post_count: Int,
+  held_count: Int,
+  news: News,
+  news_at: Moment,
+}
+
+pub data TopicPage { topics: List<ListedTopic>, page: Size, page_count: Size }
+
+// The topic with the latest news comes first. A page that's out of range gives the nearest one.
+export query list(user: User?, db: State, now: Now, search: Search) -> TopicPage by anyone {
+  viewer = Viewer(user, now)
+  var found = by_topic(db.all_posts(viewer))
+  found.retain(
+    posts => is_on_shelf(viewer, posts, search) and has_words(db, viewer, posts, search.words)
+  )
+  found.sort_by(posts => recency(viewer, newest(viewer, posts)))
+  found.reverse()
+
+  page_count = max(1, found.size.ceil_div(page_size))
+  page = search.page.clamp(1, page_count)
+  on_page = found[(page - 1) * page_size..min(page * page_size, found.size)]
+  TopicPage { topics: on_page.map(posts => listed(db, viewer, posts)), page, page_count }
+}
+
+fn by_topic(take posts: List<Readable>) -> List<List<Readable>> {
+  var groups = Map<Text, List<Readable>>()
+  for found in take posts {
+    groups.get_or_insert(copy found.post.topic_id, []).push(found)
+  }
+
+  groups.values()
+}
+
+fn is_on_shelf(viewer: Viewer, posts: [Readable], search: Search) -> Bool {
+  if search.quake is some(code) and not posts.any(it => it.post.tags.has(code)) { return false }
+
+  match search.shelf {
+    :everything => true
+    :public => posts.any(it => it.opening.has_come(viewer.today))
+    :held => posts.any(it => not it.opening.has_come(viewer.today))
+    :mine => posts.any(it => it.post.author_id == viewer.user_id)
+  }
+}
+
+// Each word has to be somewhere in the topic: in a title, a text, a tag or an author's name.
+fn has_words(db: State, viewer: Viewer, posts: [Readable], words: Str) -> Bool {
+  if words.is_blank() { return true }
+
+  var haystack = ""
+  for found in posts {
+    writing = writing_of(db, viewer, found)
+    author = account.name_of(db, found.post.author_id)
+    haystack.add("{writing.title else ""} {writing.text} {author} {found.post.tags.join(" ")} ")
+  }
+
+  folded = text_search.fold(haystack)
+  text_search.fold(words).words().list().all(word => folded.contains(word))
+}
+
+// A post is news to the team when it's written, and to a visitor when it opens.
+fn appeared_at(viewer: Viewer, found: Readable) -> Moment {
+  if not viewer.is_team and found.opening is :on(day) {
+    max(found.post.posted_at, day.start_of_day())
+  } else {
+    found.post.posted_at
+  }
+}
+
+fn recency(viewer: Viewer, found: Readable) -> (Moment, Moment) {
+  (appeared_at(viewer, found), found.post.posted_at)
+}
+
+fn newest(viewer: Viewer, posts: [Readable]) -> read Readable {
+  from posts
+
+  posts.max_by(it => recency(viewer, it)) else panic("a topic has a post")
+}
+
+fn listed(db: State, viewer: Viewer, posts: [Readable]) -> ListedTopic {
+  first = posts.first_where(it => it.post.parent_id is none)
+    else panic("a reply can only be read if the post above it can")
+  (writing, latest) = (writing_of(db, viewer, first), newest(viewer, posts))
+  news_at = appeared_at(viewer, latest)
+  ListedTopic {
+    id: first.id,
+    title: writing.title else panic("a topic has a title"),
+    excerpt: writing.text.first_bytes(excerpt_bytes),
+    author: account.name_of(db, first.post.author_id),
+    opening: first.opening,
+    tags: quakes.tags(db, viewer, codes.distinct(posts.flat_map(it => it.post.tags))),
+    post_count: posts.size,
+    held_count: posts.count(it => not it.opening.has_come(viewer.today)),
+    news: if news_at > latest.post.posted_at {
+      :opened
+    } else {
+      :posted(account.name_of(db, latest.post.author_id))
+    },
+    news_at,
+  }
+}
