@@ -4,6 +4,7 @@
 @palette { color: #b5451b; gray: warm }
 
 :root {
+  --font-size: .9375rem;
   --font-heading: "Iowan Old Style", Charter, "Bitstream Charter", Georgia, serif;
   --font-code: ui-monospace, "SF Mono", Menlo, Consolas, "DejaVu Sans Mono", monospace;
 }
@@ -25,29 +26,31 @@ fieldset[name=code] { display: contents }
 :root {
   --open: light-dark(#2f7d4f, #6cc48f);
   --held: light-dark(#c98a12, #e2b04a);
-  --held-wash: color-mix(in oklab, var(--held) 9%, var(--card));
+  --held-wash: color-mix(in oklab, var(--held) 7%, var(--card));
 }
 
 .chips { display: flex; flex-wrap: wrap; align-items: center; gap: .375rem }
 .quake-code { font-family: var(--font-code); font-size: .92em }
 a.badge { text-decoration: none }
+.quake-chip { align-items: baseline }
 .quake-chip small { font: inherit; font-weight: 400 }
+.badge.warning { box-shadow: inset 0 0 0 1px color-mix(in oklab, var(--held) 40%, transparent) }
 
 /* The front page */
 .welcome { display: grid; gap: .5rem; padding-top: 1rem }
-.welcome h1 { max-width: 20em; font-size: clamp(1.75rem, 4vw, 2.75rem); line-height: 1.15 }
+.welcome h1 { max-width: 20em; margin: 0; font-size: clamp(1.75rem, 4vw, 2.75rem); line-height: 1.15 }
 .welcome p { max-width: 42rem; margin: 0; font-size: 1.0625rem; color: var(--muted-foreground) }
 .trace { width: 100%; height: 4.5rem; fill: none; stroke: var(--primary-text); stroke-width: 1.25 }
 .trace polyline { vector-effect: non-scaling-stroke; stroke-linejoin: round }
 .with-aside { display: grid; grid-template-columns: minmax(0, 1fr) 17rem; gap: 2.5rem; align-items: start }
 .with-aside > aside { display: grid; gap: 1rem }
-.with-aside > aside h2 { font-size: 1.125rem }
+.with-aside > aside h2 { margin: 0; font-size: 1.125rem }
 .release-day { display: grid; gap: .375rem }
 .search { flex: 1 1 14rem; width: auto }
 .topics { margin: 0; padding: 0; list-style: none }
 .topic { display: flex; gap: .5rem 1.5rem; padding-block: 1rem; border-top: 1px solid var(--border) }
 .topic-main { flex: 1; display: grid; gap: .3125rem; min-width: 0 }
-.topic h3 { font-size: 1.125rem; overflow-wrap: anywhere }
+.topic h3 { margin: 0; font-size: 1.125rem; overflow-wrap: anywhere }
 .topic h3 a { color: inherit; text-decoration: none }
 .topic h3 a:hover { color: var(--primary-text); text-decoration: underline }
 .excerpt { margin: 0; overflow: hidden; white-space: nowrap; text-overflow: ellipsis; color: var(--muted-foreground) }
@@ -66,9 +69,9 @@ a.badge { text-decoration: none }
 }
 .post.held { border-inline-start-color: var(--held); background: var(--held-wash) }
 .post:target { outline: 2px solid var(--primary) }
-.post > header, .post > footer { display: flex; flex-wrap: wrap; align-items: center; gap: .25rem .5rem }
+.post > header, .post > footer { display: flex; flex-wrap: wrap; align-items: center; gap: .25rem .5rem; margin: 0 }
 .post > header a { color: inherit }
-.post-text { margin: 0; line-height: 1.6; white-space: pre-wrap; overflow-wrap: anywhere }
+.post-text { max-width: none; margin: 0; font-size: 1rem; line-height: 1.6; white-space: pre-wrap; overflow-wrap: anywhere }
 .post-actions { display: flex; margin-inline: auto -.5rem }
 
 /* Writing */

@@ -4,7 +4,7 @@ pub view Welcome() {
   <div class="welcome">
     <h1>"Listen in as we work out what shakes another world"</h1>
     <p>
-      "These are our team's own conversations, as we wrote them at the time. Each opens to everyone on the day that the data it discusses is released."
+      "These are our team's own working conversations. Each opens to everyone on the day that the data it discusses is released."
     </p>
     <svg
       class="trace"
