@@ -74,6 +74,19 @@ a.badge { text-decoration: none }
 .post-text { max-width: none; margin: 0; font-size: 1rem; line-height: 1.6; white-space: pre-wrap; overflow-wrap: anywhere }
 .post-actions { display: flex; margin-inline: auto -.5rem }
 
+/* What's held back */
+.bar { display: flex; align-items: center; gap: .625rem; min-width: 11rem }
+.bar-figure { min-width: 2ch; font-weight: 600; text-align: end; font-variant-numeric: tabular-nums }
+.bar-track { flex: 1; display: flex; height: .75rem; overflow: hidden; border-radius: 3px; background: var(--muted) }
+.bar-solid { background: var(--held) }
+.bar-hatched { background: repeating-linear-gradient(135deg, var(--held) 0 2px, transparent 2px 5px) }
+.bar-open { background: var(--open) }
+.bar-new { background: color-mix(in oklab, var(--open) 45%, transparent) }
+.swatch { display: inline-block; width: .75rem; height: .75rem; margin-inline: .25rem .375rem; border-radius: 2px; vertical-align: -1px }
+.timeline { display: grid; grid-template-columns: auto minmax(5rem, 1fr) auto; gap: .625rem 1rem; margin: 0; padding: 0 }
+.timeline > li { display: grid; grid-column: 1 / -1; grid-template-columns: subgrid; align-items: center }
+.effect { display: grid; gap: .5rem; min-height: 3rem }
+
 /* Writing */
 .composer textarea { min-height: 7rem }
 .tag-picker { display: grid; gap: .375rem }

@@ -3,6 +3,7 @@ import calls { CallError }
 import site
 import ./layout { Shell }
 import ./account_screen
+import ./holds_screen
 import ./home_screen
 import ./new_topic_screen
 import ./people_screen

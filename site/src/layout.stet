@@ -64,6 +64,10 @@ view TopBar(me: Me) {
         "Quakes"
       </a>
       if me.is_manager {
+        <a href="/releases" aria-current={if @section == "releases" { "page" }}>
+          <Icon name={icons.hourglass}/>
+          "Releases"
+        </a>
         <a href="/people" aria-current={if @section == "people" { "page" }}>
           <Icon name={icons.users}/>
           "People"

@@ -4,7 +4,7 @@ import widgets/dialog
 import ../../src/quakes { Details }
 import ./layout { Field }
 
-pub view NewQuakeDialog(on.close) {
+pub view NewQuakeDialog(suggested: Str = "", on.close) {
   var draft = Draft<Details>.blank()
 
   action add(details: Details, code: Text) {
@@ -17,7 +17,15 @@ pub view NewQuakeDialog(on.close) {
   <dialog.Dialog aria-label="Add a quake" on.close={on.close()}>
     <form edits={edit @draft} key={1} on.submit={add(form)}>
       <h2>"Add a quake"</h2>
-      <Field label="Code" name="code" placeholder="S0173a" required autofocus autocomplete="off"/>
+      <Field
+        label="Code"
+        name="code"
+        value={suggested}
+        placeholder="S0173a"
+        required
+        autofocus
+        autocomplete="off"
+      />
       <DetailsFields details={edit @draft}/>
       <p class="muted">"It stays private to the team until you give it a release date."</p>
       <footer>

@@ -1,0 +1,75 @@
+// How much discussion each unreleased quake is holding back.
+import fields
+import time
+import server/backend { Now, Staff, User }
+import ../share/codes { Code }
+import ../share/opening { Opening }
+import ./state { Readable, State, Viewer }
+
+// `posts` counts those that wait for the quake. `tagged` of them have it as a tag of their own, and
+// `alone` of them wait for nothing else. `summary` is none if it isn't in the catalog yet.
+pub data Hold {
+  key code: Code,
+  summary: Text?,
+  release: time.Date?,
+  posts: Int,
+  tagged: Int,
+  alone: Int,
+  topics: Int,
+}
+
+pub Hold is fields.Fields
+
+// The posts that open together.
+pub data Wave { opening: Opening, posts: Int }
+
+// A post may wait for several quakes, so the holds can add up to more than `held`. The waves don't.
+pub data Overview { public: Int, held: Int, holds: List<Hold>, waves: List<Wave> }
+
+export query overview(staff: Staff, db: State, now: Now) -> Overview {
+  viewer = Viewer(User.of_staff(staff), now)
+  var held = db.all_posts(viewer)
+  total = held.size
+  held.retain(found => not found.opening.has_come(viewer.today))
+
+  unreleased = unreleased_codes(db, viewer, held)
+  Overview {
+    public: total - held.size,
+    held: held.size,
+    holds: unreleased.map(code => hold_of(db, viewer, code, held)),
+    waves: waves_of(held),
+  }
+}
+
+// This includes a quake that posts name but the catalog lacks, since that holds them back too.
+fn unreleased_codes(db: State, viewer: Viewer, held: [Readable]) -> List<Code> {
+  known = db.catalog(viewer).map(entry => copy entry.0) + held.flat_map(found => found.post.tags)
+  codes.distinct(known).filter(code => not is_released(db, viewer, code))
+}
+
+fn is_released(db: State, viewer: Viewer, code: Code) -> Bool {
+  opening.of_release(db.quake(viewer, code)?.release).has_come(viewer.today)
+}
+
+fn hold_of(db: State, viewer: Viewer, code: Code, held: [Readable]) -> Hold {
+  (quake, waiting) = (db.quake(viewer, code), held.filter(found => found.waits_for.has(code)))
+  Hold {
+    code,
+    summary: quake?.details.summary,
+    release: quake?.release,
+    posts: waiting.size,
+    tagged: waiting.count(found => found.post.tags.has(code)),
+    alone: waiting.count(found => {
+      found.waits_for.all(other => other == code or is_released(db, viewer, other))
+    }),
+    topics: Set.of(waiting.map(found => copy found.post.topic_id)).size,
+  }
+}
+
+fn waves_of(held: [Readable]) -> List<Wave> {
+  var counts = Map<Opening, Int>()
+  for found in held { counts.get_or_insert(found.opening, 0) += 1 }
+  counts
+    .map((opens, posts) => Wave { opening: opens, posts })
+    .sorted_by(wave => wave.opening.order())
+}
