@@ -46,6 +46,8 @@ a.badge { text-decoration: none }
 .with-aside > aside { display: grid; gap: 1rem }
 .with-aside > aside h2 { margin: 0; font-size: 1.125rem }
 .release-day { display: grid; gap: .375rem }
+.history { display: grid; gap: .75rem; margin: 0; padding: 0; list-style: none }
+.history small { display: block }
 .search { flex: 1 1 14rem; width: auto }
 .topics { margin: 0; padding: 0; list-style: none }
 .topic { display: flex; gap: .5rem 1.5rem; padding-block: 1rem; border-top: 1px solid var(--border) }

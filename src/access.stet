@@ -40,6 +40,11 @@ pub fn State.catalog(self, viewer: Viewer) -> List<(Code, Quake)> {
   @quakes.all().keys().filter_map(code => some((copy code, try @quake(viewer, code))))
 }
 
+// Only the team sees how a date has moved. The newest change comes first.
+pub fn State.date_history(self, viewer: Viewer, code: Code) -> List<DateChange> {
+  if viewer.is_team { @date_changes.all().under(code).reversed().values() } else { [] }
+}
+
 // ## Posts
 
 // A post that the viewer may read. `waits_for` has its own quakes and those of every post above it.

@@ -13,7 +13,7 @@ test "each route keeps users apart" with scenarios {
   access_test.run(play, set_up_users, [
     :shared("/_calls/account/join"),
     :shared("/_calls/reset/*"),
-    :shared("/_calls/quakes/list"),
+    :shared("/_calls/quakes/list /_calls/quakes/get"),
     :shared("/_calls/posts/forecast"),
     :shared("/_calls/posts/add"),
     :shared("/_calls/threads/*"),
@@ -53,7 +53,12 @@ fn set_up_users(name: Str) -> Customer {
   Customer {
     people: [user],
     staff: [copy admin, copy clerk],  // They may see every user's data.
-    staff_only: ["/_calls/people/*", "/_calls/quakes/add", "/_calls/releases/*", "/_calls/holds/*"],
+    staff_only: [
+      "/_calls/people/*",
+      "/_calls/quakes/* except /_calls/quakes/list /_calls/quakes/get",
+      "/_calls/releases/*",
+      "/_calls/holds/*",
+    ],
     refused: [(signed_out, "/_calls/account/my_name"), (clerk, only_for_admins)],
     leavers: [(leaver, admin.new_call(Server.people.set_disabled(leaver_id, true)))],
   }

@@ -22,6 +22,24 @@ pub fn State.add_quake(edit self, tx: Tx, code: Code, details: Details) {
   @quakes.insert(code, Quake { details })
 }
 
+pub fn State.amend_quake(edit self, tx: Tx, code: Code, change: Edit<Details>) -> Details {
+  check_keeps_catalog(tx)
+  quake = @quakes.get(code) else fail not_in_catalog(code)
+  details = change.over(quake.details)
+  @quakes.put(code, Quake { ..quake, details })
+  details
+}
+
+// Only a quake with no date can go, so removing one never changes when a post opens.
+pub fn State.remove_quake(edit self, tx: Tx, code: Code) {
+  check_keeps_catalog(tx)
+  if @release_of(code) is not none {
+    fail calls.invalid("{code} has a release date. To remove the quake, first take that away.")
+  }
+
+  @quakes.remove(code)
+}
+
 // `to` is none to take the date away, which holds the quake's posts back until it has another.
 pub fn State.set_release(edit self, tx: Tx, code: Code, to: time.Date?) {
   check_keeps_catalog(tx)
@@ -33,9 +51,7 @@ pub fn State.set_release(edit self, tx: Tx, code: Code, to: time.Date?) {
   @quakes.put(code, Quake { ..quake, release: to })
 }
 
-pub fn not_in_catalog(code: Code) -> calls.CallError {
-  calls.invalid("{code} isn't in the catalog.")
-}
+fn not_in_catalog(code: Code) -> calls.CallError { calls.invalid("{code} isn't in the catalog.") }
 
 // ## Posts
 

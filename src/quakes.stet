@@ -1,9 +1,10 @@
 // The catalog of quakes.
-import calls
+import calls { Edit }
 import fields
 import time
 import server/backend { Now, Staff, Tx, User }
 import ../share/codes { Code }
+import ./account
 import ./state { State, Viewer }
 
 pub type Details = state.Details
@@ -24,9 +25,46 @@ export query list(user: User?, db: State, now: Now) -> List<ListedQuake> by anyo
     .map(((code, quake)) => ListedQuake { code, details: quake.details, release: quake.release })
 }
 
+pub data ShownChange { from: time.Date?, to: time.Date?, manager: Text, made_at: Moment }
+
+// `details` is none for a quake that isn't in the catalog, which the team may be discussing
+// already.
+pub data QuakePage { details: Details?, release: time.Date?, history: List<ShownChange> }
+
+export query get(user: User?, db: State, now: Now, code: Code) -> QuakePage by anyone {
+  viewer = Viewer(user, now)
+  quake = db.quake(viewer, code)
+  if quake is none and not viewer.is_team {
+    fail calls.not_found("No released quake has that code.")
+  }
+
+  history = db.date_history(viewer, code).map(change => ShownChange {
+    from: change.from,
+    to: change.to,
+    manager: account.name_of(db, change.manager_id),
+    made_at: change.made_at,
+  })
+
+  QuakePage { details: quake?.details, release: quake?.release, history }
+}
+
 export mutation add(_: Staff, edit db: State, edit tx: Tx, code: Text, details: Details) {
   parsed =
     codes.parse(code) else fail calls.invalid("Write a quake's code like S0173a.", field: "code")
 
   db.add_quake(tx, parsed, details)
+}
+
+export mutation amend(
+  _: Staff,
+  edit db: State,
+  edit tx: Tx,
+  code: Code,
+  change: Edit<Details>,
+) -> Details {
+  db.amend_quake(tx, code, change)
+}
+
+export mutation remove(_: Staff, edit db: State, edit tx: Tx, code: Code) {
+  db.remove_quake(tx, code)
 }

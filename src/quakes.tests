@@ -2,6 +2,9 @@ import test_tabs { css, open_tab }
 import server/scenarios { TestClient, anonymous }
 import ./account { joined, signed_in }
 import ./main { play }
+import ./people { invited }
+import ./posts { start_topic }
+import ./releases { add_dated_quake, set_date, staggered_topic }
 
 pub fn day(text: Str) -> time.Date { time.Date.parse(text) else panic("not a date: {text}") }
 
@@ -48,5 +51,71 @@ test "neither a scientist nor a visitor can add a quake" with scenarios, test_ta
     expect not ann.open_tab("/quakes").is_visible("Add a quake")
     expect add_quake(ann, "S1222a") fails e and e.kind is :forbidden
     expect add_quake(anonymous(), "S1222a") fails e and e.kind is :signed_out
+  })
+}
+
+test "a quake's screen has its topics, and for the team, how its date has moved"
+    with scenarios, test_tabs {
+  play(() => {
+    (admin, (mia, _)) = (signed_in("admin"), invited("mia", :manager))
+    _ = staggered_topic(admin, admin)
+    _ = start_topic(admin, "Core", "S0001a and S0002a")
+    _ = start_topic(admin, "Wind", "Gusts")
+    for date in ["", "2027-02-15", "2027-02-15"] { set_date(mia, "S0001a", date) }
+
+    team = joined("ann").open_tab("/quakes/S0001a")
+    expect team.texts(css(".stats dd")) == ["Dec 1, 2026", "3.1", "Feb 15, 2027"]
+    expect team.texts(css(".topic h3")) == ["Core", "Crust"]
+    expect team.texts(css(".history span"))
+      == ["Set to Feb 15, 2027", "Feb 1, 2027 taken away", "Set to Feb 1, 2027"]
+    expect team.texts(css(".history small")) == ["mia, now", "mia, now", "Admin, now"]
+    expect not team.is_visible("Edit") and not team.is_visible("Set date")
+
+    expect open_tab("/quakes/S0001a").texts(css(".topic h3")) == ["Crust"]
+    expect anonymous().send(Server.quakes.get("S0001a")).history.is_empty()
+  })
+}
+
+test "to a visitor, an unreleased quake is the same as an unknown one" with scenarios, test_tabs {
+  play(() => {
+    add_dated_quake(signed_in("admin"), "S0002a", "2027-03-02")
+    tab = open_tab(each("/quakes/S0002a", "/quakes/S0009z"))
+    expect tab.texts(css("h1")) == ["No released quake has that code."]
+  })
+}
+
+test "a manager corrects a quake without touching its date" with scenarios, test_tabs {
+  play(() => {
+    admin = signed_in("admin")
+    add_dated_quake(admin, "S0002a", "2027-03-02")
+    tab = admin.open_tab("/quakes/S0002a")
+    tab.click("Edit")
+    tab.type("Magnitude", "31")
+    tab.click("Save")
+    expect tab.is_visible("Enter a magnitude from -5 to 12, like 3.7.")
+    tab.type("Magnitude", "")
+    tab.click("Save")
+    expect tab.texts(css(".stats dd")) == ["Dec 1, 2026", "Unknown", "Mar 2, 2027"]
+  })
+}
+
+test "a quake is removed only by a manager, and only while it has no date"
+    with scenarios, test_tabs {
+  play(() => {
+    (admin, ann) = (signed_in("admin"), joined("ann"))
+    add_dated_quake(admin, "S0002a", "2027-03-02")
+    expect admin.send(Server.quakes.remove("S0002a")) fails e
+      and e.message.contains("has a release date")
+    set_date(admin, "S0002a", "")
+
+    details = copy ann.send(Server.quakes.list())[0].details
+    expect ann.send(Server.quakes.amend("S0002a", Edit.of(details, details))) fails e
+      and e.kind is :forbidden
+    expect ann.send(Server.quakes.remove("S0002a")) fails e and e.kind is :forbidden
+
+    tab = admin.open_tab("/quakes/S0002a")
+    tab.click("Remove")
+    tab.click("Remove it")
+    expect tab.is_visible("Add to catalog") and ann.send(Server.quakes.list()).is_empty()
   })
 }

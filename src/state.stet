@@ -9,7 +9,7 @@ part chain
 part changes
 part rules
 
-import calls
+import calls { Edit }
 import time
 import server/backend { User }
 import server/members

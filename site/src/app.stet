@@ -7,6 +7,7 @@ import ./holds_screen
 import ./home_screen
 import ./new_topic_screen
 import ./people_screen
+import ./quake_screen
 import ./quakes_screen
 import ./reset_screens
 import ./sign_in { SignInForm }

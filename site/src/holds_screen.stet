@@ -68,7 +68,7 @@ view HoldsTable(holds: List<Hold>) {
     view cell(hold, field) {
       match field {
         "code" => <QuakeName code={hold.code} summary={hold.summary else "Not in the catalog yet"}/>
-        "release" => if hold.release is some(day) { "{locale.date(day)}" } else { "No date yet" }
+        "release" => "{marks.date_text(hold.release)}"
         "posts" => <HeldBar hold={hold} most={@most}/>
         "actions" => {
           verb = if hold.summary is none { "Add to catalog" } else { "Set date" }

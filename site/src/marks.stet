@@ -26,6 +26,20 @@ pub view OpeningBadge(opens: Opening, today: time.Date) {
   }
 }
 
+pub fn date_text(release: time.Date?) -> Text {
+  release.map(day => locale.date(day)) else "No date yet"
+}
+
+// A quake's date. It's amber until the day comes.
+pub view ReleaseBadge(release: time.Date?, today: time.Date) {
+  live has_come = opening.of_release(release).has_come(today)
+
+  <span class="badge" class.success={@has_come} class.warning={not @has_come}>
+    <Icon name={if @has_come { icons.globe } else { icons.lock }}/>
+    {date_text(release)}
+  </span>
+}
+
 pub view QuakeChip(tag: Tag, today: time.Date) {
   live is_held = not is_released(tag, today)
 

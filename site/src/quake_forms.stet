@@ -1,6 +1,7 @@
 // The data manager's forms for a quake's entry in the catalog.
 import editing { Draft }
 import widgets/dialog
+import ../../share/codes { Code }
 import ../../src/quakes { Details }
 import ./layout { Field }
 
@@ -31,6 +32,28 @@ pub view NewQuakeDialog(suggested: Str = "", on.close) {
       <footer>
         <button type="button" on.click={on.close()}>"Cancel"</button>
         <button class="primary">"Add to the catalog"</button>
+      </footer>
+    </form>
+  </dialog.Dialog>
+}
+
+pub view EditQuakeDialog(code: Code, details: Details, on.close) {
+  var draft = Draft.of(details)
+
+  <dialog.Dialog aria-label="Edit {code}" on.close={on.close()}>
+    <form
+      edits={edit @draft}
+      key={code}
+      on.submit={
+        await Server.quakes.amend(code, form)
+        await on.close()
+      }
+    >
+      <h2>"Edit {code}"</h2>
+      <DetailsFields details={edit @draft}/>
+      <footer>
+        <button type="button" on.click={on.close()}>"Cancel"</button>
+        <button class="primary">"Save"</button>
       </footer>
     </form>
   </dialog.Dialog>

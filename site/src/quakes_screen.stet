@@ -6,6 +6,7 @@ import ../../share/codes { Code }
 import ../../src/account
 import ../../src/quakes
 import ./layout { Shell }
+import ./marks { ReleaseBadge }
 import ./quake_forms { NewQuakeDialog }
 import ./release_dialog { ReleaseDialog }
 
@@ -56,7 +57,8 @@ view QuakesScreen() at "/quakes" in Shell {
     view cell(quake, field) {
       match field {
         "details.recorded_on" => "{locale.date(quake.details.recorded_on)}"
-        "release" => if quake.release is some(day) { "{locale.date(day)}" } else { "No date yet" }
+        "code" => <a class="quake-code" href="/quakes/{quake.code}">{quake.code}</a>
+        "release" => <ReleaseBadge release={quake.release} today={@me.today}/>
         else => "{@table.cell_text(quake, field)}"
       }
     }
