@@ -84,6 +84,15 @@ pub fn State.writing(self, viewer: Viewer, id: Str) -> Writing? {
   stored.read(private_rows.read_as(stored.owner))
 }
 
+// A visitor is never told, since the replies may be hidden.
+pub fn State.is_answered(self, viewer: Viewer, id: Str) -> Bool {
+  viewer.is_team and @has_replies(id)
+}
+
+pub fn Viewer.may(self, action: PostAction, post: Post) -> Bool {
+  @is_team and action_refusal(action, post.author_id == @user_id, @is_manager) is none
+}
+
 // Every list and count of posts starts from one of the next two.
 
 pub fn State.posts_in(self, viewer: Viewer, topic_id: Str) -> List<Readable> {

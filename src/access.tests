@@ -1,9 +1,10 @@
 import server/access_test { Customer }
-import server/scenarios { anonymous }
+import server/scenarios { TestClient, anonymous }
 import server/two_worlds
 import ./account { joined, signed_in }
 import ./main { play }
 import ./people { invited }
+import ./posts { reply, revise_reply, seen, shown, start_topic }
 
 // This fails if a user can see or change what's another's, or use what's only for staff. It finds
 // each export by itself, so keep it when you replace the example. If the app is meant to share
@@ -14,8 +15,7 @@ test "each route keeps users apart" with scenarios {
     :shared("/_calls/account/join"),
     :shared("/_calls/reset/*"),
     :shared("/_calls/quakes/list /_calls/quakes/get"),
-    :shared("/_calls/posts/forecast"),
-    :shared("/_calls/posts/add"),
+    :shared("/_calls/posts/forecast /_calls/posts/add"),
     :shared("/_calls/threads/*"),
     :shared("/_calls/topics/*"),
   ])
@@ -50,6 +50,7 @@ fn set_up_users(name: Str) -> Customer {
   expect signed_out.post("/_calls/sign_out", "").status() == 204
   ((clerk, _), (leaver, leaver_id)) =
     (invited("clerk-{name}", :manager), invited("left-{name}", :manager))
+  change_own_posts(user, name)
   Customer {
     people: [user],
     staff: [copy admin, copy clerk],  // They may see every user's data.
@@ -62,4 +63,12 @@ fn set_up_users(name: Str) -> Customer {
     refused: [(signed_out, "/_calls/account/my_name"), (clerk, only_for_admins)],
     leavers: [(leaver, admin.new_call(Server.people.set_disabled(leaver_id, true)))],
   }
+}
+
+// The test copies these requests, which it can't make up by itself.
+fn change_own_posts(author: TestClient, name: Str) {
+  topic = start_topic(author, "A topic by {name}", "top")
+  revise_reply(author, reply(author, topic, "draft"), "draft", "final", :at_once)
+  author.send(Server.posts.retag(seen(shown(author, topic, "final")), :undated, ["S1300a"]))
+  author.send(Server.posts.delete(seen(shown(author, topic, "final"))))
 }

@@ -25,6 +25,8 @@ fn State.chain_tags(self, id: Str) -> List<Code> {
   }
 }
 
+fn State.has_replies(self, id: Str) -> Bool { @posts.count_by(it => it.parent, id) > 0 }
+
 fn State.depth_of(self, id: Str) -> Size { @posts.read(id, post => post.depth) else 0 }
 
 // A quake that isn't in the catalog yet has no date.

@@ -97,6 +97,60 @@ pub fn State.add_post(
   id
 }
 
+// An edit may add tags but never removes one, so it can't make anything public sooner.
+pub fn State.revise_post(edit self, tx: Tx, id: Str, writing: Writing, expected: Opening) {
+  claim if succeeds { @is_public_date(id, expected) }
+
+  post = @post_to_change(tx, id, :revise)
+  check_title(writing, starts_topic: post.parent_id is none)
+  @posts.put(id, Post { ..post, tags: tags_for(writing, post.tags), is_edited: true })
+  @writings.put(id, Private(tx.user_id, writing))
+  @check_opens(id, expected)
+}
+
+pub fn State.retag_post(edit self, tx: Tx, id: Str, tags: [Code], expected: Opening) {
+  claim if succeeds { @is_public_date(id, expected) }
+
+  post = @post_to_change(tx, id, :retag)
+  if not is_manager(tx) and @has_replies(id) and not post.tags.all(code => tags.has(code)) {
+    fail calls.forbidden(
+      "People have replied to this, so only a data manager can take a tag off it."
+    )
+  }
+
+  @posts.put(id, Post { ..post, tags: codes.distinct(tags) })
+  @check_opens(id, expected)
+}
+
+pub fn State.delete_post(edit self, tx: Tx, id: Str) {
+  _ = @post_to_change(tx, id, :delete)
+  if @has_replies(id) {
+    fail calls.invalid("Someone has replied to this, so it can't be deleted.")
+  }
+
+  @posts.remove(id)
+  @writings.remove(id)
+}
+
+pub type PostAction = revise | retag | delete
+
+// The page is told this too, so it offers only what would be allowed.
+table action_refusal(action: PostAction, is_author: Bool, by_manager: Bool) -> Str? {
+  _                 | true | _     => none
+  :revise           | _    | _     => "Only its author can edit a post."
+  :retag or :delete | _    | true  => none
+  :retag or :delete | _    | false => "Only its author or a data manager can do that to a post."
+}
+
+fn State.post_to_change(self, tx: Tx, id: Str, action: PostAction) -> Post {
+  post = @posts.get(id) else fail post_is_gone()
+  if action_refusal(action, post.author_id == tx.user_id, is_manager(tx)) is some(reason) {
+    fail calls.forbidden(reason)
+  }
+
+  post
+}
+
 // A date or a tag above may have changed since the person was told when their post would open. This
 // looks at the post as it has just been saved, and a refusal undoes the whole change.
 fn State.check_opens(self, id: Str, expected: Opening) {

@@ -1,9 +1,11 @@
 // Writing posts, and telling their authors beforehand when they would open.
+import calls { Edit, Seen }
 import server/backend { Now, Tx, User }
 import ../share/codes { Code }
 import ../share/opening { Opening }
 import ./quakes { Tag }
 import ./state { Body, State, Title, Viewer, Writing }
+import ./threads { writing_of }
 
 // `own` has a post's tags, and `inherited` the other quakes that it waits for because of a post
 // above.
@@ -42,4 +44,54 @@ export mutation add(
 ) -> Text {
   writing = Writing { title: post.title, text: post.text }
   db.add_post(edit tx, parent_id, writing, post.picked, expected)
+}
+
+pub data Wording { title: Title? = none, text: Body }
+
+export mutation revise(
+  user: User,
+  edit db: State,
+  edit tx: Tx,
+  id: Text,
+  expected: Opening,
+  change: Edit<Wording>,
+) -> Wording {
+  saved = db.writing(Viewer(user, tx.now), id) else fail state.post_is_gone()
+  typed = change.over(Wording { title: saved.title, text: saved.text })
+  writing = Writing { title: typed.title, text: typed.text }
+  if writing != saved { db.revise_post(tx, id, writing, expected) }
+  typed
+}
+
+// A post as someone saw it when they chose to retag or delete it.
+pub data Version { id: Text, text: Text, tags: List<Code>, has_replies: Bool }
+
+fn check_unchanged(db: State, viewer: Viewer, seen: Seen<Version>) {
+  found = db.post(viewer, seen.value.id) else fail state.post_is_gone()
+  seen.check_unchanged(Version {
+    id: found.id,
+    text: writing_of(db, viewer, found).text,
+    tags: found.post.tags,
+    has_replies: db.is_answered(viewer, found.id),
+  })
+}
+
+// The post's tags become `picked` and the quakes that it names.
+export mutation retag(
+  user: User,
+  edit db: State,
+  edit tx: Tx,
+  seen: Seen<Version>,
+  expected: Opening,
+  picked: List<Code>,
+) {
+  (viewer, id) = (Viewer(user, tx.now), seen.value.id)
+  check_unchanged(db, viewer, seen)
+  writing = db.writing(viewer, id) else fail state.post_is_gone()
+  db.retag_post(tx, id, writing.mentions() + picked, expected)
+}
+
+export mutation delete(user: User, edit db: State, edit tx: Tx, seen: Seen<Version>) {
+  check_unchanged(db, Viewer(user, tx.now), seen)
+  db.delete_post(tx, seen.value.id)
 }

@@ -1,5 +1,6 @@
+import tasks
 import server/scenarios { TestClient, anonymous, kill, start }
-import ./account { joined }
+import ./account { joined, signed_in }
 import ./main { play }
 import ./threads
 
@@ -110,5 +111,125 @@ test "a reply is saved once, even if it's sent again after the server is killed"
     _ = same_call.send(posting)
     expect texts_in(ann, topic) == ["top", "once"]
     expect texts_in(anonymous(), topic) fails e and e.kind is :not_found
+  })
+}
+
+// ## Changing a post
+
+// The post with this text, as its topic's screen shows it.
+pub fn shown(reader: TestClient, topic_id: Str, text: Str) -> threads.ShownPost {
+  thread = reader.send(Server.threads.get(topic_id))
+  thread.posts.first_where(post => post.text == text) else panic("no post says {text}")
+}
+
+pub fn seen(post: threads.ShownPost) -> Seen<Version> {
+  tags = post.tags.map(tag => copy tag.code)
+  Seen.of(Version { id: post.id, text: post.text, tags, has_replies: post.has_replies })
+}
+
+pub fn revise_reply(author: TestClient, id: Str, was: Body, text: Body, expected: Opening) {
+  _ = author.send(
+    Server.posts.revise(id, expected, Edit.of(Wording { text: was }, Wording { text }))
+  )
+}
+
+test "an edit that names a quake hides the post and its replies, and undoing it doesn't free them"
+    with scenarios {
+  play(() => {
+    (ann, bo) = (joined("ann"), joined("bo"))
+    topic = start_topic(ann, "Wind", "top")
+    id = reply(bo, topic, "a gust")
+    _ = reply(ann, id, "below")
+    expect revise_reply(bo, id, "a gust", "S1300a", :at_once) fails e
+      and e.message.contains("has just changed")
+    expect texts_in(anonymous(), topic) == ["top", "a gust", "below"]
+
+    revise_reply(bo, id, "a gust", "S1300a", :undated)
+    revise_reply(bo, id, "S1300a", "a gust", :undated)
+    expect texts_in(anonymous(), topic) == ["top"] and shown(ann, topic, "a gust").is_edited
+  })
+}
+
+test "once a post has replies, its author can add a tag but only a manager can take one off"
+    with scenarios {
+  play(() => {
+    (admin, ann) = (signed_in("admin"), joined("ann"))
+    topic = start_topic(ann, "Wind", "top")
+    _ = reply(admin, topic, "below")
+    ann.send(Server.posts.retag(seen(shown(ann, topic, "top")), :undated, ["S1300a"]))
+    expect texts_in(anonymous(), topic) fails e and e.kind is :not_found
+
+    untagging = Server.posts.retag(seen(shown(ann, topic, "top")), :at_once, [])
+    expect ann.send(untagging) fails e
+      and e.message.contains("only a data manager can take a tag off")
+    admin.send(untagging)
+    expect texts_in(anonymous(), topic) == ["top", "below"]
+  })
+}
+
+test "not even a manager can untag a quake that the post names" with scenarios {
+  play(() => {
+    admin = signed_in("admin")
+    topic = start_topic(admin, "S1300a", "top")
+    expect admin.send(Server.posts.retag(seen(shown(admin, topic, "top")), :at_once, [])) fails _
+    admin.send(Server.posts.retag(seen(shown(admin, topic, "top")), :undated, []))
+    expect shown(admin, topic, "top").tags.size == 1
+  })
+}
+
+test "the page is offered just what the server allows" with scenarios {
+  play(() => {
+    (admin, ann, bo) = (signed_in("admin"), joined("ann"), joined("bo"))
+    topic = start_topic(ann, "Wind", "top")
+    id = reply(ann, topic, "leaf")
+    (actor, allowed) = each(
+      (ann, (true, true, true)),
+      (admin, (false, true, true)),
+      (bo, (false, false, false)),
+      (anonymous(), (false, false, false)),
+    )
+
+    offered = shown(actor, topic, "leaf")
+    expect (offered.may_edit, offered.may_retag, offered.may_delete) == allowed
+    expect not shown(actor, topic, "top").may_delete
+    expect actor.send(Server.posts.delete(seen(shown(ann, topic, "top")))) fails _
+
+    retagged = not (actor.send(Server.posts.retag(seen(offered), :at_once, [])) fails _)
+    edited = not (revise_reply(actor, id, "leaf", "leaf!", :at_once) fails _)
+    current = copy ann.send(Server.threads.get(topic)).posts[1]
+    deleted = not (actor.send(Server.posts.delete(seen(current))) fails _)
+    expect (edited, retagged, deleted) == allowed
+  })
+}
+
+test "a tag that was added meanwhile isn't lost to a screen that's out of date" with scenarios {
+  play(() => {
+    (admin, ann) = (signed_in("admin"), joined("ann"))
+    topic = start_topic(ann, "Wind", "top")
+    stale = seen(shown(ann, topic, "top"))
+    admin.send(Server.posts.retag(stale, :undated, ["S1300a"]))
+    expect ann.send(Server.posts.retag(stale, :at_once, [])) fails e
+      and e.code == "changed_elsewhere"
+    expect ann.send(Server.posts.delete(stale)) fails e and e.code == "changed_elsewhere"
+  })
+}
+
+test "when a reply races with its parent's deletion, just one of them happens" with scenarios {
+  play(() => {
+    (ann, bo) = (joined("ann"), joined("bo"))
+    topic = start_topic(ann, "Wind", "top")
+    parent_id = reply(ann, topic, "doomed")
+    racers = [
+      ann.new_call(Server.posts.delete(seen(shown(ann, topic, "doomed")))),
+      bo.new_call(Server.posts.add(parent_id, :at_once, NewPost { text: "late" })),
+    ]
+
+    first = each(0, 1)
+    simulate(only: [], () => {
+      replies = tasks.map_index(2, i => racers[(first + i) % 2].send())
+      expect replies.count(answer => answer.status() == 200) == 1
+      is_deleted = replies[first].status() == 200
+      expect texts_in(ann, topic).join(" ") == if is_deleted { "top" } else { "top doomed late" }
+    })
   })
 }

@@ -46,6 +46,20 @@ pub State is saved_state.Stored {
     kept_words = tx.keeps_rule("nobody changes someone else's words", only_own_words)
     proved require kept_words
 
+    only_own_posts =
+      posts.all_old_rows(before.posts, post => post.author_id == tx.user_id or by_manager)
+    kept_posts = tx.keeps_rule("only its author or a data manager changes a post", only_own_posts)
+    proved require kept_posts
+
+    tags_stay = posts.all_changes(before.posts, (id, old_post, new_post) => {
+      (some(was), some(post)) = (old_post, new_post) else return true
+      by_manager or not before.has_replies(id) or was.tags.all(code => post.tags.has(code))
+    })
+
+    kept_tags =
+      tx.keeps_rule("only a data manager takes a tag off a post that has replies", tags_stay)
+    proved require kept_tags
+
     stays_put = posts.all_changes(before.posts, (_, old_post, new_post) => {
       (some(was), some(post)) = (old_post, new_post) else return true
       was.topic_id == post.topic_id and was.parent_id == post.parent_id and was.depth == post.depth
@@ -80,6 +94,11 @@ pub State is saved_state.Stored {
     })
 
     checks.guard_rule("a reply is just below the post that it answers", is_below_parent)
+
+    no_orphans =
+      posts.all_changes(before.posts, (id, _, _) => posts.has(id) or not after.has_replies(id))
+    kept_no_orphans = checks.keeps_rule("a post that has replies isn't deleted", no_orphans)
+    proved require kept_no_orphans
 
     has_words = posts.all_changes(before.posts, (id, _, _) => posts.has(id) == writings.has(id))
       and writings.all_changes(before.writings, (id, _, _) => posts.has(id) == writings.has(id))

@@ -38,6 +38,11 @@ fn force_post(edit db: State, id: Str, post: Post, text: Body) {
   db.writings.put(id, Private(post.author_id, Writing { text }))
 }
 
+fn force_delete(edit db: State, id: Str) {
+  db.posts.remove(id)
+  db.writings.remove(id)
+}
+
 // Returns the name of the rule that refuses this edit, if any does. Mia is the data manager.
 fn refusal(user_id: Str, make_edit: fn(edit State)) -> Text? {
   role = if user_id == "mia" { Role.manager } else { Role.scientist }
@@ -97,6 +102,32 @@ test "nobody changes someone else's words" {
   forged = Private(each("bo", forger), Writing { text: "No" })
   expect refusal(forger, db => db.writings.put("reply", forged))
     == "nobody changes someone else's words"
+}
+
+test "only its author or a data manager changes a post" {
+  retagged = Post { ..reply_by("bo"), tags: [] }
+  expect refusal(each("bo", "mia"), db => db.posts.put("reply", retagged)) is none
+  expect refusal(each("bo", "mia"), db => force_delete(edit db, "reply")) is none
+
+  rule = "only its author or a data manager changes a post"
+  expect refusal("ann", db => db.posts.put("reply", retagged)) == rule
+  expect refusal("ann", db => force_delete(edit db, "reply")) == rule
+}
+
+test "only a data manager takes a tag off a post that has replies" {
+  (fewer, more) = (
+    Post { ..first_post, tags: ["S0001a"] },
+    Post { ..first_post, tags: ["S0001a", "S0002a", "S0003a"] },
+  )
+  expect refusal("mia", db => db.posts.put("topic", fewer)) is none
+  expect refusal("ann", db => db.posts.put("topic", more)) is none
+  expect refusal("ann", db => db.posts.put("topic", fewer))
+    == "only a data manager takes a tag off a post that has replies"
+}
+
+test "a post that has replies isn't deleted" {
+  expect refusal(each("ann", "mia"), db => force_delete(edit db, "topic"))
+    == "a post that has replies isn't deleted"
 }
 
 test "a post never moves" {

@@ -17,6 +17,11 @@ pub data ShownPost {
   tags: List<Tag>,
   inherited: List<Tag>,
   opening: Opening,
+  is_edited: Bool,
+  has_replies: Bool,
+  may_edit: Bool,
+  may_retag: Bool,
+  may_delete: Bool,
 }
 
 // The first post starts the topic, and each reply follows the post that it answers.
@@ -36,6 +41,7 @@ pub fn writing_of(db: State, viewer: Viewer, found: Readable) -> Writing {
 
 fn shown(db: State, viewer: Viewer, found: Readable) -> ShownPost {
   Readable { id, post, waits_for, opening: opens } = found
+  has_replies = db.is_answered(viewer, id)
   ShownPost {
     id,
     parent_id: post.parent_id,
@@ -46,6 +52,11 @@ fn shown(db: State, viewer: Viewer, found: Readable) -> ShownPost {
     tags: quakes.tags(db, viewer, post.tags),
     inherited: quakes.tags(db, viewer, waits_for.filter(code => not post.tags.has(code))),
     opening: opens,
+    is_edited: post.is_edited,
+    has_replies,
+    may_edit: viewer.may(:revise, post),
+    may_retag: viewer.may(:retag, post),
+    may_delete: viewer.may(:delete, post) and not has_replies,
   }
 }
 
