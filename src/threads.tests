@@ -135,3 +135,79 @@ test "a draft keeps its picked quakes through a reload" with scenarios, test_tab
 test "a visitor who asks to start a topic is asked to sign in" with scenarios, test_tabs {
   play(() => { expect open_tab("/new").is_visible("Sign in") })
 }
+
+// ## Changing a post
+
+test "an author is told when an edit would hold their public post back" with scenarios, test_tabs {
+  play(() => {
+    ann = joined("ann")
+    add_dated_quake(signed_in("admin"), "S0002a", "2027-03-02")
+    topic = start_topic(ann, "Wind", "A gust")
+    tab = ann.open_tab("/topics/{topic}")
+    tab.click("More for ann's post")
+    tab.click("Edit")
+    tab.type("Title", "Not wind, but S0002a")
+    expect forecast_in(tab)
+      == ["Opens to visitors on Mar 2, 2027, tomorrow", "It waits for S0002a."]
+    tab.click("Save")
+    expect tab.texts(css("h1")) == ["Not wind, but S0002a"] and tab.has_text(css(".post"), "edited")
+    expect texts_in(anonymous(), topic) fails e and e.kind is :not_found
+  })
+}
+
+test "an edit doesn't overwrite one from another device unasked" with scenarios, test_tabs {
+  play(() => {
+    ann = joined("ann")
+    topic = start_topic(ann, "S1300a", "first")
+    (laptop, phone) =
+      (ann.open_tab("/topics/{topic}"), ann.open_tab("/topics/{topic}", browser: "phone"))
+    for (tab, text) in [(laptop, "from the laptop"), (phone, "from the phone")] {
+      tab.click("More for ann's post")
+      tab.click("Edit")
+      tab.type("Text", text)
+    }
+
+    laptop.click("Save")
+    wait(3s)
+    phone.click("Save")
+    expect phone.has_text(css("form"), "while you were editing")
+    expect texts_in(ann, topic) == ["from the laptop"]
+  })
+}
+
+test "a manager takes a wrong tag off, and confirms that the post becomes public"
+    with scenarios, test_tabs {
+  play(() => {
+    ann = joined("ann")
+    topic = start_topic(ann, "Wind", "A gust", picked: ["S1300a"])
+    tab = signed_in("admin").open_tab("/topics/{topic}")
+    tab.click("More for ann's post")
+    expect tab.texts(css("[role=menuitem]")) == ["Change tags", "Delete"]
+    tab.click("Change tags")
+    tab.click(css(".chip-remove"))
+    tab.click("Save tags")
+    tab.click("Make it public")
+    expect tab.texts(css(".opening")) == ["Public"] and texts_in(anonymous(), topic) == ["A gust"]
+  })
+}
+
+test "an author deletes a reply and then their topic, which others can't"
+    with scenarios, test_tabs {
+  play(() => {
+    (ann, bo) = (joined("ann"), joined("bo"))
+    topic = start_topic(ann, "Wind", "top")
+    _ = reply(bo, topic, "oops")
+    (anns, bos) = (ann.open_tab("/topics/{topic}"), bo.open_tab("/topics/{topic}"))
+    expect not anns.is_visible("More for bo's post")
+    bos.click("More for bo's post")
+    bos.click("Delete")
+    bos.click("Delete it")
+    expect bos.texts(css(".post-text")) == ["top"]
+
+    anns.reload()
+    anns.click("More for ann's post")
+    anns.click("Delete")
+    anns.click("Delete it")
+    expect anns.address() == "/" and anns.is_visible("Nobody has started a topic yet.")
+  })
+}

@@ -1,54 +1,107 @@
 // One post in a thread.
 import avatar { Avatar }
+import calls
 import icons { Icon }
 import locale
 import router
+import widgets/dialog
+import widgets/menus
 import widgets/relative_time { RelativeTime }
 import ../../share/codes
 import ../../src/account { Me }
+import ../../src/posts { Version }
 import ../../src/threads { ShownPost }
 import ./composer { Composer }
 import ./marks { OpeningBadge, QuakeChip }
+import ./post_forms { PostEditor, RetagDialog }
 
 // Deeper replies would be too narrow to read. Each still says whom it answers.
 const max_indent = 4
 
-// `answers` is the author of the post above, if there is one.
-pub view PostCard(post: ShownPost, answers: Str?, me: Me) {
-  var is_replying = false
+type Activity = reading | replying | editing | retagging
+
+// `title` is none for a reply, and `answers` is the author of the post above, if there is one.
+pub view PostCard(post: ShownPost, title: Text?, answers: Str?, me: Me) {
+  var activity = Activity.reading
+  live version = Version {
+    id: post.id,
+    text: post.text,
+    tags: post_forms.tags_of(post),
+    has_replies: post.has_replies,
+  }
+
+  live decision = calls.deciding_on(@version)
+
+  fn delete() {
+    if not await dialog.confirm("Delete this post?", accept: "Delete it", is_destructive: true) {
+      return
+    }
+
+    await Server.posts.delete(@decision.seen)
+    if title is not none { router.replace("/") }
+  }
 
   <li style.--indent="{min(post.depth, max_indent)}">
     <article id="post-{post.id}" class="post" class.held={not post.opening.has_come(me.today)}>
       <Byline post={post} answers={answers} me={me}/>
-      <PostText text={post.text}/>
-      <footer>
-        <Tags post={post} me={me}/>
-        if me.is_team {
-          <div class="post-actions">
-            <button
-              class="ghost small"
-              aria-label="Reply to {post.author}"
-              on.click={@is_replying = true}
-            >
-              <Icon name={icons.reply}/>
-              "Reply"
-            </button>
-          </div>
-        }
-      </footer>
+      if @activity is :editing {
+        <PostEditor post={post} title={title} today={me.today} on.close={@activity = :reading}/>
+      } else {
+        <PostText text={post.text}/>
+        <footer>
+          <Tags post={post} me={me}/>
+          if me.is_team {
+            <Actions post={post} on.choose={@activity = value} on.delete={await delete()}/>
+          }
+        </footer>
+      }
     </article>
-    if @is_replying {
+    if @activity is :replying {
       <Composer
         parent_id={post.id}
         today={me.today}
         on.posted={
-          @is_replying = false
+          @activity = :reading
           router.replace("#post-{value}")
         }
-        on.cancel={@is_replying = false}
+        on.cancel={@activity = :reading}
+      />
+    }
+    if @activity is :retagging {
+      // If someone else changes the tags, the dialog starts over from theirs.
+      <RetagDialog
+        key={@version.tags.join(" ")}
+        post={post}
+        title={title}
+        seen={@decision.seen}
+        today={me.today}
+        on.close={@activity = :reading}
       />
     }
   </li>
+}
+
+view Actions(post: ShownPost, on.choose: Activity, on.delete) {
+  <div class="post-actions">
+    <button class="ghost small" aria-label="Reply to {post.author}" on.click={on.choose(:replying)}>
+      <Icon name={icons.reply}/>
+      "Reply"
+    </button>
+    if post.may_edit or post.may_retag or post.may_delete {
+      <menus.Menu class="ghost small icon" aria-label="More for {post.author}'s post">
+        view label() { <Icon name={icons.ellipsis}/> }
+        if post.may_edit {
+          <menus.MenuItem on.click={on.choose(:editing)}>"Edit"</menus.MenuItem>
+        }
+        if post.may_retag {
+          <menus.MenuItem on.click={on.choose(:retagging)}>"Change tags"</menus.MenuItem>
+        }
+        if post.may_delete {
+          <menus.MenuItem on.click={on.delete()}>"Delete"</menus.MenuItem>
+        }
+      </menus.Menu>
+    }
+  </div>
 }
 
 view Byline(post: ShownPost, answers: Str?, me: Me) {
@@ -61,6 +114,7 @@ view Byline(post: ShownPost, answers: Str?, me: Me) {
         " · "
       }
       <RelativeTime at={post.posted_at} is_past={true}/>
+      if post.is_edited { " · edited" }
     </small>
     if me.is_team {
       <span class="end"><OpeningBadge opens={post.opening} today={me.today}/></span>

@@ -21,7 +21,12 @@ view TopicScreen(id: Text) at "/topics/{id}" in Shell {
     </hgroup>
     <ol class="thread">
       for post in @thread.posts {
-        <PostCard post={post} answers={@authors.get(post.parent_id else "")} me={@me}/>
+        <PostCard
+          post={post}
+          title={if post.parent_id is none { some(copy @thread.title) } else { none }}
+          answers={@authors.get(post.parent_id else "")}
+          me={@me}
+        />
       }
     </ol>
   </div>

@@ -1,0 +1,83 @@
+// The forms that change a saved post. Like the composer, each says when the post would then open.
+import calls { Edit, Seen }
+import editing { Draft }
+import locale
+import time
+import widgets/dialog
+import ../../share/codes { Code }
+import ../../src/posts { Version, Wording }
+import ../../src/threads { ShownPost }
+import ./forecast { ForecastPanel }
+import ./layout { Field }
+import ./tag_picker { TagPicker }
+
+pub fn tags_of(post: ShownPost) -> List<Code> { post.tags.map(tag => copy tag.code) }
+
+// `title` is none for a reply.
+pub view PostEditor(post: ShownPost, title: Text?, today: time.Date, on.close) {
+  var draft = Draft.of(Wording { title, text: post.text })
+  live named = codes.mentioned_in("{@draft.title.text()}\n{@draft.text.text()}")
+  live outlook = Server.posts.forecast(post.parent_id, tags_of(post) + @named)
+
+  fn save(change: Edit<Wording>) {
+    shown = copy (@outlook else return)
+    if not await forecast.is_agreed(shown, today) { return }
+    await Server.posts.revise(post.id, shown.opening, change)
+    await on.close()
+  }
+
+  <form class="composer" edits={edit @draft} key={post.id} on.submit={await save(form)}>
+    if title is not none { <Field label="Title" value={edit @draft.title} required/> }
+    <label>"Text" <textarea value={edit @draft.text} required autofocus></textarea></label>
+    if not post.tags.is_empty() {
+      <small class="muted">"An edit never takes a tag off. For that, choose “Change tags”."</small>
+    }
+    <ForecastPanel forecast={@outlook} today={today}/>
+    <footer>
+      <button type="button" on.click={on.close()}>"Cancel"</button>
+      <button class="primary" disabled={@outlook is none}>"Save"</button>
+    </footer>
+  </form>
+}
+
+// `seen` is the post as its card showed it.
+pub view RetagDialog(
+  post: ShownPost,
+  title: Text?,
+  seen: Seen<Version>,
+  today: time.Date,
+  on.close,
+) {
+  live named = codes.mentioned_in("{title else ""}\n{post.text}")
+  var picked = tags_of(post).filter(code => not @named.has(code))
+  live outlook = Server.posts.forecast(post.parent_id, @named + @picked)
+
+  fn save() {
+    shown = copy (@outlook else return)
+    if not post.opening.has_come(today) and not await forecast.is_agreed(shown, today) { return }
+    await Server.posts.retag(seen, shown.opening, @picked)
+    await on.close()
+  }
+
+  <dialog.Dialog aria-label="Change tags" on.close={on.close()}>
+    <form on.submit={await save()}>
+      <h2>"Change tags"</h2>
+      if not @named.is_empty() {
+        <p>
+          "The post names {locale.list(@named.map(code => "{code}"))}, so it's always tagged with that."
+        </p>
+      }
+      <TagPicker label="Also about" picked={@picked} on.change={@picked = value}/>
+      <ForecastPanel forecast={@outlook} today={today}/>
+      if post.has_replies {
+        <p class="muted">
+          "Every reply below this post waits for its tags too, so their dates may change with it. Only a data manager can take a tag off now."
+        </p>
+      }
+      <footer>
+        <button type="button" on.click={on.close()}>"Cancel"</button>
+        <button class="primary" disabled={@outlook is none}>"Save tags"</button>
+      </footer>
+    </form>
+  </dialog.Dialog>
+}
