@@ -62,6 +62,8 @@ a.badge { text-decoration: none }
 .reading { width: 100%; max-width: 52rem; margin-inline: auto }
 .reading h1 { overflow-wrap: anywhere }
 .back { display: inline-flex; align-items: center; gap: .25rem; justify-self: start; text-decoration: none }
+.previews { display: flex; flex-wrap: wrap; align-items: center; gap: .375rem }
+.previews [aria-pressed=true] { background: var(--foreground); color: var(--background) }
 .thread { display: grid; gap: .75rem; margin: 0; padding: 0; list-style: none; --step: 1.75rem }
 .thread > li { display: grid; gap: .75rem; min-width: 0; margin-inline-start: calc(var(--indent) * var(--step)) }
 .post {

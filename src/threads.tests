@@ -136,6 +136,26 @@ test "a visitor who asks to start a topic is asked to sign in" with scenarios, t
   play(() => { expect open_tab("/new").is_visible("Sign in") })
 }
 
+test "a scientist previews a topic as visitors will see it on each date" with scenarios, test_tabs {
+  play(() => {
+    (admin, ann) = (signed_in("admin"), joined("ann"))
+    topic = staggered_topic(admin, ann)
+    tab = ann.open_tab("/topics/{topic}")
+    expect tab.texts(css(".previews button"))
+      == ["The team", "A visitor today", "A visitor on Mar 2, 2027", "A visitor on Mar 3, 2027"]
+
+    tab.click("A visitor today")
+    expect tab.texts(css(".post-text")) == ["top", "beside"] and tab.is_visible("2 posts")
+    tab.click("A visitor on Mar 2, 2027")
+    expect tab.texts(css(".post-text")) == ["top", "second", "untagged", "beside"]
+    expect open_tab(tab.address(), browser: "visitor").texts(css(".post-text")) == ["top", "beside"]
+
+    tab.visit("/topics/{start_topic(ann, "S1300a", "top")}")
+    tab.click("A visitor today")
+    expect tab.is_visible("Visitors can't tell that this topic exists.")
+  })
+}
+
 // ## Changing a post
 
 test "an author is told when an edit would hold their public post back" with scenarios, test_tabs {
