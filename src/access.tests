@@ -4,11 +4,13 @@ import server/two_worlds
 import ./account { joined, signed_in }
 import ./main { play }
 import ./people { invited }
-import ./posts { reply, revise_reply, seen, shown, start_topic }
+import ./quakes { day }
+import ./releases { staggered_topic }
+import ./topics { Search, Shelf }
+import ./posts { NewPost, reply, revise_reply, seen, shown, start_topic }
 
-// This fails if a user can see or change what's another's, or use what's only for staff. It finds
-// each export by itself, so keep it when you replace the example. If the app is meant to share
-// something, list that here.
+// This fails if a scientist can change what's another's, or use what's only for a data manager. It
+// finds each export by itself. What the whole team is meant to share is listed here.
 test "each route keeps users apart" with scenarios {
   set_time_limit(5m)
   access_test.run(play, set_up_users, [
@@ -21,10 +23,63 @@ test "each route keeps users apart" with scenarios {
   ])
 }
 
-// The test above lets a `:shared` route send anything. This one plays a scene twice, changing only
-// a secret, and fails if any route then sends an outsider something different. Copy it for each
-// thing that your app hides, such as a private title or a bid.
-test "only staff can tell what a member's email address is" with scenarios {
+// The test above lets a `:shared` route send anything. Each of the next ones plays a scene twice,
+// changing only a secret, and fails if any route then sends an outsider something different.
+
+test "nothing that a visitor asks for reveals a post that's held back" with scenarios {
+  set_time_limit(5m)
+  secret = each("a topic", "a tagged reply", "a reply below a hidden one")
+  two_worlds.run(play, worlds => {
+    (admin, ann, bo) = (signed_in("admin"), joined("ann"), joined("bo"))
+    topic = staggered_topic(admin, ann)
+    due = Opening.on(day("2027-03-02"))
+    posting = match secret {
+      "a topic" => Server.posts.add(none, due, NewPost { title: "S0002a", text: "olivine S0001a" })
+      "a tagged reply" =>
+        Server.posts.add(shown(ann, topic, "beside").id, due, NewPost { text: "olivine S0002a" })
+      else => Server.posts.add(shown(ann, topic, "second").id, due, NewPost { text: "olivine" })
+    }
+
+    _ = worlds.secretly(owner: bo, outsiders: [anonymous()], () => bo.post_call(posting))
+
+    // A later post's id mustn't show that one was skipped.
+    _ = reply(ann, topic, "afterwards")
+    look_around(anonymous())
+  })
+}
+
+test "nothing that a visitor asks for reveals an unreleased quake, or its date" with scenarios {
+  set_time_limit(5m)
+  secret = each("the quake", "its date")
+  two_worlds.run(play, worlds => {
+    admin = signed_in("admin")
+    _ = staggered_topic(admin, admin)
+    details = copy admin.send(Server.quakes.list())[0].details
+    moving = calls.Seen.of(admin.send(Server.releases.plan(["S0002a"], day("2027-09-01"))))
+    _ = worlds.secretly(owner: admin, outsiders: [anonymous()], () => {
+      if secret == "its date" { return admin.post_call(Server.releases.set_dates(moving)) }
+      admin.post_call(Server.quakes.add("S0004a", details))
+    })
+
+    look_around(anonymous())
+  })
+}
+
+// These are the reads whose arguments the test can't make up by itself.
+fn look_around(visitor: TestClient) {
+  for code in [Code("S0001a"), Code("S0002a"), Code("S0004a")] {
+    _ = visitor.post_call(Server.quakes.get(code))
+    _ = visitor.post_call(Server.topics.list(Search { quake: code }))
+  }
+
+  for shelf in Shelf.all {
+    for words in ["", "olivine", "bo", "s0002a"] {
+      _ = visitor.post_call(Server.topics.list(Search { words, shelf }))
+    }
+  }
+}
+
+test "only a data manager can tell what a scientist's email address is" with scenarios {
   set_time_limit(5m)
   two_worlds.run(play, worlds => {
     (admin, (bo, _)) = (signed_in("admin"), invited("bo"))

@@ -27,7 +27,10 @@ pub data Wave { opening: Opening, posts: Int }
 pub data Overview { public: Int, held: Int, holds: List<Hold>, waves: List<Wave> }
 
 export query overview(staff: Staff, db: State, now: Now) -> Overview {
-  viewer = Viewer(User.of_staff(staff), now)
+  overview_for(db, Viewer(User.of_staff(staff), now))
+}
+
+pub fn overview_for(db: State, viewer: Viewer) -> Overview {
   var held = db.all_posts(viewer)
   total = held.size
   held.retain(found => not found.opening.has_come(viewer.today))

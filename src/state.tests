@@ -164,3 +164,10 @@ test "a post and its words come and go together" {
   expect refusal("bo", db => db.writings.remove("reply")) == rule
   expect refusal("bo", db => db.posts.put("new", reply_by("bo"))) == rule
 }
+
+// For tests that call a State's functions with no server, and so have no User.
+pub fn manager_on(today: time.Date) -> Viewer {
+  Viewer { user_id: "mia", is_team: true, is_manager: true, today }
+}
+
+pub fn empty_state() -> State { State {} }
