@@ -1,8 +1,9 @@
 // Reading a topic and replying to it, through the page.
 import test_tabs { BrowserTab, css, open_tab }
 import server/scenarios { anonymous, becomes_true, wait }
-import ./account { joined, signed_in }
+import ./account { joined, sign_in_by_form, signed_in }
 import ./main { play }
+import ./people { invited }
 import ./posts { reply, start_topic, texts_in }
 import ./releases { add_dated_quake, set_date, staggered_topic }
 
@@ -153,6 +154,31 @@ test "a scientist previews a topic as visitors will see it on each date" with sc
     tab.visit("/topics/{start_topic(ann, "S1300a", "top")}")
     tab.click("A visitor today")
     expect tab.is_visible("Visitors can't tell that this topic exists.")
+  })
+}
+
+test "a scientist who follows a link to a hidden topic can sign in there"
+    with scenarios, test_tabs {
+  play(() => {
+    tab = open_tab("/topics/{start_topic(joined("ann"), "S1300a", "top")}")
+    expect tab.is_visible("There's no topic to show here.")
+    tab.click("I'm on the team")
+    sign_in_by_form(tab, "ann", "a-password")
+    expect tab.texts(css(".post-text")) == ["top"]
+  })
+}
+
+test "a scientist who is disabled loses sight of hidden posts, even in an open tab"
+    with scenarios, test_tabs {
+  play(() => {
+    (admin, (ann, ann_id)) = (signed_in("admin"), invited("ann"))
+    topic = staggered_topic(admin, ann)
+    tab = ann.open_tab("/topics/{topic}")
+    admin.send(Server.people.set_disabled(ann_id, true))
+    _ = reply(admin, topic, "News of S0003a")
+    wait(1m)
+    expect not tab.is_visible("second") and not tab.received_text().contains("News of")
+    expect texts_in(ann, topic) == ["top", "beside"]
   })
 }
 
