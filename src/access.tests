@@ -14,7 +14,6 @@ import ./posts { NewPost, reply, revise_reply, seen, shown, start_topic }
 test "each route keeps users apart" with scenarios {
   set_time_limit(5m)
   access_test.run(play, set_up_users, [
-    :shared("/_calls/account/join"),
     :shared("/_calls/reset/*"),
     :shared("/_calls/quakes/list /_calls/quakes/get"),
     :shared("/_calls/posts/forecast /_calls/posts/add"),
