@@ -1,6 +1,7 @@
 // Signing in, and a user's own account. Any account can read the team's private data, so there's no
 // way to join but by an invitation (people.stet).
 import calls
+import calls { Edit }
 import time
 import server/backend { Now, Password, Session, User }
 import ../share/roles { Role }
@@ -23,7 +24,15 @@ export query me(user: User?, db: State, now: Now) -> Me by anyone {
   }
 }
 
-export query my_name(user: User, db: State) -> Text { name_of(db, user.id) }
+export query my_name(user: User, db: State) -> UserName {
+  db.names.get(user.id) else panic("an account is saved with its name")
+}
+
+export mutation rename(user: User, edit db: State, change: Edit<UserName>) -> UserName {
+  name = change.over(my_name(user, db))
+  db.names.put(user.id, name)
+  name
+}
 
 export query is_admin(user: User) -> Bool { user.role >= Role.admin.rank() }
 

@@ -5,7 +5,9 @@ import server/scenarios {
 }
 import ./main { play }
 import ./people { invited }
+import ./posts { start_topic }
 import ./reset
+import ./threads
 
 // `Server.FILE.NAME(…)` makes the call that the page would. A client's `send` sends it and returns
 // the result, or fails as it would on the page. `post_call` returns the whole reply.
@@ -57,5 +59,16 @@ test "nobody gets an account without an invitation" with scenarios {
     anonymous().send(Server.reset.send_link("mal@example.com"))
     wait(1m)
     expect since.outgoing_calls("MAIL mal@example.com").is_empty()
+  })
+}
+
+test "someone's posts are signed with the name that they choose" with scenarios, test_tabs {
+  play(() => {
+    admin = signed_in("admin")
+    topic = start_topic(admin, "Wind", "top")
+    tab = admin.open_tab("/account")
+    tab.type("Name", "Mira Okafor")
+    tab.click("Save name")
+    expect anonymous().send(Server.threads.get(topic)).posts[0].author == "Mira Okafor"
   })
 }

@@ -1,5 +1,7 @@
 // A user's own account.
-import ../../src/account
+import editing { Draft }
+import widgets/toasts
+import ../../src/account { UserName }
 import ./layout { Field, NarrowShell }
 
 view AccountScreen() at "/account" in NarrowShell {
@@ -7,7 +9,8 @@ view AccountScreen() at "/account" in NarrowShell {
   var is_changed = false
 
   <title>"Your account"</title>
-  <hgroup><h1>"Your account"</h1><p>"Your posts are signed “{@name}”."</p></hgroup>
+  <h1>"Your account"</h1>
+  <NameForm name={@name}/>
   <form
     class="card"
     on.submit={
@@ -35,5 +38,23 @@ view AccountScreen() at "/account" in NarrowShell {
     <p role="status">
       if @is_changed { "Your password has been changed." }
     </p>
+  </form>
+}
+
+view NameForm(name: UserName) {
+  var draft = Draft.of(name)
+
+  <form
+    class="card"
+    edits={edit @draft}
+    key={1}
+    on.submit={
+      await Server.account.rename(form)
+      toasts.show("Your name has been saved.", kind: :success)
+    }
+  >
+    <Field label="Name" value={edit @draft} required autocomplete="name"/>
+    <small class="muted">"All your posts are signed with this, including the public ones."</small>
+    <button>"Save name"</button>
   </form>
 }
