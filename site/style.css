@@ -10,6 +10,7 @@
 }
 
 .me { display: flex; align-items: center; gap: .5rem; color: inherit; text-decoration: none }
+.people > li { align-items: center; column-gap: .75rem }
 .small-screen { width: 100%; max-width: 26rem; margin-inline: auto }
 .field-pair { display: grid; grid-template-columns: 1fr 1fr; gap: 1rem }
 
@@ -42,6 +43,7 @@ a.badge { text-decoration: none }
 .trace { width: 100%; height: 4.5rem; fill: none; stroke: var(--primary-text); stroke-width: 1.25 }
 .trace polyline { vector-effect: non-scaling-stroke; stroke-linejoin: round }
 .with-aside { display: grid; grid-template-columns: minmax(0, 1fr) 17rem; gap: 2.5rem; align-items: start }
+.stats + .with-aside { margin-top: 1.25rem }
 .with-aside > aside { display: grid; gap: 1rem }
 .with-aside > aside h2 { margin: 0; font-size: 1.125rem }
 .release-day { display: grid; gap: .375rem }
@@ -72,10 +74,13 @@ a.badge { text-decoration: none }
 }
 .post.held { border-inline-start-color: var(--held); background: var(--held-wash) }
 .post:target { outline: 2px solid var(--primary) }
-.post > header, .post > footer { display: flex; flex-wrap: wrap; align-items: center; gap: .25rem .5rem; margin: 0 }
+.post > header { display: flex; flex-wrap: nowrap; align-items: center; gap: .625rem; margin: 0 }
+.post > header > .badge { flex: none }
+.post > footer { display: flex; align-items: center; gap: .5rem; margin: 0 }
+.byline { flex: 1; display: flex; flex-wrap: wrap; align-items: baseline; column-gap: .5rem; min-width: 0 }
 .post > header a { color: inherit }
 .post-text { max-width: none; margin: 0; font-size: 1rem; line-height: 1.6; white-space: pre-wrap; overflow-wrap: anywhere }
-.post-actions { display: flex; margin-inline: auto -.5rem }
+.post-actions { flex: none; display: flex; margin-inline: auto -.5rem }
 
 /* What's held back */
 .bar { display: flex; align-items: center; gap: .625rem; min-width: 11rem }
@@ -88,9 +93,11 @@ a.badge { text-decoration: none }
 .swatch { display: inline-block; width: .75rem; height: .75rem; margin-inline: .25rem .375rem; border-radius: 2px; vertical-align: -1px }
 .timeline { display: grid; grid-template-columns: auto minmax(5rem, 1fr) auto; gap: .625rem 1rem; margin: 0; padding: 0 }
 .timeline > li { display: grid; grid-column: 1 / -1; grid-template-columns: subgrid; align-items: center }
+dialog form > p { margin: 0 }
 .effect { display: grid; gap: .5rem; min-height: 3rem }
 
 /* Writing */
+.composer { max-width: none }
 .composer textarea { min-height: 7rem }
 .tag-picker { display: grid; gap: .375rem }
 .forecast {
@@ -112,4 +119,9 @@ a.badge { text-decoration: none }
   .topic-state { flex-direction: row; align-items: center }
   .thread { --step: .5rem }
   .post { padding: .75rem }
+  .post > header { display: grid; grid-template-columns: auto 1fr }
+  .post > header > .badge { grid-area: 2 / 1 / auto / -1; justify-self: start }
+  .byline { flex-direction: column }
+  .timeline { grid-template-columns: auto 1fr }
+  .timeline > li > :last-child { grid-column: 2 }
 }

@@ -44,11 +44,8 @@ test "the timeline counts each held post once, on the day that it opens" with sc
   play(() => {
     tab = open_holds(signed_in("admin"))
     expect tab.texts(css(".timeline strong")) == ["Mar 2, 2027", "Mar 3, 2027", "No date yet"]
-    expect tab.texts(css(".timeline li > :last-child")) == [
-      "3 posts more, making 5 of 8",
-      "2 posts more, making 7 of 8",
-      "1 post more, making 8 of 8",
-    ]
+    expect tab.texts(css(".timeline li > :last-child"))
+      == ["3 more, making 5 of 8 public", "2 more, making 7 of 8 public", "1 post still held back"]
     expect style_of(tab, ".timeline li:nth-child(2) .bar-open").contains("62.5%")
     expect style_of(tab, ".timeline li:nth-child(2) .bar-new").contains("25%")
   })

@@ -149,6 +149,8 @@ test "a manager sees what a batch's date would do, and releases it" with scenari
     tab.click("Select S0002a")
     tab.click("Select S0003a")
     tab.click("Set a date for the ticked quakes")
+    expect tab.texts(css("dialog .quake-chip small")) == ["· Mar 2, 2027", "· Mar 3, 2027"]
+    expect tab.is_visible("Hold with no date")
     tab.type("Release date", "2027-03-03")
     expect tab.texts(css(".effect p")) == ["2 posts will get a different public date."]
     tab.type("Release date", "2027-03-01")

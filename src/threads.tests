@@ -63,6 +63,7 @@ test "a scientist sees a reply's date change as they write it" with scenarios, t
     expect forecast_in(tab)
       == ["Opens to visitors on Jun 1, 2027, in 3 months", "It waits for S0002a."]
 
+    expect tab.is_visible("Tagged with S0002a")
     tab.click("Post to the team")
     expect tab.texts(css(".opening")) == ["Opens Mar 4, 2027", "Opens Jun 1, 2027"]
     expect not tab.is_visible("Your reply")

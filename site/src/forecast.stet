@@ -22,6 +22,11 @@ pub view ForecastPanel(forecast: Forecast?, today: time.Date) {
       <div>
         <p><strong>{headline(known, today)}</strong></p>
         <p>{reason(known, today)}</p>
+        if not known.own.is_empty() {
+          <small class="muted">
+            "Tagged with {locale.list(known.own.map(tag => "{tag.code}"))}"
+          </small>
+        }
       </div>
     } else {
       <p class="muted">"Working out when this would open…"</p>
@@ -41,7 +46,9 @@ fn headline(forecast: Forecast, today: time.Date) -> Text {
 // Names the quakes that decide the date, which are those that are released last.
 fn reason(forecast: Forecast, today: time.Date) -> Text {
   if forecast.opening is :at_once { return "No quake is tagged here or in a post above." }
-  if forecast.opening.has_come(today) { return "Every quake in this discussion is released." }
+  if forecast.opening.has_come(today) {
+    return "Every quake that's tagged here or in a post above is released."
+  }
 
   own = deciding(forecast, forecast.own)
   inherited = deciding(forecast, forecast.inherited).map(code => "{code} (from a post above)")

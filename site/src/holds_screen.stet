@@ -1,5 +1,6 @@
 // The data manager's screen: what each unreleased quake is holding back, and when it will all open.
 import locale
+import time
 import extra/data_table
 import ../../share/codes { Code }
 import ../../src/account
@@ -30,7 +31,7 @@ view HoldsScreen() at "/releases" in Shell {
         "below a post that is."
       </p>
     </hgroup>
-    <HoldsTable holds={@overview.holds}/>
+    <HoldsTable holds={@overview.holds} today={@me.today}/>
   </section>
   if @overview.held > 0 {
     <section class="stack">
@@ -51,7 +52,7 @@ view Totals(overview: Overview) {
   </dl>
 }
 
-view HoldsTable(holds: List<Hold>) {
+view HoldsTable(holds: List<Hold>, today: time.Date) {
   live columns = [
     data_table.column("code", "Quake", cell_class: "wrap", also_shows: ["summary"]),
     data_table.column("release", "Release"),
@@ -85,7 +86,12 @@ view HoldsTable(holds: List<Hold>) {
     if hold.summary is none {
       <NewQuakeDialog suggested={hold.code} on.close={@changing = none}/>
     } else {
-      <ReleaseDialog chosen={[copy hold.code]} current={hold.release} on.close={@changing = none}/>
+      <ReleaseDialog
+        chosen={[copy hold.code]}
+        today={today}
+        current={hold.release}
+        on.close={@changing = none}
+      />
     }
   }
 }
@@ -118,17 +124,25 @@ view Timeline(overview: Overview) {
     for i, wave in overview.waves key i {
       already = overview.public + overview.waves[..i].sum(earlier => earlier.posts)
       <li>
-        <strong>
-          if wave.opening is :on(day) { "{locale.date(day)}" } else { "No date yet" }
-        </strong>
-        <span class="bar-track">
-          <span class="bar-open" style.width="{percent(already, @total)}%"></span>
-          <span class="bar-new" style.width="{percent(wave.posts, @total)}%"></span>
-        </span>
-        <span>"{post_count(wave.posts)} more, making {already + wave.posts} of {@total}"</span>
+        if wave.opening is :on(day) {
+          <strong>{locale.date(day)}</strong>
+          <Share already={already} more={wave.posts} total={@total} more_class="bar-new"/>
+          <span>"{wave.posts} more, making {already + wave.posts} of {@total} public"</span>
+        } else {
+          <strong>"No date yet"</strong>
+          <Share already={already} more={wave.posts} total={@total} more_class="bar-solid"/>
+          <span>"{post_count(wave.posts)} still held back"</span>
+        }
       </li>
     }
   </ol>
+}
+
+view Share(already: Int, more: Int, total: Int, more_class: HtmlName) {
+  <span class="bar-track">
+    <span class="bar-open" style.width="{percent(already, total)}%"></span>
+    <span class={more_class} style.width="{percent(more, total)}%"></span>
+  </span>
 }
 
 fn percent(part: Int, whole: Int) -> F64 {

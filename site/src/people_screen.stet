@@ -1,4 +1,6 @@
-// The staff's list of accounts. For anyone else the query is refused, and they get the error page.
+// The data managers' list of accounts. For anyone else the query is refused, and they get the error
+// page.
+import avatar { Avatar }
 import ../../src/account
 import ../../src/people { Person }
 import ../../share/roles { Role }
@@ -9,11 +11,19 @@ view PeopleScreen() at "/people" in Shell {
   live is_admin = await Server.account.is_admin()
 
   <title>"People"</title>
-  <h1>"People"</h1>
-  <ul class="list">
-    for person in @everyone { <PersonRow person={person} is_admin={@is_admin}/> }
-  </ul>
-  <h2>"Invite someone"</h2>
+  <hgroup>
+    <h1>"People"</h1>
+    <p>"Everyone here can read the whole forum, including what's held back."</p>
+  </hgroup>
+  <div class="with-aside">
+    <ul class="list people">
+      for person in @everyone { <PersonRow person={person} is_admin={@is_admin}/> }
+    </ul>
+    <InviteForm is_admin={@is_admin}/>
+  </div>
+}
+
+view InviteForm(is_admin: Bool) {
   <form
     class="card"
     on.submit={
@@ -21,17 +31,18 @@ view PeopleScreen() at "/people" in Shell {
       form.reset()
     }
   >
+    <h2>"Invite someone"</h2>
     <Field label="Their name" name="name" required autocomplete="off"/>
     <Field label="Their email" name="email" type="email" required autocomplete="off"/>
     <label>
       "Their role"
       <select name="role">
-        for role in Role.all.filter(it => @is_admin or it is :scientist) key role {
+        for role in Role.all.filter(it => is_admin or it is :scientist) key role {
           <option value={role}>{role.title()}</option>
         }
       </select>
     </label>
-    if @is_admin {
+    if is_admin {
       <p class="muted">"An admin can demote or disable any other admin, including you."</p>
     }
     <button class="primary">"Invite"</button>
@@ -40,16 +51,19 @@ view PeopleScreen() at "/people" in Shell {
 
 view PersonRow(person: Person, is_admin: Bool) {
   <li tabindex="-1">
+    <Avatar name={person.name}/>
     <div>
-      "{person.name} ({person.email})"
+      {person.name}
       <small>
-        {person.role.title()}
+        "{person.email} · {person.role.title()}"
         if person.is_invited { ", invited" }
+        if person.is_disabled { ", disabled" }
       </small>
     </div>
     if person.may_change {
       for role in Role.all.filter(it => is_admin and it != person.role) key role {
         <button
+          class="small"
           aria-label="Make {person.email} {role.title()}"
           on.click={await Server.people.set_role(person.id, role)}
         >
@@ -58,6 +72,7 @@ view PersonRow(person: Person, is_admin: Bool) {
       }
       verb = if person.is_disabled { "Enable" } else { "Disable" }
       <button
+        class="small"
         aria-label="{verb} {person.email}"
         on.click={await Server.people.set_disabled(person.id, not person.is_disabled)}
       >
@@ -65,6 +80,7 @@ view PersonRow(person: Person, is_admin: Bool) {
       </button>
       if person.is_invited {
         <button
+          class="small"
           aria-label="Delete {person.email}"
           on.click={await Server.people.withdraw(person.id)}
         >

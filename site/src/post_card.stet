@@ -107,17 +107,19 @@ view Actions(post: ShownPost, on.choose: Activity, on.delete) {
 view Byline(post: ShownPost, answers: Str?, me: Me) {
   <header>
     <Avatar name={post.author}/>
-    <strong>{post.author}</strong>
-    <small class="muted">
-      if answers is some(name) and post.parent_id is some(parent_id) {
-        <a href="#post-{parent_id}">"to {name}"</a>
-        " · "
-      }
-      <RelativeTime at={post.posted_at} is_past={true}/>
-      if post.is_edited { " · edited" }
-    </small>
+    <div class="byline">
+      <strong>{post.author}</strong>
+      <small class="muted">
+        if answers is some(name) and post.parent_id is some(parent_id) {
+          <a href="#post-{parent_id}">"to {name}"</a>
+          " · "
+        }
+        <RelativeTime at={post.posted_at} is_past={true}/>
+        if post.is_edited { " · edited" }
+      </small>
+    </div>
     if me.is_team {
-      <span class="end"><OpeningBadge opens={post.opening} today={me.today}/></span>
+      <OpeningBadge opens={post.opening} today={me.today}/>
     }
   </header>
 }

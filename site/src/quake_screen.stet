@@ -33,7 +33,9 @@ view QuakeScreen(code: Code, edit page: Int = 1) at "/quakes/{code}" in Shell {
         }
       </p>
     </hgroup>
-    if @me.is_manager { <ManagerButtons code={code} quake={@quake}/> }
+    if @me.is_manager {
+      <ManagerButtons code={code} quake={@quake} today={@me.today}/>
+    }
   </header>
   if @quake.details is some(details) {
     <Facts details={details} release={@quake.release} today={@me.today}/>
@@ -63,7 +65,7 @@ view Facts(details: Details, release: time.Date?, today: time.Date) {
     </div>
     <div>
       <dt>
-        if opening.of_release(release).has_come(today) { "Released" } else { "Private until" }
+        if opening.of_release(release).has_come(today) { "Released" } else { "Release" }
       </dt>
       <dd>{marks.date_text(release)}</dd>
     </div>
@@ -72,7 +74,7 @@ view Facts(details: Details, release: time.Date?, today: time.Date) {
 
 type Form = adding | editing | dating
 
-view ManagerButtons(code: Code, quake: QuakePage) {
+view ManagerButtons(code: Code, quake: QuakePage, today: time.Date) {
   var open: Form? = none
 
   fn remove() {
@@ -105,7 +107,12 @@ view ManagerButtons(code: Code, quake: QuakePage) {
     <EditQuakeDialog code={code} details={details} on.close={@open = none}/>
   }
   if @open == :dating {
-    <ReleaseDialog chosen={[copy code]} current={quake.release} on.close={@open = none}/>
+    <ReleaseDialog
+      chosen={[copy code]}
+      today={today}
+      current={quake.release}
+      on.close={@open = none}
+    />
   }
 }
 

@@ -78,6 +78,7 @@ view QuakesScreen() at "/quakes" in Shell {
   if not @dating.is_empty() {
     <ReleaseDialog
       chosen={@dating}
+      today={@me.today}
       on.close={
         @dating = []
         @table.clear_selection()

@@ -1,18 +1,18 @@
 // Where the data manager sets the release date of one quake or a batch, and sees first what that
 // does.
 import calls { Seen }
-import locale
 import time
 import widgets/dialog
 import widgets/toasts
 import ../../share/codes { Code }
 import ../../src/releases { Plan }
 import ./layout { Field }
-import ./marks { post_count }
+import ./marks { QuakeChip, post_count }
 
-pub view ReleaseDialog(chosen: List<Code>, current: time.Date? = none, on.close) {
+pub view ReleaseDialog(chosen: List<Code>, today: time.Date, current: time.Date? = none, on.close) {
   var day = current
   live plan = Server.releases.plan(chosen, @day)
+  live latest = calls.keep_previous(@plan)
 
   <dialog.Dialog aria-label="Set a release date" on.close={on.close()}>
     <form
@@ -26,7 +26,9 @@ pub view ReleaseDialog(chosen: List<Code>, current: time.Date? = none, on.close)
       }
     >
       <h2>"Set a release date"</h2>
-      <p>"For {locale.list(chosen.map(code => "{code}"))}."</p>
+      <div class="chips">
+        for tag in @latest.value?.quakes else [] { <QuakeChip tag={tag} today={today}/> }
+      </div>
       <Field label="Release date" type="date" value={edit @day} autofocus/>
       <small class="muted">
         "From 00:00 UTC. With no date, the data stays private until you set one."
@@ -37,7 +39,13 @@ pub view ReleaseDialog(chosen: List<Code>, current: time.Date? = none, on.close)
       <footer>
         <button type="button" on.click={on.close()}>"Cancel"</button>
         <button class="primary" disabled={@plan is none}>
-          if @plan?.releases_now == true { "Release now" } else { "Save date" }
+          if @day is none {
+            "Hold with no date"
+          } else if @plan?.releases_now == true {
+            "Release now"
+          } else {
+            "Save date"
+          }
         </button>
       </footer>
     </form>
