@@ -26,9 +26,8 @@ pub fn Viewer.new(user: User?, now: Moment) -> Viewer {
 
 // To a visitor, a quake that isn't released is the same as one that doesn't exist.
 pub fn State.quake(self, viewer: Viewer, code: Code) -> Quake? {
-  claim if result is some(shown) and not viewer.is_team {
-    shown.release is some(day) and day <= viewer.today
-  }
+  claim result
+    == if viewer.is_team or @is_released(code, viewer.today) { @quakes.row(code) } else { none }
 
   quake = try @quakes.get(code)
   is_released = quake.release is some(day) and day <= viewer.today
@@ -77,7 +76,7 @@ spec fn State.may_read(self, viewer: Viewer, id: Str) -> Bool {
 }
 
 pub fn State.writing(self, viewer: Viewer, id: Str) -> Writing? {
-  claim if result is not none { @may_read(viewer, id) }
+  claim (result is not none) == (@may_read(viewer, id) and @writings.row(id) is not none)
 
   _ = try @post(viewer, id)
   stored = try @writings.get(id)
@@ -105,6 +104,11 @@ pub fn State.all_posts(self, viewer: Viewer) -> List<Readable> {
 
 fn State.readable(self, viewer: Viewer, ids: [Text]) -> List<Readable> {
   claim every found in result { @may_read(viewer, found.id) }
+  claim every id in ids {
+    if @may_read(viewer, id) {
+      any found in result { found.id == id }
+    }
+  }
 
   ids.filter_map(id => @post(viewer, id))
 }

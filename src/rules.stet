@@ -9,6 +9,8 @@ pub State is saved_state.Stored {
 
   fn rules(before: State, after: State, edit tx: Tx) {
     State { names, quakes, date_changes, posts, writings } = after
+
+    // This doesn't call `is_manager`, or a slip there would change the rules along with the code.
     by_manager = tx.role >= Role.manager.rank()
 
     only_own_name = names.all_changes(before.names, (member_id, _, _) => member_id == tx.user_id)
@@ -18,93 +20,108 @@ pub State is saved_state.Stored {
     kept_catalog = tx.keeps_rule("only a data manager changes the catalog", only_managers)
     proved require kept_catalog
 
-    is_recorded = quakes.all_changes(before.quakes, (code, old_quake, new_quake) => {
-      (from, to) = (old_quake?.release, new_quake?.release)
-      from == to
-        or date_changes.get((code, before.date_changes.count_under(code)))
-          == DateChange { from, to, manager_id: tx.user_id, made_at: tx.now }
-    })
-
-    tx.guard_rule("every change of a date is recorded", is_recorded)
+    tx.guard_rule("every change of a date is recorded", dates_are_recorded(before, after, tx))
 
     is_fixed = date_changes.all_old_rows(before.date_changes, _ => false)
     kept_record = tx.keeps_rule("the record of dates is never altered", is_fixed)
     proved require kept_record
 
-    is_author = posts.all_new_values(
-      before.posts,
-      post => post.author_id,
-      author_id => author_id == tx.user_id and author_id != "",
-    )
-    kept_authors = tx.keeps_rule("a post is in the name of whoever wrote it", is_author)
+    is_signed = posts_are_signed(before, after, tx.user_id)
+    kept_authors = tx.keeps_rule("a post is in the name of whoever wrote it", is_signed)
     proved require kept_authors
 
-    only_own_words = writings.all_changes(before.writings, (id, _, writing) => {
-      writing is none or (writing?.owner == tx.user_id and posts.get(id)?.author_id == tx.user_id)
-    })
-
+    only_own_words = words_are_own(before, after, tx.user_id)
     kept_words = tx.keeps_rule("nobody changes someone else's words", only_own_words)
     proved require kept_words
 
     only_own_posts =
-      posts.all_old_rows(before.posts, post => post.author_id == tx.user_id or by_manager)
+      by_manager or posts.all_old_rows(before.posts, post => post.author_id == tx.user_id)
     kept_posts = tx.keeps_rule("only its author or a data manager changes a post", only_own_posts)
     proved require kept_posts
 
-    tags_stay = posts.all_changes(before.posts, (id, old_post, new_post) => {
-      (some(was), some(post)) = (old_post, new_post) else return true
-      by_manager or not before.has_replies(id) or was.tags.all(code => post.tags.has(code))
-    })
-
+    tags_stay = by_manager or answered_posts_keep_tags(before, after)
     kept_tags =
       tx.keeps_rule("only a data manager takes a tag off a post that has replies", tags_stay)
     proved require kept_tags
 
-    stays_put = posts.all_changes(before.posts, (_, old_post, new_post) => {
-      (some(was), some(post)) = (old_post, new_post) else return true
-      was.topic_id == post.topic_id and was.parent_id == post.parent_id and was.depth == post.depth
-    })
-
-    kept_places = tx.keeps_rule("a post never moves", stays_put)
+    kept_places = tx.keeps_rule("a post never moves", posts_stay_put(before, after))
     proved require kept_places
 
-    tx.guard_rule(
-      "a post is tagged with every quake that it names",
-      writings.all_changes(before.writings, (id, _, _) => {
-        stored = writings.get(id) else return true
-        tags_cover(posts.get(id), stored.read(private_rows.read_as(stored.owner)))
-      })
-        and posts.all_changes(before.posts, (id, _, post) => {
-          stored = writings.get(id) else return true
-          tags_cover(post, stored.read(private_rows.read_as(stored.owner)))
-        }),
-    )
+    mentions_are_tags = all_touched_posts(before, after, id => {
+      stored = writings.get(id) else return true
+      tags_cover(posts.get(id), stored.read(private_rows.read_as(stored.owner)))
+    })
+
+    tx.guard_rule("a post is tagged with every quake that it names", mentions_are_tags)
   }
 
   // These are also tested on the saved rows whenever a new release starts.
   fn invariants(before: State, after: State, edit checks: saved_state.Checks) {
     State { posts, writings, .. } = after
 
-    is_below_parent = posts.all_changes(before.posts, (id, _, new_post) => {
-      post = new_post else return true
-      parent_id = post.parent_id else return post.topic_id == id and post.depth == 0
-      posts.get(parent_id) is some(parent)
-        and post.topic_id == parent.topic_id
-        and post.depth - 1 == parent.depth
-    })
-
-    checks.guard_rule("a reply is just below the post that it answers", is_below_parent)
+    is_nested = posts_are_nested(before, after)
+    kept_nesting = checks.keeps_rule("a reply is just below the post that it answers", is_nested)
+    proved require kept_nesting
 
     no_orphans =
       posts.all_changes(before.posts, (id, _, _) => posts.has(id) or not after.has_replies(id))
     kept_no_orphans = checks.keeps_rule("a post that has replies isn't deleted", no_orphans)
     proved require kept_no_orphans
 
-    has_words = posts.all_changes(before.posts, (id, _, _) => posts.has(id) == writings.has(id))
-      and writings.all_changes(before.writings, (id, _, _) => posts.has(id) == writings.has(id))
+    has_words = all_touched_posts(before, after, id => posts.has(id) == writings.has(id))
     kept_has_words = checks.keeps_rule("a post and its words come and go together", has_words)
     proved require kept_has_words
   }
+}
+
+fn dates_are_recorded(before: State, after: State, tx: Tx) -> Bool {
+  after.quakes.all_changes(before.quakes, (code, old_quake, new_quake) => {
+    (from, to) = (old_quake?.release, new_quake?.release)
+    next_record = after.date_changes.get((code, before.date_changes.count_under(code)))
+    from == to or next_record == DateChange { from, to, manager_id: tx.user_id, made_at: tx.now }
+  })
+}
+
+// A change that nobody is signed in to has the user id "".
+fn posts_are_signed(before: State, after: State, user_id: Str) -> Bool {
+  after.posts.all_new_values(before.posts, post => post.author_id, id => id == user_id and id != "")
+}
+
+fn words_are_own(before: State, after: State, user_id: Str) -> Bool {
+  after.writings.all_changes(before.writings, (id, _, writing) => {
+    writing is none or (writing?.owner == user_id and after.posts.get(id)?.author_id == user_id)
+  })
+}
+
+fn answered_posts_keep_tags(before: State, after: State) -> Bool {
+  after.posts.all_changes(before.posts, (id, old_post, new_post) => {
+    (some(was), some(post)) = (old_post, new_post) else return true
+    not before.has_replies(id) or was.tags.all(code => post.tags.has(code))
+  })
+}
+
+fn posts_stay_put(before: State, after: State) -> Bool {
+  after.posts.all_changes(before.posts, (_, old_post, new_post) => {
+    (some(was), some(post)) = (old_post, new_post) else return true
+    was.topic_id == post.topic_id and was.parent_id == post.parent_id and was.depth == post.depth
+  })
+}
+
+// Since a post never moves, only new ones need testing.
+fn posts_are_nested(before: State, after: State) -> Bool {
+  after.posts.all_changes(before.posts, (id, old_post, new_post) => {
+    (none, some(post)) = (old_post, new_post) else return true
+    parent_id = post.parent_id else return post.topic_id == id and post.depth == 0
+    after.posts.get(parent_id) is some(parent)
+      and post.topic_id == parent.topic_id
+      and post.depth - 1 == parent.depth
+  })
+}
+
+// Tests the id of each post whose row or words have changed.
+fn all_touched_posts(before: State, after: State, holds: fn(Text) -> Bool) -> Bool {
+  after.posts.all_changes(before.posts, (id, _, _) => holds(id))
+    and after.writings.all_changes(before.writings, (id, _, _) => holds(id))
 }
 
 fn tags_cover(post: Post?, writing: Writing?) -> Bool {
