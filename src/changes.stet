@@ -163,8 +163,8 @@ fn State.check_opens(self, id: Str, expected: Opening) {
   }
 }
 
-// The first 14 digits of the store's ids count up, which would let a visitor count hidden posts.
-// The rest are random.
+// The first 14 digits of the store's ids only ever go up, so they depend on the ids before them,
+// which may be hidden. The rest are random.
 fn new_post_id(edit tx: Tx) -> Text { tx.new_id()[14..] }
 
 fn check_title(writing: Writing, starts_topic: Bool) {

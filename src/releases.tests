@@ -158,7 +158,25 @@ test "a manager sees what a batch's date would do, and releases it" with scenari
     tab.click("Release now")
 
     expect texts_in(anonymous(), topic).size == 6
+    expect open_tab("/quakes").texts(css("tbody td:nth-child(3)"))[0] == "Dec 1, 2026"
     expect open_tab("/quakes").texts(css("tbody td:last-child"))
       == ["Mar 1, 2027", "Mar 1, 2027", "Feb 1, 2027"]
+  })
+}
+
+test "a manager is warned of what taking a release back would hide" with scenarios, test_tabs {
+  play(() => {
+    admin = signed_in("admin")
+    _ = staggered_topic(admin, admin)
+    tab = admin.open_tab("/quakes/S0001a")
+    tab.click("Set date")
+    expect tab.texts(css(".effect p")) == ["No post's public date will change."]
+    tab.type("Release date", "")
+    expect tab.texts(css(".effect p")) == [
+      "2 posts that visitors can read now will be hidden.",
+      "4 posts will get a different public date.",
+    ]
+    tab.click("Hold with no date")
+    expect tab.texts(css(".stats dd")).last() == "No date yet"
   })
 }

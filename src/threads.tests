@@ -26,6 +26,25 @@ test "the team sees every post's date, and what it waits for" with scenarios, te
   })
 }
 
+test "each post shows whom it answers, how deep it is and whether it's held"
+    with scenarios, test_tabs {
+  play(() => {
+    (admin, ann, bo) = (signed_in("admin"), joined("ann"), joined("bo"))
+    add_dated_quake(admin, "S0001a", "2027-03-01")
+    add_dated_quake(admin, "S0002a", "2027-03-02")
+    topic = start_topic(ann, "Crust", "s0001A <b>")
+    _ = reply(admin, reply(bo, topic, "S0002a"), "below")
+    tab = ann.open_tab("/topics/{topic}")
+    expect tab.texts(css(".byline strong")) == ["ann", "bo", "Admin"]
+    expect tab.texts(css(".byline a")) == ["to ann", "to bo"]
+    expect tab.texts(css(".post:not(.held) .post-text")) == ["S0001a <b>"]
+    expect tab.texts(css(".quake-chip.warning .quake-code")) == ["S0002a"]
+    expect (tab.attribute(css(".thread > li:last-child"), "style") else "").contains("2")
+    tab.click(css(".post-text a", text: "S0001a"))
+    expect tab.address() == "/quakes/S0001a"
+  })
+}
+
 test "a visitor's page has only what's public, and gains the rest when it opens"
     with scenarios, test_tabs {
   play(() => {

@@ -56,6 +56,18 @@ test "a release brings its topics to the top for visitors" with scenarios, test_
   })
 }
 
+test "a quake that's released today is among the latest, and not those to come"
+    with scenarios, test_tabs {
+  play(() => {
+    admin = signed_in("admin")
+    add_dated_quake(admin, "S0001a", "2027-02-01")
+    add_dated_quake(admin, "S0002a", "2027-03-01")
+    add_dated_quake(admin, "S0003a", "2027-03-02")
+    expect admin.open_tab("/").texts(css(".release-day a")) == ["S0003a"]
+    expect open_tab("/").texts(css(".release-day a")) == ["S0002a", "S0001a"]
+  })
+}
+
 test "a search needs every word, and looks only in what the person may read" with scenarios {
   play(() => {
     ann = joined("ann")
