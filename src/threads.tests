@@ -153,6 +153,19 @@ test "a draft keeps its picked quakes through a reload" with scenarios, test_tab
   })
 }
 
+test "an unsent reply isn't lost to a reload" with scenarios, test_tabs {
+  play(() => {
+    ann = joined("ann")
+    tab = ann.open_tab("/topics/{start_topic(ann, "S1300a", "top")}")
+    tab.click("Reply to ann")
+    tab.type("Your reply", "Half a thought")
+    wait(5s)
+    tab.reload()
+    tab.click("Reply to ann")
+    expect tab.value("Your reply") == "Half a thought"
+  })
+}
+
 test "a visitor who asks to start a topic is asked to sign in" with scenarios, test_tabs {
   play(() => { expect open_tab("/new").is_visible("Sign in") })
 }
@@ -165,8 +178,10 @@ test "a scientist previews a topic as visitors will see it on each date" with sc
     expect tab.texts(css(".previews button"))
       == ["The team", "A visitor today", "A visitor on Mar 2, 2027", "A visitor on Mar 3, 2027"]
 
+    tab.click(css(".thread > li:first-child button", text: "Reply"))
     tab.click("A visitor today")
     expect tab.texts(css(".post-text")) == ["top", "beside"] and tab.is_visible("2 posts")
+    expect not tab.is_visible("Your reply")
     tab.click("A visitor on Mar 2, 2027")
     expect tab.texts(css(".post-text")) == ["top", "second", "untagged", "beside"]
     expect open_tab(tab.address(), browser: "visitor").texts(css(".post-text")) == ["top", "beside"]

@@ -22,7 +22,10 @@ type Activity = reading | replying | editing | retagging
 
 // `title` is none for a reply, and `answers` is the author of the post above, if there is one.
 pub view PostCard(post: ShownPost, title: Text?, answers: Str?, me: Me) {
-  var activity = Activity.reading
+  var chosen = Activity.reading
+
+  // A preview has no forms, since its day isn't the real one and their forecasts would be wrong.
+  live activity = if me.is_team { @chosen } else { Activity.reading }
   live version = Version {
     id: post.id,
     text: post.text,
@@ -45,13 +48,13 @@ pub view PostCard(post: ShownPost, title: Text?, answers: Str?, me: Me) {
     <article id="post-{post.id}" class="post" class.held={not post.opening.has_come(me.today)}>
       <Byline post={post} answers={answers} me={me}/>
       if @activity is :editing {
-        <PostEditor post={post} title={title} today={me.today} on.close={@activity = :reading}/>
+        <PostEditor post={post} title={title} today={me.today} on.close={@chosen = :reading}/>
       } else {
         <PostText text={post.text}/>
         <footer>
           <Tags post={post} me={me}/>
           if me.is_team {
-            <Actions post={post} on.choose={@activity = value} on.delete={await delete()}/>
+            <Actions post={post} on.choose={@chosen = value} on.delete={await delete()}/>
           }
         </footer>
       }
@@ -61,10 +64,10 @@ pub view PostCard(post: ShownPost, title: Text?, answers: Str?, me: Me) {
         parent_id={post.id}
         today={me.today}
         on.posted={
-          @activity = :reading
+          @chosen = :reading
           router.replace("#post-{value}")
         }
-        on.cancel={@activity = :reading}
+        on.cancel={@chosen = :reading}
       />
     }
     if @activity is :retagging {
@@ -75,7 +78,7 @@ pub view PostCard(post: ShownPost, title: Text?, answers: Str?, me: Me) {
         title={title}
         seen={@decision.seen}
         today={me.today}
-        on.close={@activity = :reading}
+        on.close={@chosen = :reading}
       />
     }
   </li>
