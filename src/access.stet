@@ -52,6 +52,7 @@ pub data Readable { id: Text, post: Post, waits_for: List<Code>, opening: Openin
 // To a visitor, a post that's held back is the same as one that doesn't exist.
 pub fn State.post(self, viewer: Viewer, id: Str) -> Readable? {
   claim (result is not none) == @may_read(viewer, id)
+  claim if result is some(found) { found.id == id and @posts.row(id) == found.post }
   claim if result is some(found) { @is_public_date(id, found.opening) }
   claim if result is some(found) {
     every code: Code { found.waits_for.has(code) == @is_in_chain(id, code) }
@@ -77,6 +78,9 @@ spec fn State.may_read(self, viewer: Viewer, id: Str) -> Bool {
 
 pub fn State.writing(self, viewer: Viewer, id: Str) -> Writing? {
   claim (result is not none) == (@may_read(viewer, id) and @writings.row(id) is not none)
+  claim if result is some(words) {
+    @writings.row(id) is some(saved) and saved.read(private_rows.read_as(saved.owner)) == words
+  }
 
   _ = try @post(viewer, id)
   stored = try @writings.get(id)

@@ -25,7 +25,12 @@ fn State.chain_tags(self, id: Str) -> List<Code> {
   }
 }
 
-fn State.has_replies(self, id: Str) -> Bool { @posts.count_by(it => it.parent, id) > 0 }
+fn State.has_replies(self, id: Str) -> Bool {
+  // The rules and the code both call this, so only this claim would notice a mistake in it.
+  claim result == any reply_id: Text { @posts.row(reply_id)?.parent_id == id }
+
+  @posts.count_by(it => it.parent, id) > 0
+}
 
 fn State.depth_of(self, id: Str) -> Size { @posts.read(id, post => post.depth) else 0 }
 
