@@ -33,3 +33,15 @@ What the team can rely on:
 - Every change of a date is recorded with who made it, and that record is never altered.
 
 ## Other rules
+- A code counts as a mention in either case, if it begins a word.
+- An edit adds a tag for each quake that it names, and never takes one off. An edited post says so, and its earlier words aren't kept.
+- A title has up to 150 characters, and a post up to 10,000, as plain text.
+- A quake is added with no date, and can be removed only while it has none.
+- A date is saved only if its effect on posts is still what the data manager was shown.
+- A quake holds back every post that has it as a tag, and every post below those. So one post may be counted under several quakes.
+- Only the team sees how a quake's date has moved.
+- Topics are listed by their latest post. For a visitor, a post counts from when it opened, if that's later.
+- A search finds the topics that have all its words, in their texts, tags or authors' names.
+- The team's screens follow changes as they happen, and a visitor's catch up within a minute.
+- People choose their own names, and a new name appears on all their posts. A disabled scientist's posts stay.
+- Unsent drafts are kept on the device, and erased when their author signs out.
