@@ -99,6 +99,7 @@ dialog form > p { margin: 0 }
 /* Writing */
 .composer { max-width: none }
 .composer textarea { min-height: 7rem }
+.unsaved:not(:has(button, a)) { display: none }
 .tag-picker { display: grid; gap: .375rem }
 .forecast {
   display: flex; gap: .75rem; min-height: 4.25rem; padding: .75rem 1rem; border-radius: var(--radius);

@@ -44,7 +44,7 @@ pub view Shell(children: view()) in Layout {
   <div class="shell">
     <TopBar me={@me}/>
     <main class="flow">
-      <drafts.UnsavedDrafts/>
+      <div class="card reading unsaved"><drafts.UnsavedDrafts/></div>
       children()
     </main>
   </div>
