@@ -39,7 +39,7 @@ Only tested:
 - The forecast that an author sees, a new date's effect, and the manager's counts. The counts are also compared with a slow model, on random forums.
 - Everything on the page, and races, lost replies and restarts.
 
-Nothing can tell that a post is about a quake that it neither names nor is tagged with. The page asks before making any post public at once.
+Nothing can tell that a post is about a quake that it neither names nor is tagged with. The page asks an author to confirm anything that visitors would see at once.
 
 ## Finding your way
 - src/state.stet has the saved data, and names its four parts, which hold the rules. The other files in src/ export what the page calls.
