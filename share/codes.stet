@@ -24,10 +24,25 @@ expect parse(each("", "S173a", "S0173", "S01733", "S0173ab", "T0173a", "S017é")
 
 // ## Mentions
 
+// "A code counts as a mention in either case, if it begins a word." This shares nothing with the
+// code that finds mentions, so a slip there can't change what they're claimed to be.
+pub spec fn is_named_in(text: Str, code: Code) -> Bool {
+  any at in 0..text.size { is_named_at(text, at, code) }
+}
+
+spec fn is_named_at(text: Str, at: Int, code: Code) -> Bool {
+  0 <= at <= text.size - 6
+    and (at == 0 or text[at - 1] is not 'a'..='z' | 'A'..='Z' | '0'..='9')
+    and text[at] is 'S' | 's'
+    and (every i in 1..=4 { text[at + i] == code[i] })
+    and (text[at + 5] == code[5] or text[at + 5] == code[5] - 'a' + 'A')
+}
+
 // Returns the code that begins at this byte. It has to start a word, or "Mars2020rover" would be
 // one.
 fn code_at(text: Str, at: Int) -> Code? {
   require 0 <= at < text.size
+  claim every code: Code { (result == code) == is_named_at(text, at, code) }
 
   if text[at] is not 'S' | 's' or at + code_size > text.size { return none }
   if at > 0 and text[at - 1] is 'a'..='z' | 'A'..='Z' | '0'..='9' { return none }
@@ -36,6 +51,8 @@ fn code_at(text: Str, at: Int) -> Code? {
 
 // The quakes that a text names, each once and in order.
 pub fn mentioned_in(text: Str) -> List<Code> {
+  claim every code: Code { result.has(code) == is_named_in(text, code) }
+
   var found = List<Code>()
   for at in 0..text.size {
     if code_at(text, at) is some(code) { found.push(code) }

@@ -6,6 +6,24 @@ test "a code is found in either case, whatever punctuation is round it" {
   expect mentioned_in("Both S1222as") == ["S1222a"]
 }
 
+test "a code is found after any character but an ASCII letter or a digit" {
+  joining: Str = "abcdefghijklmnopqrstuvwxyzABCDEFGHIJKLMNOPQRSTUVWXYZ0123456789"
+  for number in 0..=255 {
+    between = "{Char(u8(number))}"
+    both = mentioned_in("S0173a{between}S0235b") == ["S0173a", "S0235b"]
+    expect both == not joining.contains(between)
+  }
+
+  expect mentioned_in("S0173a{each("-", "–", "\u{200b}", "和")}S0235b") == ["S0173a", "S0235b"]
+}
+
+test "every letter and digit can be in a code, in either case" {
+  for at, letter in "abcdefghijklmnopqrstuvwxyz".bytes {
+    code = Code("S{(at % 10 * 1111).zero_pad(4)}{Char(letter)}")
+    expect mentioned_in(code.lower_ascii()) == [code] and mentioned_in(code.upper_ascii()) == [code]
+  }
+}
+
 test "what only looks like a code isn't one" {
   expect mentioned_in(each("", "S", "Mars2020rover", "S122a", "S12222a", "S1222é", "s1222 a")) == []
 }
