@@ -61,6 +61,15 @@ pub fn mentioned_in(text: Str) -> List<Code> {
   distinct(found)
 }
 
+// The server tags a post with these, and the page's forms ask for a forecast of the same.
+pub fn mentioned_in_post(title: Str, text: Str) -> List<Code> {
+  claim every code: Code {
+    result.has(code) == (is_named_in(title, code) or is_named_in(text, code))
+  }
+
+  distinct(mentioned_in(title) + mentioned_in(text))
+}
+
 pub fn distinct(found: [Code]) -> List<Code> {
   claim every code: Code { result.has(code) == found.has(code) }
 

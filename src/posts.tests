@@ -2,6 +2,7 @@ import tasks
 import server/scenarios { TestClient, anonymous, kill, start }
 import ./account { joined, signed_in }
 import ./main { play }
+import ./releases { add_dated_quake }
 import ./threads
 
 // These two post as the page does, by asking for a forecast first. They return the post's id.
@@ -31,6 +32,18 @@ test "a post is tagged with the quakes that it names and those that were picked"
     id = start_topic(ann, "About S0003a", "Like s0001A, and S0003a.", picked: ["S0002a", "S0001a"])
     tags = ann.send(Server.threads.get(id)).posts[0].tags.map(tag => copy tag.code)
     expect tags == ["S0001a", "S0002a", "S0003a"]
+  })
+}
+
+test "each quake of a hyphenated pair holds the post back, from its title or its text"
+    with scenarios {
+  play(() => {
+    admin = signed_in("admin")
+    add_dated_quake(admin, "S0173a", "2027-02-01")
+    (title, text) = each(("S0173a-S0235b", "Twins"), ("Twins", "S0173a-S0235b"))
+    topic = admin.send(Server.posts.add(none, :undated, NewPost { title, text }))
+    expect shown(admin, topic, text).tags.map(tag => copy tag.code) == ["S0173a", "S0235b"]
+    expect texts_in(anonymous(), topic) fails e and e.kind is :not_found
   })
 }
 

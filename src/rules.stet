@@ -52,7 +52,9 @@ pub State is saved_state.Stored {
       tags_cover(posts.get(id), stored.read(private_rows.read_as(stored.owner)))
     })
 
-    tx.guard_rule("a post is tagged with every quake that it names", mentions_are_tags)
+    kept_mentions =
+      tx.keeps_rule("a post is tagged with every quake that it names", mentions_are_tags)
+    proved require kept_mentions
   }
 
   // These are also tested on the saved rows whenever a new release starts.

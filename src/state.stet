@@ -44,7 +44,16 @@ pub type Body = Text
 // What an author wrote. Only the post that starts a topic has a title.
 pub data Writing { title: Title? = none, text: Body }
 
-pub fn Writing.mentions(self) -> List<Code> { codes.mentioned_in("{@title else ""}\n{@text}") }
+pub fn Writing.mentions(self) -> List<Code> {
+  // The rules and the code both call this, so only this claim would notice a mistake in it.
+  claim every code: Code { result.has(code) == @names(code) }
+
+  codes.mentioned_in_post(@title else "", @text)
+}
+
+spec fn Writing.names(self, code: Code) -> Bool {
+  codes.is_named_in(@text, code) or (@title is some(title) and codes.is_named_in(title, code))
+}
 
 // A topic goes by the id of the post that starts it, whose `depth` is 0. A post's public date isn't
 // saved, since a copy could fall behind when a date or a tag changes.

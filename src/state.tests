@@ -143,6 +143,9 @@ test "a post is tagged with every quake that it names" {
     db => force_post(edit db, each("reply", "new"), reply_by("bo"), "See s0004a"),
   ) == rule
   expect refusal("mia", db => db.posts.put("topic", Post { ..first_post, tags: [] })) == rule
+
+  retitled = Private("ann", Writing { title: "S0001a-S0004a", text: "Twins" })
+  expect refusal("ann", db => db.writings.put("topic", retitled)) == rule
 }
 
 test "a reply is just below the post that it answers" {

@@ -12,7 +12,7 @@ import ./tag_picker { TagPicker }
 pub view Composer(parent_id: Text?, today: time.Date, on.posted: Text, on.cancel) {
   var draft = Draft<NewPost>.blank()
   live picked = @draft.picked.value() else []
-  live named = codes.mentioned_in("{@draft.title.text()}\n{@draft.text.text()}")
+  live named = codes.mentioned_in_post(@draft.title.text(), @draft.text.text())
   live outlook = Server.posts.forecast(parent_id, @named + @picked)
 
   // Returns none if the author decides not to post.

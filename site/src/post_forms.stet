@@ -16,7 +16,7 @@ pub fn tags_of(post: ShownPost) -> List<Code> { post.tags.map(tag => copy tag.co
 // `title` is none for a reply.
 pub view PostEditor(post: ShownPost, title: Text?, today: time.Date, on.close) {
   var draft = Draft.of(Wording { title, text: post.text })
-  live named = codes.mentioned_in("{@draft.title.text()}\n{@draft.text.text()}")
+  live named = codes.mentioned_in_post(@draft.title.text(), @draft.text.text())
   live outlook = Server.posts.forecast(post.parent_id, tags_of(post) + @named)
 
   fn save(change: Edit<Wording>) {
@@ -48,7 +48,7 @@ pub view RetagDialog(
   today: time.Date,
   on.close,
 ) {
-  live named = codes.mentioned_in("{title else ""}\n{post.text}")
+  live named = codes.mentioned_in_post(title else "", post.text)
   var picked = tags_of(post).filter(code => not @named.has(code))
   live outlook = Server.posts.forecast(post.parent_id, @named + @picked)
 
