@@ -21,7 +21,7 @@ What visitors see:
 - A visitor can read a post exactly when all its quakes are released and the post that it answers is public.
 - Until then a visitor learns nothing of it: no text, no author, no count, and no change in a list's order or a search's results.
 - A quake with no date, or one that isn't in the catalog yet, holds its posts back until it has a date and that date has come.
-- A visitor learns nothing of a quake until it's released.
+- A visitor learns nothing of a quake until it's released. So another quake's summary that names it is blank to them until then.
 
 What the team can rely on:
 - A post is tagged with every quake whose code is in its title or text.

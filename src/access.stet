@@ -24,14 +24,50 @@ pub fn Viewer.new(user: User?, now: Moment) -> Viewer {
 
 // ## Quakes
 
-// To a visitor, a quake that isn't released is the same as one that doesn't exist.
+// To a visitor, a quake that isn't released is the same as one that doesn't exist. A summary waits
+// for the quakes that it names, as a post does, and until then it looks as if there were none.
 pub fn State.quake(self, viewer: Viewer, code: Code) -> Quake? {
-  claim result
-    == if viewer.is_team or @is_released(code, viewer.today) { @quakes.row(code) } else { none }
+  claim result == if viewer.is_team { @quakes.row(code) } else { @public_quake(code, viewer.today) }
 
-  quake = try @quakes.get(code)
-  is_released = quake.release is some(day) and day <= viewer.today
-  if viewer.is_team or is_released { quake } else { none }
+  // Whatever the rule says, no visitor reads the code of a quake that's still private.
+  claim if result is some(shown) and not viewer.is_team {
+    every named: Code {
+      if named == code or codes.is_named_in(shown.details.summary, named) {
+        @is_released(named, viewer.today)
+      }
+    }
+  }
+
+  var quake = try @quakes.get(code)
+  if viewer.is_team { return quake }
+  if not opening.of_release(quake.release).has_come(viewer.today) { return none }
+  if not @opening_after(codes.mentioned_in(quake.details.summary)).has_come(viewer.today) {
+    quake.details.summary = ""
+  }
+
+  quake
+}
+
+spec fn State.public_quake(self, code: Code, today: time.Date) -> Quake? {
+  if not @is_released(code, today) { return none }
+  quake = try @quakes.row(code)
+  is_whole = every named: Code {
+    if codes.is_named_in(quake.details.summary, named) { @is_released(named, today) }
+  }
+
+  if is_whole { quake } else { Quake { ..quake, details: Details { ..quake.details, summary: "" } } }
+}
+
+// A quake's date, which a visitor isn't told before it has come.
+pub fn State.release(self, viewer: Viewer, code: Code) -> time.Date? {
+  claim result == if viewer.is_team or @is_released(code, viewer.today) {
+    @quakes.row(code)?.release
+  } else {
+    none
+  }
+
+  day = try @release_of(code)
+  if viewer.is_team or day <= viewer.today { day } else { none }
 }
 
 // The quakes that the viewer may see, in the order of their codes.

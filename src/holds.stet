@@ -51,7 +51,7 @@ fn unreleased_codes(db: State, viewer: Viewer, held: [Readable]) -> List<Code> {
 }
 
 fn is_released(db: State, viewer: Viewer, code: Code) -> Bool {
-  opening.of_release(db.quake(viewer, code)?.release).has_come(viewer.today)
+  opening.of_release(db.release(viewer, code)).has_come(viewer.today)
 }
 
 fn hold_of(db: State, viewer: Viewer, code: Code, held: [Readable]) -> Hold {

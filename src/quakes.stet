@@ -17,7 +17,7 @@ pub ListedQuake is fields.Fields
 pub data Tag { key code: Code, release: time.Date? }
 
 pub fn tags(db: State, viewer: Viewer, tagged: [Code]) -> List<Tag> {
-  tagged.map(code => Tag { code, release: db.quake(viewer, code)?.release })
+  tagged.map(code => Tag { code, release: db.release(viewer, code) })
 }
 
 export query list(user: User?, db: State, now: Now) -> List<ListedQuake> by anyone {

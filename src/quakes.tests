@@ -1,16 +1,20 @@
 import test_tabs { css, open_tab }
-import server/scenarios { TestClient, anonymous }
+import server/scenarios { TestClient, anonymous, wait }
 import ./account { joined, signed_in }
 import ./main { play }
 import ./people { invited }
 import ./posts { start_topic }
 import ./releases { add_dated_quake, set_date, staggered_topic }
+import ./state { Summary }
 
 pub fn day(text: Str) -> time.Date { time.Date.parse(text) else panic("not a date: {text}") }
 
-pub fn add_quake(manager: TestClient, code: Str) {
-  details = Details { recorded_on: day("2026-12-01"), magnitude: 3.1, summary: "Near Cerberus" }
-  manager.send(Server.quakes.add(code, details))
+pub fn details_with(summary: Summary) -> Details {
+  Details { recorded_on: day("2026-12-01"), magnitude: 3.1, summary }
+}
+
+pub fn add_quake(manager: TestClient, code: Str, summary: Summary = "Near Cerberus") {
+  manager.send(Server.quakes.add(code, details_with(summary)))
 }
 
 test "a manager adds a quake, which the team sees and visitors don't" with scenarios, test_tabs {
@@ -81,6 +85,48 @@ test "to a visitor, an unreleased quake is the same as an unknown one" with scen
     add_dated_quake(signed_in("admin"), "S0002a", "2027-03-02")
     tab = open_tab(each("/quakes/S0002a", "/quakes/S0009z"))
     expect tab.texts(css("h1")) == ["No released quake has that code."]
+  })
+}
+
+// What S0001a's own screen and the list give as its details.
+fn first_details(reader: TestClient) -> List<Details?> {
+  [reader.send(Server.quakes.get("S0001a")).details, reader.send(Server.quakes.list())[0].details]
+}
+
+test "visitors read a summary only while every quake that it names is released" with scenarios {
+  play(() => {
+    admin = signed_in("admin")
+    summary = Summary("S0001a is the twin of s0002A, the M4.7")
+    (whole, blank) = (some(details_with(summary)), some(details_with("")))
+    add_quake(admin, "S0001a", summary: summary)
+    set_date(admin, "S0001a", "2027-02-01")
+    expect first_details(anonymous()) == [blank, blank]
+
+    add_dated_quake(admin, "S0002a", "2027-03-02")
+    expect first_details(anonymous()) == [blank, blank]
+    expect first_details(joined("ann")) == [whole, whole]
+
+    wait(15h)
+    expect first_details(anonymous()) == [whole, whole]
+    set_date(admin, "S0002a", each("", "2027-03-03"))
+    expect first_details(anonymous()) == [blank, blank]
+  })
+}
+
+test "an edit that names a held quake takes a summary off the visitors' page"
+    with scenarios, test_tabs {
+  play(() => {
+    admin = signed_in("admin")
+    add_dated_quake(admin, "S0001a", "2027-02-01")
+    add_dated_quake(admin, "S0002a", "2027-03-02")
+    tab = admin.open_tab("/quakes/S0001a")
+    tab.click("Edit")
+    tab.type("Summary", "Twin of S0002a, the M4.7")
+    tab.click("Save")
+    expect tab.is_visible("Twin of S0002a, the M4.7")
+
+    visitor = open_tab(each("/quakes", "/quakes/S0001a"), browser: "visitor")
+    expect visitor.is_visible("S0001a") and not visitor.received_text().contains("Twin")
   })
 }
 

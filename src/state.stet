@@ -27,7 +27,7 @@ pub type UserName = Text
 pub type Magnitude = Decimal(1) where -5 <= it <= 12, "Enter a magnitude from -5 to 12, like 3.7."
 pub type Summary = Text where it.char_count() <= 200, "Keep the summary to 200 characters."
 
-// What the data manager types about a quake. Anyone who may see the quake is sent all of it.
+// What the data manager types about a quake. A visitor may be sent it without its summary.
 pub data Details { recorded_on: time.Date, magnitude: Magnitude?, summary: Summary }
 
 // `release` is none until the data manager has set a date.
