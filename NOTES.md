@@ -26,7 +26,7 @@ What visitors see:
 What the team can rely on:
 - A post is tagged with every quake whose code is in its title or text.
 - A post is saved only if it would open when its author was told that it would.
-- Nobody posts in someone else's name, or changes someone else's words.
+- Nobody posts in someone else's name, or changes someone else's words. So nobody can take a name that looks like another account's, even a disabled one's.
 - A post never moves to another place in a thread, and isn't deleted while it has replies.
 - Once a post has replies, only a data manager can take a tag off it, since those who replied relied on it.
 - Only a data manager changes the catalog or a date.
@@ -44,4 +44,7 @@ What the team can rely on:
 - A search finds the topics that have all its words, in their texts, tags or authors' names.
 - The team's screens follow changes as they happen, and a visitor's catch up within a minute.
 - People choose their own names, and a new name appears on all their posts. A disabled scientist's posts stay.
+- Names look alike if they differ only in case, spaces, punctuation, invisible characters, or letters that pass for each other, such as I and l, or a Latin and a Cyrillic A. Accents count. A name that someone gives up is free for others.
+- A name can't have a quake's code in it, or a character that reorders its letters. Names that were saved before these rules stay until their owners change them.
+- An admin whom the settings add is named Admin, or if that's taken, Admin 2 and so on.
 - Unsent drafts are kept on the device, and erased when their author signs out.

@@ -22,6 +22,9 @@ pub fn Viewer.new(user: User?, now: Moment) -> Viewer {
   }
 }
 
+// The name that someone's posts are signed with.
+pub fn State.name_of(self, user_id: Str) -> UserName? { @names.get(user_id) }
+
 // ## Quakes
 
 // To a visitor, a quake that isn't released is the same as one that doesn't exist. A summary waits
@@ -55,16 +58,21 @@ spec fn State.public_quake(self, code: Code, today: time.Date) -> Quake? {
     if codes.is_named_in(quake.details.summary, named) { @is_released(named, today) }
   }
 
-  if is_whole { quake } else { Quake { ..quake, details: Details { ..quake.details, summary: "" } } }
+  if is_whole {
+    quake
+  } else {
+    Quake { ..quake, details: Details { ..quake.details, summary: "" } }
+  }
 }
 
 // A quake's date, which a visitor isn't told before it has come.
 pub fn State.release(self, viewer: Viewer, code: Code) -> time.Date? {
-  claim result == if viewer.is_team or @is_released(code, viewer.today) {
-    @quakes.row(code)?.release
-  } else {
-    none
-  }
+  claim result
+    == if viewer.is_team or @is_released(code, viewer.today) {
+      @quakes.row(code)?.release
+    } else {
+      none
+    }
 
   day = try @release_of(code)
   if viewer.is_team or day <= viewer.today { day } else { none }

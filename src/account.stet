@@ -9,7 +9,7 @@ import ./state { database, State, Viewer }
 
 pub type UserName = state.UserName
 
-pub fn name_of(db: State, user_id: Str) -> Text { db.names.get(user_id) else "" }
+pub fn name_of(db: State, user_id: Str) -> Text { db.name_of(user_id) else "" }
 
 // Who is looking at the page. `today` is the server's date, which is the one that releases go by.
 pub data Me { name: Text, is_team: Bool, is_manager: Bool, today: time.Date }
@@ -25,12 +25,12 @@ export query me(user: User?, db: State, now: Now) -> Me by anyone {
 }
 
 export query my_name(user: User, db: State) -> UserName {
-  db.names.get(user.id) else panic("an account is saved with its name")
+  db.name_of(user.id) else panic("an account is saved with its name")
 }
 
 export mutation rename(user: User, edit db: State, change: Edit<UserName>) -> UserName {
   name = change.over(my_name(user, db))
-  db.names.put(user.id, name)
+  db.set_name(user.id, name)
   name
 }
 

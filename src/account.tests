@@ -1,11 +1,12 @@
 // Scenes get their users from `joined` and `signed_in`, and from people.tests.
-import test_tabs { BrowserTab, open_tab }
+import tasks
+import test_tabs { BrowserTab, css, open_tab }
 import server/scenarios {
   Checkpoint, Reply, TestClient, anonymous, as_user, becomes_true, checkpoint, last_as_reply, wait,
 }
 import ./main { play }
 import ./people { invited }
-import ./posts { start_topic }
+import ./posts { reply, start_topic }
 import ./reset
 import ./threads
 
@@ -70,5 +71,47 @@ test "someone's posts are signed with the name that they choose" with scenarios,
     tab.type("Name", "Mira Okafor")
     tab.click("Save name")
     expect anonymous().send(Server.threads.get(topic)).posts[0].author == "Mira Okafor"
+  })
+}
+
+fn rename_to(person: TestClient, name: UserName) {
+  _ = person.send(Server.account.rename(Edit.of(person.send(Server.account.my_name()), name)))
+}
+
+test "nobody can sign as a colleague, even one who has left" with scenarios, test_tabs {
+  play(() => {
+    ((ann, ann_id), bo) = (invited("ann"), joined("bo"))
+    rename_to(ann, "Ann")
+    topic = start_topic(ann, "Wind", "top")
+    _ = reply(bo, topic, "I take it all back")
+    signed_in("admin").send(Server.people.set_disabled(ann_id, each(false, true)))
+
+    tab = bo.open_tab("/account")
+    tab.type("Name", each("Ann", " ANN\u{200b}"))
+    tab.click("Save name")
+    expect tab.has_text(css("main"), "Someone on the team has that name")
+    authors = anonymous().send(Server.threads.get(topic)).posts.map(post => copy post.author)
+    expect authors == ["Ann", "bo"]
+  })
+}
+
+test "a name that gives a quake away, or is drawn backwards, is refused" with scenarios {
+  play(() => {
+    (name, reason) = each(("Bo (S0002a lead)", "quake's code"), ("\u{202e}nimdA", "reorders"))
+    expect rename_to(joined("bo"), UserName(name)) fails e and e.message.contains(reason)
+  })
+}
+
+test "of two people who ask for one name at once, only one gets it" with scenarios {
+  play(() => {
+    racers = [joined("ann"), joined("bo")]
+    renames = [UserName("ann"), UserName("bo")].map(was => Edit.of(was, UserName("Cy")))
+    simulate(only: [], () => {
+      replies = tasks.map_index(2, i => racers[i].post_call(Server.account.rename(renames[i])))
+      expect replies.map(answer => answer.status()).sorted() == [200, 400]
+      for i, racer in racers {
+        expect (racer.send(Server.account.my_name()) == "Cy") == (replies[i].status() == 200)
+      }
+    })
   })
 }

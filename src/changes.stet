@@ -4,6 +4,66 @@ part of state
 
 fn is_manager(tx: Tx) -> Bool { tx.role >= Role.manager.rank() }
 
+// ## Names
+
+pub fn State.set_name(edit self, user_id: Str, name: UserName) {
+  claim if succeeds { @names.row(user_id) == name }
+
+  if @name_refusal(user_id, name) is some(reason) { fail calls.invalid(reason, field: "name") }
+  @names.put(user_id, name)
+}
+
+// For an account that's made with nobody there to choose another name if this one is taken.
+pub fn State.set_numbered_name(edit self, user_id: Str, stem: UserName) {
+  var name = copy stem, number = 1
+  while @is_name_taken(user_id, name) {
+    number += 1
+    name = UserName("{stem} {number}")
+  }
+
+  @set_name(user_id, name) catch _ { panic("the stem has to be fit for a name") }
+}
+
+pub fn State.remove_name(edit self, user_id: Str) { @names.remove(user_id) }
+
+fn State.name_refusal(self, user_id: Str, name: Str) -> Str? {
+  if not codes.mentioned_in(name).is_empty() {
+    return "Visitors see names, so leave the quake's code out."
+  }
+
+  if lookalikes.reorders_letters(name) {
+    return "That has an invisible character which reorders its letters. Type it afresh."
+  }
+
+  if @is_name_taken(user_id, name) {
+    return "Someone on the team has that name, or one that looks like it. Add a surname or an initial."
+  }
+
+  none
+}
+
+fn State.is_name_taken(self, user_id: Str, name: Str) -> Bool {
+  // The rules and the code both call this, so only these claims would notice a mistake in it.
+  claim result == any other_id: Text {
+    other_id != user_id
+      and @names.row(other_id) is some(other)
+      and lookalikes.outline(other) == lookalikes.outline(name)
+  }
+
+  // Whatever `outline` does, the very same name is taken.
+  claim every other_id: Text {
+    if other_id != user_id and @names.row(other_id) == name { result }
+  }
+
+  wanted = lookalikes.outline(name)
+  for id in @names.all().keys() {
+    other = @names.get(id) else continue
+    if id != user_id and lookalikes.outline(other) == wanted { return true }
+  }
+
+  false
+}
+
 // ## Quakes
 
 fn check_keeps_catalog(tx: Tx) {

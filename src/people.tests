@@ -1,5 +1,5 @@
 import test_tabs { open_tab }
-import server/scenarios { TestClient, anonymous, checkpoint }
+import server/scenarios { TestClient, anonymous, checkpoint, kill, start }
 import ./account { mailed_code, signed_in }
 import ./main { play }
 import ./people
@@ -56,5 +56,44 @@ test "an admin can disable another, even the first, but not themselves" with sce
     ann.send(Server.people.set_disabled(id_of(ann, "admin"), true))
     expect first.send(Server.people.list()) fails e and e.kind is :signed_out
     expect ann.send(Server.people.set_disabled(ann_id, true)) fails e and e.kind is :forbidden
+  })
+}
+
+fn team_names(staff: TestClient) -> List<Text> {
+  staff.send(Server.people.list()).map(person => copy person.name).sorted()
+}
+
+test "an invitation can't take a colleague's name, or rename one who has joined" with scenarios {
+  play(() => {
+    (admin, _) = (signed_in("admin"), invited("ann"))
+    expect admin.send(Server.people.invite("Ann", "cy@example.com", :scientist)) fails e
+      and e.message.contains("has that name")
+    expect admin.send(Server.people.invite("Bo", "ann@example.com", :scientist)) fails _
+    expect team_names(admin) == ["Admin", "ann"]
+  })
+}
+
+test "an invitation keeps its name when it's sent again, and frees it when it's withdrawn"
+    with scenarios {
+  play(() => {
+    admin = signed_in("admin")
+    for _ in 0..2 {
+      admin.send(Server.people.invite("Cy", "cy@example.com", :scientist))
+    }
+
+    admin.send(Server.people.withdraw(id_of(admin, "cy")))
+    admin.send(Server.people.invite("Cy", "cyrus@example.com", :scientist))
+    expect team_names(admin) == ["Admin", "Cy"]
+  })
+}
+
+test "each admin whom the settings add gets a name of their own" with scenarios {
+  play(() => {
+    for login in ["second", "third"] {
+      kill()
+      start(["ADMIN_EMAIL={login}@example.com"])
+    }
+
+    expect team_names(signed_in("third")) == ["Admin", "Admin 2", "Admin 3"]
   })
 }

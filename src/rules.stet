@@ -16,6 +16,15 @@ pub State is saved_state.Stored {
     only_own_name = names.all_changes(before.names, (member_id, _, _) => member_id == tx.user_id)
     tx.guard_rule("only a data manager can set someone else's name", only_own_name or by_manager)
 
+    // This isn't an invariant, or a server that had saved two such names wouldn't start.
+    kept_names = tx.keeps_rule("nobody takes a name like another's", names_differ(before, after))
+    proved require kept_names
+
+    no_codes =
+      names.all_new_values(before.names, name => name, name => codes.mentioned_in(name).is_empty())
+    kept_no_codes = tx.keeps_rule("a name has no quake's code in it", no_codes)
+    proved require kept_no_codes
+
     only_managers = quakes.all_changes(before.quakes, (_, _, _) => by_manager)
     kept_catalog = tx.keeps_rule("only a data manager changes the catalog", only_managers)
     proved require kept_catalog
@@ -74,6 +83,13 @@ pub State is saved_state.Stored {
     kept_has_words = checks.keeps_rule("a post and its words come and go together", has_words)
     proved require kept_has_words
   }
+}
+
+fn names_differ(before: State, after: State) -> Bool {
+  after.names.all_changes(before.names, (user_id, _, new_name) => {
+    name = new_name else return true
+    not after.is_name_taken(user_id, name)
+  })
 }
 
 fn dates_are_recorded(before: State, after: State, tx: Tx) -> Bool {

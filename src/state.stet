@@ -19,6 +19,7 @@ import server/store
 import ../share/codes { Code }
 import ../share/opening { Opening }
 import ../share/roles { Role }
+import ./lookalikes
 
 // A form shows the message that follows each `where`.
 pub type UserName = Text
@@ -77,7 +78,7 @@ PostIndexes is store.Indexes<Text, Post> {
 }
 
 pub type State {
-  pub names: store.Table<Text, UserName> = store.Table(),  // by user id
+  names: store.Table<Text, UserName> = store.Table(),  // by user id
   quakes: store.Table<Code, Quake> = store.Table(),
   date_changes: store.Table<(Text, Int), DateChange> = store.Table(),  // by code, and then in order
   posts: store.Table<Text, Post, store.InMemory, PostIndexes> = store.Table(),  // by id

@@ -10,6 +10,7 @@ const some_details = Details {
 // Ann has started a topic, and Bo has replied.
 fn sample_state() -> State {
   var sample = State {}
+  sample.names.insert("bo", "Bo")
   sample.quakes.insert("S0001a", Quake { details: some_details })
   sample.date_changes.insert(("S0002a", 0), old_record)
   force_post(edit sample, "topic", first_post, "About S0001a")
@@ -57,6 +58,21 @@ test "only a data manager can set someone else's name" {
   expect refusal(each("ann", "mia"), db => db.names.put("ann", "Ann")) is none
   expect refusal("bo", db => db.names.put("ann", "Ann"))
     == "only a data manager can set someone else's name"
+}
+
+test "nobody takes a name like another's" {
+  rule = "nobody takes a name like another's"
+  expect refusal("bo", db => db.names.put("bo", "BO")) is none
+  expect refusal(each("ann", "mia"), db => db.names.put("ann", each("Bo", "bo "))) == rule
+  expect refusal("mia", db => {
+    db.names.put("ann", "Cy")
+    db.names.put("bo", "Cy")
+  }) == rule
+}
+
+test "a name has no quake's code in it" {
+  expect refusal(each("bo", "mia"), db => db.names.put("bo", "Bo (s0002a)"))
+    == "a name has no quake's code in it"
 }
 
 test "only a data manager changes the catalog" {

@@ -65,5 +65,7 @@ view DetailsFields(edit details: Draft<Details>) {
     <Field label="Magnitude" inputmode="decimal" value={edit @details.magnitude}/>
   </div>
   <Field label="Summary" value={edit @details.summary} autocomplete="off"/>
-  <small class="muted">"If it names other quakes, visitors see it only once those are released."</small>
+  <small class="muted">
+    "If it names other quakes, visitors see it only once those are released."
+  </small>
 }
