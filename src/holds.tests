@@ -2,7 +2,7 @@ import test_tabs { BrowserTab, css, open_tab }
 import server/scenarios { TestClient, anonymous, wait }
 import ./account { joined, signed_in }
 import ./main { play }
-import ./posts { start_topic }
+import ./posts { reply, start_topic }
 import ./quakes { add_quake }
 import ./releases { staggered_topic }
 
@@ -37,6 +37,18 @@ test "a manager sees how much each unreleased quake holds back" with scenarios, 
     expect column(tab, 5) == ["3", "0", "1", "0"]
     expect style_of(tab, "tbody tr:first-child .bar-solid").contains("40%")
     expect style_of(tab, "tbody tr:first-child .bar-hatched").contains("60%")
+  })
+}
+
+test "a topic counts once for a quake, however many of its posts are tagged"
+    with scenarios, test_tabs {
+  play(() => {
+    admin = signed_in("admin")
+    topic = start_topic(admin, "Core", "A shadow in S0002a")
+    _ = reply(admin, reply(admin, topic, "S0002a again"), "Yes")
+    _ = reply(admin, start_topic(admin, "Wind", "Gusts"), "They hid S0002a")
+    tab = admin.open_tab("/releases")
+    expect column(tab, 3) == ["4"] and column(tab, 4) == ["2"]
   })
 }
 

@@ -5,45 +5,76 @@ import server/saved_state
 import ../share/codes { Code }
 import ../share/opening { Opening }
 import ../share/roles { Role }
-import ./holds
+import ./holds { Hold, Wave }
+import ./posts
+import ./quakes { Tag }
+import ./releases { Plan }
 import ./state { Details, State, Viewer, Writing, empty_state, manager_on }
 
-type Quake = Int where 0 <= it <= 3
+// The last quake is never in the catalog.
+type Quake = Int where 0 <= it <= 4
+type KnownQuake = Int where 0 <= it <= 3
 type Day = Int where 1 <= it <= 4
 type Pick = Int where 0 <= it <= 255
+
+const every_quake: [Quake] = [0, 1, 2, 3, 4]
 
 type Step =
   | start(tags: List<Quake>)
   | answer(post: Pick, tags: List<Quake>)
   | retag(post: Pick, tags: List<Quake>)
-  | set_date(quake: Quake, day: Day?)
+  | revise(post: Pick, named: Quake)
+  | delete(post: Pick)
+  | set_date(quake: KnownQuake, day: Day?)
 
-data ModelPost { id: Text, parent: Size?, tags: List<Quake> }
-data Model { posts: List<ModelPost> = [], dates: List<Day?> = [1, 2, 3, none] }
+data ModelPost { id: Text, parent_id: Text?, tags: List<Quake>, named: List<Quake> = [] }
+data Model { posts: List<ModelPost> = [], dates: List<Day?> = [1, 2, 3, none, none] }
 
-fn Model.is_public(self, at: Size, today: Day) -> Bool {
-  post = @posts[at]
-  post.tags.all(quake => @dates[quake] is some(day) and day <= today)
-    and (post.parent.map(parent => @is_public(parent, today)) else true)
+fn Model.parent(self, post: ModelPost) -> ModelPost? {
+  copy @posts.first_where(other => other.id == post.parent_id)
 }
 
-fn Model.chain(self, at: Size) -> List<Quake> {
-  @posts[at].tags + (@posts[at].parent.map(parent => @chain(parent)) else [])
+fn Model.is_released(self, quake: Quake, today: Day) -> Bool {
+  @dates[quake] is some(day) and day <= today
 }
 
-fn Model.opening(self, at: Size) -> Opening {
-  if @chain(at).is_empty() { return :at_once }
+fn Model.is_public(self, post: ModelPost, today: Day) -> Bool {
+  post.tags.all(quake => @is_released(quake, today))
+    and (@parent(post).map(parent => @is_public(parent, today)) else true)
+}
+
+fn Model.chain(self, post: ModelPost) -> List<Quake> {
+  post.tags + (@parent(post).map(parent => @chain(parent)) else [])
+}
+
+fn Model.topic_of(self, post: ModelPost) -> Text {
+  @parent(post).map(parent => @topic_of(parent)) else copy post.id
+}
+
+fn Model.opening(self, post: ModelPost) -> Opening {
+  if @chain(post).is_empty() { return :at_once }
   for day in 1..=4 {
-    if @is_public(at, day) { return :on(date_of(day)) }
+    if @is_public(post, day) { return :on(date_of(day)) }
   }
 
   :undated
 }
 
-fn Model.positions(self) -> List<Size> { List.filled_by(@posts.size, at => at) }
-
 fn Model.public_ids(self, today: Day) -> List<Text> {
-  @positions().filter(at => @is_public(at, today)).map(at => copy @posts[at].id).sorted()
+  @posts.filter(post => @is_public(post, today)).map(post => copy post.id).sorted()
+}
+
+fn Model.with_date(self, chosen: [Quake], day: Day?) -> Model {
+  var changed = copy self
+  for quake in chosen { changed.dates[quake] = day }
+  changed
+}
+
+// These quakes, each once and in order, with their dates.
+fn Model.tags(self, wanted: [Quake]) -> List<Tag> {
+  every_quake
+    .filter(quake => wanted.has(quake))
+    .map(quake => Tag { code: code_of(quake), release: @dates[quake].map(date_of) })
 }
 
 // These straddle a new year, which a comparison of only days or months would get wrong.
@@ -53,16 +84,31 @@ fn date_of(day: Day) -> time.Date {
 
 fn code_of(quake: Quake) -> Code { Code("S000{quake}a") }
 
+// ## Playing a history
+
 // The State refuses a post unless it would open when the model says so.
 fn take_step(edit db: State, edit model: Model, edit tx: saved_state.Tx, step: Step) {
+  size = model.posts.size
   match step {
     :start(tags) => add_post(edit db, edit model, edit tx, none, tags)
-    :answer(pick, tags) if not model.posts.is_empty() =>
-      add_post(edit db, edit model, edit tx, pick % model.posts.size, tags)
-    :retag(pick, tags) if not model.posts.is_empty() => {
-      at = pick % model.posts.size
-      model.posts[at].tags = few(tags)
-      db.retag_post(tx, model.posts[at].id, few(tags).map(code_of), model.opening(at))
+    :answer(pick, tags) if size > 0 =>
+      add_post(edit db, edit model, edit tx, copy model.posts[pick % size].id, tags)
+    :retag(pick, tags) if size > 0 => {
+      model.posts[pick % size].tags = few(tags) + model.posts[pick % size].named
+      post = model.posts[pick % size]
+      db.retag_post(tx, post.id, post.tags.map(code_of), model.opening(post))
+    }
+    :revise(pick, named) if size > 0 => {
+      model.posts[pick % size].tags.push(named)
+      model.posts[pick % size].named = [named]
+      post = model.posts[pick % size]
+      db.revise_post(tx, post.id, writing_for(post), model.opening(post))
+    }
+    :delete(pick) if size > 0 => {
+      id = copy model.posts[pick % size].id
+      is_answered = model.posts.any(post => post.parent_id == id)
+      expect (db.delete_post(tx, id) fails _) == is_answered
+      if not is_answered { model.posts.remove(pick % size) }
     }
     :set_date(quake, day) => {
       model.dates[quake] = day
@@ -75,19 +121,24 @@ fn take_step(edit db: State, edit model: Model, edit tx: saved_state.Tx, step: S
 // With more tags than this, nearly every post would wait for every quake.
 fn few(tags: [Quake]) -> List<Quake> { tags[..tags.size % 3] }
 
+fn writing_for(post: ModelPost) -> Writing {
+  Writing {
+    title: if post.parent_id is none { "Title" } else { none },
+    text: "Text {post.named.map(code_of).join(" ")}",
+  }
+}
+
 fn add_post(
   edit db: State,
   edit model: Model,
   edit tx: saved_state.Tx,
-  parent: Size?,
+  parent_id: Text?,
   tags: [Quake],
 ) {
-  at = model.posts.size
-  model.posts.push(ModelPost { id: "", parent, tags: few(tags) })
-  parent_id = parent.map(above => copy model.posts[above].id)
-  writing = Writing { title: if parent is none { "Title" } else { none }, text: "Text" }
-  id = db.add_post(edit tx, parent_id, writing, few(tags).map(code_of), model.opening(at))
-  model.posts[at].id = id
+  var post = ModelPost { id: "", parent_id, tags: few(tags) }
+  post.id =
+    db.add_post(edit tx, parent_id, writing_for(post), post.tags.map(code_of), model.opening(post))
+  model.posts.push(post)
 }
 
 fn replay(steps: [Step]) -> (State, Model) {
@@ -97,7 +148,7 @@ fn replay(steps: [Step]) -> (State, Model) {
     db.add_quake(tx, code_of(quake), Details {
       recorded_on: date_of(1),
       magnitude: none,
-      summary: "",
+      summary: "About {quake}",
     })
 
     db.set_release(tx, code_of(quake), model.dates[quake].map(date_of))
@@ -107,14 +158,45 @@ fn replay(steps: [Step]) -> (State, Model) {
   (db, model)
 }
 
+// ## What each person is told
+
 test "a visitor reads just the posts that the model calls public" (steps: List<Step>, today: Day) {
   (db, model) = replay(steps)
   visitor = Viewer(none, date_of(today).start_of_day())
   expect db.all_posts(visitor).map(found => copy found.id).sorted() == model.public_ids(today)
-  for at, post in model.posts {
-    expect (db.writing(visitor, post.id) is not none) == model.is_public(at, today)
-    expect db.post(manager_on(date_of(today)), post.id)?.opening == model.opening(at)
+  for post in model.posts {
+    expect (db.writing(visitor, post.id) is not none) == model.is_public(post, today)
+    expect db.post(manager_on(date_of(today)), post.id)?.opening == model.opening(post)
   }
+}
+
+// Returns none for a quake that the manager's table leaves out.
+fn Model.hold(self, quake: Quake, today: Day) -> Hold? {
+  waiting = @posts.filter(post => @chain(post).has(quake))
+  is_known = quake < 4
+  if @is_released(quake, today) or (not is_known and waiting.is_empty()) { return none }
+
+  Hold {
+    code: code_of(quake),
+    summary: if is_known { "About {quake}" } else { none },
+    release: @dates[quake].map(date_of),
+    posts: waiting.size,
+    tagged: @posts.count(post => post.tags.has(quake)),
+    alone: @with_date([quake], today).public_ids(today).size - @public_ids(today).size,
+    topics: @posts.count(top => waiting.any(post => @topic_of(post) == top.id)),
+  }
+}
+
+// A day's wave is how many more posts are public than on the day before.
+fn Model.waves(self, today: Day) -> List<Wave> {
+  var waves = List<Wave>()
+  for day in today + 1..=4 {
+    more = @public_ids(day).size - @public_ids(day - 1).size
+    waves.push(Wave { opening: :on(date_of(day)), posts: more })
+  }
+
+  waves.push(Wave { opening: :undated, posts: @posts.size - @public_ids(4).size })
+  waves.filter(wave => wave.posts > 0)
 }
 
 test "a manager's counts agree with the model" (steps: List<Step>, today: Day) {
@@ -123,16 +205,44 @@ test "a manager's counts agree with the model" (steps: List<Step>, today: Day) {
   public = model.public_ids(today).size
   expect overview.public == public and overview.held == model.posts.size - public
   expect overview.waves.sum(wave => wave.posts) == overview.held
+  expect overview.waves == model.waves(today)
+  expect overview.holds == every_quake.filter_map(quake => model.hold(quake, today))
+}
 
-  for quake in 0..=3 {
-    listed = overview.holds.first_where(hold => hold.code == code_of(quake))
-    expect (listed is none) == (model.dates[quake] is some(day) and day <= today)
-    hold = listed else continue
-    expect hold.posts == model.positions().count(at => model.chain(at).has(quake))
-    expect hold.tagged == model.posts.count(post => post.tags.has(quake))
+test "a new date's effect agrees with the model" (
+  steps: List<Step>,
+  today: Day,
+  batch: (KnownQuake, KnownQuake),
+  to: Day?,
+) {
+  (db, before) = replay(steps)
+  chosen: List<Quake> = [batch.0, batch.1]
+  after = before.with_date(chosen, to)
+  (was_public, is_public) = (before.public_ids(today), after.public_ids(today))
+  planned = releases.plan_for(db, manager_on(date_of(today)), chosen.map(code_of), to.map(date_of))
+  expect planned == Plan {
+    quakes: before.tags(chosen),
+    to: to.map(date_of),
+    releases_now: after.is_released(batch.0, today),
+    opened: is_public.count(id => not was_public.has(id)),
+    hidden: was_public.count(id => not is_public.has(id)),
+    moved: before.posts.count(post => {
+      was_public.has(post.id) == is_public.has(post.id)
+        and before.opening(post) != after.opening(post)
+    }),
+  }
+}
 
-    var released = copy model
-    released.dates[quake] = today
-    expect hold.alone == released.public_ids(today).size - public
+test "an author's forecast agrees with the model" (
+  steps: List<Step>,
+  today: Day,
+  tags: List<Quake>,
+) {
+  (db, model) = replay(steps)
+  for parent_id in model.posts.map(post => some(copy post.id)) + [none] {
+    draft = ModelPost { id: "", parent_id, tags: few(tags) }
+    told = posts.forecast_for(db, manager_on(date_of(today)), parent_id, draft.tags.map(code_of))
+    expect told.opening == model.opening(draft) and told.own == model.tags(draft.tags)
+    expect told.inherited == model.tags(model.chain(draft).filter(it => not draft.tags.has(it)))
   }
 }

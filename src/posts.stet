@@ -19,7 +19,10 @@ export query forecast(
   parent_id: Text?,
   tags: List<Code>,
 ) -> Forecast {
-  viewer = Viewer(user, now)
+  forecast_for(db, Viewer(user, now), parent_id, tags)
+}
+
+pub fn forecast_for(db: State, viewer: Viewer, parent_id: Text?, tags: [Code]) -> Forecast {
   var above = List<Code>()
   if parent_id is some(id) {
     above = db.post(viewer, id)?.waits_for else fail state.post_is_gone()

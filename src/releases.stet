@@ -33,7 +33,7 @@ export mutation set_dates(staff: Staff, edit db: State, edit tx: Tx, seen: Seen<
   for code in chosen { db.set_release(tx, code, seen.value.to) }
 }
 
-fn plan_for(db: State, viewer: Viewer, chosen: [Code], to: time.Date?) -> Plan {
+pub fn plan_for(db: State, viewer: Viewer, chosen: [Code], to: time.Date?) -> Plan {
   var proposed = Plan {
     quakes: quakes.tags(db, viewer, codes.distinct(chosen)),
     to,
