@@ -89,6 +89,64 @@ test "a scientist sees a reply's date change as they write it" with scenarios, t
   })
 }
 
+test "a new topic's forecast follows the codes in both its title and its text"
+    with scenarios, test_tabs {
+  play(() => {
+    admin = signed_in("admin")
+    add_dated_quake(admin, "S0001a", "2027-03-04")
+    add_dated_quake(admin, "S0002a", "2027-06-01")
+    tab = admin.open_tab("/new")
+    tab.type("First post", "S0001a again")
+    tab.type("Title", "A twin")
+    expect forecast_in(tab)
+      == ["Opens to visitors on Mar 4, 2027, in 3 days", "It waits for S0001a."]
+
+    tab.type("Title", "A twin of S0002a")
+    expect forecast_in(tab)
+      == ["Opens to visitors on Jun 1, 2027, in 3 months", "It waits for S0002a."]
+    expect tab.is_visible("Tagged with S0001a and S0002a")
+    tab.click("Post to the team")
+    expect tab.texts(css(".opening")) == ["Opens Jun 1, 2027"]
+  })
+}
+
+test "a reply about a released quake is posted only when its author agrees"
+    with scenarios, test_tabs {
+  play(() => {
+    admin = signed_in("admin")
+    add_dated_quake(admin, "S0001a", "2027-03-01")
+    topic = start_topic(admin, "S0001a", "top")
+    tab = admin.open_tab("/topics/{topic}")
+    tab.click("Reply to Admin")
+    tab.type("Your reply", "Like last night's")
+    tab.click("Post publicly")
+    tab.click("Go back")
+    expect texts_in(admin, topic) == ["top"]
+
+    tab.click("Post publicly")
+    tab.click("Make it public")
+    expect texts_in(anonymous(), topic) == ["top", "Like last night's"]
+  })
+}
+
+test "an author is still asked if their quake was released while they wrote"
+    with scenarios, test_tabs {
+  play(() => {
+    admin = signed_in("admin")
+    add_dated_quake(admin, "S0001a", "2027-03-02")
+    topic = start_topic(admin, "S0001a", "top")
+    wait(14h + 50m)
+    tab = admin.open_tab("/topics/{topic}")
+    tab.click("Reply to Admin")
+    tab.type("Your reply", "A wild guess")
+    wait(11m)
+    tab.click(css(".composer button.primary"))
+    expect texts_in(anonymous(), topic) == ["top"]
+    tab.click("Make it public")
+    expect texts_in(anonymous(), topic) == ["top", "A wild guess"]
+  })
+}
+
 test "a topic that would be public at once is posted only when its author agrees"
     with scenarios, test_tabs {
   play(() => {
@@ -236,6 +294,62 @@ test "an author is told when an edit would hold their public post back" with sce
   })
 }
 
+test "an edit that visitors would read at once is saved only when its author agrees"
+    with scenarios, test_tabs {
+  play(() => {
+    ann = joined("ann")
+    add_dated_quake(signed_in("admin"), "S0001a", "2027-03-01")
+    topic = start_topic(ann, each("Wind", "S0001a"), "A gust")
+    tab = ann.open_tab("/topics/{topic}")
+    tab.click("More for ann's post")
+    tab.click("Edit")
+    tab.type("Text", "It hid last night's big one")
+    tab.click("Save")
+    expect texts_in(anonymous(), topic) == ["A gust"]
+    tab.click("Go back")
+    expect texts_in(ann, topic) == ["A gust"] and tab.value("Text") == "It hid last night's big one"
+
+    tab.click("Save")
+    tab.click("Make it public")
+    expect texts_in(anonymous(), topic) == ["It hid last night's big one"]
+  })
+}
+
+test "an edit's forecast counts the post above, the tags that stay, and the new text"
+    with scenarios, test_tabs {
+  play(() => {
+    ann = joined("ann")
+    topic = start_topic(signed_in("admin"), "S0001a", "top")
+    _ = reply(ann, topic, "Like S0002a")
+    tab = ann.open_tab("/topics/{topic}")
+    tab.click("More for ann's post")
+    tab.click("Edit")
+    tab.type("Text", "No, like S0003a")
+    expect forecast_in(tab)[1] == "It waits for S0002a, S0003a, and S0001a (from a post above)."
+    tab.click("Save")
+    expect texts_in(ann, topic) == ["top", "No, like S0003a"]
+  })
+}
+
+test "a retag's forecast counts the post above, and the codes in a title or a text"
+    with scenarios, test_tabs {
+  play(() => {
+    (admin, ann) = (signed_in("admin"), joined("ann"))
+    topic = start_topic(admin, "S0001a", "top", picked: ["S0009z"])
+    _ = reply(ann, topic, "Like S0002a", picked: ["S0008z"])
+    (author, reason) = each(
+      ("Admin", "It waits for S0001a."),
+      ("ann", "It waits for S0002a, S0001a (from a post above), and S0009z (from a post above)."),
+    )
+
+    tab = admin.open_tab("/topics/{topic}")
+    tab.click("More for {author}'s post")
+    tab.click("Change tags")
+    tab.click(css(".chip-remove"))
+    expect forecast_in(tab) == ["Held for the team, with no date yet", reason]
+  })
+}
+
 test "an edit doesn't overwrite one from another device unasked" with scenarios, test_tabs {
   play(() => {
     ann = joined("ann")
@@ -266,6 +380,10 @@ test "a manager takes a wrong tag off, and confirms that the post becomes public
     expect tab.texts(css("[role=menuitem]")) == ["Change tags", "Delete"]
     tab.click("Change tags")
     tab.click(css(".chip-remove"))
+    tab.click("Save tags")
+    tab.click("Go back")
+    expect texts_in(anonymous(), topic) fails e and e.kind is :not_found
+
     tab.click("Save tags")
     tab.click("Make it public")
     expect tab.texts(css(".opening")) == ["Public"] and texts_in(anonymous(), topic) == ["A gust"]
