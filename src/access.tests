@@ -1,13 +1,15 @@
+import calls { Edit }
 import server/access_test { Customer }
 import server/scenarios { TestClient, anonymous }
 import server/two_worlds
 import ./account { joined, signed_in }
 import ./main { play }
 import ./people { invited }
-import ./quakes { day }
-import ./releases { staggered_topic }
+import ./quakes { day, details_with }
+import ./releases { add_dated_quake, set_date, staggered_topic }
 import ./topics { Search, Shelf }
-import ./posts { NewPost, reply, revise_reply, seen, shown, start_topic }
+import ./posts { NewPost, Wording, reply, revise_reply, seen, shown, start_topic }
+import ./threads
 
 // This fails if a scientist can change what's another's, or use what's only for a data manager. It
 // finds each export by itself. What the whole team is meant to share is listed here.
@@ -47,16 +49,83 @@ test "nothing that a visitor asks for reveals a post that's held back" with scen
   })
 }
 
+type HiddenChange = edit_reply | edit_title | retag | delete_reply | delete_topic | rename_author
+
+test "nothing that a visitor asks for reveals a change to a post that's held back" with scenarios {
+  set_time_limit(5m)
+  secret = each(HiddenChange.all)
+  two_worlds.run(play, worlds => {
+    (admin, bo) = (signed_in("admin"), joined("bo"))
+    topic = staggered_topic(admin, admin)
+    (own_topic, own_reply) = (start_topic(bo, "S0002a", "top"), reply(bo, topic, "S0002a"))
+    (seen_topic, seen_reply) = (seen(shown(bo, own_topic, "top")), seen(shown(bo, topic, "S0002a")))
+    rewording = Edit.of(Wording { text: "S0002a" }, Wording { text: "olivine S0001a" })
+    retitling =
+      Edit.of(Wording { title: "S0002a", text: "top" }, Wording { title: "olivine", text: "top" })
+
+    due = Opening.on(day("2027-03-02"))
+    _ = worlds.secretly(owner: bo, outsiders: [anonymous()], () => match secret {
+      :edit_reply => bo.post_call(Server.posts.revise(own_reply, due, rewording))
+      :edit_title => bo.post_call(Server.posts.revise(own_topic, due, retitling))
+      :retag => bo.post_call(Server.posts.retag(seen_reply, :undated, ["S0001a", "S0004a"]))
+      :delete_reply => bo.post_call(Server.posts.delete(seen_reply))
+      :delete_topic => bo.post_call(Server.posts.delete(seen_topic))
+      :rename_author => bo.post_call(Server.account.rename(Edit.of("bo", "Olivine")))
+    })
+
+    look_around(anonymous(), [topic, own_topic, own_reply])
+  })
+}
+
+type HoldingAgain = by_edit | by_retag | by_later_date
+
+test "a post that was public and is held again looks as if it had been deleted" with scenarios {
+  set_time_limit(5m)
+  (how, is_reply) = (each(HoldingAgain.all), each(true, false))
+  two_worlds.run(play, worlds => {
+    (admin, bo) = (signed_in("admin"), joined("bo"))
+    topic = staggered_topic(admin, admin)
+    add_dated_quake(admin, "S0004a", "2027-03-01")
+    was = Wording { title: if is_reply { none } else { "Core" }, text: "olivine S0004a" }
+    id = if is_reply { reply(bo, topic, was.text) } else { start_topic(bo, "Core", was.text) }
+    current = seen(shown(anonymous(), if is_reply { topic } else { id }, was.text))
+    look_around(anonymous(), [topic, id])
+
+    // Visitors may tell that a release was taken back, so that happens in both worlds.
+    if how is :by_later_date { set_date(admin, "S0004a", "2027-03-02") }
+    due = Opening.on(day("2027-03-02"))
+    naming = Edit.of(was, Wording { ..was, text: "olivine S0002a" })
+    _ = worlds.secretly_either(
+      owner: bo,
+      outsiders: [anonymous()],
+      () => match how {
+        :by_edit => bo.post_call(Server.posts.revise(id, due, naming))
+        :by_retag => bo.post_call(Server.posts.retag(current, due, ["S0002a"]))
+        :by_later_date => bo.post_call(Server.threads.get(id))
+      },
+      () => bo.post_call(Server.posts.delete(current)),
+    )
+
+    look_around(anonymous(), [topic, id])
+  })
+}
+
 test "nothing that a visitor asks for reveals an unreleased quake, or its date" with scenarios {
   set_time_limit(5m)
-  secret = each("the quake", "its date")
+  secret = each("the quake", "its date", "another's summary")
   two_worlds.run(play, worlds => {
     admin = signed_in("admin")
     _ = staggered_topic(admin, admin)
     details = copy admin.send(Server.quakes.list())[0].details
     moving = calls.Seen.of(admin.send(Server.releases.plan(["S0002a"], day("2027-09-01"))))
+    _ = admin.send(Server.quakes.amend("S0001a", Edit.of(details, details_with(""))))
+    naming = Edit.of(details_with(""), details_with("Twin of S0002a, the M4.7"))
     _ = worlds.secretly(owner: admin, outsiders: [anonymous()], () => {
       if secret == "its date" { return admin.post_call(Server.releases.set_dates(moving)) }
+      if secret == "another's summary" {
+        return admin.post_call(Server.quakes.amend("S0001a", naming))
+      }
+
       admin.post_call(Server.quakes.add("S0004a", details))
     })
 
@@ -65,7 +134,8 @@ test "nothing that a visitor asks for reveals an unreleased quake, or its date" 
 }
 
 // These are the reads whose arguments the test can't make up by itself.
-fn look_around(visitor: TestClient) {
+fn look_around(visitor: TestClient, post_ids: [Text] = []) {
+  for id in post_ids { _ = visitor.post_call(Server.threads.get(id)) }
   for code in [Code("S0001a"), Code("S0002a"), Code("S0004a")] {
     _ = visitor.post_call(Server.quakes.get(code))
     _ = visitor.post_call(Server.topics.list(Search { quake: code }))
