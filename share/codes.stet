@@ -72,9 +72,14 @@ pub fn mentioned_in_post(title: Str, text: Str) -> List<Code> {
 
 pub fn distinct(found: [Code]) -> List<Code> {
   claim every code: Code { result.has(code) == found.has(code) }
+  claim result.strictly_sorted((a, b) => a < b)
 
   var unique = List<Code>()
-  for code in found.sorted() {
+  ordered = found.sorted()
+  for at, code in ordered {
+    invariant unique.strictly_sorted((a, b) => a < b)
+    invariant if at == 0 { unique.is_empty() } else { unique.last() == ordered[at - 1] }
+
     if unique.last() != code { unique.push(code) }
   }
 

@@ -22,7 +22,7 @@ pub fn Viewer.new(user: User?, now: Moment) -> Viewer {
   }
 }
 
-// The name that someone's posts are signed with.
+// This is for the team's own screens. A query for visitors gets its names from `signed`.
 pub fn State.name_of(self, user_id: Str) -> UserName? { @names.get(user_id) }
 
 // ## Quakes
@@ -30,7 +30,7 @@ pub fn State.name_of(self, user_id: Str) -> UserName? { @names.get(user_id) }
 // To a visitor, a quake that isn't released is the same as one that doesn't exist. A summary waits
 // for the quakes that it names, as a post does, and until then it looks as if there were none.
 pub fn State.quake(self, viewer: Viewer, code: Code) -> Quake? {
-  claim result == if viewer.is_team { @quakes.row(code) } else { @public_quake(code, viewer.today) }
+  claim result == @visible_quake(viewer, code)
 
   // Whatever the rule says, no visitor reads the code of a quake that's still private.
   claim if result is some(shown) and not viewer.is_team {
@@ -49,6 +49,10 @@ pub fn State.quake(self, viewer: Viewer, code: Code) -> Quake? {
   }
 
   quake
+}
+
+spec fn State.visible_quake(self, viewer: Viewer, code: Code) -> Quake? {
+  if viewer.is_team { @quakes.row(code) } else { @public_quake(code, viewer.today) }
 }
 
 spec fn State.public_quake(self, code: Code, today: time.Date) -> Quake? {
@@ -80,7 +84,29 @@ pub fn State.release(self, viewer: Viewer, code: Code) -> time.Date? {
 
 // The quakes that the viewer may see, in the order of their codes.
 pub fn State.catalog(self, viewer: Viewer) -> List<(Code, Quake)> {
-  @quakes.all().keys().filter_map(code => some((copy code, try @quake(viewer, code))))
+  claim result.strictly_sorted((a, b) => a.0 < b.0)
+  claim every entry in result { @visible_quake(viewer, entry.0) == entry.1 }
+  claim every code: Code {
+    if @visible_quake(viewer, code) is some(quake) { result.has((code, quake)) }
+  }
+
+  var listed = List<(Code, Quake)>()
+  known = @quakes.all().keys()
+  for at, code in known {
+    invariant listed.strictly_sorted((a, b) => a.0 < b.0)
+    invariant every entry in listed {
+      every later in at..known.size { entry.0 < known[later] }
+    }
+
+    invariant every entry in listed { @visible_quake(viewer, entry.0) == entry.1 }
+    invariant every done in 0..at {
+      if @visible_quake(viewer, known[done]) is some(quake) { listed.has((known[done], quake)) }
+    }
+
+    if @quake(viewer, code) is some(quake) { listed.push((code, quake)) }
+  }
+
+  listed
 }
 
 // Only the team sees how a date has moved. The newest change comes first.
@@ -96,11 +122,7 @@ pub data Readable { id: Text, post: Post, waits_for: List<Code>, opening: Openin
 // To a visitor, a post that's held back is the same as one that doesn't exist.
 pub fn State.post(self, viewer: Viewer, id: Str) -> Readable? {
   claim (result is not none) == @may_read(viewer, id)
-  claim if result is some(found) { found.id == id and @posts.row(id) == found.post }
-  claim if result is some(found) { @is_public_date(id, found.opening) }
-  claim if result is some(found) {
-    every code: Code { found.waits_for.has(code) == @is_in_chain(id, code) }
-  }
+  claim if result is some(found) { found.id == id and @is_true_copy(found) }
 
   // Whatever the rule says, no visitor reads a post in a discussion of data that's still private.
   claim if result is not none and not viewer.is_team {
@@ -114,6 +136,13 @@ pub fn State.post(self, viewer: Viewer, id: Str) -> Readable? {
   opens = @opening_after(waits_for)
   if not viewer.is_team and not opens.has_come(viewer.today) { return none }
   Readable { id, post, waits_for, opening: opens }
+}
+
+spec fn State.is_true_copy(self, found: Readable) -> Bool {
+  @posts.row(found.id) == found.post
+    and @is_public_date(found.id, found.opening)
+    and found.waits_for.strictly_sorted((a, b) => a < b)
+    and every code: Code { found.waits_for.has(code) == @is_in_chain(found.id, code) }
 }
 
 spec fn State.may_read(self, viewer: Viewer, id: Str) -> Bool {
@@ -131,6 +160,26 @@ pub fn State.writing(self, viewer: Viewer, id: Str) -> Writing? {
   stored.read(private_rows.read_as(stored.owner))
 }
 
+// A post's words, and the name that they're signed with.
+pub data Signed { title: Title?, text: Body, author: Text }
+
+pub fn State.signed(self, viewer: Viewer, id: Str) -> Signed? {
+  claim (result is not none) == (@may_read(viewer, id) and @writings.row(id) is not none)
+  claim if result is some(shown) {
+    @writings.row(id) is some(saved)
+      and saved.read(private_rows.read_as(saved.owner))
+        == Writing { title: shown.title, text: shown.text }
+  }
+
+  claim if result is some(shown) {
+    @posts.row(id) is some(post) and shown.author == (@names.row(post.author_id) else "")
+  }
+
+  Writing { title, text } = try @writing(viewer, id)
+  author_id = try @posts.read(id, post => copy post.author_id)
+  Signed { title, text, author: @names.get(author_id) else "" }
+}
+
 // A visitor is never told, since the replies may be hidden.
 pub fn State.is_answered(self, viewer: Viewer, id: Str) -> Bool {
   viewer.is_team and @has_replies(id)
@@ -143,15 +192,32 @@ pub fn Viewer.may(self, action: PostAction, post: Post) -> Bool {
 // Every list and count of posts starts from one of the next two.
 
 pub fn State.posts_in(self, viewer: Viewer, topic_id: Str) -> List<Readable> {
+  claim @lists(viewer, result)
+  claim every found in result { found.post.topic_id == topic_id }
+  claim every id: Text {
+    if @may_read(viewer, id) and @posts.row(id)?.topic_id == topic_id {
+      any found in result { found.id == id }
+    }
+  }
+
   @readable(viewer, @posts.all_with_key(it => it.topic, topic_id).keys())
 }
 
 pub fn State.all_posts(self, viewer: Viewer) -> List<Readable> {
+  claim @lists(viewer, result)
+  claim every id: Text {
+    if @may_read(viewer, id) {
+      any found in result { found.id == id }
+    }
+  }
+
   @readable(viewer, @posts.all().keys())
 }
 
 fn State.readable(self, viewer: Viewer, ids: [Text]) -> List<Readable> {
-  claim every found in result { @may_read(viewer, found.id) }
+  proved require ids.strictly_sorted((a, b) => a < b)
+  claim @lists(viewer, result)
+  claim every found in result { ids.has(found.id) }
   claim every id in ids {
     if @may_read(viewer, id) {
       any found in result { found.id == id }
@@ -159,4 +225,10 @@ fn State.readable(self, viewer: Viewer, ids: [Text]) -> List<Readable> {
   }
 
   ids.filter_map(id => @post(viewer, id))
+}
+
+// These are posts that the viewer may read, each once and in the order of their ids.
+spec fn State.lists(self, viewer: Viewer, listed: [Readable]) -> Bool {
+  listed.strictly_sorted((a, b) => a.id < b.id)
+    and every found in listed { @may_read(viewer, found.id) and @is_true_copy(found) }
 }

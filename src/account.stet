@@ -1,5 +1,7 @@
 // Signing in, and a user's own account. Any account can read the team's private data, so there's no
 // way to join but by an invitation (people.stet).
+part privacy/account
+
 import calls
 import calls { Edit }
 import time
@@ -17,7 +19,7 @@ pub data Me { name: Text, is_team: Bool, is_manager: Bool, today: time.Date }
 export query me(user: User?, db: State, now: Now) -> Me by anyone {
   viewer = Viewer(user, now)
   Me {
-    name: name_of(db, user?.id else ""),
+    name: if user is some(member) { name_of(db, member.id) } else { "" },
     is_team: viewer.is_team,
     is_manager: viewer.is_manager,
     today: viewer.today,

@@ -6,6 +6,7 @@ part of state
 fn State.chain_tags(self, id: Str) -> List<Code> {
   claim every code: Code { result.has(code) == @is_in_chain(id, code) }
   claim every today: time.Date { @is_public(id, today) == @are_released(result, today) }
+  claim result.strictly_sorted((a, b) => a < b)
 
   var found = List<Code>(), current = Text(id)
   loop {

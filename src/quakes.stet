@@ -1,10 +1,13 @@
 // The catalog of quakes.
+part privacy/quakes
+
 import calls { Edit }
 import fields
 import time
 import server/backend { Now, Staff, Tx, User }
 import ../share/codes { Code }
 import ./account
+import ./privacy/outcomes
 import ./state { State, Viewer }
 
 pub type Details = state.Details

@@ -3,10 +3,12 @@
 // - access.stet says who may see what, and is the only way to read those tables.
 // - chain.stet works out when a post opens.
 // - changes.stet says who may change what, and is the only way to write them.
+// - privacy/secrets.stet says what visitors mustn't be able to tell.
 // - rules.stet has the rules that every change has to follow.
 part access
 part chain
 part changes
+part privacy/secrets
 part rules
 
 import calls { Edit }

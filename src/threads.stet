@@ -1,10 +1,12 @@
 // One topic, with as many of its posts as the viewer may read.
+part privacy/threads
+
 import calls
 import server/backend { Now, User }
 import ../share/opening { Opening }
-import ./account
+import ./privacy/outcomes
 import ./quakes { Tag }
-import ./state { Readable, State, Viewer, Writing }
+import ./state { Readable, Signed, State, Viewer }
 
 // `inherited` has the quakes that a post waits for only because of a post above it.
 pub data ShownPost {
@@ -35,20 +37,20 @@ export query get(user: User?, db: State, now: Now, id: Text) -> Thread by anyone
   Thread { title, posts: posts.map(found => shown(db, viewer, found)) }
 }
 
-pub fn writing_of(db: State, viewer: Viewer, found: Readable) -> Writing {
-  db.writing(viewer, found.id) else panic("a post and its words come and go together")
+pub fn writing_of(db: State, viewer: Viewer, found: Readable) -> Signed {
+  db.signed(viewer, found.id) else panic("a post and its words come and go together")
 }
 
 fn shown(db: State, viewer: Viewer, found: Readable) -> ShownPost {
   Readable { id, post, waits_for, opening: opens } = found
-  has_replies = db.is_answered(viewer, id)
+  (writing, has_replies) = (writing_of(db, viewer, found), db.is_answered(viewer, id))
   ShownPost {
     id,
     parent_id: post.parent_id,
     depth: post.depth,
-    author: account.name_of(db, post.author_id),
+    author: writing.author,
     posted_at: post.posted_at,
-    text: writing_of(db, viewer, found).text,
+    text: writing.text,
     tags: quakes.tags(db, viewer, post.tags),
     inherited: quakes.tags(db, viewer, waits_for.filter(code => not post.tags.has(code))),
     opening: opens,

@@ -1,10 +1,11 @@
 // The list of topics. Its counts, its order and its search all start from the posts that the viewer
 // may read, so none of them can give a hidden post away.
+part privacy/topics
+
 import text_search
 import server/backend { Now, User }
 import ../share/codes { Code }
 import ../share/opening { Opening }
-import ./account
 import ./quakes { Tag }
 import ./state { Readable, State, Viewer }
 import ./threads { writing_of }
@@ -40,17 +41,38 @@ pub data TopicPage { topics: List<ListedTopic>, page: Size, page_count: Size }
 // The topic with the latest news comes first. A page that's out of range gives the nearest one.
 export query list(user: User?, db: State, now: Now, search: Search) -> TopicPage by anyone {
   viewer = Viewer(user, now)
-  var found = by_topic(db.all_posts(viewer))
-  found.retain(
-    posts => is_on_shelf(viewer, posts, search) and has_words(db, viewer, posts, search.words)
-  )
-  found.sort_by(posts => recency(viewer, newest(viewer, posts)))
-  found.reverse()
-
+  found = latest_first(viewer, matching(db, viewer, search))
   page_count = max(1, found.size.ceil_div(page_size))
   page = search.page.clamp(1, page_count)
   on_page = found[(page - 1) * page_size..min(page * page_size, found.size)]
   TopicPage { topics: on_page.map(posts => listed(db, viewer, posts)), page, page_count }
+}
+
+// Each topic that the search finds, as a list of its posts.
+fn matching(db: State, viewer: Viewer, search: Search) -> List<List<Readable>> {
+  groups = by_topic(db.all_posts(viewer))
+  verdicts = groups.map(posts => is_match(db, viewer, posts, search))
+  keep_where(verdicts, groups)
+}
+
+// privacy/topics.stet can follow a `map` that reads the store, but not a `retain`.
+fn keep_where(verdicts: [Bool], take groups: List<List<Readable>>) -> List<List<Readable>> {
+  var kept = List<List<Readable>>()
+  for at, posts in take groups {
+    if verdicts[at] { kept.push(posts) }
+  }
+
+  kept
+}
+
+fn is_match(db: State, viewer: Viewer, posts: [Readable], search: Search) -> Bool {
+  is_on_shelf(viewer, posts, search) and has_words(db, viewer, posts, search.words)
+}
+
+fn latest_first(viewer: Viewer, take found: List<List<Readable>>) -> List<List<Readable>> {
+  found.sort_by(posts => recency(viewer, newest(viewer, posts)))
+  found.reverse()
+  found
 }
 
 fn by_topic(take posts: List<Readable>) -> List<List<Readable>> {
@@ -77,13 +99,15 @@ fn is_on_shelf(viewer: Viewer, posts: [Readable], search: Search) -> Bool {
 fn has_words(db: State, viewer: Viewer, posts: [Readable], words: Str) -> Bool {
   if words.is_blank() { return true }
 
-  var haystack = ""
-  for found in posts {
-    writing = writing_of(db, viewer, found)
-    author = account.name_of(db, found.post.author_id)
-    haystack.add("{writing.title else ""} {writing.text} {author} {found.post.tags.join(" ")} ")
-  }
+  contains_all(posts.map(found => searched_text(db, viewer, found)).join(" "), words)
+}
 
+fn searched_text(db: State, viewer: Viewer, found: Readable) -> Text {
+  writing = writing_of(db, viewer, found)
+  "{writing.title else ""} {writing.text} {writing.author} {found.post.tags.join(" ")}"
+}
+
+fn contains_all(haystack: Str, words: Str) -> Bool {
   folded = text_search.fold(haystack)
   text_search.fold(words).words().list().all(word => folded.contains(word))
 }
@@ -116,7 +140,7 @@ fn listed(db: State, viewer: Viewer, posts: [Readable]) -> ListedTopic {
     id: first.id,
     title: writing.title else panic("a topic has a title"),
     excerpt: writing.text.first_bytes(excerpt_bytes),
-    author: account.name_of(db, first.post.author_id),
+    author: writing.author,
     opening: first.opening,
     tags: quakes.tags(db, viewer, codes.distinct(posts.flat_map(it => it.post.tags))),
     post_count: posts.size,
@@ -124,7 +148,7 @@ fn listed(db: State, viewer: Viewer, posts: [Readable]) -> ListedTopic {
     news: if news_at > latest.post.posted_at {
       :opened
     } else {
-      :posted(account.name_of(db, latest.post.author_id))
+      :posted(writing_of(db, viewer, latest).author)
     },
     news_at,
   }

@@ -1,0 +1,35 @@
+// Proves that a topic's screen tells a visitor no secret, even by a refusal.
+part of threads
+
+import time
+
+proof fn same_shown(a: State, b: State, visitor: Viewer, found: Readable) {
+  require visitor.cannot_tell(a, b)
+  claim if shown(a, visitor, found) returns first and shown(b, visitor, found) returns second {
+    first == second
+  }
+
+  state.same_words(a, b, visitor, found.id)
+  quakes.same_tags(a, b, visitor, found.post.tags)
+  quakes.same_tags(a, b, visitor, found.waits_for.filter(code => not found.post.tags.has(code)))
+}
+
+pub fn get_keeps_secrets(a: State, b: State, now: Now, id: Text) -> ProofOnly<Bool> fails nothing {
+  proved require state.differ_only_in_secrets(a, b, time.date(now))
+  claim result
+
+  visitor = Viewer(none, now)
+  proof state.same_words(a, b, visitor, id)
+  proof state.same_thread(a, b, visitor, id)
+  prove every found: Readable {
+    if shown(a, visitor, found) returns first and shown(b, visitor, found) returns second {
+      first == second
+    }
+  } by {
+    same_shown(a, b, visitor, found)
+  }
+
+  first = outcomes.of(() => get(none, a, now, id))
+  second = outcomes.of(() => get(none, b, now, id))
+  proof_only(identical(first, second))
+}
