@@ -13,6 +13,7 @@ pub check Viewer {
 // Accounts are by invitation, so everyone who has one is on the team.
 pub fn Viewer.new(user: User?, now: Moment) -> Viewer {
   claim result.is_team == (user is not none) and result.today == time.date(now)
+  claim result.is_manager == (user is some(member) and member.role >= Role.manager.rank())
 
   Viewer {
     user_id: user?.id,

@@ -160,6 +160,9 @@ pub fn State.add_post(
 // An edit may add tags but never removes one, so it can't make anything public sooner.
 pub fn State.revise_post(edit self, tx: Tx, id: Str, writing: Writing, expected: Opening) {
   claim if succeeds { @is_public_date(id, expected) }
+  claim if succeeds and old @posts.row(id) is some(was) {
+    @posts.row(id) is some(saved) and every code in was.tags { saved.tags.has(code) }
+  }
 
   post = @post_to_change(tx, id, :revise)
   check_title(writing, starts_topic: post.parent_id is none)

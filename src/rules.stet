@@ -102,7 +102,11 @@ fn dates_are_recorded(before: State, after: State, tx: Tx) -> Bool {
 
 // A change that nobody is signed in to has the user id "".
 fn posts_are_signed(before: State, after: State, user_id: Str) -> Bool {
-  after.posts.all_new_values(before.posts, post => post.author_id, id => id == user_id and id != "")
+  after.posts.all_changes(before.posts, (_, old_post, new_post) => {
+    post = new_post else return true
+    if old_post is some(was) { return post.author_id == was.author_id }
+    post.author_id == user_id and user_id != ""
+  })
 }
 
 fn words_are_own(before: State, after: State, user_id: Str) -> Bool {

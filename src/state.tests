@@ -111,6 +111,13 @@ test "a post is in the name of whoever wrote it" {
   expect refusal("", db => force_post(edit db, "new", reply_by(""), "Hi")) == rule
 }
 
+test "not even a data manager can take over someone's post" {
+  expect refusal("mia", db => db.posts.put("reply", reply_by("mia")))
+    == "a post is in the name of whoever wrote it"
+  expect refusal("mia", db => force_post(edit db, "reply", reply_by("mia"), "No"))
+    == "a post is in the name of whoever wrote it"
+}
+
 test "nobody changes someone else's words" {
   expect refusal("bo", db => force_post(edit db, "reply", reply_by("bo"), "No")) is none
 
