@@ -7,6 +7,7 @@ import ./main { play }
 import ./people { invited }
 import ./quakes { day, details_with }
 import ./releases { add_dated_quake, set_date, staggered_topic }
+import ./state { Title }
 import ./topics { Search, Shelf }
 import ./posts { NewPost, Wording, reply, revise_reply, seen, shown, start_topic }
 import ./threads
@@ -175,6 +176,7 @@ fn set_up_users(name: Str) -> Customer {
   ((clerk, _), (leaver, leaver_id)) =
     (invited("clerk-{name}", :manager), invited("left-{name}", :manager))
   change_own_posts(user, name)
+  change_dated_post(admin, user)
   Customer {
     people: [user],
     staff: [copy admin, copy clerk],  // They may see every user's data.
@@ -193,6 +195,26 @@ fn set_up_users(name: Str) -> Customer {
 fn change_own_posts(author: TestClient, name: Str) {
   topic = start_topic(author, "A topic by {name}", "top")
   revise_reply(author, reply(author, topic, "draft"), "draft", "final", :at_once)
+  author.send(Server.posts.retag(seen(shown(author, topic, "final")), :at_once, []))
   author.send(Server.posts.retag(seen(shown(author, topic, "final")), :undated, ["S1300a"]))
-  author.send(Server.posts.delete(seen(shown(author, topic, "final"))))
+  revise_reply(author, shown(author, topic, "final").id, "final", "held", :undated)
+  author.send(Server.posts.retag(seen(shown(author, topic, "held")), :undated, [
+    "S1300a", "S1301a",
+  ]))
+  author.send(Server.posts.delete(seen(shown(author, topic, "held"))))
+
+  was = Wording { title: Title("A topic by {name}"), text: "top" }
+  retitling = Edit.of(was, Wording { ..was, title: Title("Still by {name}") })
+  _ = author.send(Server.posts.revise(topic, :at_once, retitling))
+}
+
+fn change_dated_post(manager: TestClient, author: TestClient) {
+  code = Code("S010{manager.send(Server.quakes.list()).size}a")
+  add_dated_quake(manager, code, "2027-06-01")
+  amending = Edit.of(details_with("Near Cerberus"), details_with("Deep"))
+  _ = manager.send(Server.quakes.amend(code, amending))
+
+  (topic, due) = (start_topic(author, code, "top"), Opening.on(day("2027-06-01")))
+  revise_reply(author, reply(author, topic, "draft"), "draft", "final", due)
+  author.send(Server.posts.retag(seen(shown(author, topic, "final")), due, [code]))
 }

@@ -205,6 +205,10 @@ table action_refusal(action: PostAction, is_author: Bool, by_manager: Bool) -> S
   :retag or :delete | _    | false => "Only its author or a data manager can do that to a post."
 }
 
+pub fn State.check_may(self, tx: Tx, id: Str, action: PostAction) {
+  _ = @post_to_change(tx, id, action)
+}
+
 fn State.post_to_change(self, tx: Tx, id: Str, action: PostAction) -> Post {
   post = @posts.get(id) else fail post_is_gone()
   if action_refusal(action, post.author_id == tx.user_id, is_manager(tx)) is some(reason) {

@@ -59,6 +59,7 @@ export mutation revise(
   expected: Opening,
   change: Edit<Wording>,
 ) -> Wording {
+  db.check_may(tx, id, :revise)
   saved = db.writing(Viewer(user, tx.now), id) else fail state.post_is_gone()
   typed = change.over(Wording { title: saved.title, text: saved.text })
   writing = Writing { title: typed.title, text: typed.text }

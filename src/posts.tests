@@ -215,6 +215,18 @@ test "the page is offered just what the server allows" with scenarios {
   })
 }
 
+test "an edit that changes nothing leaves no mark, and is refused to all but the author"
+    with scenarios {
+  play(() => {
+    ann = joined("ann")
+    topic = start_topic(ann, "Wind", "top")
+    id = reply(ann, topic, "leaf")
+    revise_reply(ann, id, "leaf", "leaf", :at_once)
+    expect not shown(ann, topic, "leaf").is_edited
+    expect revise_reply(joined("bo"), id, "leaf", "leaf", :at_once) fails e and e.kind is :forbidden
+  })
+}
+
 test "a tag that was added meanwhile isn't lost to a screen that's out of date" with scenarios {
   play(() => {
     (admin, ann) = (signed_in("admin"), joined("ann"))
