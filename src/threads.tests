@@ -224,6 +224,21 @@ test "an unsent reply isn't lost to a reload" with scenarios, test_tabs {
   })
 }
 
+test "an unsent draft is erased when its author signs out" with scenarios, test_tabs {
+  play(() => {
+    tab = joined("ann").open_tab("/new")
+    tab.type("Title", "S1300a was an impact")
+    wait(5s)
+    tab.reload()
+    expect tab.value("Title") == "S1300a was an impact"
+
+    tab.click("Sign out")
+    tab.visit("/new")
+    sign_in_by_form(tab, "ann", "a-password")
+    expect tab.value("Title") == "" and not tab.screen().contains("S1300a")
+  })
+}
+
 test "a visitor who asks to start a topic is asked to sign in" with scenarios, test_tabs {
   play(() => { expect open_tab("/new").is_visible("Sign in") })
 }

@@ -75,6 +75,8 @@ test "a search needs every word, and looks only in what the person may read" wit
     expect titles(ann, Search { words: " OLIVINE  crust" }) == ["Crust"]
     expect titles(ann, Search { words: "olivine gusts" }) == []
     expect titles(ann, Search { words: "s0002a" }) == ["Crust", "Core"]
+    expect titles(ann, Search { words: "bo" }) == ["Crust", "Core"]
+    expect titles(ann, Search { words: "s0001a" }) == ["Crust"]
     expect titles(ann, Search { quake: "S0003a" }) == ["Crust"]
     expect titles(anonymous(), Search { words: "cafe" }) == ["Wind"]
     for words in ["olivine", "bo", "s0002a"] { expect titles(anonymous(), Search { words }) == [] }
