@@ -8,6 +8,8 @@ The spec leaves these open. Each says what the app does until the owner decides 
 3. **What does a quake's code look like?** Like S0173a, as on the InSight mission: an S, four digits and a letter. That's how a mention is recognized. A quake that's only described, as "last night's big one", has to be tagged by hand.
 4. **When does a release date begin?** At 00:00 UTC, for everyone.
 5. **Is it a secret that an unreleased quake exists?** Yes. Visitors don't see its code or its date.
+6. **May a released quake's summary name one that isn't?** Yes, but visitors get no summary at all until every quake that it names is released, since the words round a code can tell as much as the code.
+7. **May two people have the same name?** No, since readers have only the name to go by. The second adds a surname or an initial.
 
 ## Rules that must always hold
 Who may do what:
@@ -33,7 +35,7 @@ What the team can rely on:
 - Every change of a date is recorded with who made it, and that record is never altered.
 
 ## Other rules
-- A code counts as a mention in either case, if it begins a word.
+- A code counts as a mention in either case, if it begins a word. That's after anything but an ASCII letter or a digit, so a hyphen or an underscore will do.
 - An edit adds a tag for each quake that it names, and never takes one off. An edited post says so, and its earlier words aren't kept.
 - A title has up to 150 characters, and a post up to 10,000, as plain text.
 - A quake is added with no date, and can be removed only while it has none.

@@ -21,28 +21,44 @@ To check a change, run `stet prove --thorough` and `stet test --thorough --scrip
 Proved of the functions that hand out posts and quakes (src/access.stet, against the spec's own words in src/chain.stet):
 - A visitor gets a post or its words exactly when all its quakes are released and the post that it answers is public. So they never get one that has an unreleased quake anywhere above it.
 - A post's public date is the latest release date among its own tags and those above it. It has none while one of those quakes has none.
-- A visitor gets a quake exactly when it's released.
+- A visitor gets a quake exactly when it's released, and its summary exactly when the quakes that it names are released too.
+
+Proved of all five queries that a visitor can call (src/privacy/):
+- No text, author, count, order, search or refusal gives a held post or an unreleased quake away. If two forums have the same public posts, names on those posts, and released quakes, a visitor gets the same answer from both, however the rest came to differ.
+- That stops at what the query returns. It doesn't cover how long a reply takes, a query that panics, or how the server tells a visitor from the team. A query that's added later needs a proof of its own.
+
+Proved of finding codes (share/codes.stet):
+- The codes that are found in a title, a text, a summary or a name are exactly those that begin a word there, in either case. A word begins after anything but an ASCII letter or a digit, so "S0173a-S0235b" has two.
 
 Proved for every mutation (src/rules.stet):
+- A post is tagged with every quake whose code is in its title or its text.
 - Only a data manager changes the catalog or a date, and the record of those changes is never altered.
-- A post is in the name of whoever wrote it, and only they change its words. Only they or a data manager retag or delete it.
+- A post belongs to the account that wrote it, and only that account changes its words. Only it or a data manager retags or deletes the post.
+- Nobody is given a name that another account has, one that src/lookalikes.stet calls alike, or one with a quake's code in it. Which names it calls alike is only tested, and it knows only the common letters that pass for each other.
 - Once a post has replies, it isn't deleted, and only a data manager takes a tag off it.
 - A reply is saved just below the post that it answers, and never moves.
 
+Those rules are about changes, so they say nothing of what an earlier release saved, such as two people with one name. All the proofs take Stet's store and sign-in on trust.
+
 Checked on every call, which is refused otherwise:
 - A post is saved, edited or retagged only if it would open on the date that the page sent with it.
-- A post is tagged with every code that's found in it. Finding the codes is only tested.
+- A date is saved only if it would open, hide and move as many posts as the page said.
 - Every change of a date is recorded.
+- Only a data manager sets someone else's name.
 
 Only tested:
-- That each query passes the real caller and time to those functions, and that no count, order, search or refusal gives a hidden post or quake away. The test compares all that a visitor is sent with the secret and without it, but not how long replies take.
-- The forecast that an author sees, a new date's effect, and the manager's counts. The counts are also compared with a slow model, on random forums.
-- Everything on the page, and races, lost replies and restarts.
+- That the whole server keeps those secrets, on every route. The tests compare all that a visitor is sent with a secret and without it. The secrets are a new held post, an edit, retag or deletion of one, its author's new name, a public post that's held again, and an unreleased quake, its date or a summary that names it.
+- That the queries put each public post on the screen, in order and under its author's name, and that a valid change is accepted.
+- The forecast that an author sees, a new date's effect, and each of the manager's counts. All are also compared with a slow model, on random forums.
+- Who may invite or disable people, or give a role.
+- Everything on the page, including that it asks before a post, an edit or a retag shows visitors anything at once.
+- Races, lost replies and restarts.
 
-Nothing can tell that a post is about a quake that it neither names nor is tagged with. The page asks an author to confirm anything that visitors would see at once.
+Nothing can tell that a post or a summary is about a quake that it only describes. That's why the page asks first, and lets an author tag a post by hand.
 
 ## Finding your way
-- src/state.stet has the saved data, and names its four parts, which hold the rules. The other files in src/ export what the page calls.
+- src/state.stet has the saved data, and names its parts, which hold the rules. Most other files in src/ export what the page calls.
+- src/privacy/ has the proof that visitors learn no secret. Start with secrets.stet.
 - site/src/ has a file for each screen, and share/ what both sides use.
 - src/season.tests makes a realistic forum for screenshots, as in `season().manager.open_tab("/releases").screenshot("releases")` in `stet eval src/main.stet`.
 
