@@ -47,6 +47,14 @@ test "each quake of a hyphenated pair holds the post back, from its title or its
   })
 }
 
+test "a quake that's named in a link or a file's name holds the post back" with scenarios {
+  play(() => {
+    text: Str = each("https://data.example/?q=event%20S0235b", "fig2s0235b.png", "plotS0235b.png")
+    topic = start_topic(joined("ann"), "Magnitude 4.7", text)
+    expect texts_in(anonymous(), topic) fails e and e.kind is :not_found
+  })
+}
+
 test "each reply follows the post that it answers, oldest first" with scenarios {
   play(() => {
     (ann, bo) = (joined("ann"), joined("bo"))
