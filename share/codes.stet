@@ -53,6 +53,11 @@ fn code_at(text: Str, at: Int) -> Code? {
 pub fn mentioned_in(text: Str) -> List<Code> {
   claim every code: Code { result.has(code) == is_named_in(text, code) }
 
+  // Whatever the rule says, a code that a reader can find in the text is never missed.
+  claim every code: Code {
+    if text.contains(code) { result.has(code) }
+  }
+
   var found = List<Code>()
   for at in 0..text.size {
     if code_at(text, at) is some(code) { found.push(code) }
