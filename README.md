@@ -28,10 +28,10 @@ Proved of all five queries that a visitor can call (src/privacy/):
 - That stops at what the query returns. It doesn't cover how long a reply takes, a query that panics, or how the server tells a visitor from the team. A query that's added later needs a proof of its own.
 
 Proved of finding codes (share/codes.stet):
-- The codes that are found in a title, a text, a summary or a name are exactly those that begin a word there, in either case. A word begins after anything but an ASCII letter or a digit, so "S0173a-S0235b" has two.
+- The codes that are found in a title, a text, a summary or a name include every one that's written as the catalog has it, whatever is round it. The only others are those in another mix of cases that don't follow an ASCII letter, and all of those are found too.
 
 Proved for every mutation (src/rules.stet):
-- A post is tagged with every quake whose code is in its title or its text.
+- A post is tagged with every code that's found in its title or its text.
 - Only a data manager changes the catalog or a date, and the record of those changes is never altered.
 - A post belongs to the account that wrote it, and only that account changes its words. Only it or a data manager retags or deletes the post.
 - Nobody is given a name that another account has, one that src/lookalikes.stet calls alike, or one with a quake's code in it. Which names it calls alike is only tested, and it knows only the common letters that pass for each other.

@@ -24,29 +24,32 @@ expect parse(each("", "S173a", "S0173", "S01733", "S0173ab", "T0173a", "S017é")
 
 // ## Mentions
 
-// "A code counts as a mention in either case, if it begins a word." This shares nothing with the
-// code that finds mentions, so a slip there can't change what they're claimed to be.
+// "A code that's written as the catalog has it is a mention wherever it is. In any other mix of
+// cases, it's one unless it follows a letter." This shares nothing with the code that finds
+// mentions, so a slip there can't change what they're claimed to be.
 pub spec fn is_named_in(text: Str, code: Code) -> Bool {
   any at in 0..text.size { is_named_at(text, at, code) }
 }
 
 spec fn is_named_at(text: Str, at: Int, code: Code) -> Bool {
   0 <= at <= text.size - 6
-    and (at == 0 or text[at - 1] is not 'a'..='z' | 'A'..='Z' | '0'..='9')
     and text[at] is 'S' | 's'
     and (every i in 1..=4 { text[at + i] == code[i] })
     and (text[at + 5] == code[5] or text[at + 5] == code[5] - 'a' + 'A')
+    and ((every i in 0..6 { text[at + i] == code[i] })
+      or at == 0
+      or text[at - 1] is not 'a'..='z' | 'A'..='Z')
 }
 
-// Returns the code that begins at this byte. It has to start a word, or "Mars2020rover" would be
-// one.
+// Returns the code that begins at this byte. After a letter its case has to be right, so that
+// "plotS0173a.png" has one and "Mars2020rover" doesn't.
 fn code_at(text: Str, at: Int) -> Code? {
   require 0 <= at < text.size
   claim every code: Code { (result == code) == is_named_at(text, at, code) }
 
   if text[at] is not 'S' | 's' or at + code_size > text.size { return none }
-  if at > 0 and text[at - 1] is 'a'..='z' | 'A'..='Z' | '0'..='9' { return none }
-  parse(try text.bytes[at..at + code_size].utf8())
+  typed = try text.bytes[at..at + code_size].utf8()
+  if at > 0 and text[at - 1] is 'a'..='z' | 'A'..='Z' { Code.of(typed) } else { parse(typed) }
 }
 
 // The quakes that a text names, each once and in order.
@@ -97,6 +100,7 @@ pub type Piece = words(Text) | mention(Code)
 pub fn pieces(text: Str) -> List<Piece> {
   var found = List<Piece>(), start = 0
   for at in 0..text.size {
+    if at < start { continue }  // In "S0173S0235b", two codes share a letter.
     code = code_at(text, at) else continue
     if start < at { found.push(:words(text[start..at])) }
     found.push(:mention(code))

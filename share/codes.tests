@@ -6,15 +6,18 @@ test "a code is found in either case, whatever punctuation is round it" {
   expect mentioned_in("Both S1222as") == ["S1222a"]
 }
 
-test "a code is found after any character but an ASCII letter or a digit" {
-  joining: Str = "abcdefghijklmnopqrstuvwxyzABCDEFGHIJKLMNOPQRSTUVWXYZ0123456789"
+test "a code is found after any character, but after a letter only in the catalog's case" {
+  letters: Str = "abcdefghijklmnopqrstuvwxyzABCDEFGHIJKLMNOPQRSTUVWXYZ"
+  recased = each("s0235b", "S0235B", "s0235B")
   for number in 0..=255 {
     between = "{Char(u8(number))}"
-    both = mentioned_in("S0173a{between}S0235b") == ["S0173a", "S0235b"]
-    expect both == not joining.contains(between)
+    expect mentioned_in("S0173a{between}S0235b") == ["S0173a", "S0235b"]
+
+    both = mentioned_in("S0173a{between}{recased}") == ["S0173a", "S0235b"]
+    expect both == not letters.contains(between)
   }
 
-  expect mentioned_in("S0173a{each("-", "–", "\u{200b}", "和")}S0235b") == ["S0173a", "S0235b"]
+  expect mentioned_in("S0173a{each("", "-", "–", "\u{200b}", "和")}S0235b") == ["S0173a", "S0235b"]
 }
 
 test "every letter and digit can be in a code, in either case" {
@@ -25,11 +28,14 @@ test "every letter and digit can be in a code, in either case" {
 }
 
 test "what only looks like a code isn't one" {
-  expect mentioned_in(each("", "S", "Mars2020rover", "S122a", "S12222a", "S1222é", "s1222 a")) == []
+  expect mentioned_in(
+    each("", "S", "Mars2020rover", "MARS2020ROVER", "S122a", "S12222a", "S1222é", "s1222 a")
+  ) == []
 }
 
 test "a text is cut at each mention" {
   expect pieces("") == []
+  expect pieces("S0173S0235b") == [:mention("S0173s"), :words("0235b")]
   expect pieces("é s0173a,S0235b")
     == [:words("é "), :mention("S0173a"), :words(","), :mention("S0235b")]
 }
