@@ -37,10 +37,10 @@ test "each post shows whom it answers, how deep it is and whether it's held"
     tab = ann.open_tab("/topics/{topic}")
     expect tab.texts(css(".byline strong")) == ["ann", "bo", "Admin"]
     expect tab.texts(css(".byline a")) == ["to ann", "to bo"]
-    expect tab.texts(css(".post:not(.held) .post-text")) == ["S0001a <b>"]
+    expect tab.texts(css(".post:not(.held) .post-text")) == ["s0001A <b>"]
     expect tab.texts(css(".quake-chip.warning .quake-code")) == ["S0002a"]
     expect (tab.attribute(css(".thread > li:last-child"), "style") else "").contains("2")
-    tab.click(css(".post-text a", text: "S0001a"))
+    tab.click(css(".post-text a", text: "s0001A"))
     expect tab.address() == "/quakes/S0001a"
   })
 }
