@@ -43,11 +43,14 @@ test "a text is cut at each mention" {
 test "a code that starts a word is found and linked in any text" (before: Text, after: Text) {
   text = "{before} S0173a{after}"
   expect mentioned_in(text).has("S0173a") and pieces(text).has(:mention("S0173a"))
+}
 
+test "the pieces of a text spell it exactly" (gaps: List<Text>) {
+  text = gaps.join(each("S0173a", " s0173a", "S0173A", "S0173"))
   rejoined = pieces(text).map(piece => match piece {
     :words(words) => copy words
     :mention(code) => copy code
   })
 
-  expect rejoined.join("").lower_ascii() == text.lower_ascii()
+  expect rejoined.join("") == text
 }
