@@ -94,7 +94,7 @@ pub fn distinct(found: [Code]) -> List<Code> {
   unique
 }
 
-pub type Piece = words(Text) | mention(Code)
+pub type Piece = words(Text) | mention(code: Code, typed: Text)
 
 // Cuts a text at its mentions, so that a page can make each a link.
 pub fn pieces(text: Str) -> List<Piece> {
@@ -103,8 +103,8 @@ pub fn pieces(text: Str) -> List<Piece> {
     if at < start { continue }  // In "S0173S0235b", two codes share a letter.
     code = code_at(text, at) else continue
     if start < at { found.push(:words(text[start..at])) }
-    found.push(:mention(code))
     start = at + code_size
+    found.push(:mention(code, text[at..start]))
   }
 
   if start < text.size { found.push(:words(text[start..])) }

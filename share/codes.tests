@@ -35,21 +35,21 @@ test "what only looks like a code isn't one" {
 
 test "a text is cut at each mention" {
   expect pieces("") == []
-  expect pieces("S0173S0235b") == [:mention("S0173s"), :words("0235b")]
+  expect pieces("S0173S0235b") == [:mention("S0173s", "S0173S"), :words("0235b")]
   expect pieces("é s0173a,S0235b")
-    == [:words("é "), :mention("S0173a"), :words(","), :mention("S0235b")]
+    == [:words("é "), :mention("S0173a", "s0173a"), :words(","), :mention("S0235b", "S0235b")]
 }
 
 test "a code that starts a word is found and linked in any text" (before: Text, after: Text) {
   text = "{before} S0173a{after}"
-  expect mentioned_in(text).has("S0173a") and pieces(text).has(:mention("S0173a"))
+  expect mentioned_in(text).has("S0173a") and pieces(text).has(:mention("S0173a", "S0173a"))
 }
 
 test "the pieces of a text spell it exactly" (gaps: List<Text>) {
   text = gaps.join(each("S0173a", " s0173a", "S0173A", "S0173"))
   rejoined = pieces(text).map(piece => match piece {
     :words(words) => copy words
-    :mention(code) => copy code
+    :mention(_, typed) => copy typed
   })
 
   expect rejoined.join("") == text

@@ -132,7 +132,7 @@ view PostText(text: Str) {
     for i, piece in codes.pieces(text) key i {
       match piece {
         :words(words) => "{words}"
-        :mention(code) => <a class="quake-code" href="/quakes/{code}">{code}</a>
+        :mention(code, typed) => <a class="quake-code" href="/quakes/{code}">{typed}</a>
       }
     }
   </p>
