@@ -1,10 +1,11 @@
 // Reading a topic and replying to it, through the page.
+import calls { Edit }
 import test_tabs { BrowserTab, css, open_tab }
 import server/scenarios { anonymous, becomes_true, wait }
 import ./account { joined, sign_in_by_form, signed_in }
 import ./main { play }
 import ./people { invited }
-import ./posts { reply, start_topic, texts_in }
+import ./posts { Wording, reply, start_topic, texts_in }
 import ./releases { add_dated_quake, set_date, staggered_topic }
 
 pub fn forecast_in(tab: BrowserTab) -> List<Text> { tab.texts(css(".forecast p")) }
@@ -402,6 +403,37 @@ test "a manager takes a wrong tag off, and confirms that the post becomes public
     tab.click("Save tags")
     tab.click("Make it public")
     expect tab.texts(css(".opening")) == ["Public"] and texts_in(anonymous(), topic) == ["A gust"]
+  })
+}
+
+test "a manager who agrees to open a post is stopped by a new title or reply"
+    with scenarios, test_tabs {
+  play(() => {
+    ann = joined("ann")
+    topic = start_topic(ann, "Wind", "A gust", picked: ["S1300a"])
+    _ = reply(joined("bo"), topic, "Yes")
+    tab = signed_in("admin").open_tab("/topics/{topic}")
+    tab.click("More for ann's post")
+    tab.click("Change tags")
+    tab.click(css(".chip-remove"))
+    tab.click("Save tags")
+
+    if each(true, false) {
+      was = Wording { title: "Wind", text: "A gust" }
+      retitling = Edit.of(was, Wording { ..was, title: "No, a magnitude 4.7" })
+      _ = ann.send(Server.posts.revise(topic, :undated, retitling))
+    } else {
+      _ = reply(ann, topic, "No, a magnitude 4.7")
+    }
+
+    wait(5s)
+    tab.click("Make it public")
+    expect texts_in(anonymous(), topic) fails e and e.kind is :not_found
+    expect tab.has_text(css("dialog form"), "has changed since you opened it")
+
+    tab.click("Save tags")
+    tab.click("Make it public")
+    expect open_tab("/topics/{topic}", browser: "visitor").screen().contains("magnitude 4.7")
   })
 }
 
