@@ -247,6 +247,57 @@ test "a tag that was added meanwhile isn't lost to a screen that's out of date" 
   })
 }
 
+type Meanwhile = nothing | retitle | reword | add_reply | swap_reply | retag
+
+// Makes one change at this post, which is held back and has these words.
+fn change_meanwhile(author: TestClient, topic: Str, text: Body, change: Meanwhile) {
+  post = shown(author, topic, text)
+  was = Wording { title: if post.id == topic { "Wind" } else { none }, text }
+  match change {
+    :nothing => {}
+    :retitle if post.id == topic => {
+      retitling = Edit.of(was, Wording { ..was, title: "Olivine" })
+      _ = author.send(Server.posts.revise(post.id, :undated, retitling))
+    }
+    :retitle | :reword => {
+      rewording = Edit.of(was, Wording { ..was, text: "olivine" })
+      _ = author.send(Server.posts.revise(post.id, :undated, rewording))
+    }
+    :swap_reply if post.parent_id is some(parent_id) and not post.has_replies => {
+      author.send(Server.posts.delete(seen(post)))
+      _ = reply(author, parent_id, "olivine")
+    }
+    :swap_reply | :add_reply => _ = reply(author, post.id, "olivine")
+    :retag => author.send(Server.posts.retag(seen(post), :undated, ["S1300a", "S1301a"]))
+  }
+}
+
+test "a tag comes off just when nothing at or below its post has changed since it was shown"
+    with scenarios {
+  set_time_limit(2m)
+  play(() => {
+    (admin, ann) = (signed_in("admin"), joined("ann"))
+    topic = start_topic(ann, "Wind", "top", picked: ["S1300a"])
+    _ = reply(ann, reply(ann, topic, "middle", picked: ["S1300a"]), "leaf")
+    _ = reply(ann, topic, "beside")
+    (untagged, expected, affected) = each(
+      ("top", Opening.at_once, "top middle leaf beside"),
+      ("middle", Opening.undated, "middle leaf"),
+    )
+
+    untagging = Server.posts.retag(seen(shown(admin, topic, untagged)), expected, [])
+    (place, change) = (each("top", "middle", "leaf", "beside"), each(Meanwhile.all))
+    change_meanwhile(ann, topic, Body(place), change)
+
+    if change is :nothing or not affected.contains(place) {
+      admin.send(untagging)
+      expect shown(admin, topic, untagged).tags.is_empty()
+    } else {
+      expect admin.send(untagging) fails e and e.code == "changed_elsewhere"
+    }
+  })
+}
+
 test "when a reply races with its parent's deletion, just one of them happens" with scenarios {
   play(() => {
     (ann, bo) = (joined("ann"), joined("bo"))
