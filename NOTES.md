@@ -37,6 +37,7 @@ What the team can rely on:
 ## Other rules
 - A code that's written as the catalog has it is a mention wherever it is, even inside a link or a file's name. In any other mix of cases, it's one unless it follows an ASCII letter, so "Mars2020rover" has none. A post that was saved without such a tag gets it when it's next edited or retagged.
 - An edit adds a tag for each quake that it names, and never takes one off. An edited post says so, and its earlier words aren't kept.
+- A retag or a deletion is refused if the words or tags of that post, or of any post below it, have changed since the screen showed them. Pressing again goes ahead.
 - A title has up to 150 characters, and a post up to 10,000, as plain text.
 - A quake is added with no date, and can be removed only while it has none.
 - A date is saved only if its effect on posts is still what the data manager was shown.

@@ -5,7 +5,7 @@ import ../share/codes { Code }
 import ../share/opening { Opening }
 import ./quakes { Tag }
 import ./state { Body, State, Title, Viewer, Writing }
-import ./threads { writing_of }
+import ./threads
 
 // `own` has a post's tags, and `inherited` the other quakes that it waits for because of a post
 // above.
@@ -67,17 +67,15 @@ export mutation revise(
   typed
 }
 
-// A post as someone saw it when they chose to retag or delete it.
-pub data Version { id: Text, text: Text, tags: List<Code>, has_replies: Bool }
+// A post as someone saw it when they chose to retag or delete it. Taking a tag off can publish
+// every post below, so the digest covers those too.
+pub data Version { id: Text, digest: Text }
 
 fn check_unchanged(db: State, viewer: Viewer, seen: Seen<Version>) {
   found = db.post(viewer, seen.value.id) else fail state.post_is_gone()
-  seen.check_unchanged(Version {
-    id: found.id,
-    text: writing_of(db, viewer, found).text,
-    tags: found.post.tags,
-    has_replies: db.is_answered(viewer, found.id),
-  })
+  thread = threads.shown_posts(db, viewer, found.post.topic_id)
+  current = thread.first_where(post => post.id == found.id) else panic("a post is in its topic")
+  seen.check_unchanged(Version { id: current.id, digest: current.digest })
 }
 
 // The post's tags become `picked` and the quakes that it names.

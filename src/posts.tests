@@ -144,8 +144,7 @@ pub fn shown(reader: TestClient, topic_id: Str, text: Str) -> threads.ShownPost 
 }
 
 pub fn seen(post: threads.ShownPost) -> Seen<Version> {
-  tags = post.tags.map(tag => copy tag.code)
-  Seen.of(Version { id: post.id, text: post.text, tags, has_replies: post.has_replies })
+  Seen.of(Version { id: post.id, digest: post.digest })
 }
 
 pub fn revise_reply(author: TestClient, id: Str, was: Body, text: Body, expected: Opening) {

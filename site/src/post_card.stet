@@ -26,13 +26,7 @@ pub view PostCard(post: ShownPost, title: Text?, answers: Str?, me: Me) {
 
   // A preview has no forms, since its day isn't the real one and their forecasts would be wrong.
   live activity = if me.is_team { @chosen } else { Activity.reading }
-  live version = Version {
-    id: post.id,
-    text: post.text,
-    tags: post_forms.tags_of(post),
-    has_replies: post.has_replies,
-  }
-
+  live version = Version { id: post.id, digest: post.digest }
   live decision = calls.deciding_on(@version)
 
   fn delete() {
@@ -73,7 +67,7 @@ pub view PostCard(post: ShownPost, title: Text?, answers: Str?, me: Me) {
     if @activity is :retagging {
       // If someone else changes the tags, the dialog starts over from theirs.
       <RetagDialog
-        key={@version.tags.join(" ")}
+        key={post_forms.tags_of(post).join(" ")}
         post={post}
         title={title}
         seen={@decision.seen}
