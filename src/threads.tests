@@ -5,6 +5,7 @@ import server/scenarios { anonymous, becomes_true, wait }
 import ./account { joined, sign_in_by_form, signed_in }
 import ./main { play }
 import ./people { invited }
+import ./posts
 import ./posts { Wording, reply, start_topic, texts_in }
 import ./releases { add_dated_quake, set_date, staggered_topic }
 
@@ -434,6 +435,26 @@ test "a manager who agrees to open a post is stopped by a new title or reply"
     tab.click("Save tags")
     tab.click("Make it public")
     expect open_tab("/topics/{topic}", browser: "visitor").screen().contains("magnitude 4.7")
+  })
+}
+
+test "a tag stays when its code is edited out while the tags' dialog is open"
+    with scenarios, test_tabs {
+  play(() => {
+    ann = joined("ann")
+    topic = start_topic(ann, "Wind", "S1300a", picked: ["S1301a"])
+    tab = signed_in("admin").open_tab("/topics/{topic}")
+    tab.click("More for ann's post")
+    tab.click("Change tags")
+
+    was = Wording { title: "Wind", text: "S1300a" }
+    _ = ann.send(Server.posts.revise(topic, :undated, Edit.of(was, Wording { ..was, text: "Big" })))
+    wait(5s)
+    tab.click("Save tags")
+    expect tab.has_text(css("dialog form"), "has changed since you opened it")
+    tab.click("Save tags")
+    expect not tab.is_visible("Save tags")
+    expect posts.shown(ann, topic, "Big").tags.map(tag => copy tag.code) == ["S1300a", "S1301a"]
   })
 }
 
