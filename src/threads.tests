@@ -438,23 +438,29 @@ test "a manager who agrees to open a post is stopped by a new title or reply"
   })
 }
 
-test "a tag stays when its code is edited out while the tags' dialog is open"
+test "the tags' dialog takes off just what its user does, however the post is edited meanwhile"
     with scenarios, test_tabs {
   play(() => {
     ann = joined("ann")
-    topic = start_topic(ann, "Wind", "S1300a", picked: ["S1301a"])
+    was = Wording { title: "S1300a", text: "S1301a" }
+    topic = start_topic(ann, "S1300a", "S1301a", picked: ["S1302a", "S1303a"])
     tab = signed_in("admin").open_tab("/topics/{topic}")
     tab.click("More for ann's post")
     tab.click("Change tags")
+    var kept: List<Text> = ["S1300a", "S1301a", "S1302a", "S1303a"]
+    if each(false, true) {
+      tab.click("Remove: S1303a")
+      kept.truncate(3)
+    }
 
-    was = Wording { title: "Wind", text: "S1300a" }
-    _ = ann.send(Server.posts.revise(topic, :undated, Edit.of(was, Wording { ..was, text: "Big" })))
+    now = Wording { title: each("S1300a", "Wind"), text: each("Big", "S1302a", "S1300a S1301a") }
+    _ = ann.send(Server.posts.revise(topic, :undated, Edit.of(was, now)))
     wait(5s)
     tab.click("Save tags")
     expect tab.has_text(css("dialog form"), "has changed since you opened it")
     tab.click("Save tags")
     expect not tab.is_visible("Save tags")
-    expect posts.shown(ann, topic, "Big").tags.map(tag => copy tag.code) == ["S1300a", "S1301a"]
+    expect posts.shown(ann, topic, now.text).tags.map(tag => "{tag.code}") == kept
   })
 }
 
