@@ -49,7 +49,10 @@ pub view RetagDialog(
   on.close,
 ) {
   live named = codes.mentioned_in_post(title else "", post.text)
-  var picked = tags_of(post).filter(code => not @named.has(code))
+
+  // This has the named quakes too, so that one stays if an edit takes its code out meanwhile.
+  var kept = tags_of(post)
+  live picked = @kept.filter(code => not @named.has(code))
   live outlook = Server.posts.forecast(post.parent_id, @named + @picked)
 
   fn save() {
@@ -67,7 +70,7 @@ pub view RetagDialog(
           "The post names {locale.list(@named.map(code => "{code}"))}, so it's always tagged with that."
         </p>
       }
-      <TagPicker label="Also about" picked={@picked} on.change={@picked = value}/>
+      <TagPicker label="Also about" picked={@picked} on.change={@kept = value + @named}/>
       <ForecastPanel forecast={@outlook} today={today}/>
       if post.has_replies {
         <p class="muted">
