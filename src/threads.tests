@@ -185,6 +185,26 @@ test "a reply isn't posted if its quake is released while it's on its way"
   })
 }
 
+test "a reply isn't posted if the quake above is swapped for another while it's on its way"
+    with scenarios, test_tabs {
+  play(() => {
+    ann = joined("ann")
+    topic = start_topic(ann, "The big one", "top", picked: ["S1300a"])
+    tab = joined("bo").open_tab("/topics/{topic}")
+    tab.click("Reply to ann")
+    tab.type("Your reply", "It's a 4.7")
+    expect forecast_in(tab)[1] == "It waits for S1300a (from a post above)."
+    tab.set_network(:late_request(2s))
+    tab.click("Post to the team")
+    ann.send(Server.posts.retag(posts.seen(posts.shown(ann, topic, "top")), :undated, ["S1299a"]))
+    wait(20s)
+
+    add_dated_quake(signed_in("admin"), "S1299a", "2027-03-01")
+    expect texts_in(anonymous(), topic) == ["top"]
+    expect tab.has_text(css("form"), "has just changed") and tab.value("Your reply") == "It's a 4.7"
+  })
+}
+
 test "a reply is posted once, whatever the network does, and others see it come"
     with scenarios, test_tabs {
   play(() => {
