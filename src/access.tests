@@ -36,10 +36,12 @@ test "nothing that a visitor asks for reveals a post that's held back" with scen
     topic = staggered_topic(admin, ann)
     due = Opening.on(day("2027-03-02"))
     posting = match secret {
-      "a topic" => Server.posts.add(none, due, NewPost { title: "S0002a", text: "olivine S0001a" })
-      "a tagged reply" =>
-        Server.posts.add(shown(ann, topic, "beside").id, due, NewPost { text: "olivine S0002a" })
-      else => Server.posts.add(shown(ann, topic, "second").id, due, NewPost { text: "olivine" })
+      "a topic" =>
+        Server.posts.add(none, due, [], NewPost { title: "S0002a", text: "olivine S0001a" })
+      "a tagged reply" => Server.posts.add(shown(ann, topic, "beside").id, due, [], NewPost {
+        text: "olivine S0002a",
+      })
+      else => Server.posts.add(shown(ann, topic, "second").id, due, [], NewPost { text: "olivine" })
     }
 
     _ = worlds.secretly(owner: bo, outsiders: [anonymous()], () => bo.post_call(posting))

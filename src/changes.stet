@@ -128,8 +128,14 @@ pub fn State.add_post(
   writing: Writing,
   picked: [Code],
   expected: Opening,
+  relied_on: [Code],
 ) -> Text {
   claim if succeeds { @is_public_date(result, expected) }
+
+  // Many quakes share a date, so that alone doesn't show that it waits for the right ones.
+  claim if succeeds {
+    every code in relied_on { @is_in_chain(result, code) }
+  }
 
   if tx.user_id == "" { fail calls.forbidden("Sign in to post.") }
   check_title(writing, starts_topic: parent_id is none)

@@ -136,8 +136,14 @@ fn add_post(
   tags: [Quake],
 ) {
   var post = ModelPost { id: "", parent_id, tags: few(tags) }
-  post.id =
-    db.add_post(edit tx, parent_id, writing_for(post), post.tags.map(code_of), model.opening(post))
+  post.id = db.add_post(
+    edit tx,
+    parent_id,
+    writing_for(post),
+    post.tags.map(code_of),
+    model.opening(post),
+    model.chain(post).map(code_of),
+  )
   model.posts.push(post)
 }
 

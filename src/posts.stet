@@ -36,17 +36,19 @@ pub fn forecast_for(db: State, viewer: Viewer, parent_id: Text?, tags: [Code]) -
 // `picked` has the quakes that the post is about without naming them.
 pub data NewPost { title: Title? = none, text: Body, picked: List<Code> = [] }
 
-// `expected` is the opening that the author was shown. Returns the new post's id.
+// `expected` and `inherited` are from the forecast that the author was shown. Returns the new
+// post's id.
 export mutation add(
   _: User,
   edit db: State,
   edit tx: Tx,
   parent_id: Text?,
   expected: Opening,
+  inherited: List<Code>,
   post: NewPost,
 ) -> Text {
   writing = Writing { title: post.title, text: post.text }
-  db.add_post(edit tx, parent_id, writing, post.picked, expected)
+  db.add_post(edit tx, parent_id, writing, post.picked, expected, inherited)
 }
 
 pub data Wording { title: Title? = none, text: Body }

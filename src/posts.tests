@@ -17,8 +17,9 @@ pub fn reply(author: TestClient, parent_id: Str, text: Str, picked: List<Code> =
 
 fn send_post(author: TestClient, parent_id: Text?, post: NewPost) -> Text {
   tags = codes.mentioned_in("{post.title else ""} {post.text}") + post.picked
-  expected = author.send(Server.posts.forecast(parent_id, tags)).opening
-  author.send(Server.posts.add(parent_id, expected, post))
+  told = author.send(Server.posts.forecast(parent_id, tags))
+  inherited = told.inherited.map(tag => copy tag.code)
+  author.send(Server.posts.add(parent_id, told.opening, inherited, post))
 }
 
 // The texts that someone can read in a topic, in order.
@@ -41,7 +42,7 @@ test "each quake of a hyphenated pair holds the post back, from its title or its
     admin = signed_in("admin")
     add_dated_quake(admin, "S0173a", "2027-02-01")
     (title, text) = each(("S0173a-S0235b", "Twins"), ("Twins", "S0173a-S0235b"))
-    topic = admin.send(Server.posts.add(none, :undated, NewPost { title, text }))
+    topic = admin.send(Server.posts.add(none, :undated, [], NewPost { title, text }))
     expect shown(admin, topic, text).tags.map(tag => copy tag.code) == ["S0173a", "S0235b"]
     expect texts_in(anonymous(), topic) fails e and e.kind is :not_found
   })
@@ -91,7 +92,7 @@ test "a post isn't saved unless it opens when its author expects" with scenarios
     ann = joined("ann")
     topic = start_topic(ann, "Wind", "top")
     (expected, text) = each((Opening.undated, "No quake here"), (Opening.at_once, "S1300a"))
-    expect ann.send(Server.posts.add(topic, expected, NewPost { text })) fails e
+    expect ann.send(Server.posts.add(topic, expected, [], NewPost { text })) fails e
       and e.message.contains("has just changed")
     expect texts_in(ann, topic) == ["top"]
   })
@@ -105,7 +106,7 @@ test "a post that doesn't fit is refused with the reason" with scenarios {
       and e.message == "Give the topic a title."
     expect send_post(ann, topic, NewPost { title: "Mine", text: "Hi" }) fails e
       and e.message == "A reply has no title."
-    expect ann.send(Server.posts.add("gone", :at_once, NewPost { text: "Hi" })) fails e
+    expect ann.send(Server.posts.add("gone", :at_once, [], NewPost { text: "Hi" })) fails e
       and e.message == "That post has been deleted."
   })
 }
@@ -113,7 +114,7 @@ test "a post that doesn't fit is refused with the reason" with scenarios {
 test "a visitor can't post, or ask when a post would open" with scenarios {
   play(() => {
     topic = start_topic(joined("ann"), "Wind", "top")
-    expect anonymous().send(Server.posts.add(topic, :at_once, NewPost { text: "Hi" })) fails e
+    expect anonymous().send(Server.posts.add(topic, :at_once, [], NewPost { text: "Hi" })) fails e
       and e.kind is :signed_out
     expect anonymous().send(Server.posts.forecast(none, ["S1300a"])) fails e
       and e.kind is :signed_out
@@ -125,7 +126,7 @@ test "a reply is saved once, even if it's sent again after the server is killed"
     ann = joined("ann")
     topic = start_topic(ann, "S1300a", "top")
     same_call = ann.with_header("idempotency-key", "k1")
-    posting = Server.posts.add(topic, :undated, NewPost { text: "once" })
+    posting = Server.posts.add(topic, :undated, [], NewPost { text: "once" })
     _ = same_call.send(posting)
     kill()
     start([])
@@ -304,7 +305,7 @@ test "when a reply races with its parent's deletion, just one of them happens" w
     parent_id = reply(ann, topic, "doomed")
     racers = [
       ann.new_call(Server.posts.delete(seen(shown(ann, topic, "doomed")))),
-      bo.new_call(Server.posts.add(parent_id, :at_once, NewPost { text: "late" })),
+      bo.new_call(Server.posts.add(parent_id, :at_once, [], NewPost { text: "late" })),
     ]
 
     first = each(0, 1)

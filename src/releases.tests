@@ -116,7 +116,9 @@ test "a release and a reply that race never open the reply by surprise" with sce
     topic = start_topic(ann, "S0001a", "top")
     racers = [
       admin.new_call(Server.releases.set_dates(Seen.of(plan_of(admin, "S0001a", "2027-03-01")))),
-      ann.new_call(Server.posts.add(topic, :on(day("2027-04-01")), NewPost { text: "private" })),
+      ann.new_call(Server.posts.add(topic, :on(day("2027-04-01")), [], NewPost {
+        text: "private",
+      })),
     ]
 
     first = each(0, 1)

@@ -65,10 +65,12 @@ with server(ADMIN_EMAIL=ADMIN["email"], ADMIN_PASSWORD=ADMIN["password"]):
     admin.release(CODES[:-1])
 
     largest = {"title": "é" * 150, "text": " ".join(CODES).ljust(10_000, ".")}
-    admin.call("posts/add", 400, expected="undated", post={**largest, "text": largest["text"] + "."})
-    topic = parent = admin.call("posts/add", expected="undated", post=largest)
+    admin.call("posts/add", 400, expected="undated", inherited=[], post={**largest, "text": largest["text"] + "."})
+    topic = parent = admin.call("posts/add", expected="undated", inherited=[], post=largest)
     for _ in range(REPLIES):
-        parent = admin.call("posts/add", parent_id=parent, expected="undated", post={"text": "Yes"})
+        parent = admin.call(
+            "posts/add", parent_id=parent, expected="undated", inherited=CODES, post={"text": "Yes"}
+        )
 
 with server():
     visitor.call("threads/get", 404, id=topic)

@@ -19,7 +19,8 @@ pub view Composer(parent_id: Text?, today: time.Date, on.posted: Text, on.cancel
   fn send(post: NewPost) -> Text? {
     shown = copy try @outlook
     if not await forecast.is_agreed(shown, today) { return none }
-    await Server.posts.add(parent_id, shown.opening, post)
+    inherited = shown.inherited.map(tag => copy tag.code)
+    await Server.posts.add(parent_id, shown.opening, inherited, post)
   }
 
   <form
