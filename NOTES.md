@@ -27,7 +27,7 @@ What visitors see:
 
 What the team can rely on:
 - A post is tagged with every quake whose code is in its title or text.
-- A post is saved only if it would open when its author was told that it would.
+- A post is saved only if it would open when its author was told that it would. A reply also has to wait for every quake above it that they were told of.
 - Nobody posts in someone else's name, or changes someone else's words. So nobody can take a name that looks like another account's, even a disabled one's.
 - A post never moves to another place in a thread, and isn't deleted while it has replies.
 - Once a post has replies, only a data manager can take a tag off it, since those who replied relied on it.

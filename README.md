@@ -42,6 +42,7 @@ Those rules are about changes, so they say nothing of what an earlier release sa
 
 Checked on every call, which is refused otherwise:
 - A post is saved, edited or retagged only if it would open on the date that the page sent with it.
+- A reply is saved only if it waits for every quake that the page sent with it.
 - A date is saved only if it would open, hide and move as many posts as the page said.
 - Every change of a date is recorded.
 - Only a data manager sets someone else's name.

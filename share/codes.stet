@@ -94,6 +94,14 @@ pub fn distinct(found: [Code]) -> List<Code> {
   unique
 }
 
+// This takes linear time, since a post may have thousands of tags.
+pub fn without(found: [Code], left_out: [Code]) -> List<Code> {
+  claim result == found.filter(code => not left_out.has(code))
+
+  unwanted = Set.of(left_out)
+  found.filter(code => not unwanted.has(code))
+}
+
 pub type Piece = words(Text) | mention(code: Code, typed: Text)
 
 // Cuts a text at its mentions, so that a page can make each a link.

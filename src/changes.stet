@@ -160,6 +160,12 @@ pub fn State.add_post(
   @posts.insert(id, post)
   @writings.insert(id, Private(tx.user_id, writing))
   @check_opens(id, expected)
+  if not codes.without(relied_on, @chain_tags(id)).is_empty() {
+    fail calls.invalid(
+      "A tag above has just changed, so nothing was saved. Check what this would wait for, and try again."
+    )
+  }
+
   id
 }
 
