@@ -133,7 +133,16 @@ pub fn State.post(self, viewer: Viewer, id: Str) -> Readable? {
   }
 
   post = try @posts.get(id)
-  waits_for = @chain_tags(id)
+  @if_open(viewer, id, post, @chain_tags(id))
+}
+
+fn State.if_open(
+  self,
+  viewer: Viewer,
+  id: Str,
+  take post: Post,
+  take waits_for: List<Code>,
+) -> Readable? {
   opens = @opening_after(waits_for)
   if not viewer.is_team and not opens.has_come(viewer.today) { return none }
   Readable { id, post, waits_for, opening: opens }
@@ -225,7 +234,36 @@ fn State.readable(self, viewer: Viewer, ids: [Text]) -> List<Readable> {
     }
   }
 
-  ids.filter_map(id => @post(viewer, id))
+  // Going from the top down works each chain out once.
+  var answers = Map<Text, Readable?>()
+  for id in ids.sorted_by(id => @depth_of(id)) {
+    invariant every done, answer in answers { @is_answer(viewer, done, answer) }
+
+    answers[id] = @post_below(viewer, id, answers)
+  }
+
+  ids.filter_map(id => copy (answers.get(id) else panic("each id has been answered")))
+}
+
+// Gives what `post` does, but starts from the answer for the post above.
+fn State.post_below(self, viewer: Viewer, id: Str, answers: Map<Text, Readable?>) -> Readable? {
+  proved require every done, answer in answers { @is_answer(viewer, done, answer) }
+  claim @is_answer(viewer, id, result)
+
+  post = @posts.get(id) else panic("the ids are those of saved posts")
+  parent_id = post.parent_id else return @post(viewer, id)
+  if @depth_of(parent_id) >= post.depth { panic("a reply is below the post that it answers") }
+  above = try (answers.get(parent_id) else panic("the ids are those of whole topics"))
+  @if_open(viewer, id, post, codes.distinct(post.tags + above.waits_for))
+}
+
+spec fn State.is_answer(self, viewer: Viewer, id: Str, answer: Readable?) -> Bool {
+  if @posts.row(id) is none { return false }
+  found = answer else return not @may_read(viewer, id)
+  @may_read(viewer, id)
+    and found.id == id
+    and @is_true_copy(found)
+    and (viewer.is_team or @are_released(found.waits_for, viewer.today))
 }
 
 // These are posts that the viewer may read, each once and in the order of their ids.
