@@ -187,7 +187,7 @@ pub fn State.retag_post(edit self, tx: Tx, id: Str, tags: [Code], expected: Open
   claim if succeeds { @is_public_date(id, expected) }
 
   post = @post_to_change(tx, id, :retag)
-  if not is_manager(tx) and @has_replies(id) and not post.tags.all(code => tags.has(code)) {
+  if not is_manager(tx) and @has_replies(id) and not codes.without(post.tags, tags).is_empty() {
     fail calls.forbidden(
       "People have replied to this, so only a data manager can take a tag off it."
     )

@@ -12,10 +12,10 @@ pub data Hold {
   key code: Code,
   summary: Text?,
   release: time.Date?,
-  posts: Int,
-  tagged: Int,
-  alone: Int,
-  topics: Int,
+  posts: Int = 0,
+  tagged: Int = 0,
+  alone: Int = 0,
+  topics: Int = 0,
 }
 
 pub Hold is fields.Fields
@@ -35,11 +35,10 @@ pub fn overview_for(db: State, viewer: Viewer) -> Overview {
   total = held.size
   held.retain(found => not found.opening.has_come(viewer.today))
 
-  unreleased = unreleased_codes(db, viewer, held)
   Overview {
     public: total - held.size,
     held: held.size,
-    holds: unreleased.map(code => hold_of(db, viewer, code, held)),
+    holds: holds_of(db, viewer, held),
     waves: waves_of(held),
   }
 }
@@ -54,19 +53,26 @@ fn is_released(db: State, viewer: Viewer, code: Code) -> Bool {
   opening.of_release(db.release(viewer, code)).has_come(viewer.today)
 }
 
-fn hold_of(db: State, viewer: Viewer, code: Code, held: [Readable]) -> Hold {
-  (quake, waiting) = (db.quake(viewer, code), held.filter(found => found.waits_for.has(code)))
-  Hold {
-    code,
-    summary: quake?.details.summary,
-    release: quake?.release,
-    posts: waiting.size,
-    tagged: waiting.count(found => found.post.tags.has(code)),
-    alone: waiting.count(found => {
-      found.waits_for.all(other => other == code or is_released(db, viewer, other))
-    }),
-    topics: Set.of(waiting.map(found => copy found.post.topic_id)).size,
+fn holds_of(db: State, viewer: Viewer, held: [Readable]) -> List<Hold> {
+  var holds = Map<Code, Hold>(), counted_topics = Set<(Code, Text)>()
+  for code in unreleased_codes(db, viewer, held) {
+    quake = db.quake(viewer, code)
+    holds[code] = Hold { code, summary: quake?.details.summary, release: quake?.release }
   }
+
+  for found in held {
+    awaited = found.waits_for.filter(code => holds.has(code))
+    own = Set.of(found.post.tags)
+    for code in awaited {
+      edit hold = holds[code]
+      hold.posts += 1
+      if own.has(code) { hold.tagged += 1 }
+      if awaited.size == 1 { hold.alone += 1 }
+      if counted_topics.put((copy code, copy found.post.topic_id)) { hold.topics += 1 }
+    }
+  }
+
+  holds.values()
 }
 
 fn waves_of(held: [Readable]) -> List<Wave> {

@@ -29,7 +29,7 @@ pub fn forecast_for(db: State, viewer: Viewer, parent_id: Text?, tags: [Code]) -
   }
 
   own = quakes.tags(db, viewer, codes.distinct(tags))
-  inherited = quakes.tags(db, viewer, above.filter(code => not tags.has(code)))
+  inherited = quakes.tags(db, viewer, codes.without(above, tags))
   Forecast { opening: opening.after_all((own + inherited).map(tag => tag.release)), own, inherited }
 }
 

@@ -40,9 +40,10 @@ pub fn plan_for(db: State, viewer: Viewer, chosen: [Code], to: time.Date?) -> Pl
     releases_now: opening.of_release(to).has_come(viewer.today),
   }
 
+  moving = Set.of(chosen)
   for found in db.all_posts(viewer) {
     tags = quakes.tags(db, viewer, found.waits_for)
-    after = opening.after_all(tags.map(tag => if chosen.has(tag.code) { to } else { tag.release }))
+    after = opening.after_all(tags.map(tag => if moving.has(tag.code) { to } else { tag.release }))
     proposed.count(found.opening, after, viewer.today)
   }
 

@@ -118,7 +118,7 @@ fn words_are_own(before: State, after: State, user_id: Str) -> Bool {
 fn answered_posts_keep_tags(before: State, after: State) -> Bool {
   after.posts.all_changes(before.posts, (id, old_post, new_post) => {
     (some(was), some(post)) = (old_post, new_post) else return true
-    not before.has_replies(id) or was.tags.all(code => post.tags.has(code))
+    not before.has_replies(id) or codes.without(was.tags, post.tags).is_empty()
   })
 }
 

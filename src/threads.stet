@@ -5,6 +5,7 @@ import calls
 import codec
 import sha256
 import server/backend { Now, User }
+import ../share/codes
 import ../share/opening { Opening }
 import ./privacy/outcomes
 import ./quakes { Tag }
@@ -60,7 +61,7 @@ fn shown(db: State, viewer: Viewer, found: Readable) -> ShownPost {
     posted_at: post.posted_at,
     text: writing.text,
     tags: quakes.tags(db, viewer, post.tags),
-    inherited: quakes.tags(db, viewer, waits_for.filter(code => not post.tags.has(code))),
+    inherited: quakes.tags(db, viewer, codes.without(waits_for, post.tags)),
     opening: opens,
     digest: digest_of([id, writing.title else "", writing.text, post.tags.join(" ")]),
     is_edited: post.is_edited,

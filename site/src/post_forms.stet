@@ -52,7 +52,7 @@ pub view RetagDialog(
 
   // This has the named quakes too, so that one stays if an edit takes its code out meanwhile.
   var kept = tags_of(post)
-  live picked = @kept.filter(code => not @named.has(code))
+  live picked = codes.without(@kept, @named)
   live outlook = Server.posts.forecast(post.parent_id, @named + @picked)
 
   fn save() {

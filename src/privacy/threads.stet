@@ -11,7 +11,7 @@ proof fn same_shown(a: State, b: State, visitor: Viewer, found: Readable) {
 
   state.same_words(a, b, visitor, found.id)
   quakes.same_tags(a, b, visitor, found.post.tags)
-  quakes.same_tags(a, b, visitor, found.waits_for.filter(code => not found.post.tags.has(code)))
+  quakes.same_tags(a, b, visitor, codes.without(found.waits_for, found.post.tags))
 }
 
 pub fn get_keeps_secrets(a: State, b: State, now: Now, id: Text) -> ProofOnly<Bool> fails nothing {
