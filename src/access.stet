@@ -166,6 +166,13 @@ pub fn State.writing(self, viewer: Viewer, id: Str) -> Writing? {
   }
 
   _ = try @post(viewer, id)
+  @unlock(viewer, id)
+}
+
+// No query can look inside a post's words but through this.
+fn State.unlock(self, viewer: Viewer, id: Str) -> Writing? {
+  proved require @may_read(viewer, id)
+
   stored = try @writings.get(id)
   stored.read(private_rows.read_as(stored.owner))
 }
@@ -175,19 +182,24 @@ pub data Signed { title: Title?, text: Body, author: Text }
 
 pub fn State.signed(self, viewer: Viewer, id: Str) -> Signed? {
   claim (result is not none) == (@may_read(viewer, id) and @writings.row(id) is not none)
-  claim if result is some(shown) {
-    @writings.row(id) is some(saved)
-      and saved.read(private_rows.read_as(saved.owner))
-        == Writing { title: shown.title, text: shown.text }
-  }
+  claim if result is some(shown) { @is_signed_as(id, shown) }
 
-  claim if result is some(shown) {
-    @posts.row(id) is some(post) and shown.author == (@names.row(post.author_id) else "")
-  }
+  _ = try @post(viewer, id)
+  @unlock_signed(viewer, id)
+}
 
-  Writing { title, text } = try @writing(viewer, id)
+fn State.unlock_signed(self, viewer: Viewer, id: Str) -> Signed? {
+  proved require @may_read(viewer, id)
+
+  Writing { title, text } = try @unlock(viewer, id)
   author_id = try @posts.read(id, post => copy post.author_id)
   Signed { title, text, author: @names.get(author_id) else "" }
+}
+
+spec fn State.is_signed_as(self, id: Str, shown: Signed) -> Bool {
+  (some(post), some(saved)) = (@posts.row(id), @writings.row(id)) else return false
+  saved.read(private_rows.read_as(saved.owner)) == Writing { title: shown.title, text: shown.text }
+    and shown.author == (@names.row(post.author_id) else "")
 }
 
 // A visitor is never told, since the replies may be hidden.
@@ -199,9 +211,9 @@ pub fn Viewer.may(self, action: PostAction, post: Post) -> Bool {
   @is_team and action_refusal(action, post.author_id == @user_id, @is_manager) is none
 }
 
-// Every list and count of posts starts from one of the next two.
+// Every list and count of posts starts from `posts_in` or `all_posts`.
 
-pub fn State.posts_in(self, viewer: Viewer, topic_id: Str) -> List<Readable> {
+fn State.posts_in(self, viewer: Viewer, topic_id: Str) -> List<Readable> {
   claim @lists(viewer, result)
   claim every found in result { found.post.topic_id == topic_id }
   claim every id: Text {
@@ -211,6 +223,21 @@ pub fn State.posts_in(self, viewer: Viewer, topic_id: Str) -> List<Readable> {
   }
 
   @readable(viewer, @posts.all_with_key(it => it.topic, topic_id).keys())
+}
+
+pub data WholePost { found: Readable, words: Signed }
+
+// A topic's posts with their words. Asking `signed` for each would walk each one's chain again.
+pub fn State.whole_posts_in(self, viewer: Viewer, topic_id: Str) -> List<WholePost> {
+  claim result.map(whole => whole.found) == @posts_in(viewer, topic_id)
+  claim every whole in result {
+    @may_read(viewer, whole.found.id) and @is_signed_as(whole.found.id, whole.words)
+  }
+
+  @posts_in(viewer, topic_id).map(found => WholePost {
+    found,
+    words: @unlock_signed(viewer, found.id) else panic("a post and its words come and go together"),
+  })
 }
 
 pub fn State.all_posts(self, viewer: Viewer) -> List<Readable> {

@@ -16,8 +16,9 @@ import ./people
 import ./routes
 import ./state { database }
 
-// Only these can look inside what someone has written. `State.writing` claims whom it shows it to.
-claim never uses private_rows.read_as except [state.State.writing, state.State.rules]
+// Only these can look inside what someone has written. Each caller of `State.unlock` has to prove
+// that its viewer may read the post.
+claim never uses private_rows.read_as except [state.State.unlock, state.State.rules]
 
 fn main() {
   system.private_file_modes()  // so that this machine's other users can't read what it saves

@@ -9,7 +9,7 @@ import ../share/codes
 import ../share/opening { Opening }
 import ./privacy/outcomes
 import ./quakes { Tag }
-import ./state { Readable, Signed, State, Viewer }
+import ./state { Readable, State, Viewer, WholePost }
 
 // `inherited` has the quakes that a post waits for only because of a post above it. `digest` stands
 // for the words and tags of this post, and of every post below it that the viewer may read.
@@ -42,17 +42,13 @@ export query get(user: User?, db: State, now: Now, id: Text) -> Thread by anyone
 }
 
 pub fn shown_posts(db: State, viewer: Viewer, topic_id: Str) -> List<ShownPost> {
-  posts = in_reading_order(db.posts_in(viewer, topic_id))
-  with_replies_in_digests(posts.map(found => shown(db, viewer, found)))
+  posts = in_reading_order(db.whole_posts_in(viewer, topic_id))
+  with_replies_in_digests(posts.map(whole => shown(db, viewer, whole)))
 }
 
-pub fn writing_of(db: State, viewer: Viewer, found: Readable) -> Signed {
-  db.signed(viewer, found.id) else panic("a post and its words come and go together")
-}
-
-fn shown(db: State, viewer: Viewer, found: Readable) -> ShownPost {
-  Readable { id, post, waits_for, opening: opens } = found
-  (writing, has_replies) = (writing_of(db, viewer, found), db.is_answered(viewer, id))
+fn shown(db: State, viewer: Viewer, whole: WholePost) -> ShownPost {
+  Readable { id, post, waits_for, opening: opens } = whole.found
+  (writing, has_replies) = (whole.words, db.is_answered(viewer, id))
   ShownPost {
     id,
     parent_id: post.parent_id,
@@ -91,20 +87,20 @@ fn digest_of(parts: [Str]) -> Text {
 }
 
 // Puts each post's replies straight after it, oldest first.
-fn in_reading_order(posts: [Readable]) -> List<Readable> {
+fn in_reading_order(posts: [WholePost]) -> List<WholePost> {
   // Posts are taken from the end of `waiting`, so these lists have the newest first.
-  var waiting = List<Readable>(), replies = Map<Text, List<Readable>>()
-  for found in posts.sorted_by(it => it.post.posted_at).reversed() {
-    if found.post.parent_id is some(parent_id) {
-      replies.get_or_insert(parent_id, []).push(found)
+  var waiting = List<WholePost>(), replies = Map<Text, List<WholePost>>()
+  for whole in posts.sorted_by(it => it.found.post.posted_at).reversed() {
+    if whole.found.post.parent_id is some(parent_id) {
+      replies.get_or_insert(parent_id, []).push(whole)
     } else {
-      waiting.push(found)
+      waiting.push(whole)
     }
   }
 
-  var ordered = List<Readable>()
+  var ordered = List<WholePost>()
   while waiting.pop() is some(next) {
-    waiting.append(replies.swap_remove(next.id) else [])
+    waiting.append(replies.swap_remove(next.found.id) else [])
     ordered.push(next)
   }
 

@@ -7,8 +7,7 @@ import server/backend { Now, User }
 import ../share/codes { Code }
 import ../share/opening { Opening }
 import ./quakes { Tag }
-import ./state { Readable, State, Viewer }
-import ./threads { writing_of }
+import ./state { Readable, Signed, State, Viewer, WholePost }
 
 const page_size = 20
 const excerpt_bytes = 240
@@ -66,7 +65,7 @@ fn keep_where(verdicts: [Bool], take groups: List<List<Readable>>) -> List<List<
 }
 
 fn is_match(db: State, viewer: Viewer, posts: [Readable], search: Search) -> Bool {
-  is_on_shelf(viewer, posts, search) and has_words(db, viewer, posts, search.words)
+  is_on_shelf(viewer, posts, search) and has_words(db, viewer, posts[0].post.topic_id, search.words)
 }
 
 fn latest_first(viewer: Viewer, take found: List<List<Readable>>) -> List<List<Readable>> {
@@ -96,15 +95,15 @@ fn is_on_shelf(viewer: Viewer, posts: [Readable], search: Search) -> Bool {
 }
 
 // Each word has to be somewhere in the topic: in a title, a text, a tag or an author's name.
-fn has_words(db: State, viewer: Viewer, posts: [Readable], words: Str) -> Bool {
+fn has_words(db: State, viewer: Viewer, topic_id: Str, words: Str) -> Bool {
   if words.is_blank() { return true }
 
-  contains_all(posts.map(found => searched_text(db, viewer, found)).join(" "), words)
+  contains_all(db.whole_posts_in(viewer, topic_id).map(searched_text).join(" "), words)
 }
 
-fn searched_text(db: State, viewer: Viewer, found: Readable) -> Text {
-  writing = writing_of(db, viewer, found)
-  "{writing.title else ""} {writing.text} {writing.author} {found.post.tags.join(" ")}"
+fn searched_text(whole: WholePost) -> Text {
+  WholePost { found, words } = whole
+  "{words.title else ""} {words.text} {words.author} {found.post.tags.join(" ")}"
 }
 
 fn contains_all(haystack: Str, words: Str) -> Bool {
@@ -129,6 +128,10 @@ fn newest(viewer: Viewer, posts: [Readable]) -> read Readable {
   from posts
 
   posts.max_by(it => recency(viewer, it)) else panic("a topic has a post")
+}
+
+fn writing_of(db: State, viewer: Viewer, found: Readable) -> Signed {
+  db.signed(viewer, found.id) else panic("a post and its words come and go together")
 }
 
 fn listed(db: State, viewer: Viewer, posts: [Readable]) -> ListedTopic {

@@ -40,9 +40,12 @@ def many_tags(author, topic, scale):
 
 
 def seconds(client, name, arguments):
-    start = time.perf_counter()
-    client.call(name, **arguments)
-    return time.perf_counter() - start
+    def once():
+        start = time.perf_counter()
+        client.call(name, **arguments)
+        return time.perf_counter() - start
+
+    return min(once() for _ in range(3))
 
 
 def time_reads(grow, scale):
@@ -59,7 +62,13 @@ def time_reads(grow, scale):
             "a date's effect": (admin, "releases/plan", {"chosen": quakes}),
             "the manager's table": (admin, "holds/overview", {}),
         }
-        return {label: min(seconds(*read) for _ in range(3)) for label, read in reads.items()}
+        times = {label: seconds(*read) for label, read in reads.items()}
+
+        admin.call("quakes/add", code=CODES[0], details={"recorded_on": "2019-01-01", "summary": ""})
+        admin.release(CODES[:1])
+        times["a visitor's search, once it's open"] = seconds(visitor, *reads["a search"][1:])
+        times["the topic, once it's open"] = seconds(visitor, *reads["the topic"][1:])
+        return times
 
 
 too_slow = []

@@ -127,7 +127,7 @@ pub proof fn same_posts(a: State, b: State, visitor: Viewer) {
   }
 }
 
-pub proof fn same_thread(a: State, b: State, visitor: Viewer, id: Str) {
+proof fn same_posts_in(a: State, b: State, visitor: Viewer, id: Str) {
   require visitor.cannot_tell(a, b)
   claim if a.posts_in(visitor, id) returns first and b.posts_in(visitor, id) returns second {
     first == second
@@ -135,6 +135,21 @@ pub proof fn same_thread(a: State, b: State, visitor: Viewer, id: Str) {
 
   if a.posts_in(visitor, id) returns first and b.posts_in(visitor, id) returns second {
     same_list(a, b, visitor, first, second)
+  }
+}
+
+pub proof fn same_thread(a: State, b: State, visitor: Viewer, id: Str) {
+  require visitor.cannot_tell(a, b)
+  claim if a.whole_posts_in(visitor, id) returns first
+      and b.whole_posts_in(visitor, id) returns second {
+    first == second
+  }
+
+  same_posts_in(a, b, visitor, id)
+  if a.whole_posts_in(visitor, id) returns first and b.whole_posts_in(visitor, id) returns second {
+    prove first.size == second.size
+    prove every i in 0..first.size { first[i].found == second[i].found }
+    prove every i in 0..first.size { first[i].words == second[i].words }
   }
 }
 

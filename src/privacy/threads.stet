@@ -3,13 +3,13 @@ part of threads
 
 import time
 
-proof fn same_shown(a: State, b: State, visitor: Viewer, found: Readable) {
+proof fn same_shown(a: State, b: State, visitor: Viewer, whole: WholePost) {
   require visitor.cannot_tell(a, b)
-  claim if shown(a, visitor, found) returns first and shown(b, visitor, found) returns second {
+  claim if shown(a, visitor, whole) returns first and shown(b, visitor, whole) returns second {
     first == second
   }
 
-  state.same_words(a, b, visitor, found.id)
+  found = whole.found
   quakes.same_tags(a, b, visitor, found.post.tags)
   quakes.same_tags(a, b, visitor, codes.without(found.waits_for, found.post.tags))
 }
@@ -21,12 +21,12 @@ pub fn get_keeps_secrets(a: State, b: State, now: Now, id: Text) -> ProofOnly<Bo
   visitor = Viewer(none, now)
   proof state.same_words(a, b, visitor, id)
   proof state.same_thread(a, b, visitor, id)
-  prove every found: Readable {
-    if shown(a, visitor, found) returns first and shown(b, visitor, found) returns second {
+  prove every whole: WholePost {
+    if shown(a, visitor, whole) returns first and shown(b, visitor, whole) returns second {
       first == second
     }
   } by {
-    same_shown(a, b, visitor, found)
+    same_shown(a, b, visitor, whole)
   }
 
   first = outcomes.of(() => get(none, a, now, id))

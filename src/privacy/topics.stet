@@ -3,23 +3,6 @@ part of topics
 
 import time
 
-proof fn same_search(a: State, b: State, visitor: Viewer, posts: [Readable], words: Str) {
-  require visitor.cannot_tell(a, b)
-  claim if has_words(a, visitor, posts, words) returns first
-      and has_words(b, visitor, posts, words) returns second {
-    first == second
-  }
-
-  prove every found: Readable {
-    if searched_text(a, visitor, found) returns first
-        and searched_text(b, visitor, found) returns second {
-      first == second
-    }
-  } by {
-    state.same_words(a, b, visitor, found.id)
-  }
-}
-
 proof fn same_listed(a: State, b: State, visitor: Viewer, posts: [Readable]) {
   require visitor.cannot_tell(a, b)
   claim if listed(a, visitor, posts) returns first and listed(b, visitor, posts) returns second {
@@ -58,7 +41,7 @@ proof fn same_matching(a: State, b: State, visitor: Viewer, search: Search) {
       first == second
     }
   } by {
-    same_search(a, b, visitor, posts, search.words)
+    if posts.size > 0 { state.same_thread(a, b, visitor, posts[0].post.topic_id) }
   }
 }
 
