@@ -4,6 +4,7 @@ import ./account { joined, signed_in }
 import ./main { play }
 import ./posts { reply, start_topic }
 import ./releases { add_dated_quake, staggered_topic }
+import ./state { Title }
 
 fn titles(reader: TestClient, search: Search = Search {}) -> List<Text> {
   reader.send(Server.topics.list(search)).topics.map(topic => copy topic.title)
@@ -82,6 +83,18 @@ test "a search needs every word, and looks only in what the person may read" wit
     for words in ["olivine", "bo", "s0002a"] { expect titles(anonymous(), Search { words }) == [] }
     expect titles(anonymous(), Search { quake: "S0003a" }) == []
     expect titles(anonymous(), Search { shelf: :held }) == []
+  })
+}
+
+test "a search can be longer than any title, but not long enough to stall the server"
+    with scenarios {
+  play(() => {
+    title = "é ".repeat(75)
+    _ = start_topic(joined("ann"), Title(title), "top")
+    (size, status) = each((200, 200), (201, 400), (100_000, 400))
+    answer =
+      anonymous().post("/_calls/topics/list", `{"search":{"words":"` + title.pad_end(size) + `"}}`)
+    expect answer.status() == status and answer.body.contains(title) == (status == 200)
   })
 }
 
