@@ -44,7 +44,7 @@ What the team can rely on:
 - A quake holds back every post that has it as a tag, and every post below those. So one post may be counted under several quakes.
 - Only the team sees how a quake's date has moved.
 - Topics are listed by their latest post. For a visitor, a post counts from when it opened, if that's later.
-- A search finds the topics that have all its words, in their texts, tags or authors' names.
+- A search finds the topics that have all its words, in their texts, tags or authors' names. It has up to 200 characters.
 - The team's screens follow changes as they happen, and a visitor's catch up within a minute.
 - People choose their own names, and a new name appears on all their posts. A disabled scientist's posts stay.
 - Names look alike if they differ only in case, spaces, punctuation, invisible characters, or letters that pass for each other, such as I and l, or a Latin and a Cyrillic A. Accents count. A name that someone gives up is free for others.

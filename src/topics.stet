@@ -15,8 +15,16 @@ const excerpt_bytes = 240
 // A topic is on a shelf if any of its posts is public, held back or the viewer's own.
 pub type Shelf = everything | public | held | mine
 
+// Anyone can search, and each word is looked for in every topic, so this limits what a call costs.
+pub type SearchWords = Text where it.char_count() <= 200, "Keep a search to 200 characters."
+
 // `quake` keeps the topics that have a post with that tag.
-pub data Search { words: Text = "", shelf: Shelf = :everything, quake: Code? = none, page: Int = 1 }
+pub data Search {
+  words: SearchWords = "",
+  shelf: Shelf = :everything,
+  quake: Code? = none,
+  page: Int = 1,
+}
 
 // The last thing that happened in a topic. For a visitor, that may be a release.
 pub type News = posted(author: Text) | opened

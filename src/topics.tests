@@ -140,3 +140,11 @@ test "an empty forum says so" with scenarios, test_tabs {
     expect joined("ann").open_tab("/").is_visible("Nobody has started a topic yet.")
   })
 }
+
+test "the search box takes just as much as the server does" with scenarios, test_tabs {
+  play(() => {
+    size = open_tab("/").attribute("Search", "maxlength")?.to_int() else panic("it has no limit")
+    expect SearchWords.of("q".repeat(size)) is not none
+    expect SearchWords.of("q".repeat(size + 1)) is none
+  })
+}

@@ -6,13 +6,13 @@ import time
 import ../../share/codes { Code }
 import ../../src/account { Me }
 import ../../src/quakes { ListedQuake }
-import ../../src/topics { Search, Shelf }
+import ../../src/topics { Search, SearchWords, Shelf }
 import ./layout { Shell }
 import ./topic_list { TopicList }
 import ./welcome { Welcome }
 
 view HomeScreen(
-  edit search: Text = "",
+  edit search: SearchWords = "",
   edit shelf: Shelf = :everything,
   edit page: Int = 1,
 ) at "/" in Shell {
@@ -31,6 +31,7 @@ view HomeScreen(
           type="search"
           aria-label="Search"
           placeholder="Search for words, quakes or people"
+          maxlength="200"
           value={edit @search}
           on.input={@page = 1}
         />
