@@ -102,6 +102,15 @@ test "a name that gives a quake away, or is drawn backwards, is refused" with sc
   })
 }
 
+test "a name that's disguised as a colleague's, or can't be seen at all, is refused"
+    with scenarios {
+  play(() => {
+    bo = joined("bo")
+    name = each("A\u{501}min", "\u{13aa}dmin", "Adrnin", "Adm|n", "\u{251}dmin", "\u{3164}")
+    expect rename_to(bo, UserName(name)) fails e and e.kind is :invalid
+  })
+}
+
 test "of two people who ask for one name at once, only one gets it" with scenarios {
   play(() => {
     racers = [joined("ann"), joined("bo")]
