@@ -1,5 +1,6 @@
 // These tests break each rule in rules.stet on purpose. The mutations never do, so nothing else
 // would notice if a rule were weakened or removed.
+import unicode
 
 const some_details = Details {
   recorded_on: time.Date { year: 2026, month: 12, day: 1 },
@@ -68,6 +69,24 @@ test "nobody takes a name like another's" {
     db.names.put("ann", "Cy")
     db.names.put("bo", "Cy")
   }) == rule
+}
+
+test "no letter from any other alphabet can stand in for one of a name's" {
+  set_time_limit(2m)
+  db = sample_state()
+  for number in u32(0)..0x20000 {
+    char = Char.of(number) else continue
+    if unicode.is_letter(char) and unicode.script(char) is not :latin | :common | :inherited {
+      expect db.name_refusal("ann", "B{char}") is not none
+      expect db.name_refusal("ann", "{char}o") is not none
+    }
+  }
+}
+
+test "a name can be in any alphabet, or in a different one for each word" {
+  name: Str =
+    each("Анна", "Anna (Анна)", "李 Li", "原田ゆき", "Kaʻiulani", "Nguyễn", "Əli", "O'Neil-Ng 2")
+  expect sample_state().name_refusal("ann", name) is none
 }
 
 test "a name has no quake's code in it" {
