@@ -47,7 +47,7 @@ What the team can rely on:
 - A search finds the topics that have all its words, in their texts, tags or authors' names. It has up to 200 characters.
 - The team's screens follow changes as they happen, and a visitor's catch up within a minute.
 - People choose their own names, and a new name appears on all their posts. A disabled scientist's posts stay.
-- Names look alike if they differ only in case, spaces, punctuation, invisible characters, or letters that pass for each other, such as I and l, or a Latin and a Cyrillic A. Accents count. A name that someone gives up is free for others.
-- A name can't have a quake's code in it, or a character that reorders its letters. Names that were saved before these rules stay until their owners change them.
+- Names look alike if they differ only in case, spaces, punctuation, invisible characters, or letters that pass for each other, such as I and l, rn and m, or a Latin and a Cyrillic A. Accents count. A name that someone gives up is free for others.
+- A name needs a letter or a digit. It can't have a quake's code in it, a character that reorders its letters, or a word that mixes Latin letters with another alphabet's. Names that were saved before these rules stay until their owners change them.
 - An admin whom the settings add is named Admin, or if that's taken, Admin 2 and so on.
 - Unsent drafts are kept on the device, and erased when their author signs out.

@@ -35,6 +35,11 @@ fn State.name_refusal(self, user_id: Str, name: Str) -> Str? {
     return "That has an invisible character which reorders its letters. Type it afresh."
   }
 
+  if lookalikes.outline(name).is_empty() { return "A name needs a letter or a digit." }
+  if lookalikes.mixes_alphabets(name) {
+    return "A word there mixes Latin letters with another alphabet's. Keep each word to one."
+  }
+
   if @is_name_taken(user_id, name) {
     return "Someone on the team has that name, or one that looks like it. Add a surname or an initial."
   }

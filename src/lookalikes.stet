@@ -4,9 +4,9 @@ import unicode
 // Each character in the first column passes for the one in the second, as a capital or as a small
 // letter. Most are Cyrillic or Greek.
 const twins: [(Str, Char)] = [
-  ("аα", 'a'), ("вβ", 'b'), ("с", 'c'), ("еε", 'e'), ("нηһ", 'h'), ("ј", 'j'), ("кκ", 'k'),
-  ("1iıіιӏ", 'l'), ("мμ", 'm'), ("ν", 'n'), ("0оο", 'o'), ("рρ", 'p'), ("ѕ", 's'), ("тτ", 't'),
-  ("хχ", 'x'), ("уυ", 'y'), ("ζ", 'z'),
+  ("аαɑ", 'a'), ("вβ", 'b'), ("с", 'c'), ("ԁ", 'd'), ("еε", 'e'), ("ɡ", 'g'), ("нηһ", 'h'),
+  ("ј", 'j'), ("кκ", 'k'), ("1iıіιӏɩǀ|", 'l'), ("мμ", 'm'), ("ν", 'n'), ("0оο", 'o'), ("рρ", 'p'),
+  ("ԛ", 'q'), ("ѕ", 's'), ("тτ", 't'), ("ѵ", 'v'), ("ԝ", 'w'), ("хχ", 'x'), ("уυү", 'y'), ("ζ", 'z'),
 ]
 
 // Names that look alike have the same outline. It leaves out case, spaces, punctuation and whatever
@@ -14,10 +14,11 @@ const twins: [(Str, Char)] = [
 pub fn outline(name: Str) -> Text {
   var kept = ""
   for char in unicode.fold_full(unicode.nfkd(name)).chars {
-    if is_lettering(char) { kept.push_char(plain_twin(char)) }
+    plain = plain_twin(char)
+    if is_lettering(plain) { kept.push_char(plain) }
   }
 
-  kept
+  kept.replace("rn", "m").replace("vv", "w")
 }
 
 fn is_lettering(char: Char) -> Bool {
@@ -29,6 +30,15 @@ fn is_lettering(char: Char) -> Bool {
 
 fn plain_twin(char: Char) -> Char {
   twins.first_where(row => row.0.contains("{char}"))?.1 else char
+}
+
+// The table can't have every letter that passes for a Latin one, but such a letter has to share a
+// word with real ones, unless the whole word is faked.
+pub fn mixes_alphabets(name: Str) -> Bool {
+  name.split(' ').list().any(word => {
+    scripts = "{word}{unicode.nfkd(word)}".chars.list().map(unicode.script)
+    scripts.has(:latin) and scripts.any(script => script is not :latin | :common | :inherited)
+  })
 }
 
 // These invisible characters make a browser draw letters in another order, as "nnA" for "Ann".
