@@ -32,7 +32,7 @@ Proved of finding codes (share/codes.stet):
 
 Proved for every mutation (src/rules.stet):
 - A post is tagged with every code that's found in its title or its text.
-- Only a data manager changes the catalog or a date, and the record of those changes is never altered.
+- Only a data manager changes the catalog or a date. Every change of a date is recorded with who made it, and that record is never altered.
 - A post belongs to the account that wrote it, and only that account changes its words. Only it or a data manager retags or deletes the post.
 - Nobody is given a name that another account has, one that src/lookalikes.stet calls alike, or one with a quake's code in it. Which names it calls alike is only tested, and it knows only the common letters that pass for each other.
 - Once a post has replies, it isn't deleted, and only a data manager takes a tag off it.
@@ -44,7 +44,6 @@ Checked on every call, which is refused otherwise:
 - A post is saved, edited or retagged only if it would open on the date that the page sent with it.
 - A reply is saved only if it waits for every quake that the page sent with it.
 - A date is saved only if it would open, hide and move as many posts as the page said.
-- Every change of a date is recorded.
 - Only a data manager sets someone else's name.
 
 Only tested:

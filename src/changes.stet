@@ -105,15 +105,29 @@ pub fn State.remove_quake(edit self, tx: Tx, code: Code) {
   @quakes.remove(code)
 }
 
-// `to` is none to take the date away, which holds the quake's posts back until it has another.
-pub fn State.set_release(edit self, tx: Tx, code: Code, to: time.Date?) {
+// `to` is none to take the date away, which holds the quakes' posts back until they have another.
+pub fn State.set_releases(edit self, tx: Tx, chosen: [Code], to: time.Date?) {
   check_keeps_catalog(tx)
-  quake = @quakes.get(code) else fail not_in_catalog(code)
-  if quake.release == to { return }
 
-  change = DateChange { from: quake.release, to, manager_id: tx.user_id, made_at: tx.now }
-  @date_changes.insert((code, @date_changes.count_under(code)), change)
-  @quakes.put(code, Quake { ..quake, release: to })
+  // A quake that's chosen twice only moves once, so its record comes straight after these.
+  earlier = copy @date_changes
+  spec before = @quakes
+  for code in chosen {
+    invariant every moved: Code {
+      from = before.row(moved)?.release
+      @quakes.row(moved)?.release == from
+        or (@quakes.row(moved)?.release == to
+          and @date_changes.row((moved, earlier.count_under(moved)))
+            == DateChange { from, to, manager_id: tx.user_id, made_at: tx.now })
+    }
+
+    quake = @quakes.get(code) else fail not_in_catalog(code)
+    if quake.release == to { continue }
+
+    change = DateChange { from: quake.release, to, manager_id: tx.user_id, made_at: tx.now }
+    @date_changes.insert((code, earlier.count_under(code)), change)
+    @quakes.put(code, Quake { ..quake, release: to })
+  }
 }
 
 fn not_in_catalog(code: Code) -> calls.CallError { calls.invalid("{code} isn't in the catalog.") }

@@ -6,7 +6,8 @@ import unicode
 const twins: [(Str, Char)] = [
   ("аαɑ", 'a'), ("вβ", 'b'), ("с", 'c'), ("ԁ", 'd'), ("еε", 'e'), ("ɡ", 'g'), ("нηһ", 'h'),
   ("ј", 'j'), ("кκ", 'k'), ("1iıіιӏɩǀ|", 'l'), ("мμ", 'm'), ("ν", 'n'), ("0оο", 'o'), ("рρ", 'p'),
-  ("ԛ", 'q'), ("ѕ", 's'), ("тτ", 't'), ("ѵ", 'v'), ("ԝ", 'w'), ("хχ", 'x'), ("уυү", 'y'), ("ζ", 'z'),
+  ("ԛ", 'q'), ("ѕ", 's'), ("тτ", 't'), ("ѵ", 'v'), ("ԝ", 'w'), ("хχ", 'x'), ("уυү", 'y'),
+  ("ζ", 'z'),
 ]
 
 // Names that look alike have the same outline. It leaves out case, spaces, punctuation and whatever

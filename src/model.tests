@@ -112,7 +112,7 @@ fn take_step(edit db: State, edit model: Model, edit tx: saved_state.Tx, step: S
     }
     :set_date(quake, day) => {
       model.dates[quake] = day
-      db.set_release(tx, code_of(quake), day.map(date_of))
+      db.set_releases(tx, [code_of(quake)], day.map(date_of))
     }
     else => {}
   }
@@ -157,7 +157,7 @@ fn replay(steps: [Step]) -> (State, Model) {
       summary: "About {quake}",
     })
 
-    db.set_release(tx, code_of(quake), model.dates[quake].map(date_of))
+    db.set_releases(tx, [code_of(quake)], model.dates[quake].map(date_of))
   }
 
   for step in steps { take_step(edit db, edit model, edit tx, step) }

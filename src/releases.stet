@@ -30,7 +30,7 @@ export mutation set_dates(staff: Staff, edit db: State, edit tx: Tx, seen: Seen<
     message: "A date or a post has changed meanwhile, so nothing was saved. Check the effect again.",
   )
 
-  for code in chosen { db.set_release(tx, code, seen.value.to) }
+  db.set_releases(tx, chosen, seen.value.to)
 }
 
 pub fn plan_for(db: State, viewer: Viewer, chosen: [Code], to: time.Date?) -> Plan {

@@ -29,7 +29,9 @@ pub State is saved_state.Stored {
     kept_catalog = tx.keeps_rule("only a data manager changes the catalog", only_managers)
     proved require kept_catalog
 
-    tx.guard_rule("every change of a date is recorded", dates_are_recorded(before, after, tx))
+    is_recorded = dates_are_recorded(before, after, tx)
+    kept_recording = tx.keeps_rule("every change of a date is recorded", is_recorded)
+    proved require kept_recording
 
     is_fixed = date_changes.all_old_rows(before.date_changes, _ => false)
     kept_record = tx.keeps_rule("the record of dates is never altered", is_fixed)
