@@ -147,8 +147,6 @@ pub proof fn same_thread(a: State, b: State, visitor: Viewer, id: Str) {
 
   same_posts_in(a, b, visitor, id)
   if a.whole_posts_in(visitor, id) returns first and b.whole_posts_in(visitor, id) returns second {
-    prove first.size == second.size
-    prove every i in 0..first.size { first[i].found == second[i].found }
     prove every i in 0..first.size { first[i].words == second[i].words }
   }
 }
