@@ -5,11 +5,13 @@ The spec leaves these open. Each says what the app does until the owner decides 
 
 1. **When does a post with no quake in its chain open?** At once, since it has nothing to wait for. Its author is asked to confirm first.
 2. **Can a release be taken back?** Yes, because a mistyped year has to be mendable. The posts are hidden again, though visitors may have read them by then.
-3. **What does a quake's code look like?** Like S0173a, as on the InSight mission: an S, four digits and a letter. That's how a mention is recognized. A quake that's only described, as "last night's big one", has to be tagged by hand.
+3. **What does a quake's code look like?** Like S0173a, as on the InSight mission: an S, four digits and a letter. That's how a mention is recognized. A quake that's only described, as "last night's big one", has to be tagged by hand. So does one whose code is shortened or altered: S235b, the b in S0173a/b, a code in full-width letters, or one with a soft hyphen in it. Until it is, the post can open before that quake does. Counting those too would hold back some posts that name no quake.
 4. **When does a release date begin?** At 00:00 UTC, for everyone.
 5. **Is it a secret that an unreleased quake exists?** Yes. Visitors don't see its code or its date.
 6. **May a released quake's summary name one that isn't?** Yes, but visitors get no summary at all until every quake that it names is released, since the words round a code can tell as much as the code.
-7. **May two people have the same name?** No, since readers have only the name to go by. The second adds a surname or an initial.
+7. **May two people have the same name?** No, since readers have only the name to go by. The second adds a surname or an initial. A colleague who sets out to can still fake a name, with a whole word in a rare alphabet, or a symbol or a rare Latin letter in place of a plain one. To rule that out, a data manager would have to approve each name.
+8. **May a visitor estimate how much is held back from how long a reply takes?** For now they can. Each held post adds about a microsecond to the list of topics, so someone who times many calls can tell roughly how many there are in all, though not what they say or who wrote them. Hiding that takes a saved copy of what's public, which could go stale, or a fixed delay on every visitor's reply.
+9. **Is there a quota?** No. A scientist can add any number of posts, and of tags to a post, and a visitor can call as often as they like. Reading takes time in proportion to the posts and the quakes that each waits for, so a member's script could still fill the server. Limit visitors' calls at the proxy.
 
 ## Rules that must always hold
 Who may do what:
@@ -43,7 +45,7 @@ What the team can rely on:
 - A date is saved only if its effect on posts is still what the data manager was shown.
 - A quake holds back every post that has it as a tag, and every post below those. So one post may be counted under several quakes.
 - Only the team sees how a quake's date has moved.
-- Topics are listed by their latest post. For a visitor, a post counts from when it opened, if that's later.
+- Topics are listed by their latest post. For a visitor, a post counts from its public date, if that's later, even if that date was set after it had passed.
 - A search finds the topics that have all its words, in their texts, tags or authors' names. It has up to 200 characters.
 - The team's screens follow changes as they happen, and a visitor's catch up within a minute.
 - People choose their own names, and a new name appears on all their posts. A disabled scientist's posts stay.

@@ -14,7 +14,7 @@ NOTES.md has the rules in full, and the questions that the spec left open.
 
 Open http://127.0.0.1:8081, sign in, add quakes under Quakes, and invite the team under People. `stet run` prints each invitation instead of mailing it, and needs Node 22.15 or later. With no settings the server still starts, but nobody can sign in. Admins give roles, and can demote or disable each other.
 
-To check a change, run `stet prove --thorough` and `stet test --thorough --scripts`. Some of the tests need Chromium, and one needs Python 3.
+To check a change, run `stet prove --thorough` and `stet test --thorough --scripts`. Some of the tests need Chromium, and two need Python 3.
 
 ## What's proved, and what's only tested
 
@@ -25,7 +25,7 @@ Proved of the functions that hand out posts and quakes (src/access.stet, against
 
 Proved of all five queries that a visitor can call (src/privacy/):
 - No text, author, count, order, search or refusal gives a held post or an unreleased quake away. If two forums have the same public posts, names on those posts, and released quakes, a visitor gets the same answer from both, however the rest came to differ.
-- That stops at what the query returns. It doesn't cover how long a reply takes, a query that panics, or how the server tells a visitor from the team. A query that's added later needs a proof of its own.
+- That stops at what the query returns. It doesn't cover how long a reply takes (NOTES.md, question 8), a query that panics, or how the server tells a visitor from the team. A query that's added later needs a proof of its own.
 
 Proved of finding codes (share/codes.stet):
 - The codes that are found in a title, a text, a summary or a name include every one that's written as the catalog has it, whatever is round it. The only others are those in another mix of cases that don't follow an ASCII letter, and all of those are found too.
@@ -34,7 +34,7 @@ Proved for every mutation (src/rules.stet):
 - A post is tagged with every code that's found in its title or its text.
 - Only a data manager changes the catalog or a date. Every change of a date is recorded with who made it, and that record is never altered.
 - A post belongs to the account that wrote it, and only that account changes its words. Only it or a data manager retags or deletes the post.
-- Nobody is given a name that another account has, one that src/lookalikes.stet calls alike, or one with a quake's code in it. Which names it calls alike is only tested, and it knows only the common letters that pass for each other.
+- Nobody is given a name that another account has, one that src/lookalikes.stet calls alike, or one with a quake's code in it. Which names it calls alike is only tested, and it knows only the common letters that pass for each other. So is the refusal of a word that mixes alphabets.
 - Once a post has replies, it isn't deleted, and only a data manager takes a tag off it.
 - A reply is saved just below the post that it answers, and never moves.
 
@@ -50,6 +50,8 @@ Only tested:
 - That the whole server keeps those secrets, on every route. The tests compare all that a visitor is sent with a secret and without it. The secrets are a new held post, an edit, retag or deletion of one, its author's new name, a public post that's held again, and an unreleased quake, its date or a summary that names it.
 - That the queries put each public post on the screen, in order and under its author's name, and that a valid change is accepted.
 - The forecast that an author sees, a new date's effect, and each of the manager's counts. All are also compared with a slow model, on random forums.
+- That a retag or a deletion is refused if that post, or one below it, has changed since it was shown.
+- That reads take time in proportion to a chain's length, or to the number of replies, quakes or tags, when just one of those grows.
 - Who may invite or disable people, or give a role.
 - Everything on the page, including that it asks before a post, an edit or a retag shows visitors anything at once.
 - Races, lost replies and restarts.
@@ -62,7 +64,7 @@ Nothing can tell that a post or a summary is about a quake that it only describe
 - site/src/ has a file for each screen, and share/ what both sides use.
 - src/season.tests makes a realistic forum for screenshots, as in `season().manager.open_tab("/releases").screenshot("releases")` in `stet eval src/main.stet`.
 
-Public dates are worked out at each read, so they can't go stale. With 10,000 posts the front page took about 40 ms. The cost grows with the square of a chain's length, and one chain of 1,000 replies added 240 ms.
+Public dates are worked out at each read, so they can't go stale. With 10,000 posts on 1,300 quakes, the team's front page took about 30 ms, and so did the manager's table.
 
 The page uses Stet's look, data table, pagination, combobox, dialogs, menus, toasts, avatars, icons and relative times. It leaves out extra/tree_view, whose rows are labels to select and not posts to read, and widgets/tabs, since the filters narrow one list and don't switch panels. People is the starter's list, with no columns for a data table to sort.
 
