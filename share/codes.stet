@@ -24,14 +24,17 @@ expect parse(each("", "S173a", "S0173", "S01733", "S0173ab", "T0173a", "S017é")
 
 // ## Mentions
 
-// "A code that's written as the catalog has it is a mention wherever it is. In any other mix of
-// cases, it's one unless it follows a letter." This shares nothing with the code that finds
-// mentions, so a slip there can't change what they're claimed to be.
+// These spec functions share nothing with the code that finds mentions, so a slip there can't
+// change what mentions are claimed to be.
 pub spec fn is_named_in(text: Str, code: Code) -> Bool {
-  any at in 0..text.size { is_named_at(text, at, code) }
+  any at in 0..text.size {
+    is_full_code_at(text, at, code) or is_short_code_at(text, at, code)
+  }
 }
 
-spec fn is_named_at(text: Str, at: Int, code: Code) -> Bool {
+// "A code that's written as the catalog has it is a mention wherever it is. In any other mix of
+// cases, it's one unless it follows a letter."
+spec fn is_full_code_at(text: Str, at: Int, code: Code) -> Bool {
   0 <= at <= text.size - 6
     and text[at] is 'S' | 's'
     and (every i in 1..=4 { text[at + i] == code[i] })
@@ -41,11 +44,24 @@ spec fn is_named_at(text: Str, at: Int, code: Code) -> Bool {
       or text[at - 1] is not 'a'..='z' | 'A'..='Z')
 }
 
+// "A short code is an S, exactly three digits and a letter, in any mix of cases. It names the quake
+// with a zero before those digits. It counts only if no ASCII letter comes just before it, and no
+// ASCII letter or digit just after it."
+spec fn is_short_code_at(text: Str, at: Int, code: Code) -> Bool {
+  0 <= at <= text.size - 5
+    and text[at] is 'S' | 's'
+    and code[1] == '0'
+    and (every i in 1..=3 { text[at + i] == code[i + 1] })
+    and (text[at + 4] == code[5] or text[at + 4] == code[5] - 'a' + 'A')
+    and (at == 0 or text[at - 1] is not 'a'..='z' | 'A'..='Z')
+    and (at + 5 == text.size or text[at + 5] is not 'a'..='z' | 'A'..='Z' | '0'..='9')
+}
+
 // Returns the code that begins at this byte. After a letter its case has to be right, so that
 // "plotS0173a.png" has one and "Mars2020rover" doesn't.
 fn code_at(text: Str, at: Int) -> Code? {
   require 0 <= at < text.size
-  claim every code: Code { (result == code) == is_named_at(text, at, code) }
+  claim every code: Code { (result == code) == is_full_code_at(text, at, code) }
 
   if text[at] is not 'S' | 's' or at + code_size > text.size { return none }
   typed = try text.bytes[at..at + code_size].utf8()
@@ -59,6 +75,11 @@ pub fn mentioned_in(text: Str) -> List<Code> {
   // Whatever the rule says, a code that a reader can find in the text is never missed.
   claim every code: Code {
     if text.contains(code) { result.has(code) }
+  }
+
+  // Nor is a word that's a code without its leading zero.
+  claim every code: Code {
+    if code[1] == '0' and text.contains(" S{code[2..]} ") { result.has(code) }
   }
 
   var found = List<Code>()

@@ -2,7 +2,6 @@
 import calls { Edit }
 import test_tabs { BrowserTab, css, open_tab }
 import server/scenarios { TestClient, anonymous }
-import ../share/opening { Opening }
 import ./account { joined, signed_in }
 import ./holds
 import ./main { play }
