@@ -2,6 +2,7 @@
 // letter that tells that sol's quakes apart.
 
 pub const code_size = 6
+const short_code_size = 5  // Without its leading zero, as in S173a.
 
 pub type Code = Text where is_code(it), "Write a quake's code like S0173a."
 
@@ -57,15 +58,42 @@ spec fn is_short_code_at(text: Str, at: Int, code: Code) -> Bool {
     and (at + 5 == text.size or text[at + 5] is not 'a'..='z' | 'A'..='Z' | '0'..='9')
 }
 
-// Returns the code that begins at this byte. After a letter its case has to be right, so that
-// "plotS0173a.png" has one and "Mars2020rover" doesn't.
-fn code_at(text: Str, at: Int) -> Code? {
-  require 0 <= at < text.size
+fn follows_letter(text: Str, at: Int) -> Bool { at > 0 and is_letter(text[at - 1]) }
+
+fn is_letter(byte: u8) -> Bool { byte is 'a'..='z' | 'A'..='Z' }
+
+fn ends_word(text: Str, end: Int) -> Bool {
+  end == text.size or not (is_letter(text[end]) or text[end].is_digit())
+}
+
+// After a letter a code's case has to be right, so that "plotS0173a.png" has one and
+// "Mars2020rover" doesn't.
+fn full_code_at(text: Str, at: Int) -> Code? {
   claim every code: Code { (result == code) == is_full_code_at(text, at, code) }
 
-  if text[at] is not 'S' | 's' or at + code_size > text.size { return none }
+  if not 0 <= at <= text.size - code_size or text[at] is not 'S' | 's' { return none }
   typed = try text.bytes[at..at + code_size].utf8()
-  if at > 0 and text[at - 1] is 'a'..='z' | 'A'..='Z' { Code.of(typed) } else { parse(typed) }
+  if follows_letter(text, at) { Code.of(typed) } else { parse(typed) }
+}
+
+// A short code has to stand apart, since "GPS100m" and "S100Hz" aren't quakes.
+fn short_code_at(text: Str, at: Int) -> Code? {
+  claim every code: Code { (result == code) == is_short_code_at(text, at, code) }
+
+  if not 0 <= at <= text.size - short_code_size or text[at] is not 'S' | 's' { return none }
+  if follows_letter(text, at) or not ends_word(text, at + short_code_size) { return none }
+  parse("S0{try text.bytes[at + 1..at + short_code_size].utf8()}")
+}
+
+// The bytes from `start` up to `end` name this quake.
+data Mention { code: Code, start: Int, end: Int }
+
+fn mention_at(text: Str, start: Int) -> Mention? {
+  if full_code_at(text, start) is some(code) {
+    return Mention { code, start, end: start + code_size }
+  }
+
+  Mention { code: try short_code_at(text, start), start, end: start + short_code_size }
 }
 
 // The quakes that a text names, each once and in order.
@@ -84,7 +112,7 @@ pub fn mentioned_in(text: Str) -> List<Code> {
 
   var found = List<Code>()
   for at in 0..text.size {
-    if code_at(text, at) is some(code) { found.push(code) }
+    if mention_at(text, at) is some(mention) { found.push(mention.code) }
   }
 
   distinct(found)
@@ -127,15 +155,18 @@ pub type Piece = words(Text) | mention(code: Code, typed: Text)
 
 // Cuts a text at its mentions, so that a page can make each a link.
 pub fn pieces(text: Str) -> List<Piece> {
-  var found = List<Piece>(), start = 0
+  var found = List<Piece>(), done = 0
   for at in 0..text.size {
-    if at < start { continue }  // In "S0173S0235b", two codes share a letter.
-    code = code_at(text, at) else continue
-    if start < at { found.push(:words(text[start..at])) }
-    start = at + code_size
-    found.push(:mention(code, text[at..start]))
+    Mention { code, start, end } = mention_at(text, at) else continue
+
+    // In "S0173S235b", two codes share a letter. The first keeps it, and a short code links from
+    // the rest.
+    if start < done and end - start == code_size { continue }
+    if done < start { found.push(:words(text[done..start])) }
+    found.push(:mention(code, text[max(done, start)..end]))
+    done = end
   }
 
-  if start < text.size { found.push(:words(text[start..])) }
+  if done < text.size { found.push(:words(text[done..])) }
   found
 }

@@ -1,3 +1,5 @@
+const letters: Str = "abcdefghijklmnopqrstuvwxyzABCDEFGHIJKLMNOPQRSTUVWXYZ"
+
 test "a code is found in either case, whatever punctuation is round it" {
   expect mentioned_in("S1222a") == ["S1222a"]
   expect mentioned_in("Compare s0235B (and S0173a/S0235b).") == ["S0173a", "S0235b"]
@@ -7,7 +9,6 @@ test "a code is found in either case, whatever punctuation is round it" {
 }
 
 test "a code is found after any character, but after a letter only in the catalog's case" {
-  letters: Str = "abcdefghijklmnopqrstuvwxyzABCDEFGHIJKLMNOPQRSTUVWXYZ"
   recased = each("s0235b", "S0235B", "s0235B")
   for number in 0..=255 {
     between = "{Char(u8(number))}"
@@ -29,13 +30,43 @@ test "every letter and digit can be in a code, in either case" {
 
 test "what only looks like a code isn't one" {
   expect mentioned_in(
-    each("", "S", "Mars2020rover", "MARS2020ROVER", "S122a", "S12222a", "S1222é", "s1222 a")
+    each("", "S", "Mars2020rover", "MARS2020ROVER", "S12222a", "S1222é", "s1222 a")
+  ) == []
+}
+
+test "a short code is found unless a letter comes before it, or a letter or a digit after it" {
+  short = each("S235b", "s235b", "S235B", "s235B")
+  expect mentioned_in(short) == ["S0235b"]
+  for number in 0..=255 {
+    beside = "{Char(u8(number))}"
+    is_word = letters.contains(beside) or "0123456789".contains(beside)
+    expect mentioned_in("{beside}{short}").join("")
+      == if letters.contains(beside) { "" } else { "S0235b" }
+    expect mentioned_in("{short}{beside}").join("") == if is_word { "" } else { "S0235b" }
+  }
+}
+
+test "nothing else is guessed at" {
+  expect mentioned_in(
+    each(
+      "Fig. S2a",
+      "Fig. S12b",
+      "S0173",
+      "S173",
+      "sol 173",
+      "S173 a",
+      "Ｓ173a",
+      "S173ａ",
+      "S1\u{ad}73a",
+    )
   ) == []
 }
 
 test "a text is cut at each mention" {
   expect pieces("") == []
   expect pieces("S0173S0235b") == [:mention("S0173s", "S0173S"), :words("0235b")]
+  expect pieces("S0173S235b") == [:mention("S0173s", "S0173S"), :mention("S0235b", "235b")]
+  expect pieces("(s235B)") == [:words("("), :mention("S0235b", "s235B"), :words(")")]
   expect pieces("é s0173a,S0235b")
     == [:words("é "), :mention("S0173a", "s0173a"), :words(","), :mention("S0235b", "S0235b")]
 }
@@ -46,7 +77,7 @@ test "a code that starts a word is found and linked in any text" (before: Text, 
 }
 
 test "the pieces of a text spell it exactly" (gaps: List<Text>) {
-  text = gaps.join(each("S0173a", " s0173a", "S0173A", "S0173"))
+  text = gaps.join(each("S0173a", " s0173a", "S0173A", "S0173", " s173A", "S0173S173a"))
   rejoined = pieces(text).map(piece => match piece {
     :words(words) => copy words
     :mention(_, typed) => copy typed
