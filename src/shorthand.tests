@@ -2,6 +2,8 @@
 import calls { Edit }
 import test_tabs { BrowserTab, css, open_tab }
 import server/scenarios { TestClient, anonymous }
+import ../share/codes { Code }
+import ../share/opening { Opening }
 import ./account { joined, signed_in }
 import ./holds
 import ./main { play }
@@ -124,12 +126,16 @@ test "a summary is blank to visitors until the quake that it names in shorthand 
     with scenarios {
   play(() => {
     admin = set_up_catalog()
-    summary = Summary("Like S235b, but deeper")
+    (summary, held) = each(
+      (Summary("Like S235b, but deeper"), Code("S0235b")),
+      (Summary("S0173a/b share a source"), Code("S0173b")),
+    )
+
     amending = Edit.of(details_with("Near Cerberus"), details_with(summary))
     _ = admin.send(Server.quakes.amend("S0173a", amending))
     expect summaries(joined("ann")) == [summary, summary] and summaries(anonymous()) == ["", ""]
 
-    set_date(admin, "S0235b", "2027-03-01")
+    set_date(admin, held, "2027-03-01")
     expect summaries(anonymous()) == [summary, summary]
   })
 }
@@ -155,5 +161,51 @@ test "the catalog and the tag picker keep to full codes" with scenarios, test_ta
     expect tab.texts(css("[role=option]")) == ["S0235b (not in the catalog yet)"]
     tab.type("Also about", "S235b")
     expect tab.texts(css("[role=option]")) == []
+  })
+}
+
+// ## Further letters
+
+test "a further letter holds its post back, and links to its own quake" with scenarios, test_tabs {
+  play(() => {
+    tab = set_up_catalog().open_tab("/new")
+    tab.type("Title", "Twins")
+    tab.type("First post", "S0173a/b share a source")
+    expect forecast_in(tab)[0].starts_with("Opens to visitors on Jan 1, 2999,")
+    expect forecast_in(tab)[1] == "It waits for S0173b."
+
+    tab.click("Post to the team")
+    expect tab.texts(css(".post-text")) == ["S0173a/b share a source"]
+    expect tab.texts(css(".post-text a")) == ["S0173a", "b"]
+    expect link_of(tab, "S0173a") == "/quakes/S0173a" and link_of(tab, "b") == "/quakes/S0173b"
+    expect is_hidden(Text(tab.address().cut_last('/').1 else ""))
+  })
+}
+
+test "a further letter counts after a slash or a comma, if it stands alone in the code's case"
+    with scenarios {
+  play(() => {
+    admin = set_up_catalog()
+    (public, january) = (Opening.on(day("2027-02-01")), Opening.on(day("2999-01-01")))
+    cases: [(Str, Str, Opening)] = [
+      ("S0173a/b", "S0173a S0173b", january),
+      ("S0173a,b", "S0173a S0173b", january),
+      ("s173a/b", "S0173a S0173b", january),
+      ("S0173A/B", "S0173a S0173b", january),
+      ("S0173a/b,c", "S0173a S0173b S0173c", :undated),
+      ("S0173a/plots", "S0173a", public),
+      ("S0173a/Z.mseed", "S0173a", public),
+      ("S0173a, a deep one", "S0173a", public),
+      ("S0173a/b2", "S0173a", public),
+      ("S0173a-c", "S0173a", public),
+      ("s0173a/s0235b", "S0173a S0235b", :on(day("2999-06-01"))),
+    ]
+
+    for (words, tags, opens) in cases {
+      for topic in [start_topic(admin, words, "top"), start_topic(admin, "Twins", words)] {
+        expect tags_of(admin, topic) == tags and is_hidden(topic) == (opens != public)
+        expect admin.send(Server.threads.get(topic)).posts[0].opening == opens
+      }
+    }
   })
 }
