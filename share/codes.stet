@@ -28,8 +28,17 @@ expect parse(each("", "S173a", "S0173", "S01733", "S0173ab", "T0173a", "S017é")
 // These spec functions share nothing with the code that finds mentions, so a slip there can't
 // change what mentions are claimed to be.
 pub spec fn is_named_in(text: Str, code: Code) -> Bool {
-  any at in 0..text.size {
-    is_full_code_at(text, at, code) or is_short_code_at(text, at, code)
+  any end in 1..=text.size { is_named_up_to(text, end, code) }
+}
+
+// Whether a mention of the quake ends just before this byte. "A further letter comes straight after
+// a mention, and names the quake of the same sol with that letter."
+spec fn is_named_up_to(text: Str, end: Int, code: Code) -> Bool {
+  decreases end
+
+  if is_full_code_at(text, end - 6, code) or is_short_code_at(text, end - 5, code) { return true }
+  is_further_letter_at(text, end - 1, code[5]) and any earlier: Code {
+    (every i in 1..=4 { earlier[i] == code[i] }) and is_named_up_to(text, end - 2, earlier)
   }
 }
 
@@ -56,6 +65,16 @@ spec fn is_short_code_at(text: Str, at: Int, code: Code) -> Bool {
     and (text[at + 4] == code[5] or text[at + 4] == code[5] - 'a' + 'A')
     and (at == 0 or text[at - 1] is not 'a'..='z' | 'A'..='Z')
     and (at + 5 == text.size or text[at + 5] is not 'a'..='z' | 'A'..='Z' | '0'..='9')
+}
+
+// "A slash or a comma and then one ASCII letter. It counts only if it's in the same case as the
+// code's own letter, and no ASCII letter or digit comes just after it." In a run of them, each has
+// the case of the one before, and so of the code's.
+spec fn is_further_letter_at(text: Str, at: Int, letter: u8) -> Bool {
+  2 <= at < text.size
+    and text[at - 1] is '/' | ','
+    and text[at] == (if text[at - 2] is 'a'..='z' { letter } else { letter - 'a' + 'A' })
+    and (at + 1 == text.size or text[at + 1] is not 'a'..='z' | 'A'..='Z' | '0'..='9')
 }
 
 fn follows_letter(text: Str, at: Int) -> Bool { at > 0 and is_letter(text[at - 1]) }
@@ -108,6 +127,11 @@ pub fn mentioned_in(text: Str) -> List<Code> {
   // Nor is a word that's a code without its leading zero.
   claim every code: Code {
     if code[1] == '0' and text.contains(" S{code[2..]} ") { result.has(code) }
+  }
+
+  // Nor is the second of a pair that's written as S0173a/b.
+  claim every first: Code, second: Code {
+    if first[..5] == second[..5] and text.contains("{first}/{second[5..]} ") { result.has(second) }
   }
 
   var found = List<Code>()
