@@ -5,7 +5,7 @@ The spec leaves these open. Each says what the app does until the owner decides 
 
 1. **When does a post with no quake in its chain open?** At once, since it has nothing to wait for. Its author is asked to confirm first.
 2. **Can a release be taken back?** Yes, because a mistyped year has to be mendable. The posts are hidden again, though visitors may have read them by then.
-3. **What does a quake's code look like?** Like S0173a, as on the InSight mission: an S, four digits and a letter. That's how a mention is recognized. A quake that's only described, as "last night's big one", has to be tagged by hand. So does one whose code is shortened or altered: the b in S0173a/b, a code in full-width letters, or one with a soft hyphen in it. Until it is, the post can open before that quake does. Counting those too would hold back some posts that name no quake.
+3. **What does a quake's code look like?** Like S0173a, as on the InSight mission: an S, four digits and a letter. That's how a mention is recognized. A quake that's only described, as "last night's big one", has to be tagged by hand. So does one whose code is altered: a code in full-width letters, or one with a soft hyphen in it. Until it is, the post can open before that quake does. Counting those too would hold back some posts that name no quake.
 4. **When does a release date begin?** At 00:00 UTC, for everyone.
 5. **Is it a secret that an unreleased quake exists?** Yes. Visitors don't see its code or its date.
 6. **May a released quake's summary name one that isn't?** Yes, but visitors get no summary at all until every quake that it names is released, since the words round a code can tell as much as the code.
@@ -28,7 +28,7 @@ What visitors see:
 - A visitor learns nothing of a quake until it's released. So another quake's summary that names it is blank to them until then.
 
 What the team can rely on:
-- A post is tagged with every quake that its title or text names, by its code or a short code.
+- A post is tagged with every quake that its title or text names, by its code, a short code or a further letter. So no visitor reads that post, or any below it, before the quake is released.
 - A post is saved only if it would open when its author was told that it would. A reply also has to wait for every quake above it that they were told of.
 - Nobody posts in someone else's name, or changes someone else's words. So nobody can take a name that looks like another account's, even a disabled one's.
 - A post never moves to another place in a thread, and isn't deleted while it has replies.
@@ -39,6 +39,7 @@ What the team can rely on:
 ## Other rules
 - A code that's written as the catalog has it is a mention wherever it is, even inside a link or a file's name. In any other mix of cases, it's one unless it follows an ASCII letter, so "Mars2020rover" has none.
 - A **short code** is an S, exactly three digits and a letter, in any mix of cases. It names the quake with a zero before those digits, so S235b is S0235b. It counts only if no ASCII letter comes just before it, and no ASCII letter or digit just after it.
+- A **further letter** comes straight after a mention of any kind, as a slash or a comma and then one ASCII letter, with no spaces. It names the quake of the same sol with that letter, so S0173a/b,c names three. It counts only if it's in the same case as the code's own letter, and no ASCII letter or digit comes just after it.
 - A mention counts whether or not its quake is in the catalog: in a title, a text, an author's forecast, a summary and a person's name. Tags, the catalog and the tag picker keep to full codes.
 - A post that was saved without a tag for one of its mentions gets it when it's next edited or retagged.
 - An edit adds a tag for each quake that it names, and never takes one off. An edited post says so, and its earlier words aren't kept.

@@ -107,12 +107,72 @@ fn short_code_at(text: Str, at: Int) -> Code? {
 // The bytes from `start` up to `end` name this quake.
 data Mention { code: Code, start: Int, end: Int }
 
-fn mention_at(text: Str, start: Int) -> Mention? {
-  if full_code_at(text, start) is some(code) {
-    return Mention { code, start, end: start + code_size }
+// The b in "S0173a/b". It has to stand alone and match in case, since "S0173a/plots" and
+// "S0173a/Z.mseed" are paths.
+fn further_letter_after(text: Str, earlier: Mention) -> Code? {
+  require 1 <= earlier.end <= text.size - 2
+  claim every code: Code {
+    (result == code)
+      == (is_further_letter_at(text, earlier.end + 1, code[5])
+        and every i in 1..=4 { earlier.code[i] == code[i] })
   }
 
-  Mention { code: try short_code_at(text, start), start, end: start + short_code_size }
+  at = earlier.end + 1
+  if text[at - 1] is not '/' | ',' or not ends_word(text, at + 1) { return none }
+  if (text[at] is 'a'..='z') != (text[at - 2] is 'a'..='z') { return none }
+  parse("{earlier.code[..code_size - 1]}{try text.bytes[at..at + 1].utf8()}")
+}
+
+// Every mention, in order. Each is found at its last byte, so a run of further letters is read
+// once.
+fn mentions(text: Str) -> List<Mention> {
+  claim every code: Code {
+    is_named_in(text, code) == result.any(mention => mention.code == code)
+  }
+
+  var found = List<Mention>()
+  for end in 1..=text.size {
+    invariant found.strictly_sorted((a, b) => a.end < b.end)
+    invariant every mention in found {
+      1 <= mention.end < end and is_named_up_to(text, mention.end, mention.code)
+    }
+
+    invariant every done in 1..end {
+      every code: Code {
+        if is_named_up_to(text, done, code) {
+          any mention in found { mention.end == done and mention.code == code }
+        }
+      }
+    }
+
+    if mention_up_to(text, end, found.last()) is some(mention) { found.push(mention) }
+  }
+
+  found
+}
+
+fn mention_up_to(text: Str, end: Int, latest: Mention?) -> Mention? {
+  require 1 <= end <= text.size
+  proved require every code: Code {
+    if end >= 2 and text[end - 2] is '/' | ',' {
+      is_named_up_to(text, end - 2, code) == (latest?.end == end - 2 and latest?.code == code)
+    }
+  }
+
+  claim every code: Code { (result?.code == code) == is_named_up_to(text, end, code) }
+  claim if result is some(mention) { mention.end == end }
+
+  if full_code_at(text, end - code_size) is some(code) {
+    return Mention { code, start: end - code_size, end }
+  }
+
+  if short_code_at(text, end - short_code_size) is some(code) {
+    return Mention { code, start: end - short_code_size, end }
+  }
+
+  earlier = try latest
+  if earlier.end != end - 2 { return none }
+  Mention { code: try further_letter_after(text, earlier), start: end - 1, end }
 }
 
 // The quakes that a text names, each once and in order.
@@ -134,12 +194,23 @@ pub fn mentioned_in(text: Str) -> List<Code> {
     if first[..5] == second[..5] and text.contains("{first}/{second[5..]} ") { result.has(second) }
   }
 
-  var found = List<Code>()
-  for at in 0..text.size {
-    if mention_at(text, at) is some(mention) { found.push(mention.code) }
+  prove every at: Int, code: Code {
+    if appears_at(text.bytes, code.bytes, at) { is_named_up_to(text, at + 6, code) }
   }
 
-  distinct(found)
+  prove every at: Int, code: Code {
+    if code[1] == '0' and appears_at(text.bytes, " S{code[2..]} ".bytes, at) {
+      is_named_up_to(text, at + 6, code)
+    }
+  }
+
+  prove every at: Int, first: Code, second: Code {
+    if first[..5] == second[..5] and appears_at(text.bytes, "{first}/{second[5..]} ".bytes, at) {
+      is_named_up_to(text, at + 6, first) and is_named_up_to(text, at + 8, second)
+    }
+  }
+
+  distinct(mentions(text).map(mention => copy mention.code))
 }
 
 // The server tags a post with these, and the page's forms ask for a forecast of the same.
@@ -180,8 +251,8 @@ pub type Piece = words(Text) | mention(code: Code, typed: Text)
 // Cuts a text at its mentions, so that a page can make each a link.
 pub fn pieces(text: Str) -> List<Piece> {
   var found = List<Piece>(), done = 0
-  for at in 0..text.size {
-    Mention { code, start, end } = mention_at(text, at) else continue
+  for mention in mentions(text) {
+    Mention { code, start, end } = mention
 
     // In "S0173S235b", two codes share a letter. The first keeps it, and a short code links from
     // the rest.

@@ -46,7 +46,35 @@ test "a short code is found unless a letter comes before it, or a letter or a di
   }
 }
 
+test "a further letter needs a slash or a comma, the code's case, and no letter or digit after it" {
+  (code, is_lower) = each(("S0173a", true), ("s173a", true), ("s0173A", false), ("S173A/A", false))
+  letter: Str = if is_lower { "b" } else { "B" }
+  for number in 0..=255 {
+    byte = "{Char(u8(number))}"
+    is_word = letters.contains(byte) or "0123456789".contains(byte)
+    expect mentioned_in("{code}{byte}{letter}").has("S0173b") == (byte == "/" or byte == ",")
+    expect mentioned_in("{code}/{letter}{byte}").has("S0173b") == not is_word
+
+    counts = (if is_lower { letters[..26] } else { letters[26..] }).contains(byte)
+    named = if counts { "S0173{byte.lower_ascii()}" } else { "S0173a" }
+    expect mentioned_in("{code},{byte}").last() == named
+  }
+}
+
+test "a further letter follows only a mention, and takes that one's sol" {
+  expect mentioned_in("plotS0173a/b,c/d S235b,a")
+    == ["S0173a", "S0173b", "S0173c", "S0173d", "S0235a", "S0235b"]
+  expect mentioned_in("S0173a/S235b/c") == ["S0173a", "S0235b", "S0235c"]
+  expect mentioned_in("S0173S0235b/c") == ["S0173s", "S0235b", "S0235c"]
+  expect mentioned_in(
+    each("S0173a/B/c", "S0173ab/c", "S0173a//b", "S0173a /b", "S0173a/ b", "S0173a x/b")
+  ) == ["S0173a"]
+  expect mentioned_in(each("a/b", "/b", "GPS100m/s", "Mars2020r/b", "S0173/b")) == []
+}
+
 test "nothing else is guessed at" {
+  expect mentioned_in(each("S0173a-c", "S0173a/ｂ", "S0173a\u{ff0f}b", "S0173a/\u{ad}b"))
+    == ["S0173a"]
   expect mentioned_in(
     each(
       "Fig. S2a",
@@ -67,6 +95,10 @@ test "a text is cut at each mention" {
   expect pieces("S0173S0235b") == [:mention("S0173s", "S0173S"), :words("0235b")]
   expect pieces("S0173S235b") == [:mention("S0173s", "S0173S"), :mention("S0235b", "235b")]
   expect pieces("(s235B)") == [:words("("), :mention("S0235b", "s235B"), :words(")")]
+  expect pieces("s173A/B,Cé") == [
+    :mention("S0173a", "s173A"), :words("/"), :mention("S0173b", "B"), :words(","),
+    :mention("S0173c", "C"), :words("é"),
+  ]
   expect pieces("é s0173a,S0235b")
     == [:words("é "), :mention("S0173a", "s0173a"), :words(","), :mention("S0235b", "S0235b")]
 }
@@ -77,7 +109,8 @@ test "a code that starts a word is found and linked in any text" (before: Text, 
 }
 
 test "the pieces of a text spell it exactly" (gaps: List<Text>) {
-  text = gaps.join(each("S0173a", " s0173a", "S0173A", "S0173", " s173A", "S0173S173a"))
+  text =
+    gaps.join(each("S0173a", " s0173a", "S0173A", "S0173", " s173A", "S0173S173a", "S0173a/b,c"))
   rejoined = pieces(text).map(piece => match piece {
     :words(words) => copy words
     :mention(_, typed) => copy typed
