@@ -248,10 +248,23 @@ pub fn without(found: [Code], left_out: [Code]) -> List<Code> {
 
 pub type Piece = words(Text) | mention(code: Code, typed: Text)
 
+spec fn Piece.shown(self) -> [u8] {
+  match self {
+    :words(words) => words.bytes
+    :mention(_, typed) => typed.bytes
+  }
+}
+
 // Cuts a text at its mentions, so that a page can make each a link.
 pub fn pieces(text: Str) -> List<Piece> {
+  // "A post's words are shown exactly as its author typed them."
+  claim result.flat_map(piece => piece.shown()) == text.bytes
+
   var found = List<Piece>(), done = 0
   for mention in mentions(text) {
+    invariant 0 <= done <= text.size
+      and found.flat_map(piece => piece.shown()) == text.bytes[..done]
+
     Mention { code, start, end } = mention
 
     // In "S0173S235b", two codes share a letter. The first keeps it, and a short code links from

@@ -118,3 +118,28 @@ test "the pieces of a text spell it exactly" (gaps: List<Text>) {
 
   expect rejoined.join("") == text
 }
+
+type Sol = Int where 0 <= it <= 1500
+type Letter = u8 where 'a' <= it <= 'z'
+
+// One sol's quakes as a scientist might write them. Each further letter has a comma or a slash.
+data Run { sol: Sol, first: Letter, further: List<(Bool, Letter)>, is_short: Bool, is_upper: Bool }
+
+test "each quake of a run is found and linked, however the run is written" (runs: List<Run>) {
+  var text = "", links = List<Piece>()
+  gap: Str = each(" ", "/", ",", "é")
+  for run in runs {
+    digits = run.sol.zero_pad(if run.is_short { 3 } else { 4 })
+    for at, (has_comma, letter) in [(false, run.first)] + run.further {
+      lower = if at == 0 { "s{digits}{Char(letter)}" } else { "{Char(letter)}" }
+      typed = if run.is_upper { lower.upper_ascii() } else { lower }
+      text.add(if at == 0 { gap } else if has_comma { "," } else { "/" })
+      text.add(typed)
+      links.push(:mention(Code("S{run.sol.zero_pad(4)}{Char(letter)}"), typed))
+    }
+  }
+
+  expect pieces(text).filter(piece => piece is :mention(_, _)) == links
+  named = links.filter_map(link => if link is :mention(code, _) { some(copy code) } else { none })
+  expect mentioned_in(text) == Set.of(named).keys().sorted()
+}
