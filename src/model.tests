@@ -19,15 +19,25 @@ type Pick = Int where 0 <= it <= 255
 
 const every_quake: [Quake] = [0, 1, 2, 3, 4]
 
+// As in S0001b, s001B and S0001a/b. The last names the sol's first quake too.
+type Spelling = full | short | further
+
 type Step =
   | start(tags: List<Quake>)
   | answer(post: Pick, tags: List<Quake>)
   | retag(post: Pick, tags: List<Quake>)
-  | revise(post: Pick, named: Quake)
+  | revise(post: Pick, named: Quake, spelling: Spelling)
   | delete(post: Pick)
   | set_date(quake: KnownQuake, day: Day?)
 
-data ModelPost { id: Text, parent_id: Text?, tags: List<Quake>, named: List<Quake> = [] }
+data ModelPost {
+  id: Text,
+  parent_id: Text?,
+  tags: List<Quake>,
+  named: List<Quake> = [],
+  text: Text = "Text",
+}
+
 data Model { posts: List<ModelPost> = [], dates: List<Day?> = [1, 2, 3, none, none] }
 
 fn Model.parent(self, post: ModelPost) -> ModelPost? {
@@ -82,7 +92,21 @@ fn date_of(day: Day) -> time.Date {
   time.Date { year: 2027, month: 12, day: 29 }.plus_days(day) else never
 }
 
-fn code_of(quake: Quake) -> Code { Code("S000{quake}a") }
+// Each sol has two quakes.
+fn code_of(quake: Quake) -> Code { Code("S000{quake / 2}{letter_of(quake)}") }
+
+fn letter_of(quake: Quake) -> Str {
+  if quake % 2 == 0 { "a" } else { "b" }
+}
+
+// Some words, and the quakes that they name.
+fn spelled(quake: Quake, spelling: Spelling) -> (Text, List<Quake>) {
+  match spelling {
+    :full => ("S000{quake / 2}{letter_of(quake)}", [quake])
+    :short => ("s00{quake / 2}{letter_of(quake).upper_ascii()}", [quake])
+    :further => ("S000{quake / 2}a/{letter_of(quake)}", [quake - quake % 2, quake])
+  }
+}
 
 // ## Playing a history
 
@@ -98,9 +122,11 @@ fn take_step(edit db: State, edit model: Model, edit tx: saved_state.Tx, step: S
       post = model.posts[pick % size]
       db.retag_post(tx, post.id, post.tags.map(code_of), model.opening(post))
     }
-    :revise(pick, named) if size > 0 => {
-      model.posts[pick % size].tags.push(named)
-      model.posts[pick % size].named = [named]
+    :revise(pick, quake, spelling) if size > 0 => {
+      (words, named) = spelled(quake, spelling)
+      model.posts[pick % size].tags.extend(named)
+      model.posts[pick % size].named = named
+      model.posts[pick % size].text = "Text {words}"
       post = model.posts[pick % size]
       db.revise_post(tx, post.id, writing_for(post), model.opening(post))
     }
@@ -124,7 +150,7 @@ fn few(tags: [Quake]) -> List<Quake> { tags[..tags.size % 3] }
 fn writing_for(post: ModelPost) -> Writing {
   Writing {
     title: if post.parent_id is none { "Title" } else { none },
-    text: "Text {post.named.map(code_of).join(" ")}",
+    text: state.Body(post.text),
   }
 }
 
