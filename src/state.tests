@@ -90,7 +90,7 @@ test "a name can be in any alphabet, or in a different one for each word" {
 }
 
 test "a name has no quake's code in it" {
-  expect refusal(each("bo", "mia"), db => db.names.put("bo", "Bo (s0002a)"))
+  expect refusal(each("bo", "mia"), db => db.names.put("bo", each("Bo (s0002a)", "Bo (S002a)")))
     == "a name has no quake's code in it"
 }
 
@@ -184,10 +184,22 @@ test "a post is tagged with every quake that it names" {
     "bo",
     db => force_post(edit db, each("reply", "new"), reply_by("bo"), "See s0004a"),
   ) == rule
+  expect refusal(
+    "bo",
+    db => force_post(edit db, "reply", reply_by("bo"), each("See S004a", "See S0003a/b")),
+  ) == rule
   expect refusal("mia", db => db.posts.put("topic", Post { ..first_post, tags: [] })) == rule
 
   retitled = Private("ann", Writing { title: "S0001a-S0004a", text: "Twins" })
   expect refusal("ann", db => db.writings.put("topic", retitled)) == rule
+}
+
+test "a post that was saved before shorthand counted gets its tags at its next edit" {
+  var db = sample_state()
+  force_post(edit db, "reply", reply_by("bo"), "Like S004a/b")
+  tx = saved_state.fake_tx("bo", Moment.epoch(), Role.scientist.rank())
+  db.revise_post(tx, "reply", Writing { text: "Just like S004a/b" }, :undated)
+  expect db.posts.get("reply")?.tags == ["S0003a", "S0004a", "S0004b"]
 }
 
 test "a reply is just below the post that it answers" {

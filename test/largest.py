@@ -1,6 +1,9 @@
 #!/usr/bin/env python3
 # Sends the built server the largest post that it allows, with a long chain of replies below it. After a
 # restart, one unreleased quake in that post still has to hide them all, and releasing it has to open them.
+# Then it sends the posts that name the most quakes in shorthand, and one quake the most times.
+import string
+
 from built_server import ADMIN, Client, server
 
 CODES = [f"S{sol:04}a" for sol in range(1428)]  # With spaces, these fill 10,000 characters.
@@ -33,3 +36,17 @@ with server():
     admin.release(CODES[-1:])
     posts = visitor.call("threads/get", id=topic)["posts"]
     assert len(posts) == REPLIES + 1 and posts[0]["text"] == largest["text"]
+
+    # A sol's 26 quakes take 56 characters with their space.
+    sols, letters = range(10_000 // 56), string.ascii_lowercase
+    densest = " ".join(f"S{sol:03}{'/'.join(letters)}" for sol in sols)
+    for text, tags in [
+        (densest, [f"S{sol:04}{letter}" for sol in sols for letter in letters]),
+        ("S9999a" + ",a" * 4996 + "/b", ["S9999a", "S9999b"]),
+    ]:
+        assert 10_000 - 56 < len(text) <= 10_000
+        assert admin.call("posts/forecast", tags=tags)["opening"] == "undated"
+        topic = admin.call("posts/add", expected="undated", inherited=[], post={"title": "Swarm", "text": text})
+        [saved] = admin.call("threads/get", id=topic)["posts"]
+        assert saved["text"] == text and [tag["code"] for tag in saved["tags"]] == tags
+        visitor.call("threads/get", 404, id=topic)
