@@ -1,17 +1,7 @@
 # Notes
 
 ## Open questions about the spec
-The spec leaves these open. Each says what the app does until the owner decides otherwise.
-
-1. **When does a post with no quake in its chain open?** At once, since it has nothing to wait for. Its author is asked to confirm first.
-2. **Can a release be taken back?** Yes, because a mistyped year has to be mendable. The posts are hidden again, though visitors may have read them by then.
-3. **What does a quake's code look like?** Like S0173a, as on the InSight mission: an S, four digits and a letter. That's how a mention is recognized. A quake that's only described, as "last night's big one", has to be tagged by hand. So does one whose code is altered: a code in full-width letters, or one with a soft hyphen in it. Until it is, the post can open before that quake does. Counting those too would hold back some posts that name no quake.
-4. **When does a release date begin?** At 00:00 UTC, for everyone.
-5. **Is it a secret that an unreleased quake exists?** Yes. Visitors don't see its code or its date.
-6. **May a released quake's summary name one that isn't?** Yes, but visitors get no summary at all until every quake that it names is released, since the words round a code can tell as much as the code.
-7. **May two people have the same name?** No, since readers have only the name to go by. The second adds a surname or an initial. A colleague who sets out to can still fake a name, with a whole word in a rare alphabet, or a symbol or a rare Latin letter in place of a plain one. To rule that out, a data manager would have to approve each name.
-8. **May a visitor estimate how much is held back from how long a reply takes?** For now they can. Each held post adds about a microsecond to the list of topics, so someone who times many calls can tell roughly how many there are in all, though not what they say or who wrote them. Hiding that takes a saved copy of what's public, which could go stale, or a fixed delay on every visitor's reply.
-9. **Is there a quota?** No. A scientist can add any number of posts, and of tags to a post, and a visitor can call as often as they like. Reading takes time in proportion to the posts and the quakes that each waits for, so a member's script could still fill the server. Limit visitors' calls at the proxy.
+There are none.
 
 ## Rules that must always hold
 Who may do what:
@@ -23,12 +13,13 @@ Who may do what:
 What visitors see:
 - A post's public date is the latest release date among its own quakes and those of every post above it.
 - A visitor can read a post exactly when all its quakes are released and the post that it answers is public.
-- Until then a visitor learns nothing of it: no text, no author, no count, and no change in a list's order or a search's results.
+- Until then a visitor learns nothing of it: no text, no author, no count, and no change in a list's order or a search's results. The one exception is how long a call takes, which is the last rule below.
 - A quake with no date, or one that isn't in the catalog yet, holds its posts back until it has a date and that date has come.
-- A visitor learns nothing of a quake until it's released. So another quake's summary that names it is blank to them until then.
+- A visitor learns nothing of a quake until it's released, not even its code or its date. So another quake's summary may name it, but is wholly blank to them until then.
 
 What the team can rely on:
 - A post is tagged with every quake that its title or text names, by its code, a short code or a further letter. So no visitor reads that post, or any below it, before the quake is released.
+- A post's words are shown exactly as its author typed them.
 - A post is saved only if it would open when its author was told that it would. A reply also has to wait for every quake above it that they were told of.
 - Nobody posts in someone else's name, or changes someone else's words. So nobody can take a name that looks like another account's, even a disabled one's.
 - A post never moves to another place in a thread, and isn't deleted while it has replies.
@@ -37,11 +28,16 @@ What the team can rely on:
 - Every change of a date is recorded with who made it, and that record is never altered.
 
 ## Other rules
+- A post with no quake in its chain opens at once. Its author is asked to confirm first.
+- A release date begins at 00:00 UTC, for everyone.
+- A release can be taken back. Its posts are hidden again, though visitors may have read them by then.
+- A quake's code is an S, four digits and a letter, as in S0173a.
 - A code that's written as the catalog has it is a mention wherever it is, even inside a link or a file's name. In any other mix of cases, it's one unless it follows an ASCII letter, so "Mars2020rover" has none.
 - A **short code** is an S, exactly three digits and a letter, in any mix of cases. It names the quake with a zero before those digits, so S235b is S0235b. It counts only if no ASCII letter comes just before it, and no ASCII letter or digit just after it.
 - A **further letter** comes straight after a mention of any kind, as a slash or a comma and then one ASCII letter, with no spaces. It names the quake of the same sol with that letter, so S0173a/b,c names three. It counts only if it's in the same case as the code's own letter, and no ASCII letter or digit comes just after it.
 - A mention counts whether or not its quake is in the catalog: in a title, a text, an author's forecast, a summary and a person's name. Tags, the catalog and the tag picker keep to full codes.
-- A post that was saved without a tag for one of its mentions gets it when it's next edited or retagged.
+- Each mention in a post's text links to its quake. Where two codes share a letter, as in S0173S0235b, both are tags and the first has the link. A short code there links from its digits.
+- A post that was saved without a tag for one of its mentions gets it when it's next retagged, or an edit changes its words.
 - An edit adds a tag for each quake that it names, and never takes one off. An edited post says so, and its earlier words aren't kept.
 - A retag or a deletion is refused if the words or tags of that post, or of any post below it, have changed since the screen showed them. Pressing again goes ahead.
 - A title has up to 150 characters, and a post up to 10,000, as plain text.
@@ -54,6 +50,9 @@ What the team can rely on:
 - The team's screens follow changes as they happen, and a visitor's catch up within a minute.
 - People choose their own names, and a new name appears on all their posts. A disabled scientist's posts stay.
 - Names look alike if they differ only in case, spaces, punctuation, invisible characters, or letters that pass for each other, such as I and l, rn and m, or a Latin and a Cyrillic A. Accents count. A name that someone gives up is free for others.
-- A name needs a letter or a digit. It can't have a quake's code in it, a character that reorders its letters, or a word that mixes Latin letters with another alphabet's. Names that were saved before these rules stay until their owners change them.
+- Nobody approves names. Someone whose name is taken adds a surname or an initial. A colleague who sets out to can still fake one, with a whole word in a rare alphabet, or a symbol or a rare Latin letter in place of a plain one.
+- A name needs a letter or a digit. It can't have a mention of a quake in it, a character that reorders its letters, or a word that mixes Latin letters with another alphabet's. Names that were saved before these rules stay until their owners change them.
 - An admin whom the settings add is named Admin, or if that's taken, Admin 2 and so on.
 - Unsent drafts are kept on the device, and erased when their author signs out.
+- There's no quota. A scientist can add any number of posts, and of tags to a post, and a visitor can call as often as they like. Reading takes time in proportion to the posts and the quakes that each waits for, so a member's script could fill the server.
+- A visitor who times many calls may estimate the total of held posts, since each adds about a microsecond to the list of topics. That doesn't tell them what those say or who wrote them.

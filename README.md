@@ -2,11 +2,13 @@
 
 A forum for a planetary quake team, whose posts become public when the data that they discuss is released.
 
-- **Scientists** name a quake by its code, such as S0173a, and the post is tagged with it. They see when a post would open as they write it, and can read any topic as a visitor will on each date.
+- **Scientists** name a quake by its code, such as S0173a, or in shorthand, as S173a or S0173a/b, and the post is tagged with it. They see when a post would open as they write it, and can read any topic as a visitor will on each date.
 - **The data manager** keeps the catalog and its dates, sees how much discussion each unreleased quake is holding back, and is shown what a new date would open or hide before saving it.
 - **Visitors** need no account. They read and search what's public, and can't tell that the rest exists.
 
-NOTES.md has the rules in full, and the questions that the spec left open.
+Nothing else is guessed at, so **tag a quake by hand, under "Also about",** if a post only describes it or writes it in another way. That goes for one or two digits ("S2a" is a paper's figure), "S0173", "sol 173", the c in "S0173a-c", full-width letters and a code with a soft hyphen in it. Until it's tagged, the post can open before the quake does, which is why the page asks before it makes anything public. A summary has no tags, so write the code in full there.
+
+NOTES.md has the rules in full.
 
 ## Starting it
 
@@ -25,20 +27,22 @@ Proved of the functions that hand out posts and quakes (src/access.stet, against
 
 Proved of all five queries that a visitor can call (src/privacy/):
 - No text, author, count, order, search or refusal gives a held post or an unreleased quake away. If two forums have the same public posts, names on those posts, and released quakes, a visitor gets the same answer from both, however the rest came to differ.
-- That stops at what the query returns. It doesn't cover how long a reply takes (NOTES.md, question 8), a query that panics, or how the server tells a visitor from the team. A query that's added later needs a proof of its own.
+- That stops at what the query returns. It doesn't cover a query that panics, how the server tells a visitor from the team, or how long a reply takes, from which a visitor may estimate the total of held posts. A query that's added later needs a proof of its own.
 
 Proved of finding codes (share/codes.stet):
-- The codes that are found in a title, a text, a summary or a name include every one that's written as the catalog has it, whatever is round it. The only others are those in another mix of cases that don't follow an ASCII letter, and all of those are found too.
+- The quakes that are found in a title, a text, a summary or a name include every one whose code is written as the catalog has it, whatever is round it.
+- The only others are those that NOTES.md counts, and all of those are found too: a code in another mix of cases that doesn't follow an ASCII letter, a short code such as S235b, and each further letter, as in S0173a/b,c.
+- Cutting a post's text into words and links doesn't add, drop or change a character. Where each link leads, and that the page draws those pieces, is only tested.
 
 Proved for every mutation (src/rules.stet):
-- A post is tagged with every code that's found in its title or its text.
+- A post is tagged with every quake that's found in its title or its text.
 - Only a data manager changes the catalog or a date. Every change of a date is recorded with who made it, and that record is never altered.
 - A post belongs to the account that wrote it, and only that account changes its words. Only it or a data manager retags or deletes the post.
-- Nobody is given a name that another account has, one that src/lookalikes.stet calls alike, or one with a quake's code in it. Which names it calls alike is only tested, and it knows only the common letters that pass for each other. So is the refusal of a word that mixes alphabets.
+- Nobody is given a name that another account has, one that src/lookalikes.stet calls alike, or one in which a quake is found. Which names it calls alike is only tested, and it knows only the common letters that pass for each other. So is the refusal of a word that mixes alphabets.
 - Once a post has replies, it isn't deleted, and only a data manager takes a tag off it.
 - A reply is saved just below the post that it answers, and never moves.
 
-Those rules are about changes, so they say nothing of what an earlier release saved, such as two people with one name. All the proofs take Stet's store and sign-in on trust.
+Those rules are about changes, so they say nothing of what an earlier release saved, such as two people with one name, or a post with no tag for its shorthand. All the proofs take Stet's store and sign-in on trust.
 
 Checked on every call, which is refused otherwise:
 - A post is saved, edited or retagged only if it would open on the date that the page sent with it.
@@ -56,8 +60,6 @@ Only tested:
 - Everything on the page, including that it asks before a post, an edit or a retag shows visitors anything at once.
 - Races, lost replies and restarts.
 
-Nothing can tell that a post or a summary is about a quake that it only describes. That's why the page asks first, and lets an author tag a post by hand.
-
 ## Finding your way
 - src/state.stet has the saved data, and names its parts, which hold the rules. Most other files in src/ export what the page calls.
 - src/privacy/ has the proof that visitors learn no secret. Start with secrets.stet.
@@ -71,7 +73,7 @@ The page uses Stet's look, data table, pagination, combobox, dialogs, menus, toa
 ## Putting it online
 Stet's pages are experimental. Releases go by the server's clock, so keep that right.
 
-For a hosting service, run `stet release --verify --target x86_64-linux-gnu` and then `stet deploy docker`, which adds a Dockerfile and out/backup. Ship everything in out/, and give it these settings. `stet doc DEPLOY BACKUPS` has the rest.
+For a hosting service, run `stet release --verify --target x86_64-linux-gnu` and then `stet deploy docker`, which adds a Dockerfile and out/backup. Ship everything in out/, and give it these settings. `stet doc DEPLOY BACKUPS` has the rest. The app has no quota, so limit visitors' calls at the proxy.
 - HOST=0.0.0.0 serves other machines, and PORT is 8080 by default. HOSTS lists the names that people call it by, separated by commas, such as notes.example.com or a router's nas.lan or nas.fritz.box. The server refuses any other, apart from an address or a local name such as localhost.
 - STET_BEHIND_PROXY=https says that a proxy in front of it handles TLS. With no proxy, as on a local network, set it to `none`. Passwords and cookies then travel unencrypted.
 - DATA is the folder that it saves in, which has to be on a disk that lasts. After the first start, set DATA_THERE=1, so that it won't start empty if that disk is missing. Back it up with `out/backup --from FOLDER --to NEW_FOLDER`, and never with cp.
