@@ -214,12 +214,16 @@ pub fn mentioned_in(text: Str) -> List<Code> {
 }
 
 // The server tags a post with these, and the page's forms ask for a forecast of the same.
-pub fn mentioned_in_post(title: Str, text: Str) -> List<Code> {
+// `labels` has its figures' captions and file names, each of which is read on its own.
+pub fn mentioned_in_post(title: Str, text: Str, labels: [Text] = []) -> List<Code> {
   claim every code: Code {
-    result.has(code) == (is_named_in(title, code) or is_named_in(text, code))
+    result.has(code)
+      == (is_named_in(title, code)
+        or is_named_in(text, code)
+        or any label in labels { is_named_in(label, code) })
   }
 
-  distinct(mentioned_in(title) + mentioned_in(text))
+  distinct(mentioned_in(title) + mentioned_in(text) + labels.flat_map(label => mentioned_in(label)))
 }
 
 pub fn distinct(found: [Code]) -> List<Code> {

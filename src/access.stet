@@ -23,6 +23,18 @@ pub fn Viewer.new(user: User?, now: Moment) -> Viewer {
   }
 }
 
+// The same, for a plain route, which isn't given a User.
+pub fn Viewer.of_caller(caller: http.PublicCaller<Text>?, now: Moment) -> Viewer {
+  claim result.is_team == (caller is not none) and result.today == time.date(now)
+
+  Viewer {
+    user_id: caller?.id,
+    is_team: caller is not none,
+    is_manager: caller is some(member) and member.role >= Role.manager.rank(),
+    today: time.date(now),
+  }
+}
+
 // This is for the team's own screens. A query for visitors gets its names from `signed`.
 pub fn State.name_of(self, user_id: Str) -> UserName? { @names.get(user_id) }
 
@@ -169,6 +181,12 @@ pub fn State.writing(self, viewer: Viewer, id: Str) -> Writing? {
   @unlock(viewer, id)
 }
 
+// To a visitor, a figure that's held back is the same as one that doesn't exist.
+pub fn State.figure(self, viewer: Viewer, post_id: Str, id: Str) -> Figure? {
+  words = try @writing(viewer, post_id)
+  copy words.figures.first_where(figure => figure.id == id)
+}
+
 // No query can look inside a post's words but through this.
 fn State.unlock(self, viewer: Viewer, id: Str) -> Writing? {
   proved require @may_read(viewer, id)
@@ -178,7 +196,7 @@ fn State.unlock(self, viewer: Viewer, id: Str) -> Writing? {
 }
 
 // A post's words, and the name that they're signed with.
-pub data Signed { title: Title?, text: Body, author: Text }
+pub data Signed { title: Title?, text: Body, figures: List<Figure>, author: Text }
 
 pub fn State.signed(self, viewer: Viewer, id: Str) -> Signed? {
   claim (result is not none) == (@may_read(viewer, id) and @writings.row(id) is not none)
@@ -191,14 +209,15 @@ pub fn State.signed(self, viewer: Viewer, id: Str) -> Signed? {
 fn State.unlock_signed(self, viewer: Viewer, id: Str) -> Signed? {
   proved require @may_read(viewer, id)
 
-  Writing { title, text } = try @unlock(viewer, id)
+  Writing { title, text, figures } = try @unlock(viewer, id)
   author_id = try @posts.read(id, post => copy post.author_id)
-  Signed { title, text, author: @names.get(author_id) else "" }
+  Signed { title, text, figures, author: @names.get(author_id) else "" }
 }
 
 spec fn State.is_signed_as(self, id: Str, shown: Signed) -> Bool {
   (some(post), some(saved)) = (@posts.row(id), @writings.row(id)) else return false
-  saved.read(private_rows.read_as(saved.owner)) == Writing { title: shown.title, text: shown.text }
+  saved.read(private_rows.read_as(saved.owner))
+      == Writing { title: shown.title, text: shown.text, figures: shown.figures }
     and shown.author == (@names.row(post.author_id) else "")
 }
 

@@ -158,8 +158,9 @@ pub fn State.add_post(
 
   if tx.user_id == "" { fail calls.forbidden("Sign in to post.") }
   check_title(writing, starts_topic: parent_id is none)
+  check_figures(writing)
 
-  id = new_post_id(edit tx)
+  id = unordered_id(edit tx)
   tags = tags_for(writing, picked)
   var post = Post {
     topic_id: id,
@@ -263,7 +264,7 @@ fn State.check_opens(self, id: Str, expected: Opening) {
 
 // The first 14 digits of the store's ids only ever go up, so they depend on the ids before them,
 // which may be hidden. The rest are random.
-fn new_post_id(edit tx: Tx) -> Text { tx.new_id()[14..] }
+pub fn unordered_id(edit tx: Tx) -> Text { tx.new_id()[14..] }
 
 fn check_title(writing: Writing, starts_topic: Bool) {
   if starts_topic and writing.title is none {
@@ -271,6 +272,15 @@ fn check_title(writing: Writing, starts_topic: Bool) {
   }
 
   if not starts_topic and writing.title is not none { fail calls.invalid("A reply has no title.") }
+}
+
+fn check_figures(writing: Writing) {
+  if writing.figures.size > figure_limits.max_figures { fail calls.invalid(figure_limits.too_many) }
+  for figure in writing.figures {
+    if figure.media_type is not "image/png" | "image/jpeg" {
+      fail calls.invalid("“{figure.name}” isn't a PNG or a JPEG.")
+    }
+  }
 }
 
 pub fn post_is_gone() -> calls.CallError { calls.invalid("That post has been deleted.") }

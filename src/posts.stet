@@ -1,10 +1,12 @@
 // Writing posts, and telling their authors beforehand when they would open.
 import calls { Edit, Seen }
-import server/backend { Now, Tx, User }
+import server/backend { After, Now, Tx, User }
+import server/backend_uploads { SavedFile }
 import ../share/codes { Code }
+import ../share/figure_limits { Caption, FileName, max_bytes, max_figures }
 import ../share/opening { Opening }
 import ./quakes { Tag }
-import ./state { Body, State, Title, Viewer, Writing }
+import ./state { Body, Figure, State, Title, Viewer, Writing }
 import ./threads
 
 // `own` has a post's tags, and `inherited` the other quakes that it waits for because of a post
@@ -51,6 +53,58 @@ export mutation add(
   db.add_post(edit tx, parent_id, writing, post.picked, expected, inherited)
 }
 
+// What goes with each file that's sent. A form may escape the name that a file comes under, as it
+// does a quote, so the one that its author saw is sent here.
+pub data Label { name: FileName, caption: Caption }
+
+pub type Pictures = calls.Uploads<max_figures, max_bytes>
+
+// Like `add`, with a label for each file. A post with no files still goes by `add`, since a page
+// can only take back a call that's lost in an outage if it's a plain transaction.
+export mutation add_with_figures(
+  _: User,
+  parent_id: Text?,
+  expected: Opening,
+  inherited: List<Code>,
+  post: NewPost,
+  labels: List<Label>,
+  files: Pictures,
+) -> After<PostWithFigures, Text> {
+  After(PostWithFigures { parent_id, expected, inherited, post, labels, files })
+}
+
+data PostWithFigures {
+  parent_id: Text?,
+  expected: Opening,
+  inherited: List<Code>,
+  post: NewPost,
+  labels: List<Label>,
+  files: Pictures,
+}
+
+PostWithFigures is backend_uploads.Change {
+  fn save(self, _: User, edit db: State, edit tx: Tx, files: [SavedFile]) -> Text {
+    figures = new_figures(edit tx, @labels, files)
+    writing = Writing { title: @post.title, text: @post.text, figures }
+    db.add_post(edit tx, @parent_id, writing, @post.picked, @expected, @inherited)
+  }
+}
+
+fn new_figures(edit tx: Tx, labels: [Label], files: [SavedFile]) -> List<Figure> {
+  if labels.size != files.size {
+    fail calls.invalid("Each figure needs one file and one caption.")
+  }
+
+  var figures = List<Figure>()
+  for at, saved in files {
+    Label { name, caption } = labels[at]
+    id = state.unordered_id(edit tx)
+    figures.push(Figure { id, name, caption, file: saved.file, media_type: saved.media_type })
+  }
+
+  figures
+}
+
 pub data Wording { title: Title? = none, text: Body }
 
 export mutation revise(
@@ -64,7 +118,7 @@ export mutation revise(
   db.check_may(tx, id, :revise)
   saved = db.writing(Viewer(user, tx.now), id) else fail state.post_is_gone()
   typed = change.over(Wording { title: saved.title, text: saved.text })
-  writing = Writing { title: typed.title, text: typed.text }
+  writing = Writing { ..saved, title: typed.title, text: typed.text }
   if writing != saved { db.revise_post(tx, id, writing, expected) }
   typed
 }

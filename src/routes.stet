@@ -1,8 +1,10 @@
 // The server's routes.
 import server/backend
 import server/http
+import server/verbs { Verbs }
 import ./account
 import ./account_mail
+import ./figures
 import ./holds
 import ./people
 import ./posts
@@ -31,6 +33,7 @@ pub fn add(edit router: backend.Router) {
   reset.add_routes(edit router)
   threads.add_routes(edit router)
   topics.add_routes(edit router)
+  router.stream("GET /figures/:post_id/:id", figures.send)
   backend.add_sign_out(edit router, database)
   router.background(() => account_mail.send_links(database))
 }

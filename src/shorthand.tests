@@ -16,7 +16,7 @@ import ./threads { forecast_in }
 import ./topics { Search }
 
 // Of these, only S0173a is released. Returns the manager who added them.
-fn set_up_catalog() -> TestClient {
+pub fn set_up_catalog() -> TestClient {
   admin = signed_in("admin")
   add_dated_quake(admin, "S0173a", "2027-02-01")
   add_dated_quake(admin, "S0173b", "2999-01-01")
@@ -24,7 +24,7 @@ fn set_up_catalog() -> TestClient {
   admin
 }
 
-fn tags_of(reader: TestClient, topic: Str) -> Text {
+pub fn tags_of(reader: TestClient, topic: Str) -> Text {
   reader.send(Server.threads.get(topic)).posts[0].tags.map(tag => "{tag.code}").join(" ")
 }
 

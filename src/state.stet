@@ -13,12 +13,15 @@ part rules
 
 import calls { Edit }
 import time
+import server/attachments
 import server/backend { User }
+import server/http
 import server/members
 import server/private_rows { Private }
 import server/saved_state { Tx }
 import server/store
 import ../share/codes { Code }
+import ../share/figure_limits { Caption, FileName }
 import ../share/opening { Opening }
 import ../share/roles { Role }
 import ./lookalikes
@@ -44,18 +47,33 @@ pub type Title = Text
 pub type Body = Text
   where not it.is_blank() and it.char_count() <= 10_000, "Write a post of up to 10,000 characters."
 
-// What an author wrote. Only the post that starts a topic has a title.
-pub data Writing { title: Title? = none, text: Body }
+// A picture in a post. The store keeps its file for just as long as a row holds it.
+pub data Figure {
+  id: Text,
+  name: FileName,
+  caption: Caption,
+  file: attachments.File,
+  media_type: Text,
+}
+
+// What an author wrote. Only the post that starts a topic has a title. Its figures are part of it,
+// so whatever guards a post's words guards them too.
+pub data Writing { title: Title? = none, text: Body, figures: List<Figure> = [] }
 
 pub fn Writing.mentions(self) -> List<Code> {
   // The rules and the code both call this, so only this claim would notice a mistake in it.
   claim every code: Code { result.has(code) == @names(code) }
 
-  codes.mentioned_in_post(@title else "", @text)
+  labels = @figures.map(figure => "{figure.caption}") + @figures.map(figure => "{figure.name}")
+  codes.mentioned_in_post(@title else "", @text, labels)
 }
 
 spec fn Writing.names(self, code: Code) -> Bool {
-  codes.is_named_in(@text, code) or (@title is some(title) and codes.is_named_in(title, code))
+  codes.is_named_in(@text, code)
+    or (@title is some(title) and codes.is_named_in(title, code))
+    or any figure in @figures {
+      codes.is_named_in(figure.caption, code) or codes.is_named_in(figure.name, code)
+    }
 }
 
 // A topic goes by the id of the post that starts it, whose `depth` is 0. A post's public date isn't

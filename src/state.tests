@@ -194,6 +194,25 @@ test "a post is tagged with every quake that it names" {
   expect refusal("ann", db => db.writings.put("topic", retitled)) == rule
 }
 
+fn force_figure(edit db: State, owner: Str, name: FileName, caption: Caption) {
+  figure = Figure { id: "1", name, caption, file: attachments.fake_file(), media_type: "image/png" }
+  db.writings.put("reply", Private(owner, Writing { text: "I agree", figures: [figure] }))
+}
+
+test "a post is tagged with every quake that a caption or a file name mentions" {
+  expect refusal("bo", db => force_figure(edit db, "bo", "S0003a.png", "S003a")) is none
+
+  (name, caption) = each(("S004a.png", "A plot"), ("plot.png", "S0003a/b"))
+  expect refusal("bo", db => force_figure(edit db, "bo", FileName(name), Caption(caption)))
+    == "a post is tagged with every quake that it names"
+}
+
+test "nobody changes someone else's figures" {
+  forger = each("ann", "mia")
+  expect refusal(forger, db => force_figure(edit db, each("bo", forger), "plot.png", "A plot"))
+    == "nobody changes someone else's words"
+}
+
 test "a post that was saved before shorthand counted gets its tags at its next edit" {
   var db = sample_state()
   force_post(edit db, "reply", reply_by("bo"), "Like S004a/b")

@@ -6,10 +6,18 @@ import codec
 import sha256
 import server/backend { Now, User }
 import ../share/codes
+import ../share/figure_limits { Caption }
 import ../share/opening { Opening }
 import ./privacy/outcomes
 import ./quakes { Tag }
-import ./state { Readable, State, Viewer, WholePost }
+import ./state { Figure, Readable, State, Viewer, WholePost }
+
+// Its picture is at /figures/POST/ID.
+pub data ShownFigure { key id: Text, name: Text, caption: Caption }
+
+pub fn shown_figure(figure: Figure) -> ShownFigure {
+  ShownFigure { id: figure.id, name: figure.name, caption: figure.caption }
+}
 
 // `inherited` has the quakes that a post waits for only because of a post above it. `digest` stands
 // for the words and tags of this post, and of every post below it that the viewer may read.
@@ -20,6 +28,7 @@ pub data ShownPost {
   author: Text,
   posted_at: Moment,
   text: Text,
+  figures: List<ShownFigure>,
   tags: List<Tag>,
   inherited: List<Tag>,
   opening: Opening,
@@ -56,6 +65,7 @@ fn shown(db: State, viewer: Viewer, whole: WholePost) -> ShownPost {
     author: writing.author,
     posted_at: post.posted_at,
     text: writing.text,
+    figures: writing.figures.map(shown_figure),
     tags: quakes.tags(db, viewer, post.tags),
     inherited: quakes.tags(db, viewer, codes.without(waits_for, post.tags)),
     opening: opens,

@@ -1,0 +1,242 @@
+// Figures, as the server saves and sends them.
+import calls { Upload }
+import server/scenarios { Reply, TestClient, anonymous, count_files_containing, kill, start, wait }
+import ../share/codes
+import ../share/figure_limits { Caption, FileName, max_bytes }
+import ../share/opening { Opening }
+import ./account { joined, signed_in }
+import ./main { play }
+import ./people { invited }
+import ./posts { Label, NewPost, Pictures, shown, texts_in }
+import ./releases { set_date }
+import ./shorthand { set_up_catalog, tags_of }
+import ./threads
+import ./topics { Search }
+
+// A file on someone's device, with the caption that they give it.
+pub data Plot { name: Text, caption: Text, bytes: List<u8> }
+
+const png_start: [u8] = [0x89, 'P', 'N', 'G', 0x0d, 0x0a, 0x1a, 0x0a]
+const jpeg_start: [u8] = [0xff, 0xd8, 0xff, 0xe0]
+
+// Each file's bytes end in "pixels of" and its name, by which it can be found on the disk.
+pub fn png(name: Str, caption: Str = "A plot") -> Plot {
+  Plot { name, caption, bytes: concat([png_start, "pixels of {name}"]) }
+}
+
+pub fn jpeg(name: Str, caption: Str = "A plot") -> Plot {
+  Plot { name, caption, bytes: concat([jpeg_start, "pixels of {name}"]) }
+}
+
+pub fn labels_of(plots: [Plot]) -> List<Label> {
+  plots.map(plot => Label { name: FileName(plot.name), caption: Caption(plot.caption) })
+}
+
+// Each claims to be a PNG, and comes under a name that mustn't be kept.
+pub fn files_of(plots: [Plot]) -> Pictures {
+  Pictures {
+    files: plots.map(plot => Upload<max_bytes> {
+      client_file_name: "S9999z.png",
+      client_content_type: "image/png",
+      bytes: plot.bytes,
+    }),
+  }
+}
+
+// These two post as the page does, by asking for a forecast first. They return the post's id.
+
+pub fn topic_with(author: TestClient, title: Str, text: Str, plots: [Plot]) -> Text {
+  post_with(author, none, NewPost { title, text }, plots)
+}
+
+pub fn reply_with(author: TestClient, parent_id: Str, text: Str, plots: [Plot]) -> Text {
+  post_with(author, parent_id, NewPost { text }, plots)
+}
+
+fn post_with(author: TestClient, parent_id: Text?, post: NewPost, plots: [Plot]) -> Text {
+  words = plots.map(plot => "{plot.name} {plot.caption}").join(" ")
+  tags = codes.mentioned_in("{post.title else ""} {post.text} {words}")
+  due = author.send(Server.posts.forecast(parent_id, tags)).opening
+  author.send(
+    Server.posts.add_with_figures(parent_id, due, [], post, labels_of(plots), files_of(plots))
+  )
+}
+
+// The address of each figure that someone is shown in a topic, in order.
+pub fn addresses(reader: TestClient, topic: Str) -> List<Text> {
+  thread = reader.send(Server.threads.get(topic))
+  thread.posts.flat_map(post => post.figures.map(figure => "/figures/{post.id}/{figure.id}"))
+}
+
+pub fn pictures(reader: TestClient, asked: [Text]) -> List<List<u8>> {
+  asked.map(address => reader.get(address).bytes())
+}
+
+pub fn bytes_of(plots: [Plot]) -> List<List<u8>> { plots.map(plot => copy plot.bytes) }
+
+fn all_but_date(answer: Reply) -> (Int, List<Text>, Text) {
+  headers = answer.header_text.lines().filter(line => not line.starts_with("date:"))
+  (answer.status(), headers.map(line => "{line}"), copy answer.body)
+}
+
+// Whether the address answers just as a made-up one does.
+pub fn is_missing(reader: TestClient, address: Str) -> Bool {
+  answer = reader.get(address)
+  answer.status() == 404 and all_but_date(answer) == all_but_date(reader.get("/figures/made/up"))
+}
+
+pub fn is_stored(name: Str) -> Bool { count_files_containing("pixels of {name}") > 0 }
+
+pub fn arrivals() -> List<Plot> {
+  [png("run_S235b.png", "Vertical component"), jpeg("spectrum.jpg", "S0173a/b compared")]
+}
+
+test "captions and file names tag a post, and only the team gets its figures" with scenarios {
+  play(() => {
+    (admin, ann, (bo, bo_id)) = (set_up_catalog(), joined("ann"), invited("bo"))
+    topic = topic_with(ann, "Clear arrivals", "See the plots", arrivals())
+    asked = addresses(bo, topic)
+    expect pictures(bo, asked) == bytes_of(arrivals())
+    admin.send(Server.people.set_disabled(bo_id, true))
+    if each(false, true) {
+      kill()
+      start([])
+    }
+
+    expect tags_of(ann, topic) == "S0173a S0173b S0235b"
+    expect shown(admin, topic, "See the plots").figures.map(it => "{it.name}: {it.caption}")
+      == ["run_S235b.png: Vertical component", "spectrum.jpg: S0173a/b compared"]
+    expect pictures(admin, asked) == bytes_of(arrivals())
+    expect asked.map(address => "{ann.get(address).header("content-type")}")
+      == ["image/png", "image/jpeg"]
+    expect asked.all(address => is_missing(anonymous(), address) and is_missing(bo, address))
+  })
+}
+
+test "a figure opens at midnight with its post, which waits for those above" with scenarios {
+  play(() => {
+    (admin, plots) = (set_up_catalog(), [png("below.png")])
+    set_date(admin, "S0235b", "2027-03-02")
+    topic = posts.start_topic(admin, "Wind", "top")
+    id = reply_with(admin, posts.reply(admin, topic, "S0235b"), "No quake here", plots)
+    [address] = addresses(admin, topic) else panic("there's one figure")
+    wait(14h + 58m)
+    expect is_missing(anonymous(), address) and addresses(anonymous(), topic).is_empty()
+
+    // A public post's id doesn't unlock another post's figure.
+    expect is_missing(anonymous(), address.replace(id, topic))
+    wait(3m)
+    expect pictures(anonymous(), addresses(anonymous(), topic)) == bytes_of(plots)
+  })
+}
+
+test "a figure that's held again is missing, however a visitor asks for it" with scenarios {
+  play(() => {
+    admin = set_up_catalog()
+    set_date(admin, "S0235b", "2027-03-01")
+    topic = topic_with(admin, "Arrivals", "S0235b", [png("plot.png")])
+    [address] = addresses(anonymous(), topic) else panic("there's one figure")
+    first = anonymous().get(address)
+    expect first.header("cache-control") == "private, no-cache"
+
+    // The store only sends a range to someone who says which file they have the rest of.
+    resuming = anonymous().with_header("if-range", first.header("etag"))
+    (visitor, status) = each(
+      (anonymous(), 200),
+      (anonymous().with_header("range", "bytes=0-3"), 200),
+      (resuming.with_header("range", "bytes=0-3"), 206),
+      (resuming.with_header("range", "bytes=900-"), 416),
+      (anonymous().with_header("if-none-match", first.header("etag")), 304),
+      (anonymous().with_header("if-match", "\"another\""), 412),
+    )
+
+    expect visitor.get(address).status() == status
+    set_date(admin, "S0235b", "2999-06-01")
+    expect is_missing(visitor, address)
+  })
+}
+
+test "each caption and file name is read for mentions on its own" with scenarios {
+  play(() => {
+    admin = set_up_catalog()
+    plots = [png(",b.png", "/b <i>S173a</i>"), png("S0173a", "/c S0173a"), png("/d S02", "35b")]
+    expect tags_of(admin, topic_with(admin, "Wind", "Wind during S0173a", plots)) == "S0173a"
+  })
+}
+
+test "a file's first bytes decide its kind, and its name is kept as it was" with scenarios {
+  play(() => {
+    name: Str = each("plot.txt", "plot.html", "a\\b \"é\"\r\n%22/..", "", "é".repeat(200))
+    ann = joined("ann")
+    topic = topic_with(ann, "Wind", "top", [png(name, "é".repeat(500))])
+    expect shown(anonymous(), topic, "top").figures.map(figure => copy figure.name) == [name]
+    answer = anonymous().get(addresses(ann, topic)[0])
+    expect answer.header("content-type") == "image/png" and answer.bytes() == png(name).bytes
+    expect not answer.header_text.contains("attachment")
+      and not answer.header_text.contains("S9999z")
+  })
+}
+
+test "one file that isn't a PNG or a JPEG refuses the whole post" with scenarios {
+  play(() => {
+    ann = joined("ann")
+    contents: Str =
+      each(`<svg xmlns="http://www.w3.org/2000/svg"/>`, "GIF89a....", "%PDF-1.7\n", "")
+    plots = [png("good.png"), Plot { ..png("plot.png"), bytes: concat([contents]) }]
+    expect topic_with(ann, "Wind", "top", plots) fails e
+      and e.message == "“plot.png” isn't a PNG or a JPEG."
+    wait(1m)
+    expect ann.send(Server.topics.list(Search {})).topics.is_empty() and not is_stored("good.png")
+  })
+}
+
+test "figures aren't saved for a visitor, without their labels, or if the date isn't as expected"
+    with scenarios {
+  play(() => {
+    (ann, plots) = (joined("ann"), [png("S1300a.png")])
+    topic = posts.start_topic(ann, "Wind", "top")
+    (sender, due, labels, reason) = each(
+      (anonymous(), Opening.undated, labels_of(plots), "sign in"),
+      (ann, Opening.undated, List<Label>(), "one file and one caption"),
+      (ann, Opening.undated, labels_of(plots) + labels_of(plots), "one file and one caption"),
+      (ann, Opening.at_once, labels_of(plots), "has just changed"),
+    )
+
+    post = NewPost { text: "Hi" }
+    expect sender.send(
+      Server.posts.add_with_figures(topic, due, [], post, labels, files_of(plots))
+    ) fails e and e.message.lower_ascii().contains(reason)
+    wait(1m)
+    expect texts_in(ann, topic) == ["top"] and not is_stored("S1300a.png")
+  })
+}
+
+test "figures that take minutes to send are saved once, even if they're sent again" with scenarios {
+  play(() => {
+    (ann, plots) = (joined("ann"), [png("plot.png")])
+    topic = posts.start_topic(ann, "Wind", "top")
+    same_call = ann.with_header("idempotency-key", "k1").with_slow_body(3m).with_timeout(5m)
+    post = NewPost { text: "once" }
+    posting =
+      Server.posts.add_with_figures(topic, :at_once, [], post, labels_of(plots), files_of(plots))
+    _ = same_call.send(posting)
+    kill()
+    start([])
+    _ = same_call.send(posting)
+    expect pictures(anonymous(), addresses(ann, topic)) == bytes_of(plots)
+  })
+}
+
+test "a deleted post's figure is gone for everyone, and from the disk" with scenarios {
+  play(() => {
+    (admin, ann) = (signed_in("admin"), joined("ann"))
+    topic = topic_with(ann, "Wind", "top", [png("stays.png")])
+    _ = reply_with(ann, topic, "leaf", [png("goes.png")])
+    asked = addresses(ann, topic)
+    expect is_stored("goes.png")
+    each(ann, admin).send(Server.posts.delete(posts.seen(shown(ann, topic, "leaf"))))
+    expect [ann, admin, anonymous()].all(reader => is_missing(reader, asked[1]))
+    wait(1m)
+    expect not is_stored("goes.png") and ann.get(asked[0]).bytes() == png("stays.png").bytes
+  })
+}
