@@ -1,5 +1,6 @@
 // Figures, as the server saves and sends them.
-import calls { Upload }
+import calls { Edit, ExportCall, Upload }
+import tasks
 import server/scenarios { Reply, TestClient, anonymous, count_files_containing, kill, start, wait }
 import ../share/codes
 import ../share/figure_limits { Caption, FileName, max_bytes }
@@ -7,10 +8,12 @@ import ../share/opening { Opening }
 import ./account { joined, signed_in }
 import ./main { play }
 import ./people { invited }
-import ./posts { Label, NewPost, Pictures, shown, texts_in }
+import ./posts { Label, NewPost, Pictures, Wording, shown, texts_in }
+import ./quakes { day }
 import ./releases { set_date }
 import ./shorthand { set_up_catalog, tags_of }
-import ./threads
+import ./state { Body }
+import ./threads { ShownFigure, ShownPost }
 import ./topics { Search }
 
 // A file on someone's device, with the caption that they give it.
@@ -238,5 +241,179 @@ test "a deleted post's figure is gone for everyone, and from the disk" with scen
     expect [ann, admin, anonymous()].all(reader => is_missing(reader, asked[1]))
     wait(1m)
     expect not is_stored("goes.png") and ann.get(asked[0]).bytes() == png("stays.png").bytes
+  })
+}
+
+// ## Changing figures
+
+type Change = add_one | remove_one | recaption
+
+// The call that makes this change to a reply, as the page would from what it was shown.
+fn changing(post: ShownPost, change: Change, due: Opening) -> ExportCall<Wording> {
+  was = Wording { text: Body(post.text), figures: post.figures }
+  var now = copy was
+  match change {
+    :add_one => return adding(post, [png("added.png")], due)
+    :remove_one => _ = now.figures.pop()
+    :recaption => now.figures[0].caption = "Recaptioned"
+  }
+
+  Server.posts.revise(post.id, due, Edit.of(was, now))
+}
+
+pub fn adding(post: ShownPost, plots: [Plot], due: Opening) -> ExportCall<Wording> {
+  was = Wording { text: Body(post.text), figures: post.figures }
+  Server.posts.revise_with_figures(
+    post.id,
+    due,
+    Edit.of(was, was),
+    labels_of(plots),
+    files_of(plots),
+  )
+}
+
+fn captions_in(post: ShownPost) -> List<Text> {
+  post.figures.map(figure => "{figure.name}: {figure.caption}")
+}
+
+test "a figure that names a quake holds its post until it's removed and the tag is taken off"
+    with scenarios {
+  play(() => {
+    (admin, ann) = (set_up_catalog(), joined("ann"))
+    topic = posts.start_topic(ann, "Wind", "top")
+    _ = reply_with(ann, topic, "About S0173a", [png("first.png")])
+    (twins, due) = ([png("S0173a,b.png", "Twins")], Opening.on(day("2999-01-01")))
+    expect ann.send(
+      adding(shown(ann, topic, "About S0173a"), twins, :on(day("2027-02-01")))
+    ) fails e and e.message.contains("has just changed")
+
+    _ = ann.send(adding(shown(ann, topic, "About S0173a"), twins, due))
+    (post, asked) = (shown(ann, topic, "About S0173a"), addresses(ann, topic))
+    expect post.is_edited and captions_in(post) == ["first.png: A plot", "S0173a,b.png: Twins"]
+    admin.send(Server.posts.retag(posts.seen(post), due, []))
+    expect asked.all(address => is_missing(anonymous(), address))
+
+    _ = ann.send(changing(post, :remove_one, due))
+    expect [ann, admin, anonymous()].all(reader => is_missing(reader, asked[1]))
+    wait(1m)
+    expect not is_stored("S0173a,b.png") and is_missing(anonymous(), asked[0])
+
+    admin.send(
+      Server.posts.retag(posts.seen(shown(admin, topic, post.text)), :on(day("2027-02-01")), [])
+    )
+    expect anonymous().get(asked[0]).bytes() == png("first.png").bytes
+  })
+}
+
+test "only its author changes a post's figures, and that's an edit" with scenarios {
+  play(() => {
+    (ann, change) = (joined("ann"), each(Change.all))
+    topic = posts.start_topic(ann, "Wind", "top")
+    _ = reply_with(ann, topic, "leaf", [png("a.png"), png("b.png")])
+    post = shown(ann, topic, "leaf")
+    for other in [joined("bo"), invited("mia", :manager).0, signed_in("admin")] {
+      expect other.send(changing(post, change, :at_once)) fails e and e.kind is :forbidden
+    }
+
+    _ = ann.send(adding(post, [], :at_once))
+    expect shown(ann, topic, "leaf") == post
+
+    _ = ann.send(changing(post, change, :at_once))
+    expect shown(ann, topic, "leaf").is_edited
+    expect captions_in(shown(ann, topic, "leaf")).join(", ") == match change {
+      :add_one => "a.png: A plot, b.png: A plot, added.png: A plot"
+      :remove_one => "a.png: A plot"
+      :recaption => "a.png: Recaptioned, b.png: A plot"
+    }
+
+    // An edit from a screen that hasn't had that change doesn't undo it.
+    expect ann.send(changing(post, each(Change.all), :at_once)) fails e
+      and e.code == "changed_elsewhere"
+  })
+}
+
+test "an edit can't reorder, repeat, rename or borrow a figure" with scenarios {
+  play(() => {
+    ann = joined("ann")
+    topic = topic_with(joined("bo"), "Wind", "top", [png("bo.png")])
+    id = reply_with(ann, topic, "leaf", [png("a.png"), png("b.png")])
+    post = shown(ann, topic, "leaf")
+    (was, first, second) =
+      (Wording { text: "leaf", figures: post.figures }, post.figures[0], post.figures[1])
+    shuffled = Wording { ..was, figures: [second, ShownFigure { ..first, name: "c.png" }, second] }
+    expect ann.send(Server.posts.revise(id, :at_once, Edit.of(was, shuffled))) == was
+
+    borrowing = Wording { ..was, figures: shown(ann, topic, "top").figures }
+    expect ann.send(Server.posts.revise(id, :at_once, Edit.of(was, borrowing))) fails e
+      and e.message.contains("“bo.png” is no longer in this post")
+    expect shown(ann, topic, "leaf") == post
+  })
+}
+
+test "an edit whose new figure is refused saves nothing, and one can swap a fourth figure"
+    with scenarios {
+  play(() => {
+    ann = joined("ann")
+    topic = posts.start_topic(ann, "Wind", "top")
+    id = reply_with(ann, topic, "leaf", [png("a"), png("b"), png("c"), png("d")])
+    post = shown(ann, topic, "leaf")
+    was = Wording { text: "leaf", figures: post.figures }
+    swapping = Edit.of(was, Wording { text: "new", figures: post.figures[1..] })
+    (refused, reason) = each(
+      ([png("e"), png("f")][..], "A post can have up to four figures."),
+      ([Plot { ..png("e"), bytes: concat(["GIF89a"]) }][..], "“e” isn't a PNG or a JPEG."),
+    )
+
+    expect ann.send(
+      Server.posts.revise_with_figures(
+        id,
+        :at_once,
+        swapping,
+        labels_of(refused),
+        files_of(refused),
+      )
+    ) fails e and e.message == reason
+    wait(1m)
+    expect shown(ann, topic, "leaf") == post and is_stored("a") and not is_stored("e")
+
+    plots = [png("e")]
+    _ = ann.send(
+      Server.posts.revise_with_figures(id, :at_once, swapping, labels_of(plots), files_of(plots))
+    )
+    expect pictures(ann, addresses(ann, topic))
+      == bytes_of([png("b"), png("c"), png("d"), png("e")])
+  })
+}
+
+test "a retag or a deletion is refused if a figure has changed since it was shown" with scenarios {
+  play(() => {
+    (admin, ann) = (signed_in("admin"), joined("ann"))
+    topic = posts.start_topic(ann, "Wind", "top", picked: ["S1300a"])
+    _ = reply_with(ann, topic, "leaf", [png("a.png")])
+    (top, leaf) = (shown(admin, topic, "top"), shown(admin, topic, "leaf"))
+    _ = ann.send(changing(leaf, each(Change.all), :undated))
+    expect admin.send(Server.posts.retag(posts.seen(top), :at_once, [])) fails e
+      and e.code == "changed_elsewhere"
+    expect admin.send(Server.posts.delete(posts.seen(leaf))) fails e
+      and e.code == "changed_elsewhere"
+  })
+}
+
+test "a new figure that races with a retag is never opened unseen" with scenarios {
+  play(() => {
+    (admin, ann) = (signed_in("admin"), joined("ann"))
+    topic = posts.start_topic(ann, "Wind", "top", picked: ["S1300a"])
+    _ = posts.reply(ann, topic, "leaf")
+    racers = [
+      admin.new_call(Server.posts.retag(posts.seen(shown(admin, topic, "top")), :at_once, [])),
+      ann.new_call(changing(shown(ann, topic, "leaf"), :add_one, :undated)),
+    ]
+
+    first = each(0, 1)
+    simulate(only: [], () => {
+      replies = tasks.map_index(2, i => racers[(first + i) % 2].send())
+      expect replies.count(answer => answer.status() == 200) == 1
+      expect addresses(ann, topic).all(address => is_missing(anonymous(), address))
+    })
   })
 }

@@ -7,7 +7,7 @@ import ../share/figure_limits { Caption, FileName, max_bytes, max_figures }
 import ../share/opening { Opening }
 import ./quakes { Tag }
 import ./state { Body, Figure, State, Title, Viewer, Writing }
-import ./threads
+import ./threads { ShownFigure }
 
 // `own` has a post's tags, and `inherited` the other quakes that it waits for because of a post
 // above.
@@ -105,7 +105,13 @@ fn new_figures(edit tx: Tx, labels: [Label], files: [SavedFile]) -> List<Figure>
   figures
 }
 
-pub data Wording { title: Title? = none, text: Body }
+// `figures` are those that the post already has. An edit may recaption one, or leave it out.
+pub data Wording { title: Title? = none, text: Body, figures: List<ShownFigure> = [] }
+
+fn wording_of(writing: Writing) -> Wording {
+  figures = writing.figures.map(threads.shown_figure)
+  Wording { title: writing.title, text: writing.text, figures }
+}
 
 export mutation revise(
   user: User,
@@ -115,12 +121,63 @@ export mutation revise(
   expected: Opening,
   change: Edit<Wording>,
 ) -> Wording {
+  save_edit(user, edit db, tx, id, expected, change, [])
+}
+
+// Like `revise`, with new figures, as `add_with_figures` has them.
+export mutation revise_with_figures(
+  _: User,
+  id: Text,
+  expected: Opening,
+  change: Edit<Wording>,
+  labels: List<Label>,
+  files: Pictures,
+) -> After<EditWithFigures, Wording> {
+  After(EditWithFigures { id, expected, change, labels, files })
+}
+
+data EditWithFigures {
+  id: Text,
+  expected: Opening,
+  change: Edit<Wording>,
+  labels: List<Label>,
+  files: Pictures,
+}
+
+EditWithFigures is backend_uploads.Change {
+  fn save(self, user: User, edit db: State, edit tx: Tx, files: [SavedFile]) -> Wording {
+    added = new_figures(edit tx, @labels, files)
+    save_edit(user, edit db, tx, @id, @expected, @change, added)
+  }
+}
+
+fn save_edit(
+  user: User,
+  edit db: State,
+  tx: Tx,
+  id: Str,
+  expected: Opening,
+  change: Edit<Wording>,
+  added: [Figure],
+) -> Wording {
   db.check_may(tx, id, :revise)
   saved = db.writing(Viewer(user, tx.now), id) else fail state.post_is_gone()
-  typed = change.over(Wording { title: saved.title, text: saved.text })
-  writing = Writing { ..saved, title: typed.title, text: typed.text }
+  typed = change.over(wording_of(saved))
+  figures = kept_figures(saved.figures, typed.figures) + added
+  writing = Writing { title: typed.title, text: typed.text, figures }
   if writing != saved { db.revise_post(tx, id, writing, expected) }
-  typed
+  wording_of(writing)
+}
+
+// Only captions are taken from the page, so a figure keeps its file, its name and its place.
+fn kept_figures(saved: [Figure], typed: [ShownFigure]) -> List<Figure> {
+  if typed.first_where(it => not saved.any(figure => figure.id == it.id)) is some(unknown) {
+    fail calls.invalid("“{unknown.name}” is no longer in this post, so remove it here too.")
+  }
+
+  saved.filter_map(figure => {
+    Figure { ..figure, caption: (try typed.first_where(it => it.id == figure.id)).caption }
+  })
 }
 
 // A post as someone saw it when they chose to retag or delete it. Taking a tag off can publish

@@ -20,7 +20,7 @@ pub fn shown_figure(figure: Figure) -> ShownFigure {
 }
 
 // `inherited` has the quakes that a post waits for only because of a post above it. `digest` stands
-// for the words and tags of this post, and of every post below it that the viewer may read.
+// for the words, figures and tags of this post, and of every post below it that the viewer may read.
 pub data ShownPost {
   key id: Text,
   parent_id: Text?,
@@ -58,6 +58,9 @@ pub fn shown_posts(db: State, viewer: Viewer, topic_id: Str) -> List<ShownPost> 
 fn shown(db: State, viewer: Viewer, whole: WholePost) -> ShownPost {
   Readable { id, post, waits_for, opening: opens } = whole.found
   (writing, has_replies) = (whole.words, db.is_answered(viewer, id))
+
+  // A figure's id stands for its file and its name, which never change.
+  captions = writing.figures.map(figure => digest_of([figure.id, figure.caption])).join("")
   ShownPost {
     id,
     parent_id: post.parent_id,
@@ -69,7 +72,7 @@ fn shown(db: State, viewer: Viewer, whole: WholePost) -> ShownPost {
     tags: quakes.tags(db, viewer, post.tags),
     inherited: quakes.tags(db, viewer, codes.without(waits_for, post.tags)),
     opening: opens,
-    digest: digest_of([id, writing.title else "", writing.text, post.tags.join(" ")]),
+    digest: digest_of([id, writing.title else "", writing.text, post.tags.join(" "), captions]),
     is_edited: post.is_edited,
     has_replies,
     may_edit: viewer.may(:revise, post),
