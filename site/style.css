@@ -82,6 +82,18 @@ a.badge { text-decoration: none }
 .post-text { max-width: none; margin: 0; font-size: 1rem; line-height: 1.6; white-space: pre-wrap; overflow-wrap: anywhere }
 .post-actions { flex: none; display: flex; margin-inline: auto -.5rem }
 
+/* Figures. A frame has its height before its picture comes, so that a link to a post below it lands there.
+   Plots are drawn for paper, so a transparent one gets white behind it, even in the dark. */
+.figure { display: grid; gap: .375rem; align-content: start; min-width: 0; margin: 0 }
+.figure-frame {
+  display: flex; align-items: center; justify-content: center; min-width: 0; height: min(22rem, 55vw);
+  overflow: hidden; border: 1px solid var(--border); border-radius: var(--radius); background: #fff; color: #000;
+}
+.figure-frame img { min-width: 0; max-width: 100%; max-height: 100%; background: #fff }
+.figure figcaption { display: grid; gap: .125rem; margin: 0; color: inherit }
+.caption { max-width: none; margin: 0 }
+.caption, .file-name { white-space: pre-wrap; overflow-wrap: anywhere }
+
 /* What's held back */
 .bar { display: flex; align-items: center; gap: .625rem; min-width: 11rem }
 .bar-figure { min-width: 2ch; font-weight: 600; text-align: end; font-variant-numeric: tabular-nums }

@@ -20,7 +20,8 @@ pub fn shown_figure(figure: Figure) -> ShownFigure {
 }
 
 // `inherited` has the quakes that a post waits for only because of a post above it. `digest` stands
-// for the words, figures and tags of this post, and of every post below it that the viewer may read.
+// for the words, figures and tags of this post, and of every post below it that the viewer may
+// read.
 pub data ShownPost {
   key id: Text,
   parent_id: Text?,

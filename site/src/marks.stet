@@ -2,6 +2,7 @@
 import icons { Icon }
 import locale
 import time
+import ../../share/codes
 import ../../share/opening { Opening }
 import ../../src/quakes { Tag }
 
@@ -51,4 +52,14 @@ pub view QuakeChip(tag: Tag, today: time.Date) {
       </small>
     }
   </a>
+}
+
+// A text as it was typed, with each mention as a link to its quake.
+pub view LinkedText(text: Str) {
+  for i, piece in codes.pieces(text) key i {
+    match piece {
+      :words(words) => "{words}"
+      :mention(code, typed) => <a class="quake-code" href="/quakes/{code}">{typed}</a>
+    }
+  }
 }

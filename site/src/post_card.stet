@@ -7,12 +7,12 @@ import router
 import widgets/dialog
 import widgets/menus
 import widgets/relative_time { RelativeTime }
-import ../../share/codes
 import ../../src/account { Me }
 import ../../src/posts { Version }
 import ../../src/threads { ShownPost }
 import ./composer { Composer }
-import ./marks { OpeningBadge, QuakeChip }
+import ./figure_views { PostFigure }
+import ./marks { LinkedText, OpeningBadge, QuakeChip }
 import ./post_forms { PostEditor, RetagDialog }
 
 // Deeper replies would be too narrow to read. Each still says whom it answers.
@@ -44,7 +44,8 @@ pub view PostCard(post: ShownPost, title: Text?, answers: Str?, me: Me) {
       if @activity is :editing {
         <PostEditor post={post} title={title} today={me.today} on.close={@chosen = :reading}/>
       } else {
-        <PostText text={post.text}/>
+        <p class="post-text"><LinkedText text={post.text}/></p>
+        for figure in post.figures { <PostFigure post_id={post.id} figure={figure}/> }
         <footer>
           <Tags post={post} me={me}/>
           if me.is_team {
@@ -119,17 +120,6 @@ view Byline(post: ShownPost, answers: Str?, me: Me) {
       <OpeningBadge opens={post.opening} today={me.today}/>
     }
   </header>
-}
-
-view PostText(text: Str) {
-  <p class="post-text">
-    for i, piece in codes.pieces(text) key i {
-      match piece {
-        :words(words) => "{words}"
-        :mention(code, typed) => <a class="quake-code" href="/quakes/{code}">{typed}</a>
-      }
-    }
-  </p>
 }
 
 view Tags(post: ShownPost, me: Me) {

@@ -48,7 +48,8 @@ pub view RetagDialog(
   today: time.Date,
   on.close,
 ) {
-  live named = codes.mentioned_in_post(title else "", post.text)
+  live labels = post.figures.map(it => "{it.caption}") + post.figures.map(it => copy it.name)
+  live named = codes.mentioned_in_post(title else "", post.text, @labels)
 
   // This has the named quakes too, so that one stays if an edit takes its code out meanwhile.
   var kept = tags_of(post)
