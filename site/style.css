@@ -111,6 +111,9 @@ dialog form > p { margin: 0 }
 /* Writing */
 .composer { max-width: none }
 .composer textarea { min-height: 7rem }
+.figure-row { display: grid; grid-template-columns: 7rem minmax(0, 1fr) auto; gap: .75rem; align-items: start }
+.figure-row .figure-frame { height: 5rem }
+.figure-row textarea { min-height: 3rem }
 .unsaved:not(:has(button, a)) { display: none }
 .tag-picker { display: grid; gap: .375rem }
 .forecast {
@@ -134,6 +137,7 @@ dialog form > p { margin: 0 }
   .post { padding: .75rem }
   .post > header { display: grid; grid-template-columns: auto 1fr }
   .post > header > .badge { grid-area: 2 / 1 / auto / -1; justify-self: start }
+  .figure-row { grid-template-columns: 4rem minmax(0, 1fr) auto; gap: .5rem }
   .byline { flex-direction: column }
   .timeline { grid-template-columns: auto 1fr }
   .timeline > li > :last-child { grid-column: 2 }

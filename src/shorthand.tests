@@ -41,7 +41,7 @@ fn link_of(tab: BrowserTab, typed: Str) -> Text? {
   tab.attribute(css(".post-text a", text: typed), "href")
 }
 
-fn waits_for_june(tab: BrowserTab) -> Bool {
+pub fn waits_for_june(tab: BrowserTab) -> Bool {
   told = forecast_in(tab)
   told[0].starts_with("Opens to visitors on Jun 1, 2999,") and told[1] == "It waits for S0235b."
 }

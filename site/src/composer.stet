@@ -2,8 +2,10 @@
 import drafts
 import editing { Draft }
 import time
+import uploads
 import ../../share/codes
 import ../../src/posts { NewPost }
+import ./figure_fields { Chosen, FigureFields }
 import ./forecast { ForecastPanel }
 import ./layout { Field }
 import ./tag_picker { TagPicker }
@@ -11,56 +13,71 @@ import ./tag_picker { TagPicker }
 // `parent_id` is none for a new topic. `on.posted` is given the new post's id.
 pub view Composer(parent_id: Text?, today: time.Date, on.posted: Text, on.cancel) {
   var draft = Draft<NewPost>.blank()
+  var chosen = List<Chosen>()
+  live labels = figure_fields.captions_and_names(@chosen)
   live picked = @draft.picked.value() else []
-  live named = codes.mentioned_in_post(@draft.title.text(), @draft.text.text())
+  live named = codes.mentioned_in_post(@draft.title.text(), @draft.text.text(), @labels)
   live outlook = Server.posts.forecast(parent_id, @named + @picked)
 
   // Returns none if the author decides not to post.
   fn send(post: NewPost) -> Text? {
     shown = copy try @outlook
-    if not await forecast.is_agreed(shown, today) { return none }
+    (labeled, files) = (figure_fields.labels_for(@chosen), @chosen.map(it => it.file))
+    if not await forecast.is_agreed(shown, today, has_figures: not files.is_empty()) { return none }
     inherited = shown.inherited.map(tag => copy tag.code)
-    await Server.posts.add(parent_id, shown.opening, inherited, post)
+    if files.is_empty() {
+      return await Server.posts.add(parent_id, shown.opening, inherited, post)
+    }
+
+    await Server.posts.add_with_figures(parent_id, shown.opening, inherited, post, labeled, files)
   }
 
-  <form
-    class="card composer"
-    edits={edit @draft}
-    key={parent_id else ""}
-    on.submit={
-      id = (await send(form)) else return
-      form.reset()
-      await on.posted(id)
-    }
-  >
-    if parent_id is none {
-      <Field label="Title" value={edit @draft.title} required autofocus autocomplete="off"/>
-    }
-    <label>
-      if parent_id is none { "First post" } else { "Your reply" }
-      <textarea
-        value={edit @draft.text}
-        placeholder="Name a quake by its code, like S0173a, and it's tagged for you."
-        required
-        autofocus={parent_id is not none}
-      ></textarea>
-    </label>
-    <TagPicker label="Also about" picked={@picked} on.change={@draft.picked.set(value)}/>
-    <ForecastPanel forecast={@outlook} today={today}/>
-    <drafts.Autosave name="post {parent_id else ""}"/>
-    <footer>
-      <button
-        type="button"
-        on.click={
-          form.reset()
-          on.cancel()
-        }
-      >
-        "Cancel"
-      </button>
-      <button class="primary" disabled={@outlook is none}>
-        if @outlook?.opening.has_come(today) == true { "Post publicly" } else { "Post to the team" }
-      </button>
-    </footer>
-  </form>
+  <uploads.DropZone on.files={@chosen.append(figure_fields.choose(value))}>
+    <form
+      class="card composer"
+      edits={edit @draft}
+      key={parent_id else ""}
+      on.submit={
+        id = (await send(form)) else return
+        form.reset()
+        @chosen.clear()
+        await on.posted(id)
+      }
+    >
+      if parent_id is none {
+        <Field label="Title" value={edit @draft.title} required autofocus autocomplete="off"/>
+      }
+      <label>
+        if parent_id is none { "First post" } else { "Your reply" }
+        <textarea
+          value={edit @draft.text}
+          placeholder="Name a quake by its code, like S0173a, and it's tagged for you."
+          required
+          autofocus={parent_id is not none}
+        ></textarea>
+      </label>
+      <FigureFields chosen={edit @chosen}/>
+      <TagPicker label="Also about" picked={@picked} on.change={@draft.picked.set(value)}/>
+      <ForecastPanel forecast={@outlook} today={today}/>
+      <drafts.Autosave name="post {parent_id else ""}"/>
+      <footer>
+        <button
+          type="button"
+          on.click={
+            form.reset()
+            on.cancel()
+          }
+        >
+          "Cancel"
+        </button>
+        <button class="primary" disabled={@outlook is none}>
+          if @outlook?.opening.has_come(today) == true {
+            "Post publicly"
+          } else {
+            "Post to the team"
+          }
+        </button>
+      </footer>
+    </form>
+  </uploads.DropZone>
 }

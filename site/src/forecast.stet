@@ -61,12 +61,19 @@ fn deciding(forecast: Forecast, tags: [Tag]) -> List<Text> {
 
 // What visitors have read can't be taken back, so the person has to agree to anything that they'd
 // see at once.
-pub fn is_agreed(forecast: Forecast, today: time.Date) -> Bool {
+pub fn is_agreed(forecast: Forecast, today: time.Date, has_figures: Bool = false) -> Bool {
   if not forecast.opening.has_come(today) { return true }
+
+  var detail = "If it's about a quake that isn't released, go back and tag that quake."
+  if has_figures {
+    detail.add(
+      " The forum doesn't look inside pictures, and sends them as they are, metadata included. So a quake that only a picture shows has to be tagged by hand."
+    )
+  }
 
   await dialog.confirm(
     "Visitors will be able to read this at once",
-    detail: "If it's about a quake that isn't released, go back and tag that quake.",
+    detail: detail,
     accept: "Make it public",
     decline: "Go back",
   )
