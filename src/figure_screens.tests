@@ -1,8 +1,10 @@
 // Figures, through the page.
 import test_tabs { BrowserTab, css, open_tab }
 import server/scenarios { anonymous, becomes_true, wait }
-import ./account { joined }
-import ./figures { Plot, addresses, arrivals, bytes_of, pictures, png, reply_with, topic_with }
+import ./account { joined, signed_in }
+import ./figures {
+  Plot, addresses, arrivals, bytes_of, is_missing, pictures, png, reply_with, topic_with,
+}
 import ./main { play }
 import ./posts { start_topic, texts_in }
 import ./releases { set_date }
@@ -208,5 +210,129 @@ test "a draft that had a figure keeps its words through a reload" with scenarios
     wait(5s)
     tab.reload()
     expect tab.value("Title") == "Last night's" and tab.count(css(".figure-row")) == 0
+  })
+}
+
+// ## Editing
+
+fn open_editor(tab: BrowserTab, author: Str) {
+  tab.click("More for {author}'s post")
+  tab.click("Edit")
+}
+
+test "an author is told when a new figure would hold their post, and can remove it again"
+    with scenarios, test_tabs {
+  play(() => {
+    (_, ann) = (set_up_catalog(), joined("ann"))
+    topic = topic_with(ann, "Wind", "About S0173a", [png("first.png")])
+    tab = ann.open_tab("/topics/{topic}")
+    open_editor(tab, "ann")
+    attach(tab, [png("S0173a,b.png", "Twins")])
+    expect forecast_in(tab)[0].starts_with("Opens to visitors on Jan 1, 2999,")
+    tab.click("Save")
+    expect tab.texts(css(".caption")) == ["A plot", "Twins"]
+      and tab.has_text(css(".post"), "edited")
+    asked = addresses(ann, topic)
+    expect asked.all(address => is_missing(anonymous(), address))
+
+    open_editor(tab, "ann")
+    tab.click("Remove S0173a,b.png")
+    tab.click("Cancel")
+    expect addresses(ann, topic) == asked
+
+    open_editor(tab, "ann")
+    tab.click("Remove S0173a,b.png")
+    expect forecast_in(tab)[1] == "It waits for S0173b."
+    tab.click("Save")
+    expect tab.texts(css(".file-name")) == ["first.png"] and is_missing(ann, asked[1])
+  })
+}
+
+test "an edit's forecast and question follow its figures" with scenarios, test_tabs {
+  play(() => {
+    admin = set_up_catalog()
+    tab = admin.open_tab("/topics/{topic_with(admin, "Wind", "top", [png("a.png")])}")
+    open_editor(tab, "Admin")
+    tab.type("Caption for a.png", "Like S235b")
+    expect waits_for_june(tab)
+
+    tab.type("Caption for a.png", "A gust")
+    (is_removed, is_added) = (each(false, true), each(false, true))
+    if is_removed { tab.click("Remove a.png") }
+    if is_added { attach(tab, [png("b.png")]) }
+    tab.click("Save")
+    expect tab.has_text(css("dialog"), "doesn't look inside pictures")
+      == (is_added or not is_removed)
+    tab.click("Make it public")
+    expect open_tab(tab.address(), browser: "visitor").texts(css(".caption")).join(" ").trim()
+      == "{if is_removed { "" } else { "A gust" }} {if is_added { "A plot" } else { "" }}".trim()
+  })
+}
+
+test "an edit that's refused keeps its text, its captions and its new figure"
+    with scenarios, test_tabs {
+  play(() => {
+    ann = joined("ann")
+    topic = topic_with(ann, "S1300a", "top", List.filled_by(4, i => png("{i}.png")))
+    (tab, before) = (ann.open_tab("/topics/{topic}"), addresses(ann, topic))
+    open_editor(tab, "ann")
+    tab.type("Text", "new")
+    attach(tab, [png("4.png")])
+    tab.click("Save")
+    expect tab.is_visible("A post can have up to four figures.")
+
+    tab.click("Remove 0.png")
+    tab.type("Caption for 1.png", "  ")
+    tab.click("Save")
+    expect tab.is_visible("Write a caption of up to 500 characters.")
+    expect addresses(ann, topic) == before and texts_in(ann, topic) == ["top"]
+
+    tab.type("Caption for 1.png", "First")
+    tab.click("Save")
+    expect tab.texts(css(".file-name")) == ["1.png", "2.png", "3.png", "4.png"]
+    expect tab.texts(css(".caption"))[0] == "First" and texts_in(ann, topic) == ["new"]
+  })
+}
+
+test "an edit doesn't drop a figure that was added from another device" with scenarios, test_tabs {
+  play(() => {
+    ann = joined("ann")
+    address = "/topics/{topic_with(ann, "S1300a", "top", [png("a.png")])}"
+    (laptop, phone) = (ann.open_tab(address), ann.open_tab(address, browser: "phone"))
+    for (tab, name) in [(laptop, "laptop.png"), (phone, "phone.png")] {
+      open_editor(tab, "ann")
+      attach(tab, [png(name)])
+    }
+
+    phone.type("Caption for a.png", "From the phone")
+    laptop.click("Save")
+    wait(3s)
+    phone.click("Save")
+    expect phone.has_text(css("form"), "has changed since you opened it")
+    phone.click("Save")
+    expect phone.texts(css(".file-name")) == ["a.png", "laptop.png", "phone.png"]
+    expect phone.texts(css(".caption"))[0] == "From the phone"
+  })
+}
+
+test "a manager's retag is stopped once by a new caption below" with scenarios, test_tabs {
+  play(() => {
+    (admin, ann, bo) = (signed_in("admin"), joined("ann"), joined("bo"))
+    topic = start_topic(ann, "Wind", "top", picked: ["S1300a", "S1301a"])
+    _ = reply_with(bo, topic, "leaf", [png("a.png")])
+    (office, desk) = (admin.open_tab("/topics/{topic}"), bo.open_tab("/topics/{topic}"))
+    office.click("More for ann's post")
+    office.click("Change tags")
+    office.click("Remove: S1301a")
+
+    open_editor(desk, "bo")
+    desk.type("Caption for a.png", "A magnitude 4.7")
+    desk.click("Save")
+    wait(5s)
+    office.click("Save tags")
+    expect office.has_text(css("dialog form"), "has changed since you opened it")
+    expect tags_of(ann, topic) == "S1300a S1301a"
+    office.click("Save tags")
+    expect tags_of(ann, topic) == "S1300a"
   })
 }

@@ -11,7 +11,7 @@ pub view PostFigure(post_id: Str, figure: ShownFigure) {
       rel="external"
       title="Open at full size"
     >
-      <Picture post_id={post_id} figure={figure}/>
+      <Picture post_id={post_id} id={figure.id} alt={figure.caption}/>
     </a>
     <figcaption>
       <p class="caption"><LinkedText text={figure.caption}/></p>
@@ -20,6 +20,6 @@ pub view PostFigure(post_id: Str, figure: ShownFigure) {
   </figure>
 }
 
-pub view Picture(post_id: Str, figure: ShownFigure) {
-  <img src="/figures/{post_id}/{figure.id}" alt={figure.caption} loading="lazy"/>
+pub view Picture(post_id: Str, id: Str, alt: Str) {
+  <img src="/figures/{post_id}/{id}" alt={alt} loading="lazy"/>
 }

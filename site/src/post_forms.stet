@@ -3,10 +3,13 @@ import calls { Edit, Seen }
 import editing { Draft }
 import locale
 import time
+import uploads
 import widgets/dialog
 import ../../share/codes { Code }
 import ../../src/posts { Version, Wording }
 import ../../src/threads { ShownPost }
+import ./figure_fields { Chosen, FigureFields, FigureRow }
+import ./figure_views { Picture }
 import ./forecast { ForecastPanel }
 import ./layout { Field }
 import ./tag_picker { TagPicker }
@@ -15,29 +18,55 @@ pub fn tags_of(post: ShownPost) -> List<Code> { post.tags.map(tag => copy tag.co
 
 // `title` is none for a reply.
 pub view PostEditor(post: ShownPost, title: Text?, today: time.Date, on.close) {
-  var draft = Draft.of(Wording { title, text: post.text })
-  live named = codes.mentioned_in_post(@draft.title.text(), @draft.text.text())
+  var draft = Draft.of(Wording { title, text: post.text, figures: post.figures })
+  var chosen = List<Chosen>()
+
+  // The names of the figures that it has already are among its tags.
+  live labels = @draft.figures.map(figure => "{figure.caption.text()}")
+    + figure_fields.captions_and_names(@chosen)
+  live named = codes.mentioned_in_post(@draft.title.text(), @draft.text.text(), @labels)
   live outlook = Server.posts.forecast(post.parent_id, tags_of(post) + @named)
 
   fn save(change: Edit<Wording>) {
     shown = copy (@outlook else return)
-    if not await forecast.is_agreed(shown, today) { return }
-    await Server.posts.revise(post.id, shown.opening, change)
+    (kept, files) = (@draft.figures.size, @chosen.map(it => it.file))
+    labeled = figure_fields.labels_for(@chosen, kept: kept)
+    if not await forecast.is_agreed(shown, today, has_figures: kept + files.size > 0) { return }
+    if files.is_empty() {
+      await Server.posts.revise(post.id, shown.opening, change)
+    } else {
+      await Server.posts.revise_with_figures(post.id, shown.opening, change, labeled, files)
+    }
+
     await on.close()
   }
 
-  <form class="composer" edits={edit @draft} key={post.id} on.submit={await save(form)}>
-    if title is not none { <Field label="Title" value={edit @draft.title} required/> }
-    <label>"Text" <textarea value={edit @draft.text} required autofocus></textarea></label>
-    if not post.tags.is_empty() {
-      <small class="muted">"An edit never takes a tag off. For that, choose “Change tags”."</small>
-    }
-    <ForecastPanel forecast={@outlook} today={today}/>
-    <footer>
-      <button type="button" on.click={on.close()}>"Cancel"</button>
-      <button class="primary" disabled={@outlook is none}>"Save"</button>
-    </footer>
-  </form>
+  <uploads.DropZone on.files={@chosen.append(figure_fields.choose(value))}>
+    <form class="composer" edits={edit @draft} key={post.id} on.submit={await save(form)}>
+      if title is not none { <Field label="Title" value={edit @draft.title} required/> }
+      <label>"Text" <textarea value={edit @draft.text} required autofocus></textarea></label>
+      for at, figure in @draft.figures {
+        <FigureRow
+          file_name={figure.name.text()}
+          value={edit @draft.figures[at].caption}
+          on.remove={_ = @draft.figures.remove(at)}
+        >
+          <Picture post_id={post.id} id={figure.id.text()} alt=""/>
+        </FigureRow>
+      }
+      <FigureFields chosen={edit @chosen}/>
+      if not post.tags.is_empty() {
+        <small class="muted">
+          "An edit never takes a tag off. For that, choose “Change tags”."
+        </small>
+      }
+      <ForecastPanel forecast={@outlook} today={today}/>
+      <footer>
+        <button type="button" on.click={on.close()}>"Cancel"</button>
+        <button class="primary" disabled={@outlook is none}>"Save"</button>
+      </footer>
+    </form>
+  </uploads.DropZone>
 }
 
 // `seen` is the post as its card showed it.
