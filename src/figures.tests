@@ -11,7 +11,7 @@ import ./people { invited }
 import ./posts { Label, NewPost, Pictures, Wording, shown, texts_in }
 import ./quakes { day }
 import ./releases { set_date }
-import ./shorthand { set_up_catalog, tags_of }
+import ./shorthand { set_up_catalog, tags_of, titles_found }
 import ./state { Body }
 import ./threads { ShownFigure, ShownPost }
 import ./topics { Search }
@@ -241,6 +241,19 @@ test "a deleted post's figure is gone for everyone, and from the disk" with scen
     expect [ann, admin, anonymous()].all(reader => is_missing(reader, asked[1]))
     wait(1m)
     expect not is_stored("goes.png") and ann.get(asked[0]).bytes() == png("stays.png").bytes
+  })
+}
+
+test "a search finds words in the captions and file names that its reader may see" with scenarios {
+  play(() => {
+    admin = set_up_catalog()
+    _ = topic_with(admin, "Clear arrivals", "See the plots", arrivals())
+    wind = topic_with(admin, "Wind", "top", [png("gust.png", "Vertical")])
+    _ = reply_with(admin, wind, "S0235b", [png("secret.png", "Olivine")])
+    expect titles_found(admin, "vertical spectrum.jpg") == ["Clear arrivals"]
+    expect titles_found(admin, "olivine secret.png") == ["Wind"]
+    expect titles_found(anonymous(), each("vertical", "gust.png")) == ["Wind"]
+    expect titles_found(anonymous(), each("vertical spectrum.jpg", "olivine", "secret")).is_empty()
   })
 }
 

@@ -32,7 +32,7 @@ fn is_hidden(topic: Str) -> Bool {
   texts_in(anonymous(), topic) fails e and e.kind is :not_found
 }
 
-fn titles_found(reader: TestClient, words: Str) -> List<Text> {
+pub fn titles_found(reader: TestClient, words: Str) -> List<Text> {
   search = Search { words: topics.SearchWords(words) }
   reader.send(Server.topics.list(search)).topics.map(topic => copy topic.title)
 }

@@ -102,7 +102,8 @@ fn is_on_shelf(viewer: Viewer, posts: [Readable], search: Search) -> Bool {
   }
 }
 
-// Each word has to be somewhere in the topic: in a title, a text, a tag or an author's name.
+// Each word has to be somewhere in the topic: in a title, a text, a caption, a file name, a tag or
+// an author's name.
 fn has_words(db: State, viewer: Viewer, topic_id: Str, words: Str) -> Bool {
   if words.is_blank() { return true }
 
@@ -111,7 +112,8 @@ fn has_words(db: State, viewer: Viewer, topic_id: Str, words: Str) -> Bool {
 
 fn searched_text(whole: WholePost) -> Text {
   WholePost { found, words } = whole
-  "{words.title else ""} {words.text} {words.author} {found.post.tags.join(" ")}"
+  labels = words.figures.map(figure => "{figure.caption} {figure.name}").join(" ")
+  "{words.title else ""} {words.text} {labels} {words.author} {found.post.tags.join(" ")}"
 }
 
 fn contains_all(haystack: Str, words: Str) -> Bool {
