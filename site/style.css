@@ -93,6 +93,8 @@ a.badge { text-decoration: none }
 .figure figcaption { display: grid; gap: .125rem; margin: 0; color: inherit }
 .caption { max-width: none; margin: 0 }
 .caption, .file-name { white-space: pre-wrap; overflow-wrap: anywhere }
+.gallery { display: grid; grid-template-columns: repeat(auto-fill, minmax(min(15rem, 100%), 1fr)); gap: 1.5rem 1rem }
+.gallery .figure-frame { height: 10rem }
 
 /* What's held back */
 .bar { display: flex; align-items: center; gap: .625rem; min-width: 11rem }

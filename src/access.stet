@@ -253,7 +253,24 @@ pub fn State.whole_posts_in(self, viewer: Viewer, topic_id: Str) -> List<WholePo
     @may_read(viewer, whole.found.id) and @is_signed_as(whole.found.id, whole.words)
   }
 
-  @posts_in(viewer, topic_id).map(found => WholePost {
+  @with_words(viewer, @posts_in(viewer, topic_id))
+}
+
+// The posts that have this quake as a tag of their own, with their words.
+pub fn State.whole_posts_about(self, viewer: Viewer, code: Code) -> List<WholePost> {
+  claim result.map(whole => whole.found)
+    == @all_posts(viewer).filter(found => found.post.tags.has(code))
+  claim every whole in result {
+    @may_read(viewer, whole.found.id) and @is_signed_as(whole.found.id, whole.words)
+  }
+
+  @with_words(viewer, @all_posts(viewer).filter(found => found.post.tags.has(code)))
+}
+
+fn State.with_words(self, viewer: Viewer, listed: [Readable]) -> List<WholePost> {
+  proved require every found in listed { @may_read(viewer, found.id) }
+
+  listed.map(found => WholePost {
     found,
     words: @unlock_signed(viewer, found.id) else panic("a post and its words come and go together"),
   })

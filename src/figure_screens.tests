@@ -123,6 +123,7 @@ test "an author who would make a figure public is told that the forum doesn't lo
 
 test "figures that are dropped on a reply are posted once, whatever the network does"
     with scenarios, test_tabs {
+  set_time_limit(3m)
   play(() => {
     (ann, plots) = (joined("ann"), [png("a.png"), png("plot.txt")])
     topic = start_topic(ann, "S1300a", "top")

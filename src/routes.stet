@@ -5,6 +5,7 @@ import server/verbs { Verbs }
 import ./account
 import ./account_mail
 import ./figures
+import ./gallery
 import ./holds
 import ./people
 import ./posts
@@ -25,6 +26,7 @@ pub fn config() -> http.Config {
 // A file's add_routes serves its queries and mutations.
 pub fn add(edit router: backend.Router) {
   account.add_routes(edit router)
+  gallery.add_routes(edit router)
   holds.add_routes(edit router)
   people.add_routes(edit router)
   posts.add_routes(edit router)

@@ -12,6 +12,8 @@ pub fn is_released(tag: Tag, today: time.Date) -> Bool {
 
 pub fn post_count(count: Int) -> Text { count.with_noun("post", "posts") }
 
+pub fn figure_count(count: Int) -> Text { count.with_noun("figure", "figures") }
+
 pub fn tally(posts: Int, held: Int) -> Text {
   if held == 0 { post_count(posts) } else { "{post_count(posts)}, {held} held back" }
 }

@@ -1,4 +1,4 @@
-// One quake, with the topics that discuss it.
+// One quake, with the topics that discuss it and their figures.
 import icons { Icon }
 import locale
 import time
@@ -9,16 +9,23 @@ import ../../share/opening
 import ../../src/account
 import ../../src/quakes { Details, QuakePage, ShownChange }
 import ../../src/topics { Search }
+import ./figure_views { QuakeGallery }
 import ./layout { Shell }
 import ./marks
 import ./quake_forms { EditQuakeDialog, NewQuakeDialog }
 import ./release_dialog { ReleaseDialog }
 import ./topic_list { TopicList }
+import ../../src/gallery
 
-view QuakeScreen(code: Code, edit page: Int = 1) at "/quakes/{code}" in Shell {
+view QuakeScreen(
+  code: Code,
+  edit page: Int = 1,
+  edit figure_page: Int = 1,
+) at "/quakes/{code}" in Shell {
   live me = await Server.account.me()
   live quake = await Server.quakes.get(code)
   live found = await Server.topics.list(Search { quake: code, page: @page })
+  live figures = await Server.gallery.get(code, @figure_page)
 
   <title>{code}</title>
   <a class="back" href="/quakes"><Icon name={icons.arrow_left}/>"All quakes"</a>
@@ -52,6 +59,9 @@ view QuakeScreen(code: Code, edit page: Int = 1) at "/quakes/{code}" in Shell {
     </div>
     if not @quake.history.is_empty() { <History changes={@quake.history}/> }
   </div>
+  if @figures.total > 0 {
+    <QuakeGallery found={@figures} me={@me} on.page={@figure_page = value}/>
+  }
 }
 
 view Facts(details: Details, release: time.Date?, today: time.Date) {
