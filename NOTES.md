@@ -50,7 +50,7 @@ What the team can rely on:
 - Adding a figure, removing one or changing a caption is an edit. A removed figure, or a deleted post's, is gone for everyone, and so is its stored file.
 - A quake's page shows the figures of the posts that have it as a tag of their own, twelve at a time, with their total. The post that was written last comes first, for visitors too. Each figure has its caption and leads to its post, and the team sees which are held.
 - A quake is added with no date, and can be removed only while it has none.
-- A date is saved only if its effect on posts, and the number of figures that it would open or hide, are still what the data manager was shown.
+- A date is saved only if its effect on posts, and the number of figures that it would open or hide, are still what the data manager was shown. If someone else changes that while the dialog is open, it shows the new effect, and the next press is refused. Pressing again goes ahead.
 - A quake holds back every post that has it as a tag, and every post below those, with their figures. So one post or figure may be counted under several quakes.
 - Only the team sees how a quake's date has moved.
 - Topics are listed by their latest post. For a visitor, a post counts from its public date, if that's later, even if that date was set after it had passed.

@@ -226,6 +226,12 @@ pub fn State.is_answered(self, viewer: Viewer, id: Str) -> Bool {
   viewer.is_team and @has_replies(id)
 }
 
+// This is for the manager's counts, and doesn't walk the post's chain. A visitor is never told.
+pub fn State.figure_count(self, viewer: Viewer, id: Str) -> Size {
+  if not viewer.is_team or not @posts.has(id) { return 0 }
+  @unlock(viewer, id)?.figures.size else panic("a post and its words come and go together")
+}
+
 pub fn Viewer.may(self, action: PostAction, post: Post) -> Bool {
   @is_team and action_refusal(action, post.author_id == @user_id, @is_manager) is none
 }

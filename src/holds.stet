@@ -7,12 +7,14 @@ import ../share/opening { Opening }
 import ./state { Readable, State, Viewer }
 
 // `posts` counts those that wait for the quake. `tagged` of them have it as a tag of their own, and
-// `alone` of them wait for nothing else. `summary` is none if it isn't in the catalog yet.
+// `alone` of them wait for nothing else. `figures` counts those in all of them. `summary` is none
+// if it isn't in the catalog yet.
 pub data Hold {
   key code: Code,
   summary: Text?,
   release: time.Date?,
   posts: Int = 0,
+  figures: Int = 0,
   tagged: Int = 0,
   alone: Int = 0,
   topics: Int = 0,
@@ -62,10 +64,11 @@ fn holds_of(db: State, viewer: Viewer, held: [Readable]) -> List<Hold> {
 
   for found in held {
     awaited = found.waits_for.filter(code => holds.has(code))
-    own = Set.of(found.post.tags)
+    (own, figures) = (Set.of(found.post.tags), db.figure_count(viewer, found.id))
     for code in awaited {
       edit hold = holds[code]
       hold.posts += 1
+      hold.figures += figures
       if own.has(code) { hold.tagged += 1 }
       if awaited.size == 1 { hold.alone += 1 }
       if counted_topics.put((copy code, copy found.post.topic_id)) { hold.topics += 1 }

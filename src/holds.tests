@@ -1,10 +1,12 @@
 import test_tabs { BrowserTab, css, open_tab }
 import server/scenarios { TestClient, anonymous, wait }
 import ./account { joined, signed_in }
+import ./figures { arrivals, png, reply_with, topic_with }
 import ./main { play }
 import ./posts { reply, start_topic }
 import ./quakes { add_quake }
 import ./releases { staggered_topic }
+import ./shorthand { set_up_catalog }
 
 // Beside the staggered topic, there's another on S0002a, one on a quake that the catalog lacks, and
 // a quake that nobody has discussed.
@@ -31,10 +33,11 @@ test "a manager sees how much each unreleased quake holds back" with scenarios, 
     expect tab.texts(css("tbody .quake-code")) == ["S0002a", "S0003a", "S0009z", "S0004a"]
     expect column(tab, 2) == ["Mar 2, 2027", "Mar 3, 2027", "No date yet", "No date yet"]
     expect column(tab, 3) == ["5", "2", "1", "0"]
-    expect column(tab, 4) == ["2", "1", "1", "0"]
+    expect column(tab, 4) == ["0", "0", "0", "0"]
+    expect column(tab, 5) == ["2", "1", "1", "0"]
 
     // Releasing S0003a by itself would open nothing, since its posts are below one on S0002a.
-    expect column(tab, 5) == ["3", "0", "1", "0"]
+    expect column(tab, 6) == ["3", "0", "1", "0"]
     expect style_of(tab, "tbody tr:first-child .bar-solid").contains("40%")
     expect style_of(tab, "tbody tr:first-child .bar-hatched").contains("60%")
   })
@@ -48,7 +51,19 @@ test "a topic counts once for a quake, however many of its posts are tagged"
     _ = reply(admin, reply(admin, topic, "S0002a again"), "Yes")
     _ = reply(admin, start_topic(admin, "Wind", "Gusts"), "They hid S0002a")
     tab = admin.open_tab("/releases")
-    expect column(tab, 3) == ["4"] and column(tab, 4) == ["2"]
+    expect column(tab, 3) == ["4"] and column(tab, 5) == ["2"]
+  })
+}
+
+test "a quake holds back the figures of its posts, and of those below" with scenarios, test_tabs {
+  play(() => {
+    admin = set_up_catalog()
+    topic = topic_with(admin, "Clear arrivals", "See the plots", arrivals())
+    _ = reply_with(joined("bo"), topic, "Mine", [png("below.png")])
+    _ = topic_with(admin, "Wind", "S0173a", [png("public.png")])
+    tab = admin.open_tab("/releases")
+    expect tab.texts(css("tbody .quake-code")) == ["S0173b", "S0235b"]
+    expect column(tab, 3) == ["2", "2"] and column(tab, 4) == ["3", "3"]
   })
 }
 
@@ -71,7 +86,7 @@ test "a quake leaves the list when its date comes" with scenarios, test_tabs {
     tab.show()
     expect tab.texts(css(".stats dd")) == ["5", "3", "1", "3"]
     expect tab.texts(css("tbody .quake-code")) == ["S0003a", "S0009z", "S0004a"]
-    expect column(tab, 5) == ["2", "1", "0"]
+    expect column(tab, 6) == ["2", "1", "0"]
   })
 }
 

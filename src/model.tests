@@ -1,15 +1,18 @@
 // Runs random histories of a forum through the real State and through a slow model, which is
 // written straight from the spec and shares no code with it.
 import time
+import server/attachments
 import server/saved_state
 import ../share/codes { Code }
+import ../share/figure_limits { Caption, FileName }
 import ../share/opening { Opening }
 import ../share/roles { Role }
+import ./gallery
 import ./holds { Hold, Wave }
 import ./posts
 import ./quakes { Tag }
 import ./releases { Plan }
-import ./state { Details, State, Viewer, Writing, empty_state, manager_on }
+import ./state { Details, Figure, State, Viewer, Writing, empty_state, manager_on }
 
 // The last quake is never in the catalog.
 type Quake = Int where 0 <= it <= 4
@@ -22,13 +25,25 @@ const every_quake: [Quake] = [0, 1, 2, 3, 4]
 // As in S0001b, s001B and S0001a/b. The last names the sol's first quake too.
 type Spelling = full | short | further
 
+// Where a figure mentions its quake.
+type Place = caption | file_name | nowhere
+
 type Step =
   | start(tags: List<Quake>)
   | answer(post: Pick, tags: List<Quake>)
   | retag(post: Pick, tags: List<Quake>)
   | revise(post: Pick, named: Quake, spelling: Spelling)
+  | add_figure(post: Pick, named: Quake, spelling: Spelling, place: Place)
+  | remove_figure(post: Pick)
   | delete(post: Pick)
   | set_date(quake: KnownQuake, day: Day?)
+
+data ModelFigure {
+  id: Text,
+  name: Text = "plot.png",
+  caption: Text = "Plot",
+  named: List<Quake> = [],
+}
 
 data ModelPost {
   id: Text,
@@ -36,6 +51,7 @@ data ModelPost {
   tags: List<Quake>,
   named: List<Quake> = [],
   text: Text = "Text",
+  figures: List<ModelFigure> = [],
 }
 
 data Model { posts: List<ModelPost> = [], dates: List<Day?> = [1, 2, 3, none, none] }
@@ -72,6 +88,10 @@ fn Model.opening(self, post: ModelPost) -> Opening {
 
 fn Model.public_ids(self, today: Day) -> List<Text> {
   @posts.filter(post => @is_public(post, today)).map(post => copy post.id).sorted()
+}
+
+fn Model.figures_in(self, ids: [Text]) -> Int {
+  @posts.filter(post => ids.has(post.id)).sum(post => post.figures.size)
 }
 
 fn Model.with_date(self, chosen: [Quake], day: Day?) -> Model {
@@ -118,7 +138,8 @@ fn take_step(edit db: State, edit model: Model, edit tx: saved_state.Tx, step: S
     :answer(pick, tags) if size > 0 =>
       add_post(edit db, edit model, edit tx, copy model.posts[pick % size].id, tags)
     :retag(pick, tags) if size > 0 => {
-      model.posts[pick % size].tags = few(tags) + model.posts[pick % size].named
+      in_figures = model.posts[pick % size].figures.flat_map(figure => copy figure.named)
+      model.posts[pick % size].tags = few(tags) + model.posts[pick % size].named + in_figures
       post = model.posts[pick % size]
       db.retag_post(tx, post.id, post.tags.map(code_of), model.opening(post))
     }
@@ -127,6 +148,25 @@ fn take_step(edit db: State, edit model: Model, edit tx: saved_state.Tx, step: S
       model.posts[pick % size].tags.extend(named)
       model.posts[pick % size].named = named
       model.posts[pick % size].text = "Text {words}"
+      post = model.posts[pick % size]
+      db.revise_post(tx, post.id, writing_for(post), model.opening(post))
+    }
+    :add_figure(pick, quake, spelling, place) if size > 0 => {
+      if model.posts[pick % size].figures.size == 4 { return }
+      ((words, named), id) = (spelled(quake, spelling), tx.new_id())
+      figure = match place {
+        :caption => ModelFigure { id, caption: "Plot of {words}", named }
+        :file_name => ModelFigure { id, name: "run_{words}.png", named }
+        :nowhere => ModelFigure { id }
+      }
+
+      model.posts[pick % size].tags.extend(figure.named)
+      model.posts[pick % size].figures.push(figure)
+      post = model.posts[pick % size]
+      db.revise_post(tx, post.id, writing_for(post), model.opening(post))
+    }
+    :remove_figure(pick) if size > 0 => {
+      _ = model.posts[pick % size].figures.pop()
       post = model.posts[pick % size]
       db.revise_post(tx, post.id, writing_for(post), model.opening(post))
     }
@@ -151,6 +191,13 @@ fn writing_for(post: ModelPost) -> Writing {
   Writing {
     title: if post.parent_id is none { "Title" } else { none },
     text: state.Body(post.text),
+    figures: post.figures.map(figure => Figure {
+      id: figure.id,
+      name: FileName(figure.name),
+      caption: Caption(figure.caption),
+      file: attachments.fake_file(),
+      media_type: "image/png",
+    }),
   }
 }
 
@@ -186,7 +233,11 @@ fn replay(steps: [Step]) -> (State, Model) {
     db.set_releases(tx, [code_of(quake)], model.dates[quake].map(date_of))
   }
 
-  for step in steps { take_step(edit db, edit model, edit tx, step) }
+  for step in steps {
+    tx = saved_state.fake_tx("mia", tx.now + 1s, Role.manager.rank())
+    take_step(edit db, edit model, edit tx, step)
+  }
+
   (db, model)
 }
 
@@ -199,6 +250,28 @@ test "a visitor reads just the posts that the model calls public" (steps: List<S
   for post in model.posts {
     expect (db.writing(visitor, post.id) is not none) == model.is_public(post, today)
     expect db.post(manager_on(date_of(today)), post.id)?.opening == model.opening(post)
+    for figure in post.figures {
+      expect (db.figure(visitor, post.id, figure.id) is not none) == model.is_public(post, today)
+    }
+  }
+}
+
+test "a quake's figures agree with the model" (steps: List<Step>, today: Day, is_team: Bool) {
+  (db, model) = replay(steps)
+  viewer = if is_team {
+    manager_on(date_of(today))
+  } else {
+    Viewer(none, date_of(today).start_of_day())
+  }
+
+  for quake in every_quake {
+    expected = model.posts.reversed()
+      .filter(post => post.tags.has(quake) and (is_team or model.is_public(post, today)))
+      .flat_map(post => post.figures.map(figure => copy figure.id))
+
+    found = gallery.gallery_of(db.whole_posts_about(viewer, code_of(quake)), 1)
+    expect found.total == expected.size
+    expect found.exhibits.map(it => copy it.figure.id) == expected[..min(12, expected.size)]
   }
 }
 
@@ -213,6 +286,7 @@ fn Model.hold(self, quake: Quake, today: Day) -> Hold? {
     summary: if is_known { "About {quake}" } else { none },
     release: @dates[quake].map(date_of),
     posts: waiting.size,
+    figures: waiting.sum(post => post.figures.size),
     tagged: @posts.count(post => post.tags.has(quake)),
     alone: @with_date([quake], today).public_ids(today).size - @public_ids(today).size,
     topics: @posts.count(top => waiting.any(post => @topic_of(post) == top.id)),
@@ -258,6 +332,8 @@ test "a new date's effect agrees with the model" (
     releases_now: after.is_released(batch.0, today),
     opened: is_public.count(id => not was_public.has(id)),
     hidden: was_public.count(id => not is_public.has(id)),
+    opened_figures: before.figures_in(is_public.filter(id => not was_public.has(id))),
+    hidden_figures: before.figures_in(was_public.filter(id => not is_public.has(id))),
     moved: before.posts.count(post => {
       was_public.has(post.id) == is_public.has(post.id)
         and before.opening(post) != after.opening(post)

@@ -6,10 +6,11 @@ import server/backend { Now, Staff, Tx, User }
 import ../share/codes { Code }
 import ../share/opening { Opening }
 import ./quakes { Tag }
-import ./state { State, Viewer }
+import ./state { Readable, State, Viewer }
 
 // A change of some quakes' date to `to`, and how many posts it would open today, hide again, or
 // move to another public date with no change today. `quakes` has their dates as they are now.
+// Figures open and hide with their posts.
 pub data Plan {
   quakes: List<Tag>,
   to: time.Date?,
@@ -17,6 +18,8 @@ pub data Plan {
   opened: Int = 0,
   hidden: Int = 0,
   moved: Int = 0,
+  opened_figures: Int = 0,
+  hidden_figures: Int = 0,
 }
 
 export query plan(staff: Staff, db: State, now: Now, chosen: List<Code>, to: time.Date?) -> Plan {
@@ -44,16 +47,22 @@ pub fn plan_for(db: State, viewer: Viewer, chosen: [Code], to: time.Date?) -> Pl
   for found in db.all_posts(viewer) {
     tags = quakes.tags(db, viewer, found.waits_for)
     after = opening.after_all(tags.map(tag => if moving.has(tag.code) { to } else { tag.release }))
-    proposed.count(found.opening, after, viewer.today)
+    proposed.count(db, viewer, found, after)
   }
 
   proposed
 }
 
-fn Plan.count(edit self, before: Opening, after: Opening, today: time.Date) {
-  match (before.has_come(today), after.has_come(today)) {
-    (false, true) => @opened += 1
-    (true, false) => @hidden += 1
-    else => if before != after { @moved += 1 }
+fn Plan.count(edit self, db: State, viewer: Viewer, found: Readable, after: Opening) {
+  match (found.opening.has_come(viewer.today), after.has_come(viewer.today)) {
+    (false, true) => {
+      @opened += 1
+      @opened_figures += db.figure_count(viewer, found.id)
+    }
+    (true, false) => {
+      @hidden += 1
+      @hidden_figures += db.figure_count(viewer, found.id)
+    }
+    else => if found.opening != after { @moved += 1 }
   }
 }

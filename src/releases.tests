@@ -3,10 +3,12 @@ import tasks
 import test_tabs { css, open_tab }
 import server/scenarios { TestClient, anonymous, kill, start, wait }
 import ./account { joined, signed_in }
+import ./figures { addresses, arrivals, bytes_of, pictures, png, reply_with, topic_with }
 import ./main { play }
 import ./people { invited }
 import ./posts { NewPost, reply, start_topic, texts_in }
 import ./quakes { add_quake, day }
+import ./shorthand { set_up_catalog }
 import ./threads
 
 // `date` is "" for none.
@@ -89,6 +91,19 @@ test "a release isn't saved if it would open a post that the manager wasn't told
     _ = reply(ann, topic, "More on S0002a")
     expect admin.send(Server.releases.set_dates(seen)) fails e and e.message.contains("meanwhile")
     expect texts_in(anonymous(), topic) == ["top", "beside"]
+  })
+}
+
+test "a date isn't saved if it would open or hide a figure that the manager wasn't told of"
+    with scenarios {
+  play(() => {
+    admin = set_up_catalog()
+    (code, was, to) = each(("S0235b", "2999-06-01", "2027-03-01"), ("S0173a", "2027-02-01", ""))
+    topic = start_topic(admin, "Wind", "top")
+    _ = reply(admin, topic, code)
+    seen = Seen.of(plan_of(admin, Code(code), to))
+    _ = admin.send(figures.adding(posts.shown(admin, topic, code), [png("a.png")], :on(day(was))))
+    expect admin.send(Server.releases.set_dates(seen)) fails e and e.message.contains("meanwhile")
   })
 }
 
@@ -180,5 +195,45 @@ test "a manager is warned of what taking a release back would hide" with scenari
     ]
     tab.click("Hold with no date")
     expect tab.texts(css(".stats dd")).last() == "No date yet"
+  })
+}
+
+test "a date's effect counts figures, and isn't saved if one has been added meanwhile"
+    with scenarios, test_tabs {
+  play(() => {
+    (admin, bo) = (set_up_catalog(), joined("bo"))
+    topic = topic_with(joined("ann"), "Clear arrivals", "See the plots", arrivals())
+    _ = reply_with(bo, topic, "Mine", [png("3.png")])
+    tab = admin.open_tab("/quakes/S0235b")
+    tab.click("Set date")
+    tab.type("Release date", "2027-03-01")
+    expect tab.texts(css(".effect p")) == ["2 posts will get a different public date."]
+
+    tab.click("Cancel")
+    tab.visit("/quakes")
+    tab.click("Select S0173b")
+    tab.click("Select S0235b")
+    tab.click("Set a date for the ticked quakes")
+    tab.type("Release date", "2027-03-01")
+    expect tab.texts(css(".effect p")) == ["2 posts and 3 figures will open to visitors at once."]
+
+    adding = figures.adding(posts.shown(bo, topic, "Mine"), [png("4.png")], :on(day("2999-06-01")))
+    _ = bo.send(adding)
+    wait(each(0s, 10s))
+    tab.click("Release now")
+    wait(20s)
+    expect tab.has_text(css("dialog form"), "has changed")
+    expect tab.texts(css(".effect p")) == ["2 posts and 4 figures will open to visitors at once."]
+    expect addresses(admin, topic).all(address => figures.is_missing(anonymous(), address))
+
+    tab.click("Release now")
+    expect pictures(anonymous(), addresses(anonymous(), topic))
+      == bytes_of(arrivals() + [png("3.png"), png("4.png")])
+
+    tab.visit("/quakes/S0235b")
+    tab.click("Set date")
+    tab.type("Release date", "2999-06-01")
+    expect tab.texts(css(".effect p"))
+      == ["2 posts and 4 figures that visitors can read now will be hidden."]
   })
 }

@@ -57,6 +57,7 @@ view HoldsTable(holds: List<Hold>, today: time.Date) {
     data_table.column("code", "Quake", cell_class: "wrap", also_shows: ["summary"]),
     data_table.column("release", "Release"),
     data_table.column("posts", "Posts held back"),
+    data_table.column("figures", "Figures held back"),
     data_table.column("topics", "Topics"),
     data_table.column("alone", "Would open if released today"),
     data_table.actions_column("Change", width: 160),

@@ -1,26 +1,30 @@
 // Where the data manager sets the release date of one quake or a batch, and sees first what that
 // does.
-import calls { Seen }
+import calls
 import time
 import widgets/dialog
 import widgets/toasts
 import ../../share/codes { Code }
 import ../../src/releases { Plan }
 import ./layout { Field }
-import ./marks { QuakeChip, post_count }
+import ./marks { QuakeChip, figure_count, post_count }
+
+const no_plan_yet = Plan { quakes: [], to: none, releases_now: false }
 
 pub view ReleaseDialog(chosen: List<Code>, today: time.Date, current: time.Date? = none, on.close) {
   var day = current
   live plan = Server.releases.plan(chosen, @day)
   live latest = calls.keep_previous(@plan)
 
+  // The effect follows other people's changes, and a count that ticks over is easy to miss. So the
+  // next press after one is stopped.
+  live decision = calls.deciding_on(@plan else no_plan_yet)
+
   <dialog.Dialog aria-label="Set a release date" on.close={on.close()}>
     <form
       on.submit={
-        shown = @plan else return
-
-        // allow(unchecked-edit): the plan follows the date as it's typed. The server checks it.
-        await Server.releases.set_dates(Seen.of(shown))
+        if @plan is none { return }
+        await Server.releases.set_dates(@decision.seen)
         toasts.show("The date has been saved.", kind: :success)
         await on.close()
       }
@@ -54,11 +58,13 @@ pub view ReleaseDialog(chosen: List<Code>, today: time.Date, current: time.Date?
 
 view Effect(plan: Plan) {
   if plan.opened > 0 {
-    <p class="alert warning">"{post_count(plan.opened)} will open to visitors at once."</p>
+    <p class="alert warning">
+      "{posts_and_figures(plan.opened, plan.opened_figures)} will open to visitors at once."
+    </p>
   }
   if plan.hidden > 0 {
     <p class="alert warning">
-      "{post_count(plan.hidden)} that visitors can read now will be hidden."
+      "{posts_and_figures(plan.hidden, plan.hidden_figures)} that visitors can read now will be hidden."
     </p>
   }
   if plan.moved > 0 {
@@ -67,4 +73,8 @@ view Effect(plan: Plan) {
   if plan.opened + plan.hidden + plan.moved == 0 {
     <p class="alert">"No post's public date will change."</p>
   }
+}
+
+fn posts_and_figures(posts: Int, figures: Int) -> Text {
+  if figures == 0 { post_count(posts) } else { "{post_count(posts)} and {figure_count(figures)}" }
 }
