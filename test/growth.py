@@ -4,7 +4,7 @@
 import string
 import time
 
-from built_server import ADMIN, Client, server
+from built_server import ADMIN, PNG_START, Client, server
 
 CODES = [f"S{sol:04}{letter}" for sol in range(10_000) for letter in string.ascii_lowercase]
 
@@ -39,6 +39,21 @@ def many_tags(author, topic, scale):
     return post(author, post(author, topic, tags), tags), tags
 
 
+def many_figures(author, topic, scale):
+    last = topic
+    for _ in range(50 * scale):
+        last = author.call(
+            "posts/add_with_figures",
+            parent_id=last,
+            expected="undated",
+            inherited=[],
+            post={"text": "Yes"},
+            labels=[{"name": "plot.png", "caption": CODES[0]}] * 4,
+            files=[PNG_START] * 4,
+        )
+    return last, CODES[:1]
+
+
 def seconds(client, name, arguments):
     def once():
         start = time.perf_counter()
@@ -58,6 +73,7 @@ def time_reads(grow, scale):
             "a visitor's front page": (visitor, "topics/list", {"search": {}}),
             "a search": (admin, "topics/list", {"search": {"words": "yes"}}),
             "the topic": (admin, "threads/get", {"id": topic}),
+            "a quake's figures": (admin, "gallery/get", {"code": CODES[0], "page": 1}),
             "a forecast": (admin, "posts/forecast", {"parent_id": last, "tags": quakes}),
             "a date's effect": (admin, "releases/plan", {"chosen": quakes}),
             "the manager's table": (admin, "holds/overview", {}),
@@ -68,11 +84,12 @@ def time_reads(grow, scale):
         admin.release(CODES[:1])
         times["a visitor's search, once it's open"] = seconds(visitor, *reads["a search"][1:])
         times["the topic, once it's open"] = seconds(visitor, *reads["the topic"][1:])
+        times["a quake's figures, once they're open"] = seconds(visitor, *reads["a quake's figures"][1:])
         return times
 
 
 too_slow = []
-for grow in [long_chain, many_replies, many_quakes, many_tags]:
+for grow in [long_chain, many_replies, many_quakes, many_tags, many_figures]:
     small, large = time_reads(grow, 1), time_reads(grow, 8)
     for label in small:
         if large[label] > 20 * small[label] + 0.1:
