@@ -46,7 +46,7 @@ What the team can rely on:
 - A title has up to 150 characters, and a post up to 10,000, as plain text.
 - A post may have up to four figures, and still needs its text. Each is a PNG or a JPEG of up to 5,000,000 bytes, by its first bytes and never its name. It has a file name of up to 200 characters, and a plain-text caption of up to 500 that isn't blank.
 - A file that doesn't fit stays in the form, and the whole post is refused, with the reason, until it's removed. An unsent draft loses its figures at a reload.
-- Figures appear under the text, in the order that they were added, on white. Pressing one opens it at full size, at an address of its own.
+- Figures appear under the text, in the order that they were added, on white. Pressing one opens it at full size, at an address of its own. That gives the file byte for byte, and a browser that opens it in a tab gets a white page round it.
 - Adding a figure, removing one or changing a caption is an edit. A removed figure, or a deleted post's, is gone for everyone, and so is its stored file.
 - A quake's page shows the figures of the posts that have it as a tag of their own, twelve at a time, with their total. The post that was written last comes first, for visitors too. Each figure has its caption and leads to its post, and the team sees which are held.
 - A quake is added with no date, and can be removed only while it has none.

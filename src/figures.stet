@@ -1,9 +1,11 @@
 // Sending the pictures in posts.
 import error
+import markup
 import server/attachments
 import server/backend { Request }
 import server/http
-import ./state { database, State, Viewer }
+import server/page
+import ./state { database, Figure, State, Viewer }
 
 // Access is checked first, so a held figure gets the same answer as one that never existed, even
 // when it's asked for by a range, or only to see whether a copy is still good.
@@ -16,6 +18,25 @@ pub fn send(
 ) {
   viewer = Viewer.of_caller(asker.caller, Clock.now())
   figure = database.read(request, db => db.figure(viewer, post_id, id)) else fail error.not_found()
+  if request.accepts([figure.media_type, "text/html"]) == "text/html" {
+    answer = page.html(200, at_full_size(post_id, figure))
+    out.send(answer.header("cache-control", "no-store").header("vary", "accept"))
+    return
+  }
+
   folder = database.upload_folder()
   attachments.show(request, folder, figure.file, figure.media_type, edit out, name: figure.name)
+}
+
+// This is for a browser that opens a figure's address in a tab. By itself, Chrome would show a
+// transparent plot in black on black. The query only keeps the picture's address apart from the
+// tab's.
+fn at_full_size(post_id: Str, figure: Figure) -> Html {
+  """
+    <!doctype html>
+    <meta charset="utf-8">
+    <title>{figure.name}</title>
+    <body style="margin: 0; background: #fff">
+    <img src="/figures/{post_id}/{figure.id}?picture" alt="{figure.caption}">
+    """
 }

@@ -88,6 +88,11 @@ pub fn is_missing(reader: TestClient, address: Str) -> Bool {
   answer.status() == 404 and all_but_date(answer) == all_but_date(reader.get("/figures/made/up"))
 }
 
+// Asks as a browser does for an address that it opens.
+pub fn in_a_tab(reader: TestClient) -> TestClient {
+  reader.with_header("accept", "text/html,application/xhtml+xml,image/webp,*/*;q=0.8")
+}
+
 pub fn is_stored(name: Str) -> Bool { count_files_containing("pixels of {name}") > 0 }
 
 pub fn arrivals() -> List<Plot> {
@@ -146,6 +151,7 @@ test "a figure that's held again is missing, however a visitor asks for it" with
     resuming = anonymous().with_header("if-range", first.header("etag"))
     (visitor, status) = each(
       (anonymous(), 200),
+      (in_a_tab(anonymous()), 200),
       (anonymous().with_header("range", "bytes=0-3"), 200),
       (resuming.with_header("range", "bytes=0-3"), 206),
       (resuming.with_header("range", "bytes=900-"), 416),
@@ -156,6 +162,21 @@ test "a figure that's held again is missing, however a visitor asks for it" with
     expect visitor.get(address).status() == status
     set_date(admin, "S0235b", "2999-06-01")
     expect is_missing(visitor, address)
+  })
+}
+
+test "a figure that's opened in a tab is on white, and its caption isn't taken for markup"
+    with scenarios {
+  play(() => {
+    (ann, plot) = (joined("ann"), png("</title><b>.png", `"><b>`))
+    [address] = addresses(ann, topic_with(ann, "Wind", "top", [plot])) else panic("there's one")
+    opened = in_a_tab(anonymous()).get(address)
+    expect opened.body.contains("background: #fff")
+      and opened.body.contains("<img src=\"{address}?picture\"")
+    expect not opened.body.contains("<b>") and opened.header("cache-control").contains("no-store")
+
+    as_an_img = anonymous().with_header("accept", "image/webp,image/*,*/*;q=0.8")
+    expect as_an_img.get(each(address, "{address}?picture")).bytes() == plot.bytes
   })
 }
 
