@@ -183,8 +183,25 @@ pub fn State.writing(self, viewer: Viewer, id: Str) -> Writing? {
 
 // To a visitor, a figure that's held back is the same as one that doesn't exist.
 pub fn State.figure(self, viewer: Viewer, post_id: Str, id: Str) -> Figure? {
+  claim (result is not none)
+    == (@may_read(viewer, post_id) and any figure in @figures_of(post_id) { figure.id == id })
+  claim if result is some(found) { found.id == id and @figures_of(post_id).has(found) }
+
+  // Whatever the rule says, no visitor gets a figure from a discussion of data that's still
+  // private.
+  claim if result is not none and not viewer.is_team {
+    every code: Code {
+      if @is_in_chain(post_id, code) { @is_released(code, viewer.today) }
+    }
+  }
+
   words = try @writing(viewer, post_id)
   copy words.figures.first_where(figure => figure.id == id)
+}
+
+spec fn State.figures_of(self, id: Str) -> [Figure] {
+  saved = @writings.row(id) else return []
+  saved.read(private_rows.read_as(saved.owner))?.figures else []
 }
 
 // No query can look inside a post's words but through this.
@@ -228,6 +245,8 @@ pub fn State.is_answered(self, viewer: Viewer, id: Str) -> Bool {
 
 // This is for the manager's counts, and doesn't walk the post's chain. A visitor is never told.
 pub fn State.figure_count(self, viewer: Viewer, id: Str) -> Size {
+  claim result == if viewer.is_team and @may_read(viewer, id) { @figures_of(id).size } else { 0 }
+
   if not viewer.is_team or not @posts.has(id) { return 0 }
   @unlock(viewer, id)?.figures.size else panic("a post and its words come and go together")
 }

@@ -136,6 +136,10 @@ fn not_in_catalog(code: Code) -> calls.CallError { calls.invalid("{code} isn't i
 
 // Every quake that a post names is a tag, whether or not its author picked it.
 fn tags_for(writing: Writing, picked: [Code]) -> List<Code> {
+  claim every code: Code {
+    result.has(code) == (writing.names(code) or picked.has(code))
+  }
+
   codes.distinct(writing.mentions() + picked)
 }
 

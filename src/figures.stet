@@ -1,4 +1,6 @@
 // Sending the pictures in posts.
+part privacy/figures
+
 import error
 import markup
 import server/attachments
@@ -16,8 +18,9 @@ pub fn send(
   post_id: Str,
   id: Str,
 ) {
-  viewer = Viewer.of_caller(asker.caller, Clock.now())
-  figure = database.read(request, db => db.figure(viewer, post_id, id)) else fail error.not_found()
+  now = Clock.now()
+  figure = database.read(request, db => find(asker.caller, db, now, post_id, id))
+    else fail error.not_found()
   if request.accepts([figure.media_type, "text/html"]) == "text/html" {
     answer = page.html(200, at_full_size(post_id, figure))
     out.send(answer.header("cache-control", "no-store").header("vary", "accept"))
@@ -26,6 +29,16 @@ pub fn send(
 
   folder = database.upload_folder()
   attachments.show(request, folder, figure.file, figure.media_type, edit out, name: figure.name)
+}
+
+fn find(
+  caller: http.PublicCaller<Text>?,
+  db: State,
+  now: Moment,
+  post_id: Str,
+  id: Str,
+) -> Figure? {
+  db.figure(Viewer.of_caller(caller, now), post_id, id)
 }
 
 // This is for a browser that opens a figure's address in a tab. By itself, Chrome would show a

@@ -1,5 +1,7 @@
 // The figures on a quake's screen. Their total and their order start from the posts that the viewer
 // may read, so neither can give a held figure away.
+part privacy/gallery
+
 import server/backend { Now, User }
 import ../share/codes { Code }
 import ../share/opening { Opening }

@@ -150,6 +150,11 @@ fn all_touched_posts(before: State, after: State, holds: fn(Text) -> Bool) -> Bo
 }
 
 fn tags_cover(post: Post?, writing: Writing?) -> Bool {
+  claim result
+    == (post is some(tagged) and writing is some(written) and every code: Code {
+      if written.names(code) { tagged.tags.has(code) }
+    })
+
   (some(tagged), some(written)) = (post, writing) else return false
   written.mentions().all(code => tagged.tags.has(code))
 }

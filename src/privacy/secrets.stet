@@ -4,8 +4,8 @@
 part of state
 
 // The forums have the same public posts and quakes. They may differ in everything else: in which
-// other posts and quakes there are, in those posts' words, tags and authors, and in the record of
-// dates.
+// other posts and quakes there are, in those posts' words, figures, tags and authors, and in the
+// record of dates.
 pub spec fn differ_only_in_secrets(a: State, b: State, today: time.Date) -> Bool {
   (every code: Code { a.public_quake(code, today) == b.public_quake(code, today) })
     and (every id: Text { a.is_public(id, today) == b.is_public(id, today) })
@@ -147,6 +147,20 @@ pub proof fn same_thread(a: State, b: State, visitor: Viewer, id: Str) {
 
   same_posts_in(a, b, visitor, id)
   if a.whole_posts_in(visitor, id) returns first and b.whole_posts_in(visitor, id) returns second {
+    prove every i in 0..first.size { first[i].words == second[i].words }
+  }
+}
+
+pub proof fn same_posts_about(a: State, b: State, visitor: Viewer, code: Code) {
+  require visitor.cannot_tell(a, b)
+  claim if a.whole_posts_about(visitor, code) returns first
+      and b.whole_posts_about(visitor, code) returns second {
+    first == second
+  }
+
+  same_posts(a, b, visitor)
+  if a.whole_posts_about(visitor, code) returns first
+      and b.whole_posts_about(visitor, code) returns second {
     prove every i in 0..first.size { first[i].words == second[i].words }
   }
 }
