@@ -3,14 +3,16 @@ import server/access_test { Customer }
 import server/scenarios { TestClient, anonymous }
 import server/two_worlds
 import ./account { joined, signed_in }
+import ./figures { Plot, adding, addresses, files_of, in_a_tab, labels_of, png, reply_with }
+import ./gallery
 import ./main { play }
 import ./people { invited }
 import ./quakes { day, details_with }
 import ./releases { add_dated_quake, set_date, staggered_topic }
-import ./state { Title }
+import ./state { Body, Title }
 import ./topics { Search, Shelf }
 import ./posts { NewPost, Wording, reply, revise_reply, seen, shown, start_topic }
-import ./threads
+import ./threads { ShownFigure }
 
 // This fails if a scientist can change what's another's, or use what's only for a data manager. It
 // finds each export by itself. What the whole team is meant to share is listed here.
@@ -19,7 +21,8 @@ test "each route keeps users apart" with scenarios {
   access_test.run(play, set_up_users, [
     :shared("/_calls/reset/*"),
     :shared("/_calls/quakes/list /_calls/quakes/get"),
-    :shared("/_calls/posts/forecast /_calls/posts/add"),
+    :shared("/_calls/posts/forecast /_calls/posts/add /_calls/posts/add_with_figures"),
+    :shared("/_calls/gallery/* /figures/*"),
     :shared("/_calls/threads/*"),
     :shared("/_calls/topics/*"),
   ])
@@ -78,6 +81,53 @@ test "nothing that a visitor asks for reveals a change to a post that's held bac
 
     look_around(anonymous(), [topic, own_topic, own_reply])
   })
+}
+
+type FigureSecret = new_reply | new_figure | new_caption | removal | held_again
+
+test "nothing that a visitor asks for reveals a figure that's held back" with scenarios {
+  set_time_limit(5m)
+  secret = each(FigureSecret.all)
+  two_worlds.run(play, worlds => {
+    (admin, bo) = (signed_in("admin"), joined("bo"))
+    topic = staggered_topic(admin, admin)
+    text: Str = if secret is :held_again { "S0001a!" } else { "S0001a and S0002a" }
+    id = reply_with(bo, topic, text, [png("olivine.png")])
+    (post, asked) = (shown(bo, topic, text), addresses(bo, topic))
+    look_at_figures(anonymous(), asked)
+
+    (due, plots) = (Opening.on(day("2027-03-02")), [png("S0002a.png", "Olivine in S0001a")])
+    was = Wording { text: Body(text), figures: post.figures }
+    recaptioned = Wording { ..was, figures: [ShownFigure { ..was.figures[0], caption: "Olivine" }] }
+    (words, labels, files) = (NewPost { text: "Look" }, labels_of(plots), files_of(plots))
+    _ = worlds.secretly_either(
+      owner: bo,
+      outsiders: [anonymous()],
+      () => match secret {
+        :new_reply =>
+          bo.post_call(Server.posts.add_with_figures(topic, due, [], words, labels, files))
+        :new_figure | :held_again => bo.post_call(adding(post, plots, due))
+        :new_caption => bo.post_call(Server.posts.revise(id, due, Edit.of(was, recaptioned)))
+        :removal =>
+          bo.post_call(Server.posts.revise(id, due, Edit.of(was, Wording { text: was.text })))
+      },
+      () => bo.post_call(Server.posts.delete(seen(post))),
+    )
+
+    // A later figure's address and etag mustn't show that a file was stored, even the same one.
+    _ = reply_with(admin, topic, "S0001a", [Plot { ..png("later.png"), bytes: plots[0].bytes }])
+    look_at_figures(anonymous(), asked + addresses(anonymous(), topic))
+    look_around(anonymous(), [topic, id])
+  })
+}
+
+fn look_at_figures(visitor: TestClient, asked: [Text]) {
+  for address in asked {
+    _ = visitor.get(address)
+    _ = in_a_tab(visitor).get(address)
+    _ = visitor.with_header("range", "bytes=0-3").get(address)
+    _ = visitor.with_header("if-none-match", "*").get(address)
+  }
 }
 
 type HoldingAgain = by_edit | by_retag | by_later_date
@@ -141,6 +191,7 @@ fn look_around(visitor: TestClient, post_ids: [Text] = []) {
   for id in post_ids { _ = visitor.post_call(Server.threads.get(id)) }
   for code in [Code("S0001a"), Code("S0002a"), Code("S0004a")] {
     _ = visitor.post_call(Server.quakes.get(code))
+    _ = visitor.post_call(Server.gallery.get(code, 1))
     _ = visitor.post_call(Server.topics.list(Search { quake: code }))
   }
 
@@ -178,6 +229,7 @@ fn set_up_users(name: Str) -> Customer {
   ((clerk, _), (leaver, leaver_id)) =
     (invited("clerk-{name}", :manager), invited("left-{name}", :manager))
   change_own_posts(user, name)
+  change_own_figures(user, name)
   change_dated_post(admin, user)
   Customer {
     people: [user],
@@ -208,6 +260,14 @@ fn change_own_posts(author: TestClient, name: Str) {
   was = Wording { title: Title("A topic by {name}"), text: "top" }
   retitling = Edit.of(was, Wording { ..was, title: Title("Still by {name}") })
   _ = author.send(Server.posts.revise(topic, :at_once, retitling))
+}
+
+fn change_own_figures(author: TestClient, name: Str) {
+  topic = start_topic(author, "Plots by {name}", "top")
+  _ = reply_with(author, topic, "S1300a", [png("{name}.png", "A plot by {name}")])
+  _ = author.send(adding(shown(author, topic, "S1300a"), [png("more by {name}.png")], :undated))
+  expect author.get(addresses(author, topic)[0]).status() == 200
+  expect author.send(Server.gallery.get("S1300a", 1)).total > 0
 }
 
 fn change_dated_post(manager: TestClient, author: TestClient) {
