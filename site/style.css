@@ -116,6 +116,7 @@ dialog form > p { margin: 0 }
 .figure-row { display: grid; grid-template-columns: 7rem minmax(0, 1fr) auto; gap: .75rem; align-items: start }
 .figure-row .figure-frame { height: 5rem }
 .figure-row textarea { min-height: 3rem }
+.composer .form-error { overflow-wrap: anywhere }
 .unsaved:not(:has(button, a)) { display: none }
 .tag-picker { display: grid; gap: .375rem }
 .forecast {

@@ -251,6 +251,22 @@ test "figures that take minutes to send are saved once, even if they're sent aga
   })
 }
 
+test "a post is saved with all its figures or not at all, whenever the power fails" with scenarios {
+  set_time_limit(3m)
+  play(() => {
+    (ann, plots) = (joined("ann"), [png("a.png"), png("b.png")])
+    topic = posts.start_topic(ann, "Wind", "top")
+    post = NewPost { text: "leaf" }
+    posting =
+      Server.posts.add_with_figures(topic, :at_once, [], post, labels_of(plots), files_of(plots))
+    answer = simulate(only: [:crash, :power_loss], () => ann.post_call(posting))
+    wait(1m)
+    is_saved = texts_in(ann, topic).size == 2
+    expect is_saved or answer.end is not :status(200)
+    expect pictures(ann, addresses(ann, topic)) == if is_saved { bytes_of(plots) } else { [] }
+  })
+}
+
 test "a deleted post's figure is gone for everyone, and from the disk" with scenarios {
   play(() => {
     (admin, ann) = (signed_in("admin"), joined("ann"))
