@@ -1,7 +1,7 @@
 # Notes
 
 ## Open questions about the spec
-There are none.
+- "Newest post first" on a quake's page is taken to mean the post that was written last, for visitors too. The list of topics instead counts a post from the day that it opened to them. Should figures do the same?
 
 ## Rules that must always hold
 Who may do what:
@@ -45,7 +45,7 @@ What the team can rely on:
 - A retag or a deletion is refused if the words, figures, captions or tags of that post, or of any post below it, have changed since the screen showed them. Pressing again goes ahead.
 - A title has up to 150 characters, and a post up to 10,000, as plain text.
 - A post may have up to four figures, and still needs its text. Each is a PNG or a JPEG of up to 5,000,000 bytes, by its first bytes and never its name. It has a file name of up to 200 characters, and a plain-text caption of up to 500 that isn't blank.
-- A file that doesn't fit stays in the form, and the whole post is refused, with the reason, until it's removed. An unsent draft loses its figures at a reload.
+- A file that doesn't fit stays in the form, and the whole post is refused, with the reason, until it's removed. An unsent draft loses its figures at a reload, or when its form is closed.
 - Figures appear under the text, in the order that they were added, on white. Pressing one opens it at full size, at an address of its own. That gives the file byte for byte, and a browser that opens it in a tab gets a white page round it.
 - Adding a figure, removing one or changing a caption is an edit. A removed figure, or a deleted post's, is gone for everyone, and so is its stored file.
 - A quake's page shows the figures of the posts that have it as a tag of their own, twelve at a time, with their total. The post that was written last comes first, for visitors too. Each figure has its caption and leads to its post, and the team sees which are held.

@@ -2,11 +2,13 @@
 
 A forum for a planetary quake team, whose posts become public when the data that they discuss is released.
 
-- **Scientists** name a quake by its code, such as S0173a, or in shorthand, as S173a or S0173a/b, and the post is tagged with it. They see when a post would open as they write it, and can read any topic as a visitor will on each date.
-- **The data manager** keeps the catalog and its dates, sees how much discussion each unreleased quake is holding back, and is shown what a new date would open or hide before saving it.
+- **Scientists** name a quake by its code, such as S0173a, or in shorthand, as S173a or S0173a/b, and the post is tagged with it. They can add up to four figures to a post, whose captions and file names tag it too. They see when a post would open as they write it, and can read any topic as a visitor will on each date.
+- **The data manager** keeps the catalog and its dates, sees how many posts and figures each unreleased quake is holding back, and is shown what a new date would open or hide before saving it.
 - **Visitors** need no account. They read and search what's public, and can't tell that the rest exists.
 
 Nothing else is guessed at, so **tag a quake by hand, under "Also about",** if a post only describes it or writes it in another way. That goes for one or two digits ("S2a" is a paper's figure), "S0173", "sol 173", the c in "S0173a-c", full-width letters and a code with a soft hyphen in it. Until it's tagged, the post can open before the quake does, which is why the page asks before it makes anything public. A summary has no tags, so write the code in full there.
+
+**The forum doesn't look inside a picture,** and sends it byte for byte as it came, metadata included. So a quake that only the picture shows must be tagged by hand too. When editing, name it in the caption, or choose "Change tags" first.
 
 NOTES.md has the rules in full.
 
@@ -16,49 +18,55 @@ NOTES.md has the rules in full.
 
 Open http://127.0.0.1:8081, sign in, add quakes under Quakes, and invite the team under People. `stet run` prints each invitation instead of mailing it, and needs Node 22.15 or later. With no settings the server still starts, but nobody can sign in. Admins give roles, and can demote or disable each other.
 
-To check a change, run `stet prove --thorough` and `stet test --thorough --scripts`. Some of the tests need Chromium, and two need Python 3.
+To check a change, run `stet prove --thorough` and `stet test --thorough --scripts`. Some of the tests need Chromium, and three need Python 3.
 
 ## What's proved, and what's only tested
 
 Proved of the functions that hand out posts and quakes (src/access.stet, against the spec's own words in src/chain.stet):
 - A visitor gets a post or its words exactly when all its quakes are released and the post that it answers is public. So they never get one that has an unreleased quake anywhere above it.
+- A visitor gets a figure, with its caption and its file name, exactly when they can read its post.
 - A post's public date is the latest release date among its own tags and those above it. It has none while one of those quakes has none.
 - A visitor gets a quake exactly when it's released, and its summary exactly when the quakes that it names are released too.
 
-Proved of all five queries that a visitor can call (src/privacy/):
-- No text, author, count, order, search or refusal gives a held post or an unreleased quake away. If two forums have the same public posts, names on those posts, and released quakes, a visitor gets the same answer from both, however the rest came to differ.
-- That stops at what the query returns. It doesn't cover a query that panics, how the server tells a visitor from the team, or how long a reply takes, from which a visitor may estimate the total of held posts. A query that's added later needs a proof of its own.
+Proved of all six queries that a visitor can call, and of which figure they find at an address (src/privacy/):
+- No text, caption, file name, author, count, order, search or refusal gives a held post, its figures or an unreleased quake away. If two forums have the same public posts, figures and names on those posts, and released quakes, a visitor gets the same answer from both, however the rest came to differ.
+- That stops at what the query returns, or at the figure that's found. Sending that figure's bytes and headers, or the refusal, is only tested. It doesn't cover a query that panics, how the server tells a visitor from the team, or how long a reply takes, from which a visitor may estimate the total of held posts. A query that's added later needs a proof of its own.
 
 Proved of finding codes (share/codes.stet):
-- The quakes that are found in a title, a text, a summary or a name include every one whose code is written as the catalog has it, whatever is round it.
+- The quakes that are found in a title, a text, a caption, a file name, a summary or a name include every one whose code is written as the catalog has it, whatever is round it.
 - The only others are those that NOTES.md counts, and all of those are found too: a code in another mix of cases that doesn't follow an ASCII letter, a short code such as S235b, and each further letter, as in S0173a/b,c.
-- Cutting a post's text into words and links doesn't add, drop or change a character. Where each link leads, and that the page draws those pieces, is only tested.
+- Cutting a post's text or a caption into words and links doesn't add, drop or change a character. Where each link leads, and that the page draws those pieces, is only tested.
 
 Proved for every mutation (src/rules.stet):
-- A post is tagged with every quake that's found in its title or its text.
+- A post is tagged with every quake that's found in its title, its text, a caption or a file name. Each of those is read on its own.
 - Only a data manager changes the catalog or a date. Every change of a date is recorded with who made it, and that record is never altered.
-- A post belongs to the account that wrote it, and only that account changes its words. Only it or a data manager retags or deletes the post.
+- A post belongs to the account that wrote it, and only that account changes its words, its figures or their captions. Only it or a data manager retags or deletes the post.
 - Nobody is given a name that another account has, one that src/lookalikes.stet calls alike, or one in which a quake is found. Which names it calls alike is only tested, and it knows only the common letters that pass for each other. So is the refusal of a word that mixes alphabets.
 - Once a post has replies, it isn't deleted, and only a data manager takes a tag off it.
 - A reply is saved just below the post that it answers, and never moves.
 
-Those rules are about changes, so they say nothing of what an earlier release saved, such as two people with one name, or a post with no tag for its shorthand. All the proofs take Stet's store and sign-in on trust.
+Those rules are about changes, so they say nothing of what an earlier release saved, such as two people with one name, or a post with no tag for its shorthand. All the proofs take Stet's store, its stored files and its sign-in on trust.
 
 Checked on every call, which is refused otherwise:
 - A post is saved, edited or retagged only if it would open on the date that the page sent with it.
 - A reply is saved only if it waits for every quake that the page sent with it.
-- A date is saved only if it would open, hide and move as many posts as the page said.
+- A date is saved only if it would open, hide and move as many posts as the page said, and open and hide as many figures.
+- A post or an edit is saved only if it has at most four figures, each a PNG or a JPEG within the limits on its size, name and caption.
 - Only a data manager sets someone else's name.
 
 Only tested:
-- That the whole server keeps those secrets, on every route. The tests compare all that a visitor is sent with a secret and without it. The secrets are a new held post, an edit, retag or deletion of one, its author's new name, a public post that's held again, and an unreleased quake, its date or a summary that names it.
-- That the queries put each public post on the screen, in order and under its author's name, and that a valid change is accepted.
-- The forecast that an author sees, a new date's effect, and each of the manager's counts. All are also compared with a slow model, on random forums.
+- That the whole server keeps those secrets, on every route. The tests compare all that a visitor is sent with a secret and without it. The secrets are a new held post, an edit, retag or deletion of one, its author's new name, a public post that's held again, a held figure that's added, removed or recaptioned, and an unreleased quake, its date or a summary that names it.
+- That a held figure's address answers exactly as a made-up one, whether it's asked for whole, by a range, in a tab, or to see if a copy is still good. That a public one gives the bytes that were sent, and tells browsers and proxies to ask again before each use.
+- That a post and its figures are saved together or not at all, and that a removed figure's file leaves the disk. Earlier backups still have it.
+- That the queries put each public post and figure on the screen, in order and under its author's name, and that a valid change is accepted.
+- The forecast that an author sees, a new date's effect, each of the manager's counts, and the order and total of a quake's figures. All are also compared with a slow model, on random forums.
 - That a retag or a deletion is refused if that post, or one below it, has changed since it was shown.
-- That reads take time in proportion to a chain's length, or to the number of replies, quakes or tags, when just one of those grows.
+- That reads take time in proportion to a chain's length, or to the number of replies, quakes, tags or figures, when just one of those grows.
 - Who may invite or disable people, or give a role.
 - Everything on the page, including that it asks before a post, an edit or a retag shows visitors anything at once.
 - Races, lost replies and restarts.
+
+Pasting a figure, and how a loaded picture fits its frame, were only tried by hand in Chromium, since a test's tab can't paste a file or fetch a figure.
 
 ## Finding your way
 - src/state.stet has the saved data, and names its parts, which hold the rules. Most other files in src/ export what the page calls.
@@ -66,9 +74,9 @@ Only tested:
 - site/src/ has a file for each screen, and share/ what both sides use.
 - src/season.tests makes a realistic forum for screenshots, as in `season().manager.open_tab("/releases").screenshot("releases")` in `stet eval src/main.stet`.
 
-Public dates are worked out at each read, so they can't go stale. With 10,000 posts on 1,300 quakes, the team's front page took about 30 ms, and so did the manager's table.
+Public dates are worked out at each read, so they can't go stale. With 10,000 posts on 1,300 quakes, the team's front page took about 30 ms, and so did the manager's table. A quake's figures took 16 to 50 ms.
 
-The page uses Stet's look, data table, pagination, combobox, dialogs, menus, toasts, avatars, icons and relative times. It leaves out extra/tree_view, whose rows are labels to select and not posts to read, and widgets/tabs, since the filters narrow one list and don't switch panels. People is the starter's list, with no columns for a data table to sort.
+The page uses Stet's look, data table, pagination, combobox, dialogs, menus, toasts, avatars, icons, relative times, and the button and drop zone from uploads. It leaves out that package's queue, which sends each file by itself, where a post and its figures have to go together, and extra/zoomable, since a figure opens at full size at its own address. It also leaves out extra/tree_view, whose rows are labels to select and not posts to read, and widgets/tabs, since the filters narrow one list and don't switch panels. People is the starter's list, with no columns for a data table to sort.
 
 ## Putting it online
 Stet's pages are experimental. Releases go by the server's clock, so keep that right.
@@ -76,6 +84,7 @@ Stet's pages are experimental. Releases go by the server's clock, so keep that r
 For a hosting service, run `stet release --verify --target x86_64-linux-gnu` and then `stet deploy docker`, which adds a Dockerfile and out/backup. Ship everything in out/, and give it these settings. `stet doc DEPLOY BACKUPS` has the rest. The app has no quota, so limit visitors' calls at the proxy.
 - HOST=0.0.0.0 serves other machines, and PORT is 8080 by default. HOSTS lists the names that people call it by, separated by commas, such as notes.example.com or a router's nas.lan or nas.fritz.box. The server refuses any other, apart from an address or a local name such as localhost.
 - STET_BEHIND_PROXY=https says that a proxy in front of it handles TLS. With no proxy, as on a local network, set it to `none`. Passwords and cookies then travel unencrypted.
-- DATA is the folder that it saves in, which has to be on a disk that lasts. After the first start, set DATA_THERE=1, so that it won't start empty if that disk is missing. Back it up with `out/backup --from FOLDER --to NEW_FOLDER`, and never with cp.
+- A proxy has to let through requests of 21 MB, for a post with four figures, and mustn't be set to cache /figures/ against the server's headers.
+- DATA is the folder that it saves in, figures included, which has to be on a disk that lasts. After the first start, set DATA_THERE=1, so that it won't start empty if that disk is missing. Back it up with `out/backup --from FOLDER --to NEW_FOLDER`, and never with cp.
 - ADMIN_EMAIL and ADMIN_PASSWORD add an admin. Use an address that's yours, since its mail can reset the password. If no admin can sign in, a new address adds another.
 - SMTP is the mail relay's HOST:PORT, and SMTP_LOGIN is user:password@HOST if it needs a login. MAIL_FROM is the sender's address, and SITE_URL is where a mail's links lead.
