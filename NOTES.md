@@ -1,7 +1,7 @@
 # Notes
 
 ## Open questions about the spec
-- "Newest post first" on a quake's page is taken to mean the post that was written last, for visitors too. The list of topics instead counts a post from the day that it opened to them. Should figures do the same?
+None.
 
 ## Rules that must always hold
 Who may do what:
@@ -15,12 +15,15 @@ What visitors see:
 - A visitor can read a post exactly when all its quakes are released and the post that it answers is public.
 - Until then a visitor learns nothing of it: no text, no author, no count, and no change in a list's order or a search's results. The one exception is how long a call takes, which is the last rule below.
 - A visitor gets a figure exactly when they can read its post. Until then they learn nothing of it: no picture, caption, name or count. Its address answers as one that never existed, even if they fetched it while it was public, and no browser or proxy may reuse its copy without asking again.
+- To a visitor, a held topic's or post's address leads nowhere, as a made-up one does. It has no line under "Refers to", and doesn't use up one of the five.
 - A quake with no date, or one that isn't in the catalog yet, holds its posts back until it has a date and that date has come.
 - A visitor learns nothing of a quake until it's released, not even its code or its date. So another quake's summary may name it, but is wholly blank to them until then.
 
 What the team can rely on:
 - A post is tagged with every quake that its title, its text, a caption or a file name mentions, by its code, a short code or a further letter. So no visitor reads that post, or any below it, before the quake is released.
 - A post's words, captions and file names are shown exactly as its author typed them.
+- A line under "Refers to" gives the present title, and for a post the present author's name, of just what its address leads to.
+- Referring to something never changes a post's words, tags or public date.
 - A post and its figures are saved together or not at all, and so is an edit.
 - A post is saved only if it would open when its author was told that it would. A reply also has to wait for every quake above it that they were told of.
 - Nobody posts in someone else's name, or changes someone else's words, figures or captions. So nobody can take a name that looks like another account's, even a disabled one's.
@@ -49,6 +52,12 @@ What the team can rely on:
 - Figures appear under the text, in the order that they were added, on white. Pressing one opens it at full size, at an address of its own. That gives the file byte for byte, and a browser that opens it in a tab gets a white page round it.
 - Adding a figure, removing one or changing a caption is an edit. A removed figure, or a deleted post's, is gone for everyone, and so is its stored file.
 - A quake's page shows the figures of the posts that have it as a tag of their own, twelve at a time, with their total. The post that was written last comes first, for visitors too. Each figure has its caption and leads to its post, and the team sees which are held.
+- A topic's **address** is "/topics/" and its id. A post's is its topic's, then "#post-" and its own id, and a post's time links to that. An id is the whole run of ASCII letters and digits there, so "#post-" with no id after it leaves the topic's address. What comes before an address makes no difference.
+- Under its text and figures, a post shows "Refers to", with a line for each address in its text or captions, but not its title or file names. A topic's line gives its title, and a post's gives its topic's title and its author. Pressing a line goes there.
+- Lines come in the order that their addresses first appear: the text, and then each caption, read on its own. A repeated address has one line, though a topic and its first post have different addresses. Only the first five lines are shown.
+- An address that leads nowhere has no line: a mistyped id, something deleted, or a post that isn't in that topic. With no lines, there's no heading.
+- "Read as" a visitor shows the lines that a visitor would get on that day. It doesn't offer a day on which only a line would appear.
+- Lines aren't part of a post. A search doesn't look at them, and a change in one isn't an edit and doesn't stop a retag or a deletion.
 - A quake is added with no date, and can be removed only while it has none.
 - A date is saved only if its effect on posts, and the number of figures that it would open or hide, are still what the data manager was shown. If someone else changes that while the dialog is open, it shows the new effect, and the next press is refused. Pressing again goes ahead.
 - A quake holds back every post that has it as a tag, and every post below those, with their figures. So one post or figure may be counted under several quakes.
