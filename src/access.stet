@@ -341,7 +341,7 @@ fn State.post_below(self, viewer: Viewer, id: Str, answers: Map<Text, Readable?>
   post = @posts.get(id) else panic("the ids are those of saved posts")
   parent_id = post.parent_id else return @post(viewer, id)
   if @depth_of(parent_id) >= post.depth { panic("a reply is below the post that it answers") }
-  above = try (answers.get(parent_id) else panic("the ids are those of whole topics"))
+  above = try (answers.get(parent_id) else panic("the ids include those of the posts above"))
   @if_open(viewer, id, post, codes.distinct(post.tags + above.waits_for))
 }
 
@@ -358,4 +358,40 @@ spec fn State.is_answer(self, viewer: Viewer, id: Str, answer: Readable?) -> Boo
 spec fn State.lists(self, viewer: Viewer, listed: [Readable]) -> Bool {
   listed.strictly_sorted((a, b) => a.id < b.id)
     and every found in listed { @may_read(viewer, found.id) and @is_true_copy(found) }
+}
+
+// ## References
+
+// Leaves out each address that leads nowhere. To a visitor, so does that of a post that's held
+// back.
+pub fn State.references(self, viewer: Viewer, cited: [Address]) -> List<Reference> {
+  // Asking `post` for each would walk each one's chain again.
+  listed = @readable(viewer, @with_posts_above(cited.map(target_of)))
+  by_id = Map.of(listed, found => (copy found.id, copy found))
+  cited.filter_map(address => @reference(viewer, address, try by_id.get(target_of(address))))
+}
+
+fn target_of(address: Address) -> Text { copy (address.post_id else address.topic_id) }
+
+fn State.reference(self, viewer: Viewer, address: Address, target: Readable) -> Reference? {
+  if target.post.topic_id != address.topic_id { return none }
+  Reference {
+    address,
+    title: try @writing(viewer, address.topic_id)?.title,
+    author: address.post_id.map(_ => Text(@names.get(target.post.author_id) else "")),
+    opening: target.opening,
+  }
+}
+
+// Those of these ids that are posts', and those of every post above them, each once and in order.
+fn State.with_posts_above(self, ids: [Text]) -> List<Text> {
+  var found = Set<Text>()
+  for id in ids {
+    var current = copy id
+    while @posts.has(current) and found.add(current) {
+      current = @posts.get(current)?.parent_id else break
+    }
+  }
+
+  found.keys().sorted()
 }

@@ -20,9 +20,11 @@ import server/members
 import server/private_rows { Private }
 import server/saved_state { Tx }
 import server/store
+import ../share/addresses { Address }
 import ../share/codes { Code }
 import ../share/figure_limits { Caption, FileName }
 import ../share/opening { Opening }
+import ../share/references { Reference }
 import ../share/roles { Role }
 import ./lookalikes
 

@@ -5,9 +5,11 @@ import calls
 import codec
 import sha256
 import server/backend { Now, User }
+import ../share/addresses { Address }
 import ../share/codes
 import ../share/figure_limits { Caption }
 import ../share/opening { Opening }
+import ../share/references { Reference }
 import ./privacy/outcomes
 import ./quakes { Tag }
 import ./state { Figure, Readable, State, Viewer, WholePost }
@@ -41,14 +43,24 @@ pub data ShownPost {
   may_delete: Bool,
 }
 
-// The first post starts the topic, and each reply follows the post that it answers.
-pub data Thread { title: Text, posts: List<ShownPost> }
+// The first post starts the topic, and each reply follows the post that it answers. `references`
+// says where the addresses in those posts lead. The page picks each post's lines from all of them,
+// since a preview's first five may not be the team's.
+pub data Thread { title: Text, posts: List<ShownPost>, references: List<Reference> }
 
 // A topic that's held back gets the same answer as one that never existed.
 export query get(user: User?, db: State, now: Now, id: Text) -> Thread by anyone {
   viewer = Viewer(user, now)
   title = db.writing(viewer, id)?.title else fail calls.not_found("There's no topic to show here.")
-  Thread { title, posts: shown_posts(db, viewer, id) }
+  posts = shown_posts(db, viewer, id)
+  Thread { title, posts, references: db.references(viewer, cited_in(posts)) }
+}
+
+fn cited_in(posts: [ShownPost]) -> List<Address> {
+  Set.of(posts.flat_map(post => {
+    addresses.found_in_post(post.text, post.figures.map(figure => "{figure.caption}"))
+  }))
+    .into_list()
 }
 
 pub fn shown_posts(db: State, viewer: Viewer, topic_id: Str) -> List<ShownPost> {
