@@ -77,10 +77,14 @@ a.badge { text-decoration: none }
 .post > header { display: flex; flex-wrap: nowrap; align-items: center; gap: .625rem; margin: 0 }
 .post > header > .badge { flex: none }
 .post > footer { display: flex; align-items: center; gap: .5rem; margin: 0 }
-.byline { flex: 1; display: flex; flex-wrap: wrap; align-items: baseline; column-gap: .5rem; min-width: 0 }
+.byline { flex: 1; display: flex; flex-wrap: wrap; align-items: baseline; column-gap: .5rem; min-width: 0; overflow-wrap: anywhere }
 .post > header a { color: inherit }
 .post-text { max-width: none; margin: 0; font-size: 1rem; line-height: 1.6; white-space: pre-wrap; overflow-wrap: anywhere }
 .post-actions { flex: none; display: flex; margin-inline: auto -.5rem }
+.references { display: grid; gap: .25rem; padding-inline-start: .75rem; border-inline-start: 2px solid var(--border) }
+.references h2 { margin: 0; font: 600 .8125rem var(--font-sans); letter-spacing: normal }
+.references ul { display: grid; gap: .25rem; margin: 0; padding: 0; list-style: none }
+.references li { max-width: none; margin: 0; white-space: pre-wrap; overflow-wrap: anywhere }
 
 /* Figures. A frame has its height before its picture comes, so that a link to a post below it lands there.
    Plots are drawn for paper, so a transparent one gets white behind it, even in the dark. */

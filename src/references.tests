@@ -1,12 +1,15 @@
 // Where the addresses that are pasted into posts lead.
 import calls { Edit }
-import server/scenarios { TestClient, anonymous, wait }
+import test_tabs { BrowserTab, css, open_tab }
+import server/scenarios { TestClient, anonymous, kill, start, wait }
+import ../share/codes { Code }
 import ./account { joined, signed_in }
+import ./figures { png, reply_with }
 import ./main { play }
-import ./posts { Wording, reply, seen, shown, start_topic }
+import ./posts { Wording, reply, revise_reply, seen, shown, start_topic }
 import ./releases { set_date, staggered_topic }
-import ./shorthand { set_up_catalog }
-import ./state { Title }
+import ./shorthand { set_up_catalog, titles_found }
+import ./state { Body, Title, UserName }
 import ./threads
 
 // Two public topics. Bo has replied to the manager's "Clear arrivals", and Ann is the scientist.
@@ -103,4 +106,174 @@ fn retitle(forum: Forum, title: Title) {
     ..was,
     title,
   })))
+}
+
+// ## Through the page
+
+fn lines_in(tab: BrowserTab) -> List<Text> { tab.texts(css(".references li")) }
+
+// Ann's reply in "Wind noise", which has both of the other topic's addresses. Returns its id and
+// its text.
+fn Forum.cite_both(self) -> (Text, Body) {
+  (_, a, r) = @addresses()
+  text = Body("https://forum.example.org{a}, ({r})")
+  (reply(@ann, @wind, text), text)
+}
+
+test "a post says where its addresses lead, and each line goes there" with scenarios, test_tabs {
+  play(() => {
+    forum = Forum()
+    ((w, a, r), (_, text)) = (forum.addresses(), forum.cite_both())
+    reader = each(forum.ann, anonymous())
+    tab = reader.open_tab(w)
+    expect tab.texts(css(".post-text")) == ["A gust", "{text}"]
+    expect tab.texts(css(".references h2")) == ["Refers to"]
+    expect lines_in(tab) == ["Clear arrivals", "Clear arrivals · bo"]
+    expect tab.count(css(".quake-chip")) == 0
+
+    tab.click("Clear arrivals")
+    expect tab.address() == a and tab.texts(css("h1")) == ["Clear arrivals"]
+    tab.back()
+    tab.click("Clear arrivals · bo")
+    expect tab.address() == r and tab.texts(css("#post-{forum.answer} .post-text")) == ["Agreed"]
+
+    tab.visit("/quakes/S0173a")
+    expect tab.texts(css(".topic h3")) == ["Clear arrivals"]
+    expect titles_found(reader, "arrivals") == ["Clear arrivals"]
+  })
+}
+
+test "a line follows a new title and a new name, and its post isn't edited"
+    with scenarios, test_tabs {
+  play(() => {
+    forum = Forum()
+    _ = forum.cite_both()
+    tab = each(forum.ann, anonymous()).open_tab("/topics/{forum.wind}")
+    retitle(forum, "<b>P</b> and S picks")
+    _ = forum.bo.send(Server.account.rename(Edit.of("bo", "Bo Lind")))
+    wait(61s)
+    if each(false, true) {
+      kill()
+      start([])
+      tab.reload()
+    }
+
+    expect lines_in(tab) == ["<b>P</b> and S picks", "<b>P</b> and S picks · Bo Lind"]
+    expect not tab.screen().contains("edited")
+  })
+}
+
+test "a deleted post loses its line, and the heading goes with the last one"
+    with scenarios, test_tabs {
+  play(() => {
+    forum = Forum()
+    ((w, _, r), (id, text)) = (forum.addresses(), forum.cite_both())
+    retitle(forum, "<b>P</b> and S picks")
+    forum.bo.send(Server.posts.delete(seen(shown(forum.bo, forum.clear, "Agreed"))))
+    tab = forum.ann.open_tab(w)
+    expect tab.texts(css(".post-text")) == ["A gust", "{text}"]
+    expect lines_in(tab) == ["<b>P</b> and S picks"]
+
+    revise_reply(forum.ann, id, text, Body(r), :at_once)
+    wait(5s)
+    expect tab.texts(css(".post-text")) == ["A gust", r]
+    expect lines_in(tab) == [] and not tab.is_visible("Refers to")
+  })
+}
+
+test "lines come under the figures, in the order of the text and then the captions"
+    with scenarios, test_tabs {
+  play(() => {
+    forum = Forum()
+    (w, a, r) = forum.addresses()
+    _ = reply_with(forum.ann, forum.wind, "{r} {a} {r}", [png("plot.png", "{w} {a}")])
+    expect open_tab(w).texts(css(".figure ~ .references li"))
+      == ["Clear arrivals · bo", "Clear arrivals", "Wind noise"]
+  })
+}
+
+test "an address that leads nowhere has no line" with scenarios, test_tabs {
+  play(() => {
+    forum = Forum()
+    (w, a, _) = forum.addresses()
+    text = each<Text>(
+      "/topics/",
+      "/topics/0123456789abcdef01",
+      "{a}x",
+      "/topics/{forum.answer}",
+      "{w}#post-{forum.answer}",
+      "{a}#post-0123456789abcdef01",
+    )
+    _ = reply(forum.ann, forum.wind, text)
+    tab = forum.ann.open_tab(w)
+    expect tab.texts(css(".post-text")) == ["A gust", text] and not tab.is_visible("Refers to")
+  })
+}
+
+test "an address in a title or a file name has no line" with scenarios, test_tabs {
+  play(() => {
+    forum = Forum()
+    (w, a, _) = forum.addresses()
+    tab = open_tab("/topics/{figures.topic_with(forum.ann, a, "top", [png(w)])}")
+    expect tab.texts(css("h1, .file-name")) == [a, w] and not tab.is_visible("Refers to")
+  })
+}
+
+test "an address that stops short of a post's id is its topic's" with scenarios, test_tabs {
+  play(() => {
+    forum = Forum()
+    (w, a, _) = forum.addresses()
+    _ = reply_with(forum.ann, forum.wind, "{a}{each(".", "#top", "#post-")}", [
+      png("plot.png", forum.answer),
+    ])
+    expect lines_in(open_tab(w)) == ["Clear arrivals"]
+  })
+}
+
+// Starts a topic with each title, and returns their addresses.
+fn cite_new(author: TestClient, titles: [Str], picked: List<Code> = []) -> List<Text> {
+  titles.map(title => "/topics/{start_topic(author, title, "top", picked: picked)}")
+}
+
+test "only the first five lines are shown" with scenarios, test_tabs {
+  play(() => {
+    ann = joined("ann")
+    cited = cite_new(ann, ["One", "Two", "Three", "Four", "Five", "Six", "Seven"]).reversed()
+    topic = start_topic(ann, "Links", "/topics/0123456789abcdef01 {cited.join(" ")}")
+    expect lines_in(open_tab("/topics/{topic}")) == ["Seven", "Six", "Five", "Four", "Three"]
+  })
+}
+
+test "a line with the longest title fits its column, on a phone too" with scenarios, test_tabs {
+  play(() => {
+    (ann, title) = (joined("ann"), "W".repeat(150))
+    _ = ann.send(Server.account.rename(Edit.of("ann", UserName("W".repeat(100)))))
+    long = start_topic(ann, title, "top")
+    tab = open_tab(
+      "/topics/{start_topic(ann, "Links", "/topics/{long} /topics/{long}#post-{long}")}"
+    )
+    tab.resize(each(360, 1280), 800)
+    expect lines_in(tab) == [title, "{title} · {"W".repeat(100)}"]
+    expect not tab.overflows_horizontally(css(each("html", ".references")))
+  })
+}
+
+test "a held topic doesn't use up a line, for a visitor or in a preview" with scenarios, test_tabs {
+  play(() => {
+    (admin, ann) = (signed_in("admin"), joined("ann"))
+    crust = staggered_topic(admin, admin)
+    cited = cite_new(ann, ["Olivine"], picked: ["S0003a"])
+      + ["/topics/{crust}#post-{shown(ann, crust, "untagged").id}"]
+      + cite_new(ann, ["One", "Two", "Three", "Four", "Five", "Six"])
+    address = "/topics/{start_topic(ann, "Links", cited.join(" "))}"
+    (team, visitor) = (ann.open_tab(address), open_tab(address, browser: "visitor"))
+    expect lines_in(team) == ["Olivine", "Crust · Admin", "One", "Two", "Three"]
+    expect lines_in(visitor) == ["One", "Two", "Three", "Four", "Five"]
+    expect not visitor.received_text().contains(each("Olivine", "Crust", "Admin"))
+
+    team.click("A visitor today")
+    expect lines_in(team) == lines_in(visitor)
+    team.visit("{address}?preview=2027-03-02")
+    expect lines_in(team) == ["Crust · Admin", "One", "Two", "Three", "Four"]
+  })
 }

@@ -7,6 +7,7 @@ import router
 import widgets/dialog
 import widgets/menus
 import widgets/relative_time { RelativeTime }
+import ../../share/references { Reference }
 import ../../src/account { Me }
 import ../../src/posts { Version }
 import ../../src/threads { ShownPost }
@@ -21,7 +22,7 @@ const max_indent = 4
 type Activity = reading | replying | editing | retagging
 
 // `title` is none for a reply, and `answers` is the author of the post above, if there is one.
-pub view PostCard(post: ShownPost, title: Text?, answers: Str?, me: Me) {
+pub view PostCard(post: ShownPost, title: Text?, answers: Str?, refers_to: List<Reference>, me: Me) {
   var chosen = Activity.reading
 
   // A preview has no forms, since its day isn't the real one and their forecasts would be wrong.
@@ -46,6 +47,7 @@ pub view PostCard(post: ShownPost, title: Text?, answers: Str?, me: Me) {
       } else {
         <p class="post-text"><LinkedText text={post.text}/></p>
         for figure in post.figures { <PostFigure post_id={post.id} figure={figure}/> }
+        if not refers_to.is_empty() { <RefersTo lines={refers_to}/> }
         <footer>
           <Tags post={post} me={me}/>
           if me.is_team {
@@ -77,6 +79,27 @@ pub view PostCard(post: ShownPost, title: Text?, answers: Str?, me: Me) {
       />
     }
   </li>
+}
+
+view RefersTo(lines: List<Reference>) {
+  <div class="references">
+    <h2 class="muted">"Refers to"</h2>
+    <ul>
+      for line in lines {
+        <li>
+          if line.address.post_id is some(post_id) {
+            <a href="/topics/{line.address.topic_id}#post-{post_id}">
+              <bdi>{line.title}</bdi>
+              " · "
+              <bdi>{line.author else ""}</bdi>
+            </a>
+          } else {
+            <a href="/topics/{line.address.topic_id}"><bdi>{line.title}</bdi></a>
+          }
+        </li>
+      }
+    </ul>
+  </div>
 }
 
 view Actions(post: ShownPost, on.choose: Activity, on.delete) {

@@ -2,6 +2,8 @@
 import icons { Icon }
 import locale
 import time
+import ../../share/opening { Opening }
+import ../../share/references
 import ../../src/account { Me }
 import ../../src/threads { ShownPost }
 import ./layout { Shell }
@@ -13,8 +15,10 @@ view TopicScreen(id: Text, edit preview: time.Date? = none) at "/topics/{id}" in
   live me = await Server.account.me()
   live thread = await Server.threads.get(id)
   live reader = if @me.is_team and @preview is some(day) { visitor_on(day) } else { copy @me }
-  live posts = @thread.posts.filter(
-    post => @reader.is_team or @preview is none or post.opening.has_come(@reader.today)
+  live posts = @thread.posts.filter(post => is_shown(post.opening, @reader, @preview))
+  live known = Map.of(
+    @thread.references.filter(it => is_shown(it.opening, @reader, @preview)),
+    it => (copy it.address, copy it),
   )
   live held = @posts.count(post => not post.opening.has_come(@reader.today))
   live authors = Map.of(@posts, post => (copy post.id, copy post.author))
@@ -35,11 +39,16 @@ view TopicScreen(id: Text, edit preview: time.Date? = none) at "/topics/{id}" in
           post={post}
           title={if post.parent_id is none { some(copy @thread.title) } else { none }}
           answers={@authors.get(post.parent_id else "")}
+          refers_to={references.lines(post.text, post.figures.map(figure => "{figure.caption}"), @known)}
           me={@reader}
         />
       }
     </ol>
   </div>
+}
+
+fn is_shown(opens: Opening, reader: Me, preview: time.Date?) -> Bool {
+  reader.is_team or preview is none or opens.has_come(reader.today)
 }
 
 fn visitor_on(day: time.Date) -> Me {
