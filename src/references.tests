@@ -277,3 +277,27 @@ test "a held topic doesn't use up a line, for a visitor or in a preview" with sc
     expect lines_in(team) == ["Crust · Admin", "One", "Two", "Three", "Four"]
   })
 }
+
+test "a post's time links to its address, even in a preview" with scenarios, test_tabs {
+  play(() => {
+    forum = Forum()
+    (_, a, r) = forum.addresses()
+    tab = each(forum.ann, anonymous()).open_tab("{a}{each("", "?preview=2027-03-01")}")
+    expect tab.attribute(css("#post-{forum.clear} a:has(time)"), "href") == "{a}#post-{forum.clear}"
+    expect tab.attribute(css("#post-{forum.answer} a:has(time)"), "href") == r
+  })
+}
+
+test "a line brings its post into sight, from the same topic or another" with scenarios, test_tabs {
+  play(() => {
+    (ann, long) = (joined("ann"), "A line\n".repeat(80))
+    (crust, wind) = (start_topic(ann, "Crust", long), start_topic(ann, "Wind", "top"))
+    target = reply(ann, crust, long)
+    from = each(crust, wind)
+    _ = reply(ann, from, "/topics/{crust}#post-{target}")
+    tab = open_tab("/topics/{from}")
+    tab.resize(390, 800)
+    tab.click("Crust · ann")
+    expect 0.0 <= tab.bounding_box(css("#post-{target}")).y < 200.0
+  })
+}

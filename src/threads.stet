@@ -59,8 +59,7 @@ export query get(user: User?, db: State, now: Now, id: Text) -> Thread by anyone
 fn cited_in(posts: [ShownPost]) -> List<Address> {
   Set.of(posts.flat_map(post => {
     addresses.found_in_post(post.text, post.figures.map(figure => "{figure.caption}"))
-  }))
-    .into_list()
+  })).into_list()
 }
 
 pub fn shown_posts(db: State, viewer: Viewer, topic_id: Str) -> List<ShownPost> {

@@ -38,7 +38,7 @@ test "each post shows whom it answers, how deep it is and whether it's held"
     _ = reply(admin, reply(bo, topic, "S0002a"), "below")
     tab = ann.open_tab("/topics/{topic}")
     expect tab.texts(css(".byline strong")) == ["ann", "bo", "Admin"]
-    expect tab.texts(css(".byline a")) == ["to ann", "to bo"]
+    expect tab.texts(css(".byline a:not(.post-time)")) == ["to ann", "to bo"]
     expect tab.texts(css(".post:not(.held) .post-text")) == ["s0001A <b>"]
     expect tab.texts(css(".quake-chip.warning .quake-code")) == ["S0002a"]
     expect (tab.attribute(css(".thread > li:last-child"), "style") else "").contains("2")

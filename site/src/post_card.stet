@@ -22,7 +22,7 @@ const max_indent = 4
 type Activity = reading | replying | editing | retagging
 
 // `title` is none for a reply, and `answers` is the author of the post above, if there is one.
-pub view PostCard(post: ShownPost, title: Text?, answers: Str?, refers_to: List<Reference>, me: Me) {
+pub view PostCard(topic_id: Str,post: ShownPost, title: Text?, answers: Str?, refers_to: List<Reference>, me: Me) {
   var chosen = Activity.reading
 
   // A preview has no forms, since its day isn't the real one and their forecasts would be wrong.
@@ -41,7 +41,7 @@ pub view PostCard(post: ShownPost, title: Text?, answers: Str?, refers_to: List<
 
   <li style.--indent="{min(post.depth, max_indent)}">
     <article id="post-{post.id}" class="post" class.held={not post.opening.has_come(me.today)}>
-      <Byline post={post} answers={answers} me={me}/>
+      <Byline topic_id={topic_id} post={post} answers={answers} me={me}/>
       if @activity is :editing {
         <PostEditor post={post} title={title} today={me.today} on.close={@chosen = :reading}/>
       } else {
@@ -125,7 +125,7 @@ view Actions(post: ShownPost, on.choose: Activity, on.delete) {
   </div>
 }
 
-view Byline(post: ShownPost, answers: Str?, me: Me) {
+view Byline(topic_id: Str, post: ShownPost, answers: Str?, me: Me) {
   <header>
     <Avatar name={post.author}/>
     <div class="byline">
@@ -135,7 +135,9 @@ view Byline(post: ShownPost, answers: Str?, me: Me) {
           <a href="#post-{parent_id}">"to {name}"</a>
           " · "
         }
-        <RelativeTime at={post.posted_at} is_past={true}/>
+        <a class="post-time" href="/topics/{topic_id}#post-{post.id}">
+          <RelativeTime at={post.posted_at} is_past={true}/>
+        </a>
         if post.is_edited { " · edited" }
       </small>
     </div>

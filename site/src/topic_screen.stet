@@ -36,6 +36,7 @@ view TopicScreen(id: Text, edit preview: time.Date? = none) at "/topics/{id}" in
     <ol class="thread">
       for post in @posts {
         <PostCard
+          topic_id={id}
           post={post}
           title={if post.parent_id is none { some(copy @thread.title) } else { none }}
           answers={@authors.get(post.parent_id else "")}
