@@ -64,6 +64,7 @@ test "nothing that a visitor asks for reveals a change to a post that's held bac
     (admin, bo) = (signed_in("admin"), joined("bo"))
     topic = staggered_topic(admin, admin)
     (own_topic, own_reply) = (start_topic(bo, "S0002a", "top"), reply(bo, topic, "S0002a"))
+    _ = reply(admin, topic, "/topics/{own_topic} /topics/{topic}#post-{own_reply}")
     (seen_topic, seen_reply) = (seen(shown(bo, own_topic, "top")), seen(shown(bo, topic, "S0002a")))
     rewording = Edit.of(Wording { text: "S0002a" }, Wording { text: "olivine S0001a" })
     retitling =
@@ -141,6 +142,7 @@ test "a post that was public and is held again looks as if it had been deleted" 
     add_dated_quake(admin, "S0004a", "2027-03-01")
     was = Wording { title: if is_reply { none } else { "Core" }, text: "olivine S0004a" }
     id = if is_reply { reply(bo, topic, was.text) } else { start_topic(bo, "Core", was.text) }
+    _ = reply(admin, topic, "/topics/{id} /topics/{topic}#post-{id}")
     current = seen(shown(anonymous(), if is_reply { topic } else { id }, was.text))
     look_around(anonymous(), [topic, id])
 

@@ -3,9 +3,11 @@
 import time
 import server/attachments
 import server/saved_state
+import ../share/addresses { Address }
 import ../share/codes { Code }
 import ../share/figure_limits { Caption, FileName }
 import ../share/opening { Opening }
+import ../share/references { Reference }
 import ../share/roles { Role }
 import ./gallery
 import ./holds { Hold, Wave }
@@ -13,6 +15,7 @@ import ./posts
 import ./quakes { Tag }
 import ./releases { Plan }
 import ./state { Details, Figure, State, Viewer, Writing, empty_state, manager_on }
+import ./threads
 
 // The last quake is never in the catalog.
 type Quake = Int where 0 <= it <= 4
@@ -28,6 +31,10 @@ type Spelling = full | short | further
 // Where a figure mentions its quake.
 type Place = caption | file_name | nowhere
 
+// An address that's made from a post's id: as a topic's, as its own, or as if it were in another's
+// topic.
+type Citation = as_topic(Pick) | as_post(Pick) | misplaced(post: Pick, beside: Pick)
+
 type Step =
   | start(tags: List<Quake>)
   | answer(post: Pick, tags: List<Quake>)
@@ -35,6 +42,7 @@ type Step =
   | revise(post: Pick, named: Quake, spelling: Spelling)
   | add_figure(post: Pick, named: Quake, spelling: Spelling, place: Place)
   | remove_figure(post: Pick)
+  | cite(post: Pick, cited: List<Citation>, in_caption: Bool)
   | delete(post: Pick)
   | set_date(quake: KnownQuake, day: Day?)
 
@@ -43,6 +51,7 @@ data ModelFigure {
   name: Text = "plot.png",
   caption: Text = "Plot",
   named: List<Quake> = [],
+  cited: List<Address> = [],
 }
 
 data ModelPost {
@@ -50,7 +59,9 @@ data ModelPost {
   parent_id: Text?,
   tags: List<Quake>,
   named: List<Quake> = [],
+  title: Text = "Title",
   text: Text = "Text",
+  cited: List<Address> = [],
   figures: List<ModelFigure> = [],
 }
 
@@ -105,6 +116,22 @@ fn Model.tags(self, wanted: [Quake]) -> List<Tag> {
   every_quake
     .filter(quake => wanted.has(quake))
     .map(quake => Tag { code: code_of(quake), release: @dates[quake].map(date_of) })
+}
+
+fn Model.address(self, citation: Citation) -> Address {
+  size = @posts.size
+  match citation {
+    :as_topic(pick) => Address { topic_id: @posts[pick % size].id }
+    :as_post(pick) => @address(:misplaced(pick, pick))
+    :misplaced(pick, beside) => Address {
+      topic_id: @topic_of(@posts[beside % size]),
+      post_id: @posts[pick % size].id,
+    }
+  }
+}
+
+fn pasted(cited: [Address]) -> Text {
+  cited.map(it => " /topics/{it.topic_id}{it.post_id.map(id => "#post-{id}") else ""}").join("")
 }
 
 // These straddle a new year, which a comparison of only days or months would get wrong.
@@ -170,6 +197,20 @@ fn take_step(edit db: State, edit model: Model, edit tx: saved_state.Tx, step: S
       post = model.posts[pick % size]
       db.revise_post(tx, post.id, writing_for(post), model.opening(post))
     }
+    :cite(pick, citations, in_caption) if size > 0 => {
+      // A caption has room for nine.
+      cited = citations[..min(9, citations.size)].map(citation => model.address(citation))
+      figures = model.posts[pick % size].figures.size
+      if in_caption and figures > 0 {
+        model.posts[pick % size].figures[figures - 1].cited = cited
+      } else {
+        model.posts[pick % size].cited = cited
+      }
+
+      model.posts[pick % size].title = "Title {tx.now.ms()}"
+      post = model.posts[pick % size]
+      db.revise_post(tx, post.id, writing_for(post), model.opening(post))
+    }
     :delete(pick) if size > 0 => {
       id = copy model.posts[pick % size].id
       is_answered = model.posts.any(post => post.parent_id == id)
@@ -189,12 +230,12 @@ fn few(tags: [Quake]) -> List<Quake> { tags[..tags.size % 3] }
 
 fn writing_for(post: ModelPost) -> Writing {
   Writing {
-    title: if post.parent_id is none { "Title" } else { none },
-    text: state.Body(post.text),
+    title: if post.parent_id is none { state.Title(post.title) } else { none },
+    text: state.Body(post.text + pasted(post.cited)),
     figures: post.figures.map(figure => Figure {
       id: figure.id,
       name: FileName(figure.name),
-      caption: Caption(figure.caption),
+      caption: Caption(figure.caption + pasted(figure.cited)),
       file: attachments.fake_file(),
       media_type: "image/png",
     }),
@@ -223,6 +264,7 @@ fn add_post(
 fn replay(steps: [Step]) -> (State, Model) {
   var db = empty_state(), model = Model {}
   var tx = saved_state.fake_tx("mia", Moment.epoch(), Role.manager.rank())
+  db.set_name("mia", "Mia")
   for quake in 0..=3 {
     db.add_quake(tx, code_of(quake), Details {
       recorded_on: date_of(1),
@@ -272,6 +314,38 @@ test "a quake's figures agree with the model" (steps: List<Step>, today: Day, is
     found = gallery.gallery_of(db.whole_posts_about(viewer, code_of(quake)), 1)
     expect found.total == expected.size
     expect found.exhibits.map(it => copy it.figure.id) == expected[..min(12, expected.size)]
+  }
+}
+
+fn Model.lines(self, post: ModelPost, today: Day, is_team: Bool) -> List<Reference> {
+  var lines = List<Reference>()
+  for address in post.cited + post.figures.flat_map(figure => copy figure.cited) {
+    top = @posts.first_where(it => it.parent_id is none and it.id == address.topic_id) else continue
+    target = @posts.first_where(it => it.id == (address.post_id else top.id)) else continue
+    if @topic_of(target) != top.id or not (is_team or @is_public(target, today)) { continue }
+    if lines.size == 5 or lines.any(line => line.address == address) { continue }
+    author = if address.post_id is none { none } else { some(Text("Mia")) }
+    lines.push(Reference { address, title: top.title, author, opening: @opening(target) })
+  }
+
+  lines
+}
+
+test "each post's lines agree with the model" (steps: List<Step>, today: Day, is_team: Bool) {
+  (db, model) = replay(steps)
+  viewer = if is_team {
+    manager_on(date_of(today))
+  } else {
+    Viewer(none, date_of(today).start_of_day())
+  }
+
+  for post in model.posts.filter(it => is_team or model.is_public(it, today)) {
+    thread = threads.shown_posts(db, viewer, model.topic_of(post))
+    known =
+      Map.of(db.references(viewer, threads.cited_in(thread)), it => (copy it.address, copy it))
+    shown = thread.first_where(it => it.id == post.id) else panic("a post is in its topic")
+    captions = shown.figures.map(figure => "{figure.caption}")
+    expect references.lines(shown.text, captions, known) == model.lines(post, today, is_team)
   }
 }
 

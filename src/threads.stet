@@ -56,7 +56,7 @@ export query get(user: User?, db: State, now: Now, id: Text) -> Thread by anyone
   Thread { title, posts, references: db.references(viewer, cited_in(posts)) }
 }
 
-fn cited_in(posts: [ShownPost]) -> List<Address> {
+pub fn cited_in(posts: [ShownPost]) -> List<Address> {
   Set.of(posts.flat_map(post => {
     addresses.found_in_post(post.text, post.figures.map(figure => "{figure.caption}"))
   })).into_list()
