@@ -9,8 +9,8 @@ from built_server import ADMIN, PNG_START, Client, server
 CODES = [f"S{sol:04}{letter}" for sol in range(10_000) for letter in string.ascii_lowercase]
 
 
-def post(author, parent_id, picked=[]):
-    words = {"title": None if parent_id else "Title", "text": "Yes", "picked": picked}
+def post(author, parent_id, picked=[], text="Yes"):
+    words = {"title": None if parent_id else "Title", "text": text, "picked": picked}
     return author.call("posts/add", parent_id=parent_id, expected="undated", inherited=[], post=words)
 
 
@@ -54,6 +54,13 @@ def many_figures(author, topic, scale):
     return last, CODES[:1]
 
 
+def many_references(author, topic, scale):
+    last = topic
+    for _ in range(400 * scale):
+        last = post(author, last, text=f"Yes, see /topics/{topic}#post-{last}")
+    return last, CODES[:1]
+
+
 def seconds(client, name, arguments):
     def once():
         start = time.perf_counter()
@@ -89,7 +96,7 @@ def time_reads(grow, scale):
 
 
 too_slow = []
-for grow in [long_chain, many_replies, many_quakes, many_tags, many_figures]:
+for grow in [long_chain, many_replies, many_quakes, many_tags, many_figures, many_references]:
     small, large = time_reads(grow, 1), time_reads(grow, 8)
     for label in small:
         if large[label] > 20 * small[label] + 0.1:

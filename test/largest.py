@@ -1,7 +1,8 @@
 #!/usr/bin/env python3
 # Sends the built server the largest post that it allows, with a long chain of replies below it. After a
 # restart, one unreleased quake in that post still has to hide them all, and releasing it has to open them.
-# Then it sends the posts that name the most quakes in shorthand, and one quake the most times.
+# Then it sends the posts that name the most quakes in shorthand, and one quake the most times, and the
+# one that has the most addresses.
 import string
 
 from built_server import ADMIN, Client, server
@@ -50,3 +51,12 @@ with server():
         [saved] = admin.call("threads/get", id=topic)["posts"]
         assert saved["text"] == text and [tag["code"] for tag in saved["tags"]] == tags
         visitor.call("threads/get", 404, id=topic)
+
+    # A topic's address takes 26 characters, and needs no space after it.
+    longest = {"title": "é" * 150, "text": "é" * 10_000}
+    cited = [admin.call("posts/add", expected="at_once", inherited=[], post=longest) for _ in range(10_000 // 26)]
+    text = "".join(f"/topics/{id}" for id in cited)
+    assert 10_000 - 26 < len(text) <= 10_000
+    topic = admin.call("posts/add", expected="at_once", inherited=[], post={"title": "Index", "text": text})
+    references = visitor.call("threads/get", id=topic)["references"]
+    assert [(it["address"]["topic_id"], it["title"]) for it in references] == [(id, longest["title"]) for id in cited]
