@@ -80,6 +80,18 @@ spec fn State.is_public_date(self, id: Str, opens: Opening) -> Bool {
   }
 }
 
+proof fn State.chain_is_released(self, id: Str, today: time.Date) {
+  claim every code: Code {
+    if @is_public(id, today) and @is_in_chain(id, code) { @is_released(code, today) }
+  }
+
+  decreases @depth_of(id)
+
+  if @is_public(id, today) and @posts.row(id)?.parent_id is some(parent_id) {
+    @chain_is_released(parent_id, today)
+  }
+}
+
 // Whether the quake is a tag of this post, or of one above it.
 spec fn State.is_in_chain(self, id: Str, code: Code) -> Bool {
   decreases @depth_of(id)

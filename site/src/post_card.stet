@@ -22,7 +22,14 @@ const max_indent = 4
 type Activity = reading | replying | editing | retagging
 
 // `title` is none for a reply, and `answers` is the author of the post above, if there is one.
-pub view PostCard(topic_id: Str,post: ShownPost, title: Text?, answers: Str?, refers_to: List<Reference>, me: Me) {
+pub view PostCard(
+  topic_id: Str,
+  post: ShownPost,
+  title: Text?,
+  answers: Str?,
+  refers_to: List<Reference>,
+  me: Me,
+) {
   var chosen = Activity.reading
 
   // A preview has no forms, since its day isn't the real one and their forecasts would be wrong.

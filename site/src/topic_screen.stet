@@ -40,7 +40,11 @@ view TopicScreen(id: Text, edit preview: time.Date? = none) at "/topics/{id}" in
           post={post}
           title={if post.parent_id is none { some(copy @thread.title) } else { none }}
           answers={@authors.get(post.parent_id else "")}
-          refers_to={references.lines(post.text, post.figures.map(figure => "{figure.caption}"), @known)}
+          refers_to={references.lines(
+            post.text,
+            post.figures.map(figure => "{figure.caption}"),
+            @known,
+          )}
           me={@reader}
         />
       }

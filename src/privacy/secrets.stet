@@ -84,13 +84,27 @@ proof fn same_copy(a: State, b: State, today: time.Date, first: Readable, second
 
   same_chain(a, b, today, first.id)
   same_members_sorted(first.waits_for, second.waits_for, (x, y) => x < y)
+  same_opening(a, b, today, first.id, first.opening, second.opening)
+}
+
+proof fn same_opening(
+  a: State,
+  b: State,
+  today: time.Date,
+  id: Str,
+  first: Opening,
+  second: Opening,
+) {
+  require differ_only_in_secrets(a, b, today) and a.is_public(id, today)
+  require a.is_public_date(id, first) and b.is_public_date(id, second)
+  claim first == second
+
+  same_chain(a, b, today, id)
   prove every code: Code {
-    if a.is_in_chain(first.id, code) { a.quakes.row(code)?.release == b.quakes.row(code)?.release }
+    if a.is_in_chain(id, code) { a.quakes.row(code)?.release == b.quakes.row(code)?.release }
   } by {
     prove a.public_quake(code, today) == b.public_quake(code, today)
   }
-
-  prove first.opening == second.opening
 }
 
 proof fn same_list(a: State, b: State, visitor: Viewer, first: [Readable], second: [Readable]) {
@@ -163,6 +177,35 @@ pub proof fn same_posts_about(a: State, b: State, visitor: Viewer, code: Code) {
       and b.whole_posts_about(visitor, code) returns second {
     prove every i in 0..first.size { first[i].words == second[i].words }
   }
+}
+
+pub proof fn same_references(a: State, b: State, visitor: Viewer, cited: [Address]) {
+  require visitor.cannot_tell(a, b)
+  claim if a.references(visitor, cited) returns first
+      and b.references(visitor, cited) returns second {
+    first == second
+  }
+
+  prove every address: Address {
+    a.leads_somewhere(visitor, address) == b.leads_somewhere(visitor, address)
+  }
+
+  if a.references(visitor, cited) returns first and b.references(visitor, cited) returns second {
+    prove first.map(it => it.address) == second.map(it => it.address)
+    prove every i in 0..first.size { first[i] == second[i] } by {
+      same_reference(a, b, visitor, first[i], second[i])
+    }
+  }
+}
+
+proof fn same_reference(a: State, b: State, visitor: Viewer, first: Reference, second: Reference) {
+  require visitor.cannot_tell(a, b) and a.leads_somewhere(visitor, first.address)
+  require a.is_true_reference(first)
+    and b.is_true_reference(second)
+    and first.address == second.address
+  claim first == second
+
+  same_opening(a, b, visitor.today, target_of(first.address), first.opening, second.opening)
 }
 
 pub proof fn same_quake(a: State, b: State, visitor: Viewer, code: Code) {

@@ -29,6 +29,14 @@ pub fn get_keeps_secrets(a: State, b: State, now: Now, id: Text) -> ProofOnly<Bo
     same_shown(a, b, visitor, whole)
   }
 
+  prove every cited: List<Address> {
+    if a.references(visitor, cited) returns first and b.references(visitor, cited) returns second {
+      first == second
+    }
+  } by {
+    state.same_references(a, b, visitor, cited)
+  }
+
   first = outcomes.of(() => get(none, a, now, id))
   second = outcomes.of(() => get(none, b, now, id))
   proof_only(identical(first, second))
