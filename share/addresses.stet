@@ -67,12 +67,8 @@ fn address_at(text: Str, at: Int) -> Address? {
   prove every other: Address {
     if is_address_at(text, at, other) { other.topic_id == topic_id and other.post_id == post_id }
   } by {
-    if is_address_at(text, at, other) {
-      prove other.topic_id == topic_id
-      prove other.topic_id.size == topic_id.size
-      if post_id is some(id) {
-        prove is_id_after(text, at + 8 + other.topic_id.size, "#post-", id)
-      }
+    if is_address_at(text, at, other) and post_id is some(id) {
+      prove is_id_after(text, at + 8 + other.topic_id.size, "#post-", id)
     }
   }
 

@@ -383,6 +383,8 @@ pub fn State.references(self, viewer: Viewer, cited: [Address]) -> List<Referenc
   for at, address in cited {
     invariant found.map(it => it.address)
       == cited[..at].filter(done => @leads_somewhere(viewer, done))
+
+    // The claims about titles, names and unreleased quakes all follow from this.
     invariant every reference in found {
       @leads_somewhere(viewer, reference.address) and @is_true_reference(reference)
     }

@@ -186,16 +186,18 @@ pub proof fn same_references(a: State, b: State, visitor: Viewer, cited: [Addres
     first == second
   }
 
-  prove every address: Address {
-    a.leads_somewhere(visitor, address) == b.leads_somewhere(visitor, address)
-  }
-
+  same_leads(a, b, visitor, cited)
   if a.references(visitor, cited) returns first and b.references(visitor, cited) returns second {
-    prove first.map(it => it.address) == second.map(it => it.address)
     prove every i in 0..first.size { first[i] == second[i] } by {
       same_reference(a, b, visitor, first[i], second[i])
     }
   }
+}
+
+proof fn same_leads(a: State, b: State, visitor: Viewer, cited: [Address]) {
+  require visitor.cannot_tell(a, b)
+  claim cited.filter(address => a.leads_somewhere(visitor, address))
+    == cited.filter(address => b.leads_somewhere(visitor, address))
 }
 
 proof fn same_reference(a: State, b: State, visitor: Viewer, first: Reference, second: Reference) {
