@@ -10,6 +10,8 @@ Nothing else is guessed at, so **tag a quake by hand, under "Also about",** if a
 
 **The forum doesn't look inside a picture,** and sends it byte for byte as it came, metadata included. So a quake that only the picture shows must be tagged by hand too. When editing, name it in the caption, or choose "Change tags" first.
 
+**To cite a topic or a post, paste its address.** A post's time links to its own. "Refers to" then says where it leads, though a visitor gets no line for one that's held back. Citing a held discussion doesn't hold your post back, so tag its quake if you repeat what it says.
+
 NOTES.md has the rules in full.
 
 ## Starting it
@@ -26,16 +28,21 @@ Proved of the functions that hand out posts and quakes (src/access.stet, against
 - A visitor gets a post or its words exactly when all its quakes are released and the post that it answers is public. So they never get one that has an unreleased quake anywhere above it.
 - A visitor gets a figure, with its caption and its file name, exactly when they can read its post.
 - A post's public date is the latest release date among its own tags and those above it. It has none while one of those quakes has none.
+- A reader is told where an address leads exactly when they can read that topic, and any post that it gives, and the post is in that topic. They get the topic's present title, and for a post its author's present name. So a visitor never gets either from a post that has an unreleased quake in its chain.
 - A visitor gets a quake exactly when it's released, and its summary exactly when the quakes that it names are released too.
 
 Proved of all six queries that a visitor can call, and of which figure they find at an address (src/privacy/):
-- No text, caption, file name, author, count, order, search or refusal gives a held post, its figures or an unreleased quake away. If two forums have the same public posts, figures and names on those posts, and released quakes, a visitor gets the same answer from both, however the rest came to differ.
+- No text, caption, file name, author, reference, count, order, search or refusal gives a held post, its figures or an unreleased quake away. If two forums have the same public posts, figures and names on those posts, and released quakes, a visitor gets the same answer from both, however the rest came to differ.
 - That stops at what the query returns, or at the figure that's found. Sending that figure's bytes and headers, or the refusal, is only tested. It doesn't cover a query that panics, how the server tells a visitor from the team, or how long a reply takes, from which a visitor may estimate the total of held posts. A query that's added later needs a proof of its own.
 
 Proved of finding codes (share/codes.stet):
 - The quakes that are found in a title, a text, a caption, a file name, a summary or a name include every one whose code is written as the catalog has it, whatever is round it.
 - The only others are those that NOTES.md counts, and all of those are found too: a code in another mix of cases that doesn't follow an ASCII letter, a short code such as S235b, and each further letter, as in S0173a/b,c.
 - Cutting a post's text or a caption into words and links doesn't add, drop or change a character. Where each link leads, and that the page draws those pieces, is only tested.
+
+Proved of finding addresses (share/addresses.stet and references.stet):
+- The addresses that are found in a post are just those in its text or in one of its captions, each once, with ids as NOTES.md has them.
+- A post has at most five lines, each for one of those addresses. Of those that the page was told about, none is left out unless there are five. Their order, and that the page is told about all of a topic's addresses and draws the lines, is only tested.
 
 Proved for every mutation (src/rules.stet):
 - A post is tagged with every quake that's found in its title, its text, a caption or a file name. Each of those is read on its own.
@@ -55,13 +62,14 @@ Checked on every call, which is refused otherwise:
 - Only a data manager sets someone else's name.
 
 Only tested:
-- That the whole server keeps those secrets, on every route. The tests compare all that a visitor is sent with a secret and without it. The secrets are a new held post, an edit, retag or deletion of one, its author's new name, a public post that's held again, a held figure that's added, removed or recaptioned, and an unreleased quake, its date or a summary that names it.
+- That the whole server keeps those secrets, on every route. The tests compare all that a visitor is sent with a secret and without it. The secrets are a new held post, an edit, retag or deletion of one, its author's new name, a public post that's held again, a held figure that's added, removed or recaptioned, and an unreleased quake, its date or a summary that names it. The posts that are edited, retagged, deleted or held again include ones that a public post refers to.
 - That a held figure's address answers exactly as a made-up one, whether it's asked for whole, by a range, in a tab, or to see if a copy is still good. That a public one gives the bytes that were sent, and tells browsers and proxies to ask again before each use.
 - That a post and its figures are saved together or not at all, and that a removed figure's file leaves the disk. Earlier backups still have it.
 - That the queries put each public post and figure on the screen, in order and under its author's name, and that a valid change is accepted.
-- The forecast that an author sees, a new date's effect, each of the manager's counts, and the order and total of a quake's figures. All are also compared with a slow model, on random forums.
+- The forecast that an author sees, a new date's effect, each of the manager's counts, the order and total of a quake's figures, and each post's lines under "Refers to". All are also compared with a slow model, on random forums.
+- That referring to something leaves a post's words, tags and public date alone. Lines are worked out at each read, and never saved.
 - That a retag or a deletion is refused if that post, or one below it, has changed since it was shown.
-- That reads take time in proportion to a chain's length, or to the number of replies, quakes, tags or figures, when just one of those grows.
+- That reads take time in proportion to a chain's length, or to the number of replies, quakes, tags, figures or addresses, when just one of those grows.
 - Who may invite or disable people, or give a role.
 - Everything on the page, including that it asks before a post, an edit or a retag shows visitors anything at once.
 - Races, lost replies and restarts.
