@@ -24,31 +24,35 @@ To check a change, run `stet prove --thorough` and `stet test --thorough --scrip
 
 ## What's proved, and what's only tested
 
-Proved of the functions that hand out posts and quakes (src/access.stet, against the spec's own words in src/chain.stet):
+A post's quakes are the tags that it was saved with. No proof stops a public post from giving a secret away by itself, in a picture, a pasted address or words about a quake that isn't tagged.
+
+Proved of who can read what (src/access.stet, against the spec's own words in src/chain.stet):
 - A visitor gets a post or its words exactly when all its quakes are released and the post that it answers is public. So they never get one that has an unreleased quake anywhere above it.
 - A visitor gets a figure, with its caption and its file name, exactly when they can read its post.
 - A post's public date is the latest release date among its own tags and those above it. It has none while one of those quakes has none.
-- A reader is told where an address leads exactly when they can read that topic, and any post that it gives, and the post is in that topic. They get the topic's present title, and for a post its author's present name. So a visitor never gets either from a post that has an unreleased quake in its chain.
 - A visitor gets a quake exactly when it's released, and its summary exactly when the quakes that it names are released too.
 
-Proved of all six queries that a visitor can call, and of which figure they find at an address (src/privacy/):
-- No text, caption, file name, author, reference, count, order, search or refusal gives a held post, its figures or an unreleased quake away. If two forums have the same public posts, figures and names on those posts, and released quakes, a visitor gets the same answer from both, however the rest came to differ.
-- That stops at what the query returns, or at the figure that's found. Sending that figure's bytes and headers, or the refusal, is only tested. It doesn't cover a query that panics, how the server tells a visitor from the team, or how long a reply takes, from which a visitor may estimate the total of held posts. A query that's added later needs a proof of its own.
+Proved of all six queries that a visitor can call, and of looking up a figure (src/privacy/):
+- A visitor's answers depend only on what's public: the public posts, their figures and authors' names, and the released quakes. So no count, order, search, reference or refusal gives a held post, its figures or an unreleased quake away.
+- Sending those answers and figures is only tested, and so is telling a visitor from the team. The proof doesn't cover a query that panics, or one that's added later.
+- Nor does it cover how long an answer takes. A visitor who times many calls may estimate how many posts are held, in the whole forum or in one topic.
 
 Proved of finding codes (share/codes.stet):
-- The quakes that are found in a title, a text, a caption, a file name, a summary or a name include every one whose code is written as the catalog has it, whatever is round it.
-- The only others are those that NOTES.md counts, and all of those are found too: a code in another mix of cases that doesn't follow an ASCII letter, a short code such as S235b, and each further letter, as in S0173a/b,c.
+- A code that's written as the catalog has it is always found, whatever is round it.
+- So are the other forms that NOTES.md counts, and nothing else: a code in another mix of cases that doesn't follow an ASCII letter, a short code such as S235b that stands apart, and each further letter, as in S0173a/b,c.
 - Cutting a post's text or a caption into words and links doesn't add, drop or change a character. Where each link leads, and that the page draws those pieces, is only tested.
 
-Proved of finding addresses (share/addresses.stet and references.stet):
-- The addresses that are found in a post are just those in its text or in one of its captions, each once, with ids as NOTES.md has them.
-- A post has at most five lines, each for one of those addresses. Of those that the page was told about, none is left out unless there are five. Their order, and that the page is told about all of a topic's addresses and draws the lines, is only tested.
+Proved of the three steps behind "Refers to" (share/addresses.stet, src/access.stet and share/references.stet):
+- Every address in a post's text or captions is found, once, and nothing else is.
+- Looking one up gives the topic's present title, and for a post its author's present name. It gives nothing exactly when that topic or post is missing, the reader may not read it, or the post is in another topic.
+- A post gets at most five lines, each for one of its own addresses. An address that leads somewhere is left out only if there are five.
+- Joining those steps up is only tested. So are the lines' order, and that a repeated address has one line.
 
 Proved for every mutation (src/rules.stet):
 - A post is tagged with every quake that's found in its title, its text, a caption or a file name. Each of those is read on its own.
 - Only a data manager changes the catalog or a date. Every change of a date is recorded with who made it, and that record is never altered.
 - A post belongs to the account that wrote it, and only that account changes its words, its figures or their captions. Only it or a data manager retags or deletes the post.
-- Nobody is given a name that another account has, one that src/lookalikes.stet calls alike, or one in which a quake is found. Which names it calls alike is only tested, and it knows only the common letters that pass for each other. So is the refusal of a word that mixes alphabets.
+- Nobody is given a name that mentions a quake, that another account has, or that looks like another's. Judging what looks alike (src/lookalikes.stet) is only tested, and a colleague who sets out to can fool it. Refusing a word that mixes alphabets is only tested too.
 - Once a post has replies, it isn't deleted, and only a data manager takes a tag off it.
 - A reply is saved just below the post that it answers, and never moves.
 
@@ -56,8 +60,8 @@ Those rules are about changes, so they say nothing of what an earlier release sa
 
 Checked on every call, which is refused otherwise:
 - A post is saved, edited or retagged only if it would open on the date that the page sent with it.
-- A reply is saved only if it waits for every quake that the page sent with it.
-- A date is saved only if it would open, hide and move as many posts as the page said, and open and hide as many figures.
+- A new reply is saved only if it waits for every quake above it that the page sent with it. An edit is only checked by its date.
+- A date is saved only if it would open, hide and move as many posts as the page said, and open and hide as many figures. They needn't be the same ones.
 - A post or an edit is saved only if it has at most four figures, each a PNG or a JPEG within the limits on its size, name and caption.
 - Only a data manager sets someone else's name.
 
@@ -65,13 +69,14 @@ Only tested:
 - That the whole server keeps those secrets, on every route. The tests compare all that a visitor is sent with a secret and without it. The secrets are a new held post, an edit, retag or deletion of one, its author's new name, a public post that's held again, a held figure that's added, removed or recaptioned, and an unreleased quake, its date or a summary that names it. The posts that are edited, retagged, deleted or held again include ones that a public post refers to.
 - That a held figure's address answers exactly as a made-up one, whether it's asked for whole, by a range, in a tab, or to see if a copy is still good. That a public one gives the bytes that were sent, and tells browsers and proxies to ask again before each use.
 - That a post and its figures are saved together or not at all, and that a removed figure's file leaves the disk. Earlier backups still have it.
-- That the queries put each public post and figure on the screen, in order and under its author's name, and that a valid change is accepted.
+- That the queries put each public post and figure on the screen, in order and under its author's name.
+- That a valid change is accepted, and that a post is saved as it was typed, with the quakes that were picked under "Also about".
 - The forecast that an author sees, a new date's effect, each of the manager's counts, the order and total of a quake's figures, and each post's lines under "Refers to". All are also compared with a slow model, on random forums.
 - That referring to something leaves a post's words, tags and public date alone. Lines are worked out at each read, and never saved.
 - That a retag or a deletion is refused if that post, or one below it, has changed since it was shown.
 - That reads take time in proportion to a chain's length, or to the number of replies, quakes, tags, figures or addresses, when just one of those grows.
 - Who may invite or disable people, or give a role.
-- Everything on the page, including that it asks before a post, an edit or a retag shows visitors anything at once.
+- Everything on the page, including "Read as", and that it asks before a post, an edit or a retag shows visitors anything at once.
 - Races, lost replies and restarts.
 
 Pasting a figure, and how a loaded picture fits its frame, were only tried by hand in Chromium, since a test's tab can't paste a file or fetch a figure.
