@@ -37,3 +37,43 @@ README.md or NOTES.md names each of these, or a claim stops short of it. I tried
 - **A new date is checked by counts alone.** After the manager was shown its effect, one held reply was deleted and another written. The release went ahead, and opened the new one.
 - **Timing tells more than the total that NOTES.md names.** A visitor's read of one public topic took 125, 130 and 148 µs with 0, 5 and 20 held replies in it (medians of 3,000 calls on one machine). So they can estimate which topics have held replies, and how many.
 - **A name can be faked with an accent that hardly shows.** A scientist took "Admi̇n", which has U+0307 on the i, beside "Admin".
+
+## 2027-01-09, at 2271676
+
+This looked where the review above didn't, on the built server over HTTP and in Chromium. Its bugs weren't tried again, and the code hasn't changed since. No visitor got a post ahead of its saved tags here either.
+- **Accounts:** invitations that are repeated, disabled or outranked, 60 races of two admins demoting each other, someone disabled in mid-upload, a stale cookie, a sign-out with two tabs and Back, and the settings for mail and the first admin.
+- **Forms:** an edit through a reload, a link and a preview, one draft in two tabs, a slow upload, a file that changes after it's chosen, and a paste that has both text and a picture.
+- **The manager's screens:** impossible dates, magnitudes, sorting, ticking across pages and searches, and a phone's width.
+- **Stored data:** one picture in two posts, a figure's file cut short, and an upgrade from 56ce6f8.
+- **Reading:** the pages that the server draws for a visitor, searches in five alphabets, a search of 10,000 posts (0.15 s), and 300 replies below 300 tags (0.11 s).
+
+I couldn't try `out/backup`, since the tool that writes it wasn't installed.
+
+### Bugs, worst first
+
+**1. "Cancel" closes a post or an edit whose figures are still being sent, and it's then published anyway.**
+- Input: in a public topic, reply with a figure of 4.9 MB, on a link that sends 100 KB a second. Press "Post publicly" and "Make it public", and 34 seconds later, with the progress bar part way, press "Cancel". Or do the same with an edit that changes the text and swaps a figure for that one.
+- Right: nothing is saved, or the author is told that it's too late to stop it. Someone who spots private data in a plot as it goes up will press this, and what visitors have read can't be taken back.
+- Seen: the form closed, and the topic looked as it did before. The only sign was "Waiting for the server", which was there already. Within 20 seconds a visitor was given the reply. The canceled edit was saved too, so the post's earlier words and figure were gone for good. In the first 30 seconds, "Cancel" does nothing.
+
+**2. The editor says that an old post will be held, and "Save" leaves it public.** This needs a post from before shorthand counted.
+- Input: S0173a is released, and S0235b is due on Jul 1. With the release at 56ce6f8, post "S0173a is like S235b", and then upgrade. As its author, choose "Edit", change nothing, and press "Save".
+- Right: the forecast and the result agree. NOTES.md says that such a post only gets its tag from an edit that changes its words, so the form shouldn't promise one, or should say that nothing was saved.
+- Seen: the form said "Opens to visitors on Jul 1, 2027" and "Tagged with S0173a and S0235b", and closed with no message. The post kept S0173a alone and its "Public" badge, and a visitor still read it.
+
+**3. A figure that's dropped on a form while it's being sent is shown, and then lost without a word.** This is minor.
+- Input: post a reply with a figure of 3 MB at 400 KB a second, and drop two.png on the form while that's on its way.
+- Right: the drop is refused with a notice, as typing is then ("The form was busy, so it didn't take what you typed").
+- Seen: the form showed both figures, and then closed. The reply had only the first, and there was no notice.
+
+**4. A name with no letter or digit is accepted.** This is minor.
+- Input: the name `|`, or just the accent U+0301, or just the keycap U+20E3.
+- Right: it's refused. NOTES.md says "A name needs a letter or a digit."
+- Seen: each was saved.
+
+### Gaps that could hurt, for the owner to decide
+I tried each of these.
+- **A reply isn't stopped if a tag above changes while it's being written.** A colleague began a reply under a topic tagged S0235b, due on Jul 1. Its author, who could since nobody had replied yet, swapped that for S0240a, due on Apr 1. The forecast changed quietly, and the next press saved the reply for Apr 1. The dialog for a date stops the next press after such a change.
+- **Nothing finds the old posts that lack a tag for their shorthand.** After the upgrade in bug 2, that post stayed public, a reply to it was forecast as "Public at once", and the manager's table said that S0235b held nothing back. README.md names this gap.
+- **A search under Quakes drops the ticks made so far.** A manager searched for three codes in turn, and ticked each. "Set a date for the ticked quakes" then had only the last, as the dialog and the count showed. If that goes unnoticed when putting a release off, the other two open on their old date. Ticks do last from page to page.
+- **A disabled manager's invitations still work.** One that was sent before an admin disabled its sender was accepted afterwards, and that account signed in. People doesn't say who invited whom, so someone who leaves can keep a way in by another address.
