@@ -68,7 +68,7 @@ test "the tags' dialog keeps the quakes that a caption or a file name mentions"
 // ## Writing
 
 // Every file claims to be a PNG.
-fn attach(tab: BrowserTab, plots: [Plot]) {
+pub fn attach(tab: BrowserTab, plots: [Plot]) {
   for plot in plots {
     tab.add_file(plot.name, "image/png", plot.bytes)
     tab.type(css("input[type=file]"), plot.name)
