@@ -4,7 +4,7 @@ import server/scenarios { wait }
 import ./figure_screens { attach }
 import ./figures { png }
 import ./main { play }
-import ./spring { choose_for, is_public, replying, saved_in, spring }
+import ./spring { Spring, choose_for, is_public, replying, saved_in, spring }
 
 const pick_or_clear = "Nothing was saved. Under “Also about”, pick a quake or clear the field."
 
@@ -74,5 +74,97 @@ test "Enter after something that isn't a code saves nothing and tags nothing"
     tab.click("Your reply")
     tab.click("Post to the team")
     expect saved_in(forum.ann, forum.arrivals) == ["top S0173a 2027-04-01", "leaf 2027-04-01"]
+  })
+}
+
+type Entry = whole | mixed_case | unlisted | short | part | two | words | spaces | nothing
+
+table typed_for(entry: Entry) -> Str {
+  :whole      => "S0240a"
+  :mixed_case => " s0235B "
+  :unlisted   => "S0300a"
+  :short      => "S235b"
+  :part       => "S0235"
+  :two        => "S0235b, S0240a"
+  :words      => "the deep one"
+  :spaces     => "  "
+  :nothing    => ""
+}
+
+table Key     | name_in_tab: Str {
+  enter       | "enter"
+  shift_enter | "shift+enter"
+  ctrl_enter  | "ctrl+enter"
+  down        | "down"
+  tab         | "tab"
+}
+
+type Try { entry: Entry, keys: List<Key> where it.size <= 2, presses_save: Bool }
+type Tries = List<Try> where it.size <= 4
+type PickerForm = topic | reply | retag
+
+// Every form is about S0173a already, so none asks before it saves.
+fn open_picker(forum: Spring, kind: PickerForm) -> BrowserTab {
+  if kind is :reply { return replying(forum.ann, forum.arrivals) }
+  tab = forum.ann.open_tab(if kind is :topic { "/new" } else { "/topics/{forum.arrivals}" })
+  if kind is :retag {
+    choose_for(tab, "ann", "Change tags")
+  } else {
+    tab.type("Title", "Like S0173a")
+    tab.type("First post", "leaf")
+  }
+
+  tab
+}
+
+fn picked_in(tab: BrowserTab) -> List<Text> {
+  tab.texts(css(".tag-picker .chip")).map(chip => "{chip.first_bytes(6)}")
+}
+
+test "whatever is typed stays until it's picked, and only the form's button saves, with every pick" (
+  kind: PickerForm,
+  tries: Tries,
+) with scenarios, test_tabs {
+  set_time_limit(3m)
+  play(() => {
+    tab = open_picker(spring(), kind)
+    for Try { entry, keys, presses_save } in tries {
+      (typed, before) = (typed_for(entry), picked_in(tab))
+      tab.type("Also about", typed)
+      for key in keys { tab.press_in("Also about", key.name_in_tab) }
+      tab.click(css(".tag-picker > span"))
+
+      (left, picked) = (tab.value("Also about"), picked_in(tab))
+      expect left == typed or picked.size > before.size
+      if not presses_save { continue }
+
+      tab.click(css("form button.primary"))
+      if not left.is_blank() {
+        expect says_to_pick(tab) and tab.value("Also about") == left and picked_in(tab) == picked
+        continue
+      }
+
+      tags = tab.texts(css(".thread > li:last-child .chips .quake-code"))
+      expect not tab.is_visible("Also about") and picked.all(code => tags.has(code))
+      return
+    }
+  })
+}
+
+test "text that a reply's draft can't keep is quoted" with scenarios, test_tabs {
+  play(() => {
+    forum = spring()
+    tab = replying(forum.ann, forum.arrivals)
+    tab.type("Also about", "S0235b")
+    wait(5s)
+    if each(false, true) {
+      tab.reload()
+    } else {
+      tab.click("A visitor today")
+      tab.click("The team")
+    }
+
+    tab.click("Reply to ann")
+    expect tab.value("Your reply") == "leaf" and tab.screen().contains("You had typed: “S0235b”")
   })
 }
