@@ -21,6 +21,7 @@ What visitors see:
 
 What the team can rely on:
 - A post is tagged with every quake that its title, its text, a caption or a file name mentions, by its code, a short code or a further letter. So no visitor reads that post, or any below it, before the quake is released.
+- A quake that an author types under "Also about" is never dropped or swapped for another without a word.
 - A post's words, captions and file names are shown exactly as its author typed them.
 - A line under "Refers to" gives the present title, and for a post the present author's name, of just what its address leads to.
 - Referring to something never changes a post's words, tags or public date.
@@ -41,6 +42,7 @@ What the team can rely on:
 - A **short code** is an S, exactly three digits and a letter, in any mix of cases. It names the quake with a zero before those digits, so S235b is S0235b. It counts only if no ASCII letter comes just before it, and no ASCII letter or digit just after it.
 - A **further letter** comes straight after a mention of any kind, as a slash or a comma and then one ASCII letter, with no spaces. It names the quake of the same sol with that letter, so S0173a/b,c names three. It counts only if it's in the same case as the code's own letter, and no ASCII letter or digit comes just after it.
 - A mention counts whether or not its quake is in the catalog: in a title, a text, a caption, a file name, an author's forecast, a summary and a person's name. Tags, the catalog and the tag picker keep to full codes.
+- While "Also about" holds anything but spaces, posting or saving tags saves nothing, keeps the form, and says to pick a quake or clear the field. Enter there never sends the form. If a reload or a preview empties the field, a notice quotes what it held.
 - Each caption and file name is read for mentions on its own, so a text that ends in S0173a and a file named ",b.png" don't name S0173b.
 - Each mention in a post's text or a caption links to its quake. Where two codes share a letter, as in S0173S0235b, both are tags and the first has the link. A short code there links from its digits.
 - A post that was saved without a tag for one of its mentions gets it when it's next retagged, or an edit changes its words.

@@ -14,6 +14,7 @@ import ./tag_picker { TagPicker }
 pub view Composer(parent_id: Text?, today: time.Date, on.posted: Text, on.cancel) {
   var draft = Draft<NewPost>.blank()
   var chosen = List<Chosen>()
+  var unpicked = ""
   live labels = figure_fields.captions_and_names(@chosen)
   live picked = @draft.picked.value() else []
   live named = codes.mentioned_in_post(@draft.title.text(), @draft.text.text(), @labels)
@@ -21,6 +22,7 @@ pub view Composer(parent_id: Text?, today: time.Date, on.posted: Text, on.cancel
 
   // Returns none if the author decides not to post.
   fn send(post: NewPost) -> Text? {
+    tag_picker.check_picked(@unpicked)
     shown = copy try @outlook
     (labeled, files) = (figure_fields.labels_for(@chosen), @chosen.map(it => it.file))
     if not await forecast.is_agreed(shown, today, has_figures: not files.is_empty()) { return none }
@@ -57,7 +59,7 @@ pub view Composer(parent_id: Text?, today: time.Date, on.posted: Text, on.cancel
         ></textarea>
       </label>
       <FigureFields chosen={edit @chosen}/>
-      <TagPicker label="Also about" picked={@picked} on.change={@draft.picked.set(value)}/>
+      <TagPicker label="Also about" picked={@picked} typed={edit @unpicked} on.change={@draft.picked.set(value)}/>
       <ForecastPanel forecast={@outlook} today={today}/>
       <drafts.Autosave name="post {parent_id else ""}"/>
       <footer>

@@ -82,10 +82,12 @@ pub view RetagDialog(
 
   // This has the named quakes too, so that one stays if an edit takes its code out meanwhile.
   var kept = tags_of(post)
+  var unpicked = ""
   live picked = codes.without(@kept, @named)
   live outlook = Server.posts.forecast(post.parent_id, @named + @picked)
 
   fn save() {
+    tag_picker.check_picked(@unpicked)
     shown = copy (@outlook else return)
     if not post.opening.has_come(today) and not await forecast.is_agreed(shown, today) { return }
     await Server.posts.retag(seen, shown.opening, @picked)
@@ -100,7 +102,7 @@ pub view RetagDialog(
           "The post names {locale.list(@named.map(code => "{code}"))}, so it's always tagged with that."
         </p>
       }
-      <TagPicker label="Also about" picked={@picked} on.change={@kept = value + @named}/>
+      <TagPicker label="Also about" picked={@picked} typed={edit @unpicked} on.change={@kept = value + @named}/>
       <ForecastPanel forecast={@outlook} today={today}/>
       if post.has_replies {
         <p class="muted">

@@ -1,4 +1,5 @@
 // A field for the quakes that a post is about without naming them.
+import calls
 import text_search
 import widgets/combobox { Option }
 import ../../share/codes { Code }
@@ -6,8 +7,8 @@ import ../../src/quakes { ListedQuake }
 
 const max_offered = 30
 
-pub view TagPicker(label: Str, picked: List<Code>, on.change: List<Code>) {
-  var typed = ""
+// `typed` is the field's text, which its form has to pass to `check_picked` before it saves.
+pub view TagPicker(label: Str, picked: List<Code>, edit typed: Text, on.change: List<Code>) {
   live catalog = Server.quakes.list()
   live offered = @catalog.map(all => matching(all, @typed))
 
@@ -18,10 +19,18 @@ pub view TagPicker(label: Str, picked: List<Code>, on.change: List<Code>) {
       placeholder="Search by code or summary"
       chosen={picked.map(code => Option { value: code, label: code })}
       options={@offered}
+      on.keydown={if event.key == "Enter" { event.prevent_default() }}
       on.search={@typed = value}
       on.change={on.change(value.filter_map(option => codes.parse(option.value)))}
     />
   </div>
+}
+
+// Text that's left in the field may be a quake that the post has to wait for.
+pub fn check_picked(typed: Str) {
+  if not typed.is_blank() {
+    fail calls.invalid("Nothing was saved. Under “Also about”, pick a quake or clear the field.")
+  }
 }
 
 // The newest quakes come first. A whole code is offered even if it isn't in the catalog yet.
