@@ -4,6 +4,7 @@ import server/scenarios { wait }
 import ./figure_screens { attach }
 import ./figures { png }
 import ./main { play }
+import ./quakes { add_quake }
 import ./spring { Spring, choose_for, is_public, replying, saved_in, spring }
 
 const pick_or_clear = "Nothing was saved. Under “Also about”, pick a quake or clear the field."
@@ -166,5 +167,38 @@ test "text that a reply's draft can't keep is quoted" with scenarios, test_tabs 
 
     tab.click("Reply to ann")
     expect tab.value("Your reply") == "leaf" and tab.screen().contains("You had typed: “S0235b”")
+  })
+}
+
+// ## What Enter picks
+
+fn offered_for(tab: BrowserTab, typed: Str) -> List<Text> {
+  tab.type("Also about", typed)
+  tab.texts(css("[role=option]"))
+}
+
+test "a whole code is offered first and picked by Enter, however many summaries name it"
+    with scenarios, test_tabs {
+  play(() => {
+    forum = spring()
+    for sol in 400..400 + each(0, 30) {
+      add_quake(forum.admin, "S0{sol}a", "Aftershock of S0235b and S0300a")
+    }
+
+    tab = replying(forum.ann, forum.arrivals)
+    found = offered_for(tab, "aftershock")
+    expect not found.is_empty() and found.all(label => label.contains(" Aftershock of S0235b"))
+
+    (typed, label, saved) = each(
+      ("S0235b", "S0235b Near Cerberus", "leaf S0235b 2027-07-01"),
+      (" s0235B ", "S0235b Near Cerberus", "leaf S0235b 2027-07-01"),
+      ("S0300a", "S0300a (not in the catalog yet)", "leaf S0300a undated"),
+    )
+
+    expect offered_for(tab, typed).first() == label
+    tab.press("enter")
+    tab.click("Your reply")
+    tab.click("Post to the team")
+    expect saved_in(forum.ann, forum.arrivals).last() == saved
   })
 }
