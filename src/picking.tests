@@ -1,11 +1,13 @@
 // Tagging a quake by hand, under "Also about".
 import test_tabs { BrowserTab, css }
 import server/scenarios { wait }
+import ./account { signed_in }
 import ./figure_screens { attach }
 import ./figures { png }
 import ./main { play }
 import ./quakes { add_quake }
 import ./spring { Spring, choose_for, is_public, replying, saved_in, spring }
+import ./state { Summary }
 
 const pick_or_clear = "Nothing was saved. Under “Also about”, pick a quake or clear the field."
 
@@ -200,5 +202,75 @@ test "a whole code is offered first and picked by Enter, however many summaries 
     tab.click("Your reply")
     tab.click("Post to the team")
     expect saved_in(forum.ann, forum.arrivals).last() == saved
+  })
+}
+
+table Sol | digits: Str {
+  first   | "0311"
+  second  | "0312"
+  third   | "0320"
+}
+
+type Spelling = whole | mixed_case | short | no_letter | twins
+data Written { sol: Sol, spelling: Spelling }
+
+fn Written.text(self) -> Text {
+  digits = @sol.digits
+  match @spelling {
+    :whole => "S{digits}a"
+    :mixed_case => " s{digits}A "
+    :short => "S{digits[1..]}a"
+    :no_letter => "S{digits}"
+    :twins => "S{digits}a/b"
+  }
+}
+
+type FewWritten = List<Written> where it.size <= 5
+
+// A catalog has each sol's quake unless its summary is none.
+data Summaries { first: FewWritten?, second: FewWritten?, third: FewWritten? }
+
+test "Enter picks a whole code, and never a quake whose summary only names what was typed" (
+  summaries: Summaries,
+  entries: FewWritten,
+) with scenarios, test_tabs {
+  set_time_limit(3m)
+  play(() => {
+    admin = signed_in("admin")
+    add_quake(admin, "S0999z", "S0311a/b S311a S0312a/b S312a S0320a/b S320a")
+    for at, summary in [summaries.first, summaries.second, summaries.third] {
+      named = (summary else continue).map(it => it.text()).join(" ")
+      add_quake(admin, "S{Sol.all[at].digits}a", Summary("Like {named}"))
+    }
+
+    tab = admin.open_tab("/new")
+    for entry in entries {
+      (before, code) = (picked_in(tab), "S{entry.sol.digits}a")
+      first = offered_for(tab, entry.text()).first() else ""
+      tab.press("enter")
+      with_code = if before.has(code) { copy before } else { before + [copy code] }
+      if entry.spelling is :whole | :mixed_case {
+        expect first.starts_with(code) and picked_in(tab) == with_code
+        expect tab.value("Also about") == ""
+      } else if tab.value("Also about") == "" {
+        expect picked_in(tab) == with_code
+      } else {
+        expect picked_in(tab) == before and tab.value("Also about") == entry.text()
+      }
+    }
+  })
+}
+
+test "Enter still picks by a summary's words, a code's start, or the arrows"
+    with scenarios, test_tabs {
+  play(() => {
+    forum = spring()
+    tab = replying(forum.ann, forum.wind)
+    (typed, downs, code) =
+      each(("aftershock", 0, "S0240a"), ("S017", 0, "S0173a"), ("S0235", 2, "S0235b"))
+    tab.type("Also about", typed)
+    for _ in 0..downs { tab.press("down") }
+    tab.press("enter")
+    expect picked_in(tab) == [code]
   })
 }
