@@ -43,6 +43,7 @@ What the team can rely on:
 - A **further letter** comes straight after a mention of any kind, as a slash or a comma and then one ASCII letter, with no spaces. It names the quake of the same sol with that letter, so S0173a/b,c names three. It counts only if it's in the same case as the code's own letter, and no ASCII letter or digit comes just after it.
 - A mention counts whether or not its quake is in the catalog: in a title, a text, a caption, a file name, an author's forecast, a summary and a person's name. Tags, the catalog and the tag picker keep to full codes.
 - While "Also about" holds anything but spaces, posting or saving tags saves nothing, keeps the form, and says to pick a quake or clear the field. Enter there never sends the form. If a reload or a preview empties the field, a notice quotes what it held.
+- Enter under "Also about" picks the first quake that's offered. A whole code, in any mix of cases, comes first, even if it's picked already or isn't in the catalog. Then come matches by code, and then by summary, newest first. Text that starts with an S and a digit, and matches no code, finds no summaries either.
 - Each caption and file name is read for mentions on its own, so a text that ends in S0173a and a file named ",b.png" don't name S0173b.
 - Each mention in a post's text or a caption links to its quake. Where two codes share a letter, as in S0173S0235b, both are tags and the first has the link. A short code there links from its digits.
 - A post that was saved without a tag for one of its mentions gets it when it's next retagged, or an edit changes its words.

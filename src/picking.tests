@@ -138,7 +138,8 @@ test "whatever is typed stays until it's picked, and only the form's button save
       tab.click(css(".tag-picker > span"))
 
       (left, picked) = (tab.value("Also about"), picked_in(tab))
-      expect left == typed or picked.size > before.size
+      was_picked_already = before.any(code => code.equals_no_case_ascii(typed.trim()))
+      expect left == typed or picked.size > before.size or was_picked_already
       if not presses_save { continue }
 
       tab.click(css("form button.primary"))
@@ -267,7 +268,7 @@ test "Enter still picks by a summary's words, a code's start, or the arrows"
     forum = spring()
     tab = replying(forum.ann, forum.wind)
     (typed, downs, code) =
-      each(("aftershock", 0, "S0240a"), ("S017", 0, "S0173a"), ("S0235", 2, "S0235b"))
+      each(("aftershock", 0, "S0240a"), ("S017", 0, "S0173a"), ("S0235b", 1, "S0240a"))
     tab.type("Also about", typed)
     for _ in 0..downs { tab.press("down") }
     tab.press("enter")
