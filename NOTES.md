@@ -26,6 +26,7 @@ What the team can rely on:
 - A line under "Refers to" gives the present title, and for a post the present author's name, of just what its address leads to.
 - Referring to something never changes a post's words, tags or public date.
 - A post and its figures are saved together or not at all, and so is an edit.
+- A post or an edit that the page shows as canceled is never saved.
 - A post is saved only if it would open when its author was told that it would. A reply also has to wait for every quake above it that they were told of.
 - Nobody posts in someone else's name, or changes someone else's words, figures or captions. So nobody can take a name that looks like another account's, even a disabled one's.
 - A post never moves to another place in a thread, and isn't deleted while it has replies.
@@ -52,6 +53,8 @@ What the team can rely on:
 - A title has up to 150 characters, and a post up to 10,000, as plain text.
 - A post may have up to four figures, and still needs its text. Each is a PNG or a JPEG of up to 5,000,000 bytes, by its first bytes and never its name. It has a file name of up to 200 characters, and a plain-text caption of up to 500 that isn't blank.
 - A file that doesn't fit stays in the form, and the whole post is refused, with the reason, until it's removed. An unsent draft loses its figures at a reload, or when its form is closed.
+- "Cancel" never closes a form that's being sent, whether it has a post, an edit, tags or a date. While figures are going up it stops them, and the form keeps everything and says that nothing was saved. Otherwise the form says that it's trying to stop, and then either that nothing was saved, or that it was too late and it was saved.
+- If the server never says whether something was saved, the form says that it may have been. "Cancel" then closes it, and leaves that warning on the screen.
 - Figures appear under the text, in the order that they were added, on white. Pressing one opens it at full size, at an address of its own. That gives the file byte for byte, and a browser that opens it in a tab gets a white page round it.
 - Adding a figure, removing one or changing a caption is an edit. A removed figure, or a deleted post's, is gone for everyone, and so is its stored file.
 - A quake's page shows the figures of the posts that have it as a tag of their own, twelve at a time, with their total. The post that was written last comes first, for visitors too. Each figure has its caption and leads to its post, and the team sees which are held.

@@ -121,6 +121,9 @@ dialog form > p { margin: 0 }
 .figure-row .figure-frame { height: 5rem }
 .figure-row textarea { min-height: 3rem }
 .composer .form-error { overflow-wrap: anywhere }
+.sending-status:not(:has(p)) { position: absolute }
+.sending-status p { max-width: none; margin: 0 }
+.sending-footer { justify-content: end; margin-top: 1.25rem; padding-top: 1rem; border-top: 1px solid var(--border) }
 .unsaved:not(:has(button, a)) { display: none }
 .tag-picker { display: grid; gap: .375rem }
 .forecast {

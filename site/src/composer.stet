@@ -8,6 +8,7 @@ import ../../src/posts { NewPost }
 import ./figure_fields { Chosen, FigureFields }
 import ./forecast { ForecastPanel }
 import ./layout { Field }
+import ./sending { SendingFooter, SendingStatus }
 import ./tag_picker { TagPicker }
 
 // `parent_id` is none for a new topic. `on.posted` is given the new post's id.
@@ -15,6 +16,7 @@ pub view Composer(parent_id: Text?, today: time.Date, on.posted: Text, on.cancel
   var draft = Draft<NewPost>.blank()
   var chosen = List<Chosen>()
   var unpicked = ""
+  live name = "post {parent_id else ""}"
   live labels = figure_fields.captions_and_names(@chosen)
   live picked = @draft.picked.value() else []
   live named = codes.mentioned_in_post(@draft.title.text(), @draft.text.text(), @labels)
@@ -27,16 +29,18 @@ pub view Composer(parent_id: Text?, today: time.Date, on.posted: Text, on.cancel
     (labeled, files) = (figure_fields.labels_for(@chosen), @chosen.map(it => it.file))
     if not await forecast.is_agreed(shown, today, has_figures: not files.is_empty()) { return none }
     inherited = shown.inherited.map(tag => copy tag.code)
-    if files.is_empty() {
-      return await Server.posts.add(parent_id, shown.opening, inherited, post)
-    }
+    await sending.send(@name, "The post", files, () => {
+      if files.is_empty() {
+        return await Server.posts.add(parent_id, shown.opening, inherited, post)
+      }
 
-    await Server.posts.add_with_figures(parent_id, shown.opening, inherited, post, labeled, files)
+      await Server.posts.add_with_figures(parent_id, shown.opening, inherited, post, labeled, files)
+    })
   }
 
-  <uploads.DropZone on.files={@chosen.append(figure_fields.choose(value))}>
+  <uploads.DropZone class="card" on.files={@chosen.append(figure_fields.choose(value))}>
     <form
-      class="card composer"
+      class="composer"
       edits={edit @draft}
       key={parent_id else ""}
       on.submit={
@@ -59,13 +63,20 @@ pub view Composer(parent_id: Text?, today: time.Date, on.posted: Text, on.cancel
         ></textarea>
       </label>
       <FigureFields chosen={edit @chosen}/>
-      <TagPicker label="Also about" picked={@picked} typed={edit @unpicked} on.change={@draft.picked.set(value)}/>
+      <TagPicker
+        label="Also about"
+        picked={@picked}
+        typed={edit @unpicked}
+        on.change={@draft.picked.set(value)}
+      />
       <ForecastPanel forecast={@outlook} today={today}/>
-      <drafts.Autosave name="post {parent_id else ""}"/>
-      <footer>
+      <drafts.Autosave name={@name}/>
+      <SendingStatus name={@name}/>
+      <footer hidden={sending.is_under_way(@name)}>
         <button
           type="button"
           on.click={
+            if not sending.cancel(@name) { return }
             form.reset()
             on.cancel()
           }
@@ -81,5 +92,6 @@ pub view Composer(parent_id: Text?, today: time.Date, on.posted: Text, on.cancel
         </button>
       </footer>
     </form>
+    <SendingFooter name={@name}/>
   </uploads.DropZone>
 }

@@ -12,6 +12,7 @@ import ./figure_fields { Chosen, FigureFields, FigureRow }
 import ./figure_views { Picture }
 import ./forecast { ForecastPanel }
 import ./layout { Field }
+import ./sending { SendingFooter, SendingStatus }
 import ./tag_picker { TagPicker }
 
 pub fn tags_of(post: ShownPost) -> List<Code> { post.tags.map(tag => copy tag.code) }
@@ -20,6 +21,7 @@ pub fn tags_of(post: ShownPost) -> List<Code> { post.tags.map(tag => copy tag.co
 pub view PostEditor(post: ShownPost, title: Text?, today: time.Date, on.close) {
   var draft = Draft.of(Wording { title, text: post.text, figures: post.figures })
   var chosen = List<Chosen>()
+  live name = "edit {post.id}"
 
   // The names of the figures that it has already are among its tags.
   live labels = @draft.figures.map(figure => "{figure.caption.text()}")
@@ -32,13 +34,15 @@ pub view PostEditor(post: ShownPost, title: Text?, today: time.Date, on.close) {
     (kept, files) = (@draft.figures.size, @chosen.map(it => it.file))
     labeled = figure_fields.labels_for(@chosen, kept: kept)
     if not await forecast.is_agreed(shown, today, has_figures: kept + files.size > 0) { return }
-    if files.is_empty() {
-      await Server.posts.revise(post.id, shown.opening, change)
-    } else {
-      await Server.posts.revise_with_figures(post.id, shown.opening, change, labeled, files)
-    }
+    saved = await sending.send(@name, "The edit", files, () => {
+      if files.is_empty() {
+        return await Server.posts.revise(post.id, shown.opening, change)
+      }
 
-    await on.close()
+      await Server.posts.revise_with_figures(post.id, shown.opening, change, labeled, files)
+    })
+
+    if saved is not none { await on.close() }
   }
 
   <uploads.DropZone on.files={@chosen.append(figure_fields.choose(value))}>
@@ -61,11 +65,15 @@ pub view PostEditor(post: ShownPost, title: Text?, today: time.Date, on.close) {
         </small>
       }
       <ForecastPanel forecast={@outlook} today={today}/>
-      <footer>
-        <button type="button" on.click={on.close()}>"Cancel"</button>
+      <SendingStatus name={@name}/>
+      <footer hidden={sending.is_under_way(@name)}>
+        <button type="button" on.click={if sending.cancel(@name) { on.close() }}>
+          "Cancel"
+        </button>
         <button class="primary" disabled={@outlook is none}>"Save"</button>
       </footer>
     </form>
+    <SendingFooter name={@name}/>
   </uploads.DropZone>
 }
 
@@ -83,6 +91,7 @@ pub view RetagDialog(
   // This has the named quakes too, so that one stays if an edit takes its code out meanwhile.
   var kept = tags_of(post)
   var unpicked = ""
+  live name = "retag {post.id}"
   live picked = codes.without(@kept, @named)
   live outlook = Server.posts.forecast(post.parent_id, @named + @picked)
 
@@ -90,11 +99,18 @@ pub view RetagDialog(
     tag_picker.check_picked(@unpicked)
     shown = copy (@outlook else return)
     if not post.opening.has_come(today) and not await forecast.is_agreed(shown, today) { return }
-    await Server.posts.retag(seen, shown.opening, @picked)
-    await on.close()
+    saved = await sending.send(@name, "The change of tags", [], () => {
+      await Server.posts.retag(seen, shown.opening, @picked)
+    })
+
+    if saved is not none { await on.close() }
   }
 
-  <dialog.Dialog aria-label="Change tags" on.close={on.close()}>
+  fn cancel() {
+    if sending.cancel(@name) { on.close() }
+  }
+
+  <dialog.Dialog aria-label="Change tags" on.close={cancel()}>
     <form on.submit={await save()}>
       <h2>"Change tags"</h2>
       if not @named.is_empty() {
@@ -102,17 +118,24 @@ pub view RetagDialog(
           "The post names {locale.list(@named.map(code => "{code}"))}, so it's always tagged with that."
         </p>
       }
-      <TagPicker label="Also about" picked={@picked} typed={edit @unpicked} on.change={@kept = value + @named}/>
+      <TagPicker
+        label="Also about"
+        picked={@picked}
+        typed={edit @unpicked}
+        on.change={@kept = value + @named}
+      />
       <ForecastPanel forecast={@outlook} today={today}/>
       if post.has_replies {
         <p class="muted">
           "Every reply below this post waits for its tags too, so their dates may change with it. Only a data manager can take a tag off now."
         </p>
       }
-      <footer>
-        <button type="button" on.click={on.close()}>"Cancel"</button>
+      <SendingStatus name={@name}/>
+      <footer hidden={sending.is_under_way(@name)}>
+        <button type="button" on.click={cancel()}>"Cancel"</button>
         <button class="primary" disabled={@outlook is none}>"Save tags"</button>
       </footer>
     </form>
+    <SendingFooter name={@name}/>
   </dialog.Dialog>
 }

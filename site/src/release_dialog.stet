@@ -8,11 +8,13 @@ import ../../share/codes { Code }
 import ../../src/releases { Plan }
 import ./layout { Field }
 import ./marks { QuakeChip, figure_count, post_count }
+import ./sending { SendingFooter, SendingStatus }
 
 const no_plan_yet = Plan { quakes: [], to: none, releases_now: false }
 
 pub view ReleaseDialog(chosen: List<Code>, today: time.Date, current: time.Date? = none, on.close) {
   var day = current
+  live name = "release {chosen.join(" ")}"
   live plan = Server.releases.plan(chosen, @day)
   live latest = calls.keep_previous(@plan)
 
@@ -20,11 +22,19 @@ pub view ReleaseDialog(chosen: List<Code>, today: time.Date, current: time.Date?
   // next press after one is stopped.
   live decision = calls.deciding_on(@plan else no_plan_yet)
 
-  <dialog.Dialog aria-label="Set a release date" on.close={on.close()}>
+  fn cancel() {
+    if sending.cancel(@name) { on.close() }
+  }
+
+  <dialog.Dialog aria-label="Set a release date" on.close={cancel()}>
     <form
       on.submit={
         if @plan is none { return }
-        await Server.releases.set_dates(@decision.seen)
+        saved = await sending.send(@name, "The date", [], () => {
+          await Server.releases.set_dates(@decision.seen)
+        })
+
+        if saved is none { return }
         toasts.show("The date has been saved.", kind: :success)
         await on.close()
       }
@@ -40,8 +50,9 @@ pub view ReleaseDialog(chosen: List<Code>, today: time.Date, current: time.Date?
       <div class="effect" role="status">
         if @plan is some(plan) { <Effect plan={plan}/> }
       </div>
-      <footer>
-        <button type="button" on.click={on.close()}>"Cancel"</button>
+      <SendingStatus name={@name}/>
+      <footer hidden={sending.is_under_way(@name)}>
+        <button type="button" on.click={cancel()}>"Cancel"</button>
         <button class="primary" disabled={@plan is none}>
           if @day is none {
             "Hold with no date"
@@ -53,6 +64,7 @@ pub view ReleaseDialog(chosen: List<Code>, today: time.Date, current: time.Date?
         </button>
       </footer>
     </form>
+    <SendingFooter name={@name}/>
   </dialog.Dialog>
 }
 
