@@ -8,7 +8,7 @@ import ./figures { addresses, png }
 import ./main { play }
 import ./posts { reply, start_topic }
 import ./releases { set_date }
-import ./spring { replying, saved_in, spring }
+import ./spring { choose_for, replying, saved_in, spring }
 import ./threads { forecast_in }
 
 // Gives a topic's first post these tags.
@@ -109,5 +109,104 @@ test "a reply isn't stopped by an added tag, a moved date, or losing a quake tha
     expect forecast_in(tab)[0].starts_with("Opens to visitors on {date}, 2027")
     tab.click("Post to the team")
     expect saved_in(forum.ann, forum.arrivals).last() == saved
+  })
+}
+
+// ## Any changes, in any order
+
+table Quake | code: Code {
+  first     | "S0173a"
+  second    | "S0235b"
+  third     | "S0240a"
+  undated   | "S0300a"
+}
+
+type Quakes = List<Quake> where it.size <= 2
+type Step = set_above(Quakes) | name(Quakes) | move_to_may(Quake) | look_away | press
+type Steps = List<Step> where it.size <= 8
+
+fn codes_of(quakes: Quakes) -> List<Code> { quakes.map(quake => copy quake.code) }
+
+test "a reply or its edit is stopped just when it has lost a quake that its form showed from above" (
+  is_edit: Bool,
+  at_first: Quakes,
+  steps: Steps,
+) with scenarios, test_tabs {
+  set_time_limit(3m)
+  play(() => {
+    forum = spring()
+    (admin, topic, bo) = (forum.admin, forum.arrivals, joined("bo"))
+    var above = codes_of(at_first), named = List<Code>(), shown = List<Code>()
+    retag(admin, topic, above)
+    if is_edit { _ = reply(bo, topic, "old") }
+    (tab, field) = (bo.open_tab("/topics/{topic}"), if is_edit { "Text" } else { "Your reply" })
+    if is_edit { choose_for(tab, "bo", "Edit") } else { tab.click("Reply to ann") }
+    tab.type(field, "leaf")
+
+    for step in steps + [Step.press, Step.press] {
+      for quake in Quake.all {
+        is_shown = forecast_in(tab)[1].contains("{quake.code} (from a post above)")
+        if is_shown and not shown.has(quake.code) { shown.push(quake.code) }
+      }
+
+      match step {
+        :set_above(quakes) => {
+          above = codes_of(quakes)
+          retag(admin, topic, above)
+        }
+        :name(quakes) => {
+          named = codes_of(quakes)
+
+          // Typing would show a forecast for each key, which this test doesn't read.
+          tab.press_in(field, "ctrl+a")
+          tab.paste(field, "leaf {named.join(" ")}")
+        }
+        :move_to_may(quake) => if quake is not :undated {
+          set_date(admin, quake.code, "2027-05-01")
+        }
+
+        // Only a new reply has a draft to come back to.
+        :look_away => if not is_edit {
+          tab.click("Quakes")
+          tab.back()
+          tab.click("Reply to ann")
+        }
+        :press => {
+          lost = shown.filter(code => not above.has(code) and not named.has(code))
+          tab.click(css(".composer button.primary"))
+          if tab.is_visible("Make it public") { tab.click("Make it public") }
+          is_saved = saved_in(bo, topic).any(post => post.starts_with("leaf"))
+          expect is_saved == lost.is_empty()
+          if is_saved { return }
+
+          expect Quake.all.all(it => refusal_in(tab).contains(it.code) == lost.has(it.code))
+          shown.retain(code => not lost.has(code))
+        }
+      }
+
+      wait(3s)
+    }
+
+    panic("a second press goes ahead")
+  })
+}
+
+test "a reply's new tags are stopped once if it has lost the quake that took their place"
+    with scenarios, test_tabs {
+  play(() => {
+    (forum, bo) = (spring(), joined("bo"))
+    retag(forum.ann, forum.arrivals, ["S0235b"])
+    _ = reply(bo, forum.arrivals, "leaf", picked: ["S0235b"])
+    tab = bo.open_tab("/topics/{forum.arrivals}")
+    choose_for(tab, "bo", "Change tags")
+    tab.click("Remove: S0235b")
+    expect forecast_in(tab)[1] == "It waits for S0235b (from a post above)."
+    retag(forum.admin, forum.arrivals, ["S0300a"])
+    wait(3s)
+    tab.click("Save tags")
+    expect refusal_in(tab) == stop_for("S0235b", "on a date that isn't set yet")
+    expect saved_in(bo, forum.arrivals).last() == "leaf S0235b undated"
+    tab.click("Save tags")
+    expect saved_in(bo, forum.arrivals).last() == "leaf undated"
   })
 }
