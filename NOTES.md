@@ -27,7 +27,8 @@ What the team can rely on:
 - Referring to something never changes a post's words, tags or public date.
 - A post and its figures are saved together or not at all, and so is an edit.
 - A post or an edit that the page shows as canceled is never saved.
-- A post is saved only if it would open when its author was told that it would. A reply also has to wait for every quake above it that they were told of.
+- A post is saved only if it would open when its author was told that it would.
+- A reply waits for every quake above it that its form has shown, unless its author was stopped and told.
 - Nobody posts in someone else's name, or changes someone else's words, figures or captions. So nobody can take a name that looks like another account's, even a disabled one's.
 - A post never moves to another place in a thread, and isn't deleted while it has replies.
 - Once a post has replies, only a data manager can take a tag off it, since those who replied relied on it.
@@ -49,6 +50,7 @@ What the team can rely on:
 - Each mention in a post's text or a caption links to its quake. Where two codes share a letter, as in S0173S0235b, both are tags and the first has the link. A short code there links from its digits.
 - A post that was saved without a tag for one of its mentions gets it when it's next retagged, or an edit changes its words.
 - An edit adds a tag for each quake that it names, and never takes one off. An edited post says so, and its earlier words aren't kept.
+- A form has **shown** a quake from above if its forecast has named it so, which it does for those that decide the date. If the reply would no longer wait for one, even with the same date, the next press saves nothing, names it and gives the new date. Pressing again goes ahead, but a double click doesn't. That goes for a new reply, its edit and its tags. A draft remembers what was shown until the page is reloaded.
 - A retag or a deletion is refused if the words, figures, captions or tags of that post, or of any post below it, have changed since the screen showed them. Pressing again goes ahead.
 - A title has up to 150 characters, and a post up to 10,000, as plain text.
 - A post may have up to four figures, and still needs its text. Each is a PNG or a JPEG of up to 5,000,000 bytes, by its first bytes and never its name. It has a file name of up to 200 characters, and a plain-text caption of up to 500 that isn't blank.

@@ -6,7 +6,7 @@ import uploads
 import ../../share/codes
 import ../../src/posts { NewPost }
 import ./figure_fields { Chosen, FigureFields }
-import ./forecast { ForecastPanel }
+import ./forecast { ForecastPanel, SaveButton }
 import ./layout { Field }
 import ./sending { SendingFooter, SendingStatus }
 import ./tag_picker { TagPicker }
@@ -21,12 +21,14 @@ pub view Composer(parent_id: Text?, today: time.Date, on.posted: Text, on.cancel
   live picked = @draft.picked.value() else []
   live named = codes.mentioned_in_post(@draft.title.text(), @draft.text.text(), @labels)
   live outlook = Server.posts.forecast(parent_id, @named + @picked)
+  live above = forecast.relying_on(@name, @outlook, today)
 
   // Returns none if the author decides not to post.
   fn send(post: NewPost) -> Text? {
     tag_picker.check_picked(@unpicked)
     shown = copy try @outlook
     (labeled, files) = (figure_fields.labels_for(@chosen), @chosen.map(it => it.file))
+    @above.check_none_lost(shown)
     if not await forecast.is_agreed(shown, today, has_figures: not files.is_empty()) { return none }
     inherited = shown.inherited.map(tag => copy tag.code)
     await sending.send(@name, "The post", files, () => {
@@ -35,7 +37,11 @@ pub view Composer(parent_id: Text?, today: time.Date, on.posted: Text, on.cancel
       }
 
       await Server.posts.add_with_figures(parent_id, shown.opening, inherited, post, labeled, files)
-    })
+    }) catch error {
+      // The server may have known of a change above before the page did.
+      if error.kind is :invalid and @outlook is some(now) { @above.check_none_lost(now) }
+      fail error
+    }
   }
 
   <uploads.DropZone class="card" on.files={@chosen.append(figure_fields.choose(value))}>
@@ -83,13 +89,13 @@ pub view Composer(parent_id: Text?, today: time.Date, on.posted: Text, on.cancel
         >
           "Cancel"
         </button>
-        <button class="primary" disabled={@outlook is none}>
+        <SaveButton forecast={@outlook}>
           if @outlook?.opening.has_come(today) == true {
             "Post publicly"
           } else {
             "Post to the team"
           }
-        </button>
+        </SaveButton>
       </footer>
     </form>
     <SendingFooter name={@name}/>

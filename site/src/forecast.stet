@@ -1,8 +1,11 @@
 // Tells someone when a post would open, and why, before they save it.
+import calls
+import drafts
 import icons { Icon }
 import locale
 import time
 import widgets/dialog
+import ../../share/codes { Code }
 import ../../share/opening
 import ../../src/posts { Forecast }
 import ../../src/quakes { Tag }
@@ -50,13 +53,65 @@ fn reason(forecast: Forecast, today: time.Date) -> Text {
     return "Every quake that's tagged here or in a post above is released."
   }
 
-  own = deciding(forecast, forecast.own)
+  own = deciding(forecast, forecast.own).map(code => "{code}")
   inherited = deciding(forecast, forecast.inherited).map(code => "{code} (from a post above)")
   "It waits for {locale.list(own + inherited)}."
 }
 
-fn deciding(forecast: Forecast, tags: [Tag]) -> List<Text> {
-  tags.filter(tag => opening.of_release(tag.release) == forecast.opening).map(tag => "{tag.code}")
+fn deciding(forecast: Forecast, tags: [Tag]) -> List<Code> {
+  tags.filter(tag => opening.of_release(tag.release) == forecast.opening).map(tag => copy tag.code)
+}
+
+// By the form's name, so that it lasts while its author looks at a preview or another screen.
+var shown_from_above = Map<Text, List<Code>>()
+
+// Remembers each quake from above that a form's forecast has named, since its author may have
+// written on the strength of that.
+pub helper relying_on(name: Text, forecast: Forecast?, today: time.Date) {
+  var is_new = not drafts.exists(name)
+
+  task remember {
+    restart on forecast
+
+    if @is_new { @shown_from_above[name] = [] }
+    @is_new = false
+    if forecast is some(known) and not known.opening.has_come(today) {
+      @shown_from_above[name] = codes.distinct(shown() + deciding(known, known.inherited))
+    }
+  }
+
+  fn shown() -> List<Code> { @shown_from_above.get(name) else [] }
+
+  // Fails if the post no longer waits for one of them, but only once for each.
+  pub fn check_none_lost(now: Forecast) {
+    lost = codes.without(shown(), (now.own + now.inherited).map(tag => copy tag.code))
+    if lost.is_empty() { return }
+
+    @shown_from_above[name] = codes.without(shown(), lost)
+    fail calls.invalid(
+      "A tag above has just changed, so nothing was saved. This reply no longer waits for {locale.list(lost.map(code => "{code}"))}, and would open {when(now, today)}. Tag it yourself if it should wait, or press again to go ahead."
+    )
+  }
+}
+
+// The second half of a double click would go ahead before anyone had read why the first was
+// stopped.
+pub view SaveButton(forecast: Forecast?, children: view()) {
+  <button
+    class="primary"
+    disabled={forecast is none}
+    on.click={if event.click_count > 1 { event.prevent_default() }}
+  >
+    children()
+  </button>
+}
+
+fn when(forecast: Forecast, today: time.Date) -> Text {
+  match forecast.opening {
+    :on(day) if day > today => "on {locale.date(day)}"
+    :undated => "on a date that isn't set yet"
+    else => "at once"
+  }
 }
 
 // What visitors have read can't be taken back, so the person has to agree to anything that they'd

@@ -10,7 +10,7 @@ import ../../src/posts { Version, Wording }
 import ../../src/threads { ShownPost }
 import ./figure_fields { Chosen, FigureFields, FigureRow }
 import ./figure_views { Picture }
-import ./forecast { ForecastPanel }
+import ./forecast { ForecastPanel, SaveButton }
 import ./layout { Field }
 import ./sending { SendingFooter, SendingStatus }
 import ./tag_picker { TagPicker }
@@ -28,11 +28,13 @@ pub view PostEditor(post: ShownPost, title: Text?, today: time.Date, on.close) {
     + figure_fields.captions_and_names(@chosen)
   live named = codes.mentioned_in_post(@draft.title.text(), @draft.text.text(), @labels)
   live outlook = Server.posts.forecast(post.parent_id, tags_of(post) + @named)
+  live above = forecast.relying_on(@name, @outlook, today)
 
   fn save(change: Edit<Wording>) {
     shown = copy (@outlook else return)
     (kept, files) = (@draft.figures.size, @chosen.map(it => it.file))
     labeled = figure_fields.labels_for(@chosen, kept: kept)
+    @above.check_none_lost(shown)
     if not await forecast.is_agreed(shown, today, has_figures: kept + files.size > 0) { return }
     saved = await sending.send(@name, "The edit", files, () => {
       if files.is_empty() {
@@ -70,7 +72,7 @@ pub view PostEditor(post: ShownPost, title: Text?, today: time.Date, on.close) {
         <button type="button" on.click={if sending.cancel(@name) { on.close() }}>
           "Cancel"
         </button>
-        <button class="primary" disabled={@outlook is none}>"Save"</button>
+        <SaveButton forecast={@outlook}>"Save"</SaveButton>
       </footer>
     </form>
     <SendingFooter name={@name}/>
@@ -94,10 +96,12 @@ pub view RetagDialog(
   live name = "retag {post.id}"
   live picked = codes.without(@kept, @named)
   live outlook = Server.posts.forecast(post.parent_id, @named + @picked)
+  live above = forecast.relying_on(@name, @outlook, today)
 
   fn save() {
     tag_picker.check_picked(@unpicked)
     shown = copy (@outlook else return)
+    @above.check_none_lost(shown)
     if not post.opening.has_come(today) and not await forecast.is_agreed(shown, today) { return }
     saved = await sending.send(@name, "The change of tags", [], () => {
       await Server.posts.retag(seen, shown.opening, @picked)
@@ -133,7 +137,7 @@ pub view RetagDialog(
       <SendingStatus name={@name}/>
       <footer hidden={sending.is_under_way(@name)}>
         <button type="button" on.click={cancel()}>"Cancel"</button>
-        <button class="primary" disabled={@outlook is none}>"Save tags"</button>
+        <SaveButton forecast={@outlook}>"Save tags"</SaveButton>
       </footer>
     </form>
     <SendingFooter name={@name}/>

@@ -52,9 +52,7 @@ fn matching(catalog: [ListedQuake], picked: [Code], typed: Str) -> List<Option> 
   options
 }
 
-fn starts_like_a_code(text: Str) -> Bool {
-  text.bytes is ['S' | 's', '0'..='9', ..]
-}
+fn starts_like_a_code(text: Str) -> Bool { text.bytes is ['S' | 's', '0'..='9', ..] }
 
 fn option_for(quake: ListedQuake) -> Option {
   Option { value: quake.code, label: "{quake.code} {quake.details.summary}" }
@@ -62,7 +60,9 @@ fn option_for(quake: ListedQuake) -> Option {
 
 fn option_for_code(catalog: [ListedQuake], picked: [Code], code: Code) -> Option {
   // The list leaves out an option that has a chip's value, so this one spells it another way.
-  if picked.has(code) { return Option { value: code.lower_ascii(), label: "{code} (picked already)" } }
+  if picked.has(code) {
+    return Option { value: code.lower_ascii(), label: "{code} (picked already)" }
+  }
 
   catalog.first_where(quake => quake.code == code).map(option_for)
     else Option { value: code, label: "{code} (not in the catalog yet)" }
