@@ -67,6 +67,7 @@ What the team can rely on:
 - "Read as" a visitor shows the lines that a visitor would get on that day. It doesn't offer a day on which only a line would appear.
 - Lines aren't part of a post. A search doesn't look at them, and a change in one isn't an edit and doesn't stop a retag or a deletion.
 - A quake is added with no date, and can be removed only while it has none.
+- Ticks under Quakes last through searches, sorts and pages, until they're unticked or cleared, the date's dialog closes, or the manager leaves the screen. The screen says how many there are in all, and the dialog lists every one.
 - A date is saved only if its effect on posts, and the number of figures that it would open or hide, are still what the data manager was shown. If someone else changes that while the dialog is open, it shows the new effect, and the next press is refused. Pressing again goes ahead.
 - A quake holds back every post that has it as a tag, and every post below those, with their figures. So one post or figure may be counted under several quakes.
 - Only the team sees how a quake's date has moved.

@@ -100,6 +100,11 @@ a.badge { text-decoration: none }
 .gallery { display: grid; grid-template-columns: repeat(auto-fill, minmax(min(15rem, 100%), 1fr)); gap: 1.5rem 1rem }
 .gallery .figure-frame { height: 10rem }
 
+/* The catalog */
+.ticks { min-height: 2rem }
+td.tick { padding-inline-start: 0; text-align: start }
+tbody tr:has(.tick :checked) { --row-background: color-mix(in oklab, var(--primary) 12%, var(--background)) }
+
 /* What's held back */
 .bar { display: flex; align-items: center; gap: .625rem; min-width: 11rem }
 .bar-figure { min-width: 2ch; font-weight: 600; text-align: end; font-variant-numeric: tabular-nums }
@@ -149,6 +154,8 @@ dialog form > p { margin: 0 }
   .post > header > .badge { grid-area: 2 / 1 / auto / -1; justify-self: start }
   .figure-row { grid-template-columns: 4rem minmax(0, 1fr) auto; gap: .5rem }
   .byline { flex-direction: column }
+  tr:has(> td.tick) { position: relative }
+  td.tick { position: absolute; inset-block-start: .75rem; inset-inline-end: .5rem }
   .timeline { grid-template-columns: auto 1fr }
   .timeline > li > :last-child { grid-column: 2 }
 }
