@@ -77,8 +77,8 @@ What the team can rely on:
 - People choose their own names, and a new name appears on all their posts. A disabled scientist's posts stay.
 - Names look alike if they differ only in case, spaces, punctuation, invisible characters, or letters that pass for each other, such as I and l, rn and m, or a Latin and a Cyrillic A. Accents count. A name that someone gives up is free for others.
 - Nobody approves names. Someone whose name is taken adds a surname or an initial. A colleague who sets out to can still fake one, with a whole word in a rare alphabet, or a symbol or a rare Latin letter in place of a plain one.
-- A name needs a letter or a digit. It can't have a mention of a quake in it, a character that reorders its letters, or a word that mixes Latin letters with another alphabet's. Names that were saved before these rules stay until their owners change them.
+- A name needs a letter or a digit, though README.md gives a few that slip through. It can't have a mention of a quake in it, a character that reorders its letters, or a word that mixes Latin letters with another alphabet's. Names that were saved before these rules stay until their owners change them.
 - An admin whom the settings add is named Admin, or if that's taken, Admin 2 and so on.
 - Unsent drafts are kept on the device, and erased when their author signs out.
 - There's no quota. A scientist can add any number of posts with figures, and of tags to a post, and a visitor can call as often as they like. Reading takes time in proportion to the posts and the quakes that each waits for, so a member's script could fill the server.
-- A visitor who times many calls may estimate the total of held posts, since each adds about a microsecond to the list of topics. That doesn't tell them what those say or who wrote them.
+- A visitor who times many calls may estimate the total of held posts, and a public topic's number of held replies, since each adds about a microsecond to the list of topics or to reading that topic. The owner accepts this. It doesn't tell them what those say or who wrote them.

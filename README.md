@@ -20,7 +20,7 @@ NOTES.md has the rules in full.
 
 Open http://127.0.0.1:8081, sign in, add quakes under Quakes, and invite the team under People. `stet run` prints each invitation instead of mailing it, and needs Node 22.15 or later. With no settings the server still starts, but nobody can sign in. Admins give roles, and can demote or disable each other.
 
-To check a change, run `stet prove --thorough` and `stet test --thorough --scripts`. Some of the tests need Chromium, and three need Python 3.
+To check a change, run `stet prove --thorough` and `stet test --thorough --scripts`. Some of the tests need Chromium, and four need Python 3. slow/cancel_upload.sh takes about six minutes, so run it by hand when you change how a form is sent.
 
 ## What's proved, and what's only tested
 
@@ -76,10 +76,31 @@ Only tested:
 - That a retag or a deletion is refused if that post, or one below it, has changed since it was shown.
 - That reads take time in proportion to a chain's length, or to the number of replies, quakes, tags, figures or addresses, when just one of those grows.
 - Who may invite or disable people, or give a role.
-- Everything on the page, including "Read as", and that it asks before a post, an edit or a retag shows visitors anything at once.
+- That text under "Also about" is picked or stops the save, that Enter picks the code that was typed, and that ticks under Quakes last. All are also tried with random steps.
+- That a reply is stopped once if it loses a quake that its form has shown from above. The page does that, and it's also tried with random steps.
+- That nothing which looks canceled is saved, in each form that can open a post, when calls are late or lost. Cutting a figure off is tested in Chromium, on a slowed link, and rests on the browser's reports of how much has gone.
+- Everything else on the page, including "Read as", and that it asks before a post, an edit or a retag shows visitors anything at once.
 - Races, lost replies and restarts.
 
 Pasting a figure, and how a loaded picture fits its frame, were only tried by hand in Chromium, since a test's tab can't paste a file or fetch a figure.
+
+## Known limits
+These can let a post open early:
+- **More spellings don't tag a quake,** besides those at the top of this page: a short code that touches a letter or a digit, as in `plotS235b.png` or `S235bBHZ.png`, and `S0235 b`. `S0235a, b`, `S0235ab` and `S0235a/B` tag only S0235a. The author is asked only if the post would be public at once.
+- **A draft that loses a figure loses that figure's tags,** as at a reload or in a preview. Its caption is quoted, but nothing says that a figure has gone.
+- **Nothing finds the posts that were saved before shorthand counted,** and lack a tag for it. They open by their saved tags, and the manager's table leaves them out for that quake. The editor forecasts the missing tag, but "Save" with no change closes it and adds none. Choose "Change tags" and save there.
+- **A reply can still lose a quake above it unasked:** if the tag goes before a reload of its draft, if the forecast never named it because another quake was later, or if it's swapped for one of the same date while an edit or a retag is on its way.
+- **A new date is checked by counts alone.** If one held reply is deleted and another written after the manager has seen the effect, the release goes ahead and opens the new one.
+- **"Cancel" can't stop a post that has no figure,** or one whose figures have all left the browser, even if a proxy or a tunnel is still passing them on. It then says that it was too late.
+
+The rest:
+- A held post's address stays in a public post's text, so a visitor can guess that there's a discussion that they can't read.
+- A disabled manager's invitations still work, and People doesn't say who invited whom. When a manager leaves, disable any invited person whom you don't know.
+- A figure that's dropped on a form while it's being sent is shown, but isn't saved, and nothing says so.
+- A name can be faked with an accent that hardly shows, such as a dot above an i.
+- A few names with no letter or digit are accepted, such as `|` or a lone accent.
+- A name in two alphabets is refused as one mixed word if a full-width or no-break space parts its words. Use a plain space.
+- A very long link in a quake's summary runs off a phone's screen.
 
 ## Finding your way
 - src/state.stet has the saved data, and names its parts, which hold the rules. Most other files in src/ export what the page calls.
@@ -89,7 +110,7 @@ Pasting a figure, and how a loaded picture fits its frame, were only tried by ha
 
 Public dates are worked out at each read, so they can't go stale. With 10,000 posts on 1,300 quakes, the team's front page took about 30 ms, and so did the manager's table. A quake's figures took 16 to 50 ms.
 
-The page uses Stet's look, data table, pagination, combobox, dialogs, menus, toasts, avatars, icons, relative times, and the button and drop zone from uploads. It leaves out that package's queue, which sends each file by itself, where a post and its figures have to go together, and extra/zoomable, since a figure opens at full size at its own address. It also leaves out extra/tree_view, whose rows are labels to select and not posts to read, and widgets/tabs, since the filters narrow one list and don't switch panels. People is the starter's list, with no columns for a data table to sort.
+The page uses Stet's look, data table, pagination, combobox, dialogs, menus, toasts, avatars, icons, relative times, and the button, drop zone and queue from uploads. It leaves out that package's list, which cancels or retries each file by itself, where a post and its figures have to go together, and the data table's own checkboxes, which drop the rows that a search hides. extra/zoomable isn't needed, since a figure opens at full size at its own address. The page also leaves out extra/tree_view, whose rows are labels to select and not posts to read, and widgets/tabs, since the filters narrow one list and don't switch panels. People is the starter's list, with no columns for a data table to sort.
 
 ## Putting it online
 Stet's pages are experimental. Releases go by the server's clock, so keep that right.
