@@ -81,6 +81,24 @@ test "a reply further down is stopped by a swap that keeps the date, even on a d
   })
 }
 
+test "a draft is stopped if the quake that it was shown has gone by the time that it's reopened"
+    with scenarios, test_tabs {
+  play(() => {
+    (forum, bo) = (spring(), joined("bo"))
+    tab = replying(bo, forum.arrivals)
+    wait(5s)
+    retag(forum.ann, forum.arrivals, ["S0240a"])
+    is_abandoned = each(false, true)
+    if is_abandoned { tab.click("Cancel") }
+    tab.reload()
+    tab.click("Reply to ann")
+    if is_abandoned { tab.type("Your reply", "leaf") }
+    tab.click("Post to the team")
+    expect refusal_in(tab) == if is_abandoned { "" } else { stop_for("S0173a", "on Apr 1, 2027") }
+    expect saved_in(bo, forum.arrivals).size == if is_abandoned { 2 } else { 1 }
+  })
+}
+
 type Harmless = added | moved | named
 
 test "a reply isn't stopped by an added tag, a moved date, or losing a quake that it names"
@@ -122,7 +140,7 @@ table Quake | code: Code {
 }
 
 type Quakes = List<Quake> where it.size <= 2
-type Step = set_above(Quakes) | name(Quakes) | move_to_may(Quake) | look_away | press
+type Step = set_above(Quakes) | name(Quakes) | move_to_may(Quake) | look_away(reloads: Bool) | press
 type Steps = List<Step> where it.size <= 8
 
 fn codes_of(quakes: Quakes) -> List<Code> { quakes.map(quake => copy quake.code) }
@@ -166,8 +184,9 @@ test "a reply or its edit is stopped just when it has lost a quake that its form
         }
 
         // Only a new reply has a draft to come back to.
-        :look_away => if not is_edit {
+        :look_away(reloads) => if not is_edit {
           tab.click("Quakes")
+          if reloads { tab.reload() }
           tab.back()
           tab.click("Reply to ann")
         }
