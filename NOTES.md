@@ -50,7 +50,7 @@ What the team can rely on:
 - Each mention in a post's text or a caption links to its quake. Where two codes share a letter, as in S0173S0235b, both are tags and the first has the link. A short code there links from its digits.
 - A post that was saved without a tag for one of its mentions gets it when it's next retagged, or an edit changes its words.
 - An edit adds a tag for each quake that it names, and never takes one off. An edited post says so, and its earlier words aren't kept.
-- A form has **shown** a quake from above if its forecast has named it so, which it does for those that decide the date. If the reply would no longer wait for one, even with the same date, the next press saves nothing, names it and gives the new date. Pressing again goes ahead, but a double click doesn't. That goes for a new reply, its edit and its tags. A draft remembers what was shown until the page is reloaded.
+- A form has **shown** a quake from above if its forecast has named it so, which it does for those that decide the date. If the reply would no longer wait for one, even with the same date, the next press saves nothing, names it and gives the new date. Pressing again goes ahead, but a double click doesn't. That goes for a new reply, its edit and its tags. A draft remembers what was shown, through a reload too.
 - A retag or a deletion is refused if the words, figures, captions or tags of that post, or of any post below it, have changed since the screen showed them. Pressing again goes ahead.
 - A title has up to 150 characters, and a post up to 10,000, as plain text.
 - A post may have up to four figures, and still needs its text. Each is a PNG or a JPEG of up to 5,000,000 bytes, by its first bytes and never its name. It has a file name of up to 200 characters, and a plain-text caption of up to 500 that isn't blank.
@@ -77,7 +77,7 @@ What the team can rely on:
 - People choose their own names, and a new name appears on all their posts. A disabled scientist's posts stay.
 - Names look alike if they differ only in case, spaces, punctuation, invisible characters, or letters that pass for each other, such as I and l, rn and m, or a Latin and a Cyrillic A. Accents count. A name that someone gives up is free for others.
 - Nobody approves names. Someone whose name is taken adds a surname or an initial. A colleague who sets out to can still fake one, with a whole word in a rare alphabet, or a symbol or a rare Latin letter in place of a plain one.
-- A name needs a letter or a digit, though README.md gives a few that slip through. It can't have a mention of a quake in it, a character that reorders its letters, or a word that mixes Latin letters with another alphabet's. Names that were saved before these rules stay until their owners change them.
+- A name needs a letter or a digit. It can't have a mention of a quake in it, a character that reorders its letters, or a word that mixes Latin letters with another alphabet's. Names that were saved before these rules stay until their owners change them.
 - An admin whom the settings add is named Admin, or if that's taken, Admin 2 and so on.
 - Unsent drafts are kept on the device, and erased when their author signs out.
 - There's no quota. A scientist can add any number of posts with figures, and of tags to a post, and a visitor can call as often as they like. Reading takes time in proportion to the posts and the quakes that each waits for, so a member's script could fill the server.

@@ -89,9 +89,10 @@ These can let a post open early:
 - **More spellings don't tag a quake,** besides those at the top of this page: a short code that touches a letter or a digit, as in `plotS235b.png` or `S235bBHZ.png`, and `S0235 b`. `S0235a, b`, `S0235ab` and `S0235a/B` tag only S0235a. The author is asked only if the post would be public at once.
 - **A draft that loses a figure loses that figure's tags,** as at a reload or in a preview. Its caption is quoted, but nothing says that a figure has gone.
 - **Nothing finds the posts that were saved before shorthand counted,** and lack a tag for it. They open by their saved tags, and the manager's table leaves them out for that quake. The editor forecasts the missing tag, but "Save" with no change closes it and adds none. Choose "Change tags" and save there.
-- **A reply can still lose a quake above it unasked:** if the tag goes before a reload of its draft, if the forecast never named it because another quake was later, or if it's swapped for one of the same date while an edit or a retag is on its way.
+- **A reply can still lose a quake above it unasked:** if the forecast never named it because another quake was later, or if it's swapped for one of the same date while an edit or a retag is on its way.
 - **A new date is checked by counts alone.** If one held reply is deleted and another written after the manager has seen the effect, the release goes ahead and opens the new one.
 - **"Cancel" can't stop a post that has no figure,** or one whose figures have all left the browser, even if a proxy or a tunnel is still passing them on. It then says that it was too late.
+- **"Cancel" trusts the browser's reports of progress.** It wrongly says that nothing was saved if a whole upload went between two reports, its answer was lost, and the browser is sending it again by itself on a far slower link. The topic then shows the post.
 
 The rest:
 - A held post's address stays in a public post's text, so a visitor can guess that there's a discussion that they can't read.

@@ -3,6 +3,7 @@ import calls
 import drafts
 import icons { Icon }
 import locale
+import page { Storage }
 import time
 import widgets/dialog
 import ../../share/codes { Code }
@@ -62,36 +63,40 @@ fn deciding(forecast: Forecast, tags: [Tag]) -> List<Code> {
   tags.filter(tag => opening.of_release(tag.release) == forecast.opening).map(tag => copy tag.code)
 }
 
-// By the form's name, so that it lasts while its author looks at a preview or another screen.
-var shown_from_above = Map<Text, List<Code>>()
-
 // Remembers each quake from above that a form's forecast has named, since its author may have
-// written on the strength of that.
+// written on the strength of that. They're stored beside the form's draft, to come back with it.
 pub helper relying_on(name: Text, forecast: Forecast?, today: time.Date) {
-  var is_new = not drafts.exists(name)
+  live has_draft = drafts.exists(name)
+  var shown = if drafts.exists(name) { stored_for(name) } else { List<Code>() }
 
   task remember {
     restart on forecast
 
-    if @is_new { @shown_from_above[name] = [] }
-    @is_new = false
     if forecast is some(known) and not known.opening.has_come(today) {
-      @shown_from_above[name] = codes.distinct(shown() + deciding(known, known.inherited))
+      @shown = codes.distinct(@shown + deciding(known, known.inherited))
     }
   }
 
-  fn shown() -> List<Code> { @shown_from_above.get(name) else [] }
+  task store {
+    restart on @shown, @has_draft
+
+    _ = Storage.set(:unsent, "above {name}", if @has_draft { some(@shown.join(" ")) } else { none })
+  }
 
   // Fails if the post no longer waits for one of them, but only once for each.
   pub fn check_none_lost(now: Forecast) {
-    lost = codes.without(shown(), (now.own + now.inherited).map(tag => copy tag.code))
+    lost = codes.without(@shown, (now.own + now.inherited).map(tag => copy tag.code))
     if lost.is_empty() { return }
 
-    @shown_from_above[name] = codes.without(shown(), lost)
+    @shown = codes.without(@shown, lost)
     fail calls.invalid(
       "A tag above has just changed, so nothing was saved. This reply no longer waits for {locale.list(lost.map(code => "{code}"))}, and would open {when(now, today)}. Tag it yourself if it should wait, or press again to go ahead."
     )
   }
+}
+
+fn stored_for(name: Str) -> List<Code> {
+  codes.mentioned_in(Storage.get(:unsent, "above {name}") else "")
 }
 
 // The second half of a double click would go ahead before anyone had read why the first was
