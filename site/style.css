@@ -126,6 +126,8 @@ dialog form > p { margin: 0 }
 .figure-row .figure-frame { height: 5rem }
 .figure-row textarea { min-height: 3rem }
 .composer .form-error { overflow-wrap: anywhere }
+/* A refusal goes above the buttons. Below them it could be off the screen, and a second press goes ahead. */
+.composer > footer { order: 1 }
 .sending-status:not(:has(p)) { position: absolute }
 .sending-status p { max-width: none; margin: 0 }
 .sending-footer { justify-content: end; margin-top: 1.25rem; padding-top: 1rem; border-top: 1px solid var(--border) }

@@ -99,6 +99,20 @@ test "a draft is stopped if the quake that it was shown has gone by the time tha
   })
 }
 
+test "the reason for a stop is above the button, so it isn't off a phone's screen"
+    with scenarios, test_tabs {
+  play(() => {
+    forum = spring()
+    tab = replying(forum.ann, forum.arrivals)
+    retag(forum.admin, forum.arrivals, ["S0240a"])
+    wait(3s)
+    tab.resize(390, 700)
+    tab.click("Post to the team")
+    expect 0.0 < tab.bounding_box(css(".form-error")).y < tab.bounding_box("Post to the team").y
+    expect tab.bounding_box(css(".form-error")).y < tab.bounding_box(css("header nav")).y
+  })
+}
+
 type Harmless = added | moved | named
 
 test "a reply isn't stopped by an added tag, a moved date, or losing a quake that it names"
