@@ -95,10 +95,12 @@ These can let a post open early:
 - **"Cancel" trusts the browser's reports of progress.** It wrongly says that nothing was saved if a whole upload went between two reports, its answer was lost, and the browser is sending it again by itself on a far slower link. The topic then shows the post.
 
 The rest:
+- A visitor who times many calls may estimate how many posts are held, in the whole forum or in one topic, since each adds about a microsecond. That doesn't tell them what those say or who wrote them, and the owner accepts it.
+- There's no quota on posts, figures, tags or calls. Reading takes time in proportion to the posts and the quakes that each waits for, so a member's script could fill the server.
 - A held post's address stays in a public post's text, so a visitor can guess that there's a discussion that they can't read.
 - A disabled manager's invitations still work, and People doesn't say who invited whom. When a manager leaves, disable any invited person whom you don't know.
 - A figure that's dropped on a form while it's being sent is shown, but isn't saved, and nothing says so.
-- A name can be faked with an accent that hardly shows, such as a dot above an i.
+- A name can be faked with a whole word in a rare alphabet, a symbol or a rare Latin letter in place of a plain one, or an accent that hardly shows, such as a dot above an i. A name that was saved before the rules on names stays until its owner changes it.
 - A few names with no letter or digit are accepted, such as `|` or a lone accent.
 - A name in two alphabets is refused as one mixed word if a full-width or no-break space parts its words. Use a plain space.
 - A very long link in a quake's summary runs off a phone's screen.
