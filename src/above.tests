@@ -1,23 +1,15 @@
 // A tag above that changes while a reply is being written.
-import test_tabs { BrowserTab, css }
-import server/scenarios { TestClient, wait }
+import test_tabs { css }
+import server/scenarios { wait }
 import ../share/codes { Code }
 import ./account { joined }
-import ./figure_screens { attach }
-import ./figures { addresses, png }
+import ./helpers/form_steps { attach, choose_for, forecast_in, refusal_in, replying }
+import ./helpers/forums { spring }
+import ./helpers/plot_files { png }
+import ./helpers/post_calls { reply, retag, start_topic }
+import ./helpers/quake_calls { set_date }
+import ./helpers/reads { addresses, saved_in }
 import ./main { play }
-import ./posts { reply, start_topic }
-import ./releases { set_date }
-import ./spring { choose_for, replying, saved_in, spring }
-import ./threads { forecast_in }
-
-// Gives a topic's first post these tags.
-fn retag(member: TestClient, topic: Str, tags: List<Code>) {
-  due = member.send(Server.posts.forecast(none, tags)).opening
-  member.send(Server.posts.retag(posts.seen(posts.shown(member, topic, "top")), due, tags))
-}
-
-fn refusal_in(tab: BrowserTab) -> Text { tab.texts(css("form .form-error")).join(" ") }
 
 fn stop_for(lost: Str, opens: Str) -> Text {
   "A tag above has just changed, so nothing was saved. This reply no longer waits for {lost}, and would open {opens}. Tag it yourself if it should wait, or press again to go ahead."

@@ -3,15 +3,19 @@ import server/access_test { Customer }
 import server/scenarios { TestClient, anonymous }
 import server/two_worlds
 import ./account { joined, signed_in }
-import ./figures { Plot, adding, addresses, files_of, in_a_tab, labels_of, png, reply_with }
 import ./gallery
+import ./helpers/forums { staggered_topic }
+import ./helpers/plot_files { Plot, files_of, labels_of, png }
+import ./helpers/post_calls { adding, reply, reply_with, revise_reply, seen, start_topic }
+import ./helpers/quake_calls { add_dated_quake, day, details_with, set_date }
+import ./helpers/reads { addresses, in_a_tab, shown }
 import ./main { play }
 import ./people { invited }
-import ./quakes { day, details_with }
-import ./releases { add_dated_quake, set_date, staggered_topic }
+import ./quakes
+import ./releases
 import ./state { Body, Title }
 import ./topics { Search, Shelf }
-import ./posts { NewPost, Wording, reply, revise_reply, seen, shown, start_topic }
+import ./posts { NewPost, Wording }
 import ./threads { ShownFigure }
 
 // This fails if a scientist can change what's another's, or use what's only for a data manager. It

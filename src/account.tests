@@ -2,11 +2,11 @@
 import tasks
 import test_tabs { BrowserTab, css, open_tab }
 import server/scenarios {
-  Checkpoint, Reply, TestClient, anonymous, as_user, becomes_true, checkpoint, last_as_reply, wait,
+  Checkpoint, TestClient, anonymous, as_user, becomes_true, checkpoint, last_as_reply, wait,
 }
+import ./helpers/post_calls { reply, start_topic }
 import ./main { play }
 import ./people { invited }
-import ./posts { reply, start_topic }
 import ./reset
 import ./threads
 

@@ -3,10 +3,12 @@
 import test_server
 import test_tabs { BrowserTab, css }
 import server/scenarios { wait }
-import ./figure_screens { attach }
-import ./figures { addresses, bytes_of, pictures, png, topic_with }
+import ./helpers/form_steps { attach, choose_for, replying }
+import ./helpers/forums { Spring, spring }
+import ./helpers/plot_files { bytes_of, png }
+import ./helpers/post_calls { topic_with }
+import ./helpers/reads { addresses, pictures, saved_in }
 import ./main { play }
-import ./spring { Spring, choose_for, replying, saved_in, spring }
 import ./topics { Search }
 
 test "an author who cancels an edit that's saved already is told so" with scenarios, test_tabs {

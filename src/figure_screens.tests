@@ -2,14 +2,13 @@
 import test_tabs { BrowserTab, css, open_tab }
 import server/scenarios { anonymous, becomes_true, wait }
 import ./account { joined, signed_in }
-import ./figures {
-  Plot, addresses, arrivals, bytes_of, is_missing, pictures, png, reply_with, topic_with,
-}
+import ./helpers/form_steps { attach, forecast_in, waits_for_june }
+import ./helpers/forums { set_up_catalog }
+import ./helpers/plot_files { Plot, arrivals, bytes_of, png }
+import ./helpers/post_calls { reply_with, start_topic, topic_with }
+import ./helpers/quake_calls { set_date }
+import ./helpers/reads { addresses, is_missing, pictures, tags_of, texts_in }
 import ./main { play }
-import ./posts { start_topic, texts_in }
-import ./releases { set_date }
-import ./shorthand { set_up_catalog, tags_of, waits_for_june }
-import ./threads { forecast_in }
 
 test "figures come under their post's text, in order, and each opens at its own address"
     with scenarios, test_tabs {
@@ -66,15 +65,6 @@ test "the tags' dialog keeps the quakes that a caption or a file name mentions"
 }
 
 // ## Writing
-
-// Every file claims to be a PNG.
-pub fn attach(tab: BrowserTab, plots: [Plot]) {
-  for plot in plots {
-    tab.add_file(plot.name, "image/png", plot.bytes)
-    tab.type(css("input[type=file]"), plot.name)
-    tab.type("Caption for {plot.name}", plot.caption)
-  }
-}
 
 fn id_in(tab: BrowserTab) -> Text { tab.address().replace("/topics/", "") }
 

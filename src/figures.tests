@@ -1,103 +1,22 @@
 // Figures, as the server saves and sends them.
-import calls { Edit, ExportCall, Upload }
+import calls { Edit, ExportCall }
 import tasks
-import server/scenarios { Reply, TestClient, anonymous, count_files_containing, kill, start, wait }
-import ../share/codes
-import ../share/figure_limits { Caption, FileName, max_bytes }
+import server/scenarios { anonymous, kill, start, wait }
 import ../share/opening { Opening }
 import ./account { joined, signed_in }
+import ./helpers/forums { set_up_catalog }
+import ./helpers/plot_files { Plot, arrivals, bytes_of, files_of, is_stored, labels_of, png }
+import ./helpers/post_calls { adding, reply, reply_with, seen, start_topic, topic_with }
+import ./helpers/quake_calls { day, set_date }
+import ./helpers/reads {
+  addresses, in_a_tab, is_missing, pictures, shown, tags_of, texts_in, titles_found,
+}
 import ./main { play }
 import ./people { invited }
-import ./posts { Label, NewPost, Pictures, Wording, shown, texts_in }
-import ./quakes { day }
-import ./releases { set_date }
-import ./shorthand { set_up_catalog, tags_of, titles_found }
+import ./posts { Label, NewPost, Wording }
 import ./state { Body }
 import ./threads { ShownFigure, ShownPost }
 import ./topics { Search }
-
-// A file on someone's device, with the caption that they give it.
-pub data Plot { name: Text, caption: Text, bytes: List<u8> }
-
-const png_start: [u8] = [0x89, 'P', 'N', 'G', 0x0d, 0x0a, 0x1a, 0x0a]
-const jpeg_start: [u8] = [0xff, 0xd8, 0xff, 0xe0]
-
-// Each file's bytes end in "pixels of" and its name, by which it can be found on the disk.
-pub fn png(name: Str, caption: Str = "A plot") -> Plot {
-  Plot { name, caption, bytes: concat([png_start, "pixels of {name}"]) }
-}
-
-pub fn jpeg(name: Str, caption: Str = "A plot") -> Plot {
-  Plot { name, caption, bytes: concat([jpeg_start, "pixels of {name}"]) }
-}
-
-pub fn labels_of(plots: [Plot]) -> List<Label> {
-  plots.map(plot => Label { name: FileName(plot.name), caption: Caption(plot.caption) })
-}
-
-// Each claims to be a PNG, and comes under a name that mustn't be kept.
-pub fn files_of(plots: [Plot]) -> Pictures {
-  Pictures {
-    files: plots.map(plot => Upload<max_bytes> {
-      client_file_name: "S9999z.png",
-      client_content_type: "image/png",
-      bytes: plot.bytes,
-    }),
-  }
-}
-
-// These two post as the page does, by asking for a forecast first. They return the post's id.
-
-pub fn topic_with(author: TestClient, title: Str, text: Str, plots: [Plot]) -> Text {
-  post_with(author, none, NewPost { title, text }, plots)
-}
-
-pub fn reply_with(author: TestClient, parent_id: Str, text: Str, plots: [Plot]) -> Text {
-  post_with(author, parent_id, NewPost { text }, plots)
-}
-
-fn post_with(author: TestClient, parent_id: Text?, post: NewPost, plots: [Plot]) -> Text {
-  words = plots.map(plot => "{plot.name} {plot.caption}").join(" ")
-  tags = codes.mentioned_in("{post.title else ""} {post.text} {words}")
-  due = author.send(Server.posts.forecast(parent_id, tags)).opening
-  author.send(
-    Server.posts.add_with_figures(parent_id, due, [], post, labels_of(plots), files_of(plots))
-  )
-}
-
-// The address of each figure that someone is shown in a topic, in order.
-pub fn addresses(reader: TestClient, topic: Str) -> List<Text> {
-  thread = reader.send(Server.threads.get(topic))
-  thread.posts.flat_map(post => post.figures.map(figure => "/figures/{post.id}/{figure.id}"))
-}
-
-pub fn pictures(reader: TestClient, asked: [Text]) -> List<List<u8>> {
-  asked.map(address => reader.get(address).bytes())
-}
-
-pub fn bytes_of(plots: [Plot]) -> List<List<u8>> { plots.map(plot => copy plot.bytes) }
-
-fn all_but_date(answer: Reply) -> (Int, List<Text>, Text) {
-  headers = answer.header_text.lines().filter(line => not line.starts_with("date:"))
-  (answer.status(), headers.map(line => "{line}"), copy answer.body)
-}
-
-// Whether the address answers just as a made-up one does.
-pub fn is_missing(reader: TestClient, address: Str) -> Bool {
-  answer = reader.get(address)
-  answer.status() == 404 and all_but_date(answer) == all_but_date(reader.get("/figures/made/up"))
-}
-
-// Asks as a browser does for an address that it opens.
-pub fn in_a_tab(reader: TestClient) -> TestClient {
-  reader.with_header("accept", "text/html,application/xhtml+xml,image/webp,*/*;q=0.8")
-}
-
-pub fn is_stored(name: Str) -> Bool { count_files_containing("pixels of {name}") > 0 }
-
-pub fn arrivals() -> List<Plot> {
-  [png("run_S235b.png", "Vertical component"), jpeg("spectrum.jpg", "S0173a/b compared")]
-}
 
 test "captions and file names tag a post, and only the team gets its figures" with scenarios {
   play(() => {
@@ -125,8 +44,8 @@ test "a figure opens at midnight with its post, which waits for those above" wit
   play(() => {
     (admin, plots) = (set_up_catalog(), [png("below.png")])
     set_date(admin, "S0235b", "2027-03-02")
-    topic = posts.start_topic(admin, "Wind", "top")
-    id = reply_with(admin, posts.reply(admin, topic, "S0235b"), "No quake here", plots)
+    topic = start_topic(admin, "Wind", "top")
+    id = reply_with(admin, reply(admin, topic, "S0235b"), "No quake here", plots)
     [address] = addresses(admin, topic) else panic("there's one figure")
     wait(14h + 58m)
     expect is_missing(anonymous(), address) and addresses(anonymous(), topic).is_empty()
@@ -218,7 +137,7 @@ test "figures aren't saved for a visitor, without their labels, or if the date i
     with scenarios {
   play(() => {
     (ann, plots) = (joined("ann"), [png("S1300a.png")])
-    topic = posts.start_topic(ann, "Wind", "top")
+    topic = start_topic(ann, "Wind", "top")
     (sender, due, labels, reason) = each(
       (anonymous(), Opening.undated, labels_of(plots), "sign in"),
       (ann, Opening.undated, List<Label>(), "one file and one caption"),
@@ -238,7 +157,7 @@ test "figures aren't saved for a visitor, without their labels, or if the date i
 test "figures that take minutes to send are saved once, even if they're sent again" with scenarios {
   play(() => {
     (ann, plots) = (joined("ann"), [png("plot.png")])
-    topic = posts.start_topic(ann, "Wind", "top")
+    topic = start_topic(ann, "Wind", "top")
     same_call = ann.with_header("idempotency-key", "k1").with_slow_body(3m).with_timeout(5m)
     post = NewPost { text: "once" }
     posting =
@@ -255,7 +174,7 @@ test "a post is saved with all its figures or not at all, whenever the power fai
   set_time_limit(3m)
   play(() => {
     (ann, plots) = (joined("ann"), [png("a.png"), png("b.png")])
-    topic = posts.start_topic(ann, "Wind", "top")
+    topic = start_topic(ann, "Wind", "top")
     post = NewPost { text: "leaf" }
     posting =
       Server.posts.add_with_figures(topic, :at_once, [], post, labels_of(plots), files_of(plots))
@@ -274,7 +193,7 @@ test "a deleted post's figure is gone for everyone, and from the disk" with scen
     _ = reply_with(ann, topic, "leaf", [png("goes.png")])
     asked = addresses(ann, topic)
     expect is_stored("goes.png")
-    each(ann, admin).send(Server.posts.delete(posts.seen(shown(ann, topic, "leaf"))))
+    each(ann, admin).send(Server.posts.delete(seen(shown(ann, topic, "leaf"))))
     expect [ann, admin, anonymous()].all(reader => is_missing(reader, asked[1]))
     wait(1m)
     expect not is_stored("goes.png") and ann.get(asked[0]).bytes() == png("stays.png").bytes
@@ -311,17 +230,6 @@ fn changing(post: ShownPost, change: Change, due: Opening) -> ExportCall<Wording
   Server.posts.revise(post.id, due, Edit.of(was, now))
 }
 
-pub fn adding(post: ShownPost, plots: [Plot], due: Opening) -> ExportCall<Wording> {
-  was = Wording { text: Body(post.text), figures: post.figures }
-  Server.posts.revise_with_figures(
-    post.id,
-    due,
-    Edit.of(was, was),
-    labels_of(plots),
-    files_of(plots),
-  )
-}
-
 fn captions_in(post: ShownPost) -> List<Text> {
   post.figures.map(figure => "{figure.name}: {figure.caption}")
 }
@@ -330,7 +238,7 @@ test "a figure that names a quake holds its post until it's removed and the tag 
     with scenarios {
   play(() => {
     (admin, ann) = (set_up_catalog(), joined("ann"))
-    topic = posts.start_topic(ann, "Wind", "top")
+    topic = start_topic(ann, "Wind", "top")
     _ = reply_with(ann, topic, "About S0173a", [png("first.png")])
     (twins, due) = ([png("S0173a,b.png", "Twins")], Opening.on(day("2999-01-01")))
     expect ann.send(
@@ -340,7 +248,7 @@ test "a figure that names a quake holds its post until it's removed and the tag 
     _ = ann.send(adding(shown(ann, topic, "About S0173a"), twins, due))
     (post, asked) = (shown(ann, topic, "About S0173a"), addresses(ann, topic))
     expect post.is_edited and captions_in(post) == ["first.png: A plot", "S0173a,b.png: Twins"]
-    admin.send(Server.posts.retag(posts.seen(post), due, []))
+    admin.send(Server.posts.retag(seen(post), due, []))
     expect asked.all(address => is_missing(anonymous(), address))
 
     _ = ann.send(changing(post, :remove_one, due))
@@ -348,9 +256,7 @@ test "a figure that names a quake holds its post until it's removed and the tag 
     wait(1m)
     expect not is_stored("S0173a,b.png") and is_missing(anonymous(), asked[0])
 
-    admin.send(
-      Server.posts.retag(posts.seen(shown(admin, topic, post.text)), :on(day("2027-02-01")), [])
-    )
+    admin.send(Server.posts.retag(seen(shown(admin, topic, post.text)), :on(day("2027-02-01")), []))
     expect anonymous().get(asked[0]).bytes() == png("first.png").bytes
   })
 }
@@ -358,7 +264,7 @@ test "a figure that names a quake holds its post until it's removed and the tag 
 test "only its author changes a post's figures, and that's an edit" with scenarios {
   play(() => {
     (ann, change) = (joined("ann"), each(Change.all))
-    topic = posts.start_topic(ann, "Wind", "top")
+    topic = start_topic(ann, "Wind", "top")
     _ = reply_with(ann, topic, "leaf", [png("a.png"), png("b.png")])
     post = shown(ann, topic, "leaf")
     for other in [joined("bo"), invited("mia", :manager).0, signed_in("admin")] {
@@ -404,7 +310,7 @@ test "an edit whose new figure is refused saves nothing, and one can swap a four
     with scenarios {
   play(() => {
     ann = joined("ann")
-    topic = posts.start_topic(ann, "Wind", "top")
+    topic = start_topic(ann, "Wind", "top")
     id = reply_with(ann, topic, "leaf", [png("a"), png("b"), png("c"), png("d")])
     post = shown(ann, topic, "leaf")
     was = Wording { text: "leaf", figures: post.figures }
@@ -438,24 +344,23 @@ test "an edit whose new figure is refused saves nothing, and one can swap a four
 test "a retag or a deletion is refused if a figure has changed since it was shown" with scenarios {
   play(() => {
     (admin, ann) = (signed_in("admin"), joined("ann"))
-    topic = posts.start_topic(ann, "Wind", "top", picked: ["S1300a"])
+    topic = start_topic(ann, "Wind", "top", picked: ["S1300a"])
     _ = reply_with(ann, topic, "leaf", [png("a.png")])
     (top, leaf) = (shown(admin, topic, "top"), shown(admin, topic, "leaf"))
     _ = ann.send(changing(leaf, each(Change.all), :undated))
-    expect admin.send(Server.posts.retag(posts.seen(top), :at_once, [])) fails e
+    expect admin.send(Server.posts.retag(seen(top), :at_once, [])) fails e
       and e.code == "changed_elsewhere"
-    expect admin.send(Server.posts.delete(posts.seen(leaf))) fails e
-      and e.code == "changed_elsewhere"
+    expect admin.send(Server.posts.delete(seen(leaf))) fails e and e.code == "changed_elsewhere"
   })
 }
 
 test "a new figure that races with a retag is never opened unseen" with scenarios {
   play(() => {
     (admin, ann) = (signed_in("admin"), joined("ann"))
-    topic = posts.start_topic(ann, "Wind", "top", picked: ["S1300a"])
-    _ = posts.reply(ann, topic, "leaf")
+    topic = start_topic(ann, "Wind", "top", picked: ["S1300a"])
+    _ = reply(ann, topic, "leaf")
     racers = [
-      admin.new_call(Server.posts.retag(posts.seen(shown(admin, topic, "top")), :at_once, [])),
+      admin.new_call(Server.posts.retag(seen(shown(admin, topic, "top")), :at_once, [])),
       ann.new_call(changing(shown(ann, topic, "leaf"), :add_one, :undated)),
     ]
 

@@ -1,9 +1,11 @@
 import test_tabs { css, open_tab }
 import server/scenarios { TestClient, anonymous }
-import ./figures { arrivals, png, reply_with, topic_with }
+import ./helpers/forums { set_up_catalog }
+import ./helpers/plot_files { arrivals, png }
+import ./helpers/post_calls { reply_with, topic_with }
+import ./helpers/quake_calls { set_date }
+import ./helpers/reads { addresses }
 import ./main { play }
-import ./releases { set_date }
-import ./shorthand { set_up_catalog }
 
 fn captions(reader: TestClient, code: Code, page: Int = 1) -> List<Text> {
   reader.send(Server.gallery.get(code, page)).exhibits.map(exhibit => "{exhibit.figure.caption}")
@@ -37,7 +39,7 @@ test "a quake's screen has twelve figures at a time, and a visitor's has none th
     expect team.attribute(css(".caption a"), "href") == "/quakes/S0235b"
     team.click(css("nav[aria-label='Pages of figures'] button", text: "2"))
     expect team.texts(css(".caption")) == ["1.4"] and team.is_visible("13 figures")
-    expect team.attribute(css(".gallery img"), "src") == figures.addresses(admin, first)[3]
+    expect team.attribute(css(".gallery img"), "src") == addresses(admin, first)[3]
 
     team.visit("/quakes/S0235b")
     team.click(css(".gallery .figure-frame"))

@@ -1,12 +1,11 @@
 import test_tabs { BrowserTab, css, open_tab }
 import server/scenarios { TestClient, anonymous, wait }
 import ./account { joined, signed_in }
-import ./figures { arrivals, png, reply_with, topic_with }
+import ./helpers/forums { set_up_catalog, staggered_topic }
+import ./helpers/plot_files { arrivals, png }
+import ./helpers/post_calls { reply, reply_with, start_topic, topic_with }
+import ./helpers/quake_calls { add_quake }
 import ./main { play }
-import ./posts { reply, start_topic }
-import ./quakes { add_quake }
-import ./releases { staggered_topic }
-import ./shorthand { set_up_catalog }
 
 // Beside the staggered topic, there's another on S0002a, one on a quake that the catalog lacks, and
 // a quake that nobody has discussed.

@@ -2,11 +2,12 @@
 import test_tabs { BrowserTab, css }
 import server/scenarios { wait }
 import ./account { signed_in }
-import ./figure_screens { attach }
-import ./figures { png }
+import ./helpers/form_steps { attach, choose_for, replying }
+import ./helpers/forums { Spring, spring }
+import ./helpers/plot_files { png }
+import ./helpers/quake_calls { add_quake }
+import ./helpers/reads { is_public, saved_in }
 import ./main { play }
-import ./quakes { add_quake }
-import ./spring { Spring, choose_for, is_public, replying, saved_in, spring }
 import ./state { Summary }
 
 const pick_or_clear = "Nothing was saved. Under “Also about”, pick a quake or clear the field."

@@ -1,31 +1,11 @@
 import tasks
 import server/scenarios { TestClient, anonymous, kill, start }
 import ./account { joined, signed_in }
+import ./helpers/post_calls { reply, revise_reply, seen, send_post, start_topic }
+import ./helpers/quake_calls { add_dated_quake }
+import ./helpers/reads { shown, texts_in }
 import ./main { play }
-import ./releases { add_dated_quake }
 import ./threads
-
-// These two post as the page does, by asking for a forecast first. They return the post's id.
-
-pub fn start_topic(author: TestClient, title: Str, text: Str, picked: List<Code> = []) -> Text {
-  send_post(author, none, NewPost { title, text, picked })
-}
-
-pub fn reply(author: TestClient, parent_id: Str, text: Str, picked: List<Code> = []) -> Text {
-  send_post(author, parent_id, NewPost { text, picked })
-}
-
-fn send_post(author: TestClient, parent_id: Text?, post: NewPost) -> Text {
-  tags = codes.mentioned_in("{post.title else ""} {post.text}") + post.picked
-  told = author.send(Server.posts.forecast(parent_id, tags))
-  inherited = told.inherited.map(tag => copy tag.code)
-  author.send(Server.posts.add(parent_id, told.opening, inherited, post))
-}
-
-// The texts that someone can read in a topic, in order.
-pub fn texts_in(reader: TestClient, topic_id: Str) -> List<Text> {
-  reader.send(Server.threads.get(topic_id)).posts.map(post => copy post.text)
-}
 
 test "a post is tagged with the quakes that it names and those that were picked" with scenarios {
   play(() => {
@@ -137,22 +117,6 @@ test "a reply is saved once, even if it's sent again after the server is killed"
 }
 
 // ## Changing a post
-
-// The post with this text, as its topic's screen shows it.
-pub fn shown(reader: TestClient, topic_id: Str, text: Str) -> threads.ShownPost {
-  thread = reader.send(Server.threads.get(topic_id))
-  thread.posts.first_where(post => post.text == text) else panic("no post says {text}")
-}
-
-pub fn seen(post: threads.ShownPost) -> Seen<Version> {
-  Seen.of(Version { id: post.id, digest: post.digest })
-}
-
-pub fn revise_reply(author: TestClient, id: Str, was: Body, text: Body, expected: Opening) {
-  _ = author.send(
-    Server.posts.revise(id, expected, Edit.of(Wording { text: was }, Wording { text }))
-  )
-}
 
 test "an edit that names a quake hides the post and its replies, and undoing it doesn't free them"
     with scenarios {

@@ -1,21 +1,12 @@
 import test_tabs { css, open_tab }
 import server/scenarios { TestClient, anonymous, wait }
 import ./account { joined, signed_in }
+import ./helpers/forums { staggered_topic }
+import ./helpers/post_calls { start_topic }
+import ./helpers/quake_calls { add_dated_quake, add_quake, details_with, set_date }
 import ./main { play }
 import ./people { invited }
-import ./posts { start_topic }
-import ./releases { add_dated_quake, set_date, staggered_topic }
 import ./state { Summary }
-
-pub fn day(text: Str) -> time.Date { time.Date.parse(text) else panic("not a date: {text}") }
-
-pub fn details_with(summary: Summary) -> Details {
-  Details { recorded_on: day("2026-12-01"), magnitude: 3.1, summary }
-}
-
-pub fn add_quake(manager: TestClient, code: Str, summary: Summary = "Near Cerberus") {
-  manager.send(Server.quakes.add(code, details_with(summary)))
-}
 
 test "a manager adds a quake, which the team sees and visitors don't" with scenarios, test_tabs {
   play(() => {

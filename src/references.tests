@@ -4,11 +4,13 @@ import test_tabs { BrowserTab, css, open_tab }
 import server/scenarios { TestClient, anonymous, kill, start, wait }
 import ../share/codes { Code }
 import ./account { joined, signed_in }
-import ./figures { png, reply_with }
+import ./helpers/forums { set_up_catalog, staggered_topic }
+import ./helpers/plot_files { png }
+import ./helpers/post_calls { reply, reply_with, revise_reply, seen, start_topic, topic_with }
+import ./helpers/quake_calls { set_date }
+import ./helpers/reads { addresses, shown, titles_found }
 import ./main { play }
-import ./posts { Wording, reply, revise_reply, seen, shown, start_topic }
-import ./releases { set_date, staggered_topic }
-import ./shorthand { set_up_catalog, titles_found }
+import ./posts { Wording }
 import ./state { Body, Title, UserName }
 import ./threads
 
@@ -214,7 +216,7 @@ test "an address in a title or a file name has no line" with scenarios, test_tab
   play(() => {
     forum = Forum()
     (w, a, _) = forum.addresses()
-    tab = open_tab("/topics/{figures.topic_with(forum.ann, a, "top", [png(w)])}")
+    tab = open_tab("/topics/{topic_with(forum.ann, a, "top", [png(w)])}")
     expect tab.texts(css("h1, .file-name")) == [a, w] and not tab.is_visible("Refers to")
   })
 }

@@ -1,43 +1,18 @@
 // A scene starts on March 1, 2027, just after 09:00 UTC.
 import tasks
 import test_tabs { css, open_tab }
-import server/scenarios { TestClient, anonymous, kill, start, wait }
+import server/scenarios { anonymous, kill, start, wait }
 import ./account { joined, signed_in }
-import ./figures { addresses, arrivals, bytes_of, pictures, png, reply_with, topic_with }
+import ./helpers/forums { set_up_catalog, staggered_topic }
+import ./helpers/plot_files { arrivals, bytes_of, png }
+import ./helpers/post_calls { adding, reply, reply_with, start_topic, topic_with }
+import ./helpers/quake_calls { add_dated_quake, add_quake, day, plan_of, set_date }
+import ./helpers/reads { addresses, is_missing, pictures, shown, texts_in }
 import ./main { play }
 import ./people { invited }
-import ./posts { NewPost, reply, start_topic, texts_in }
-import ./quakes { add_quake, day }
-import ./shorthand { set_up_catalog }
+import ./posts { NewPost }
+import ./quakes
 import ./threads
-
-// `date` is "" for none.
-fn plan_of(manager: TestClient, code: Code, date: Str) -> Plan {
-  manager.send(Server.releases.plan([code], time.Date.parse(date)))
-}
-
-pub fn set_date(manager: TestClient, code: Code, date: Str) {
-  manager.send(Server.releases.set_dates(Seen.of(plan_of(manager, code, date))))
-}
-
-pub fn add_dated_quake(manager: TestClient, code: Code, date: Str) {
-  add_quake(manager, code)
-  set_date(manager, code, date)
-}
-
-// A topic on a released quake. One reply brings in a quake that's due tomorrow, and a reply to that
-// brings in one that's due the day after. Returns the topic's id.
-pub fn staggered_topic(manager: TestClient, author: TestClient) -> Text {
-  add_dated_quake(manager, "S0001a", "2027-02-01")
-  add_dated_quake(manager, "S0002a", "2027-03-02")
-  add_dated_quake(manager, "S0003a", "2027-03-03")
-  topic = start_topic(author, "Crust", "top", picked: ["S0001a"])
-  second = reply(author, topic, "second", picked: ["S0002a"])
-  _ = reply(author, reply(author, second, "third", picked: ["S0003a"]), "early", picked: ["S0001a"])
-  _ = reply(author, second, "untagged")
-  _ = reply(author, topic, "beside")
-  topic
-}
 
 test "each post opens at midnight UTC on the latest date in its chain" with scenarios {
   play(() => {
@@ -102,7 +77,7 @@ test "a date isn't saved if it would open or hide a figure that the manager wasn
     topic = start_topic(admin, "Wind", "top")
     _ = reply(admin, topic, code)
     seen = Seen.of(plan_of(admin, Code(code), to))
-    _ = admin.send(figures.adding(posts.shown(admin, topic, code), [png("a.png")], :on(day(was))))
+    _ = admin.send(adding(shown(admin, topic, code), [png("a.png")], :on(day(was))))
     expect admin.send(Server.releases.set_dates(seen)) fails e and e.message.contains("meanwhile")
   })
 }
@@ -217,14 +192,13 @@ test "a date's effect counts figures, and isn't saved if one has been added mean
     tab.type("Release date", "2027-03-01")
     expect tab.texts(css(".effect p")) == ["2 posts and 3 figures will open to visitors at once."]
 
-    adding = figures.adding(posts.shown(bo, topic, "Mine"), [png("4.png")], :on(day("2999-06-01")))
-    _ = bo.send(adding)
+    _ = bo.send(adding(shown(bo, topic, "Mine"), [png("4.png")], :on(day("2999-06-01"))))
     wait(each(0s, 10s))
     tab.click("Release now")
     wait(20s)
     expect tab.has_text(css("dialog form"), "has changed")
     expect tab.texts(css(".effect p")) == ["2 posts and 4 figures will open to visitors at once."]
-    expect addresses(admin, topic).all(address => figures.is_missing(anonymous(), address))
+    expect addresses(admin, topic).all(address => is_missing(anonymous(), address))
 
     tab.click("Release now")
     expect pictures(anonymous(), addresses(anonymous(), topic))

@@ -1,14 +1,14 @@
 // A few weeks in the life of a made-up team, for screenshots and for tests that wander.
-import test_tabs { open_tab }
+import test_tabs
 import server/scenarios { TestClient, anonymous, checkpoint, wait }
 import ../share/codes { Code }
 import ../share/roles { Role }
 import ./account { mailed_code, signed_in }
+import ./helpers/post_calls { reply, start_topic }
+import ./helpers/quake_calls { day, set_date }
 import ./main { play }
 import ./people
-import ./posts { reply, start_topic }
-import ./quakes { day, Details }
-import ./releases { set_date }
+import ./quakes { Details }
 import ./reset
 import ./state { Magnitude }
 

@@ -1,49 +1,25 @@
 // Quakes that are named in shorthand, in each place where a code counts.
 import calls { Edit }
-import test_tabs { BrowserTab, css, open_tab }
+import test_tabs { BrowserTab, css }
 import server/scenarios { TestClient, anonymous }
 import ../share/codes { Code }
 import ../share/opening { Opening }
 import ./account { joined, signed_in }
+import ./helpers/form_steps { forecast_in, waits_for_june }
+import ./helpers/forums { set_up_catalog }
+import ./helpers/post_calls { reply, seen, start_topic }
+import ./helpers/quake_calls { add_quake, day, details_with, set_date }
+import ./helpers/reads { is_hidden, shown, tags_of, texts_in, titles_found }
 import ./holds
 import ./main { play }
 import ./people
-import ./posts { reply, seen, shown, start_topic, texts_in }
-import ./quakes { day, details_with }
-import ./releases { add_dated_quake, set_date }
+import ./posts
+import ./quakes
 import ./state { Summary, UserName }
-import ./threads { forecast_in }
-import ./topics { Search }
-
-// Of these, only S0173a is released. Returns the manager who added them.
-pub fn set_up_catalog() -> TestClient {
-  admin = signed_in("admin")
-  add_dated_quake(admin, "S0173a", "2027-02-01")
-  add_dated_quake(admin, "S0173b", "2999-01-01")
-  add_dated_quake(admin, "S0235b", "2999-06-01")
-  admin
-}
-
-pub fn tags_of(reader: TestClient, topic: Str) -> Text {
-  reader.send(Server.threads.get(topic)).posts[0].tags.map(tag => "{tag.code}").join(" ")
-}
-
-fn is_hidden(topic: Str) -> Bool {
-  texts_in(anonymous(), topic) fails e and e.kind is :not_found
-}
-
-pub fn titles_found(reader: TestClient, words: Str) -> List<Text> {
-  search = Search { words: topics.SearchWords(words) }
-  reader.send(Server.topics.list(search)).topics.map(topic => copy topic.title)
-}
+import ./threads
 
 fn link_of(tab: BrowserTab, typed: Str) -> Text? {
   tab.attribute(css(".post-text a", text: typed), "href")
-}
-
-pub fn waits_for_june(tab: BrowserTab) -> Bool {
-  told = forecast_in(tab)
-  told[0].starts_with("Opens to visitors on Jun 1, 2999,") and told[1] == "It waits for S0235b."
 }
 
 // ## Short codes
@@ -153,8 +129,7 @@ test "nobody takes or is given a name with a short code in it" with scenarios {
 test "the catalog and the tag picker keep to full codes" with scenarios, test_tabs {
   play(() => {
     admin = signed_in("admin")
-    expect quakes.add_quake(admin, "S235b") fails e
-      and e.message == "Write a quake's code like S0173a."
+    expect add_quake(admin, "S235b") fails e and e.message == "Write a quake's code like S0173a."
 
     tab = admin.open_tab("/new")
     tab.type("Also about", "S0235b")

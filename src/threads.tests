@@ -1,15 +1,17 @@
 // Reading a topic and replying to it, through the page.
 import calls { Edit }
-import test_tabs { BrowserTab, css, open_tab }
+import test_tabs { css, open_tab }
 import server/scenarios { anonymous, becomes_true, wait }
 import ./account { joined, sign_in_by_form, signed_in }
+import ./helpers/form_steps { forecast_in }
+import ./helpers/forums { staggered_topic }
+import ./helpers/post_calls { reply, seen, start_topic }
+import ./helpers/quake_calls { add_dated_quake, set_date }
+import ./helpers/reads { texts_in }
 import ./main { play }
 import ./people { invited }
 import ./posts
-import ./posts { Wording, reply, start_topic, texts_in }
-import ./releases { add_dated_quake, set_date, staggered_topic }
-
-pub fn forecast_in(tab: BrowserTab) -> List<Text> { tab.texts(css(".forecast p")) }
+import ./posts { Wording }
 
 test "the team sees every post's date, and what it waits for" with scenarios, test_tabs {
   play(() => {
@@ -196,7 +198,7 @@ test "a reply isn't posted if the quake above is swapped for another while it's 
     expect forecast_in(tab)[1] == "It waits for S1300a (from a post above)."
     tab.set_network(:late_request(2s))
     tab.click("Post to the team")
-    ann.send(Server.posts.retag(posts.seen(posts.shown(ann, topic, "top")), :undated, ["S1299a"]))
+    ann.send(Server.posts.retag(seen(reads.shown(ann, topic, "top")), :undated, ["S1299a"]))
     wait(20s)
 
     add_dated_quake(signed_in("admin"), "S1299a", "2027-03-01")
@@ -480,7 +482,7 @@ test "the tags' dialog takes off just what its user does, however the post is ed
     expect tab.has_text(css("dialog form"), "has changed since you opened it")
     tab.click("Save tags")
     expect not tab.is_visible("Save tags")
-    expect posts.shown(ann, topic, now.text).tags.map(tag => "{tag.code}") == kept
+    expect reads.shown(ann, topic, now.text).tags.map(tag => "{tag.code}") == kept
   })
 }
 

@@ -2,10 +2,10 @@
 import test_tabs { BrowserTab, css }
 import server/scenarios { TestClient, wait }
 import ./account { signed_in }
+import ./helpers/forums { spring }
+import ./helpers/quake_calls { add_dated_quake, add_quake, day }
 import ./main { play }
-import ./quakes { add_quake, day }
-import ./releases { add_dated_quake }
-import ./spring { spring }
+import ./quakes
 import ./state { Summary }
 
 fn search(tab: BrowserTab, words: Str) {

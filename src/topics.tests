@@ -1,14 +1,12 @@
 import test_tabs { css, open_tab }
 import server/scenarios { TestClient, anonymous, wait }
 import ./account { joined, signed_in }
+import ./helpers/forums { staggered_topic }
+import ./helpers/post_calls { reply, start_topic }
+import ./helpers/quake_calls { add_dated_quake }
+import ./helpers/reads { titles }
 import ./main { play }
-import ./posts { reply, start_topic }
-import ./releases { add_dated_quake, staggered_topic }
 import ./state { Title }
-
-fn titles(reader: TestClient, search: Search = Search {}) -> List<Text> {
-  reader.send(Server.topics.list(search)).topics.map(topic => copy topic.title)
-}
 
 // Beside "Crust", this has "Wind", which is all public, and "Core", which is all held back. The
 // last thing that happens is Bo's hidden reply in "Crust".
