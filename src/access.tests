@@ -6,7 +6,7 @@ import ./account { joined, signed_in }
 import ./gallery
 import ./helpers/forums { staggered_topic }
 import ./helpers/plot_files { Plot, files_of, labels_of, png }
-import ./helpers/post_calls { adding, reply, reply_with, revise_reply, seen, start_topic }
+import ./helpers/post_calls { adding, reply, revise_reply, seen, start_topic }
 import ./helpers/quake_calls { add_dated_quake, day, details_with, set_date }
 import ./helpers/reads { addresses, in_a_tab, shown }
 import ./main { play }
@@ -97,7 +97,7 @@ test "nothing that a visitor asks for reveals a figure that's held back" with sc
     (admin, bo) = (signed_in("admin"), joined("bo"))
     topic = staggered_topic(admin, admin)
     text: Str = if secret is :held_again { "S0001a!" } else { "S0001a and S0002a" }
-    id = reply_with(bo, topic, text, [png("olivine.png")])
+    id = reply(bo, topic, text, plots: [png("olivine.png")])
     (post, asked) = (shown(bo, topic, text), addresses(bo, topic))
     look_at_figures(anonymous(), asked)
 
@@ -120,7 +120,7 @@ test "nothing that a visitor asks for reveals a figure that's held back" with sc
     )
 
     // A later figure's address and etag mustn't show that a file was stored, even the same one.
-    _ = reply_with(admin, topic, "S0001a", [Plot { ..png("later.png"), bytes: plots[0].bytes }])
+    _ = reply(admin, topic, "S0001a", plots: [Plot { ..png("later.png"), bytes: plots[0].bytes }])
     look_at_figures(anonymous(), asked + addresses(anonymous(), topic))
     look_around(anonymous(), [topic, id])
   })
@@ -270,7 +270,7 @@ fn change_own_posts(author: TestClient, name: Str) {
 
 fn change_own_figures(author: TestClient, name: Str) {
   topic = start_topic(author, "Plots by {name}", "top")
-  _ = reply_with(author, topic, "S1300a", [png("{name}.png", "A plot by {name}")])
+  _ = reply(author, topic, "S1300a", plots: [png("{name}.png", "A plot by {name}")])
   _ = author.send(adding(shown(author, topic, "S1300a"), [png("more by {name}.png")], :undated))
   expect author.get(addresses(author, topic)[0]).status() == 200
   expect author.send(Server.gallery.get("S1300a", 1)).total > 0

@@ -6,7 +6,7 @@ import server/scenarios { wait }
 import ./helpers/form_steps { attach, choose_for, replying }
 import ./helpers/forums { Spring, spring }
 import ./helpers/plot_files { bytes_of, png }
-import ./helpers/post_calls { topic_with }
+import ./helpers/post_calls { start_topic }
 import ./helpers/reads { addresses, pictures, saved_in }
 import ./main { play }
 import ./topics { Search }
@@ -14,7 +14,7 @@ import ./topics { Search }
 test "an author who cancels an edit that's saved already is told so" with scenarios, test_tabs {
   play(() => {
     ann = spring().ann
-    topic = topic_with(ann, "S0173a", "top", [png("old.png")])
+    topic = start_topic(ann, "S0173a", "top", plots: [png("old.png")])
     tab = ann.open_tab("/topics/{topic}")
     choose_for(tab, "ann", "Edit")
     tab.type("Text", "new")

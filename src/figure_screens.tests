@@ -2,10 +2,10 @@
 import test_tabs { BrowserTab, css, open_tab }
 import server/scenarios { anonymous, becomes_true, wait }
 import ./account { joined, signed_in }
-import ./helpers/form_steps { attach, forecast_in, waits_for_june }
+import ./helpers/form_steps { attach, choose_for, forecast_in, waits_for_june }
 import ./helpers/forums { set_up_catalog }
 import ./helpers/plot_files { Plot, arrivals, bytes_of, png }
-import ./helpers/post_calls { reply_with, start_topic, topic_with }
+import ./helpers/post_calls { reply, start_topic }
 import ./helpers/quake_calls { set_date }
 import ./helpers/reads { addresses, is_missing, pictures, tags_of, texts_in }
 import ./main { play }
@@ -14,7 +14,7 @@ test "figures come under their post's text, in order, and each opens at its own 
     with scenarios, test_tabs {
   play(() => {
     admin = set_up_catalog()
-    topic = topic_with(admin, "Clear arrivals", "See the plots", arrivals())
+    topic = start_topic(admin, "Clear arrivals", "See the plots", plots: arrivals())
     tab = admin.open_tab("/topics/{topic}")
     expect tab.texts(css(".post-text ~ .figure .caption"))
       == ["Vertical component", "S0173a/b compared"]
@@ -31,8 +31,8 @@ test "figures come under their post's text, in order, and each opens at its own 
 test "a visitor's page is sent nothing of a held reply's figure" with scenarios, test_tabs {
   play(() => {
     admin = set_up_catalog()
-    topic = topic_with(admin, "Wind", "top", [png("gust.png")])
-    _ = reply_with(admin, topic, "S0235b", [png("secret.png", "Olivine")])
+    topic = start_topic(admin, "Wind", "top", plots: [png("gust.png")])
+    _ = reply(admin, topic, "S0235b", plots: [png("secret.png", "Olivine")])
     tab = open_tab("/topics/{topic}")
     expect tab.texts(css(".file-name")) == ["gust.png"]
     expect not tab.received_text().contains(each("secret.png", "Olivine"))
@@ -43,7 +43,8 @@ test "a visitor's page is sent nothing of a held reply's figure" with scenarios,
 test "a figure with the longest caption and name fits its column, on a phone too"
     with scenarios, test_tabs {
   play(() => {
-    topic = topic_with(joined("ann"), "Wind", "top", [png("w".repeat(200), "W".repeat(500))])
+    topic =
+      start_topic(joined("ann"), "Wind", "top", plots: [png("w".repeat(200), "W".repeat(500))])
     tab = open_tab("/topics/{topic}")
     tab.resize(each(360, 1280), 800)
     (frame, post) = (tab.bounding_box(css(".figure-frame")), tab.bounding_box(css(".post")))
@@ -56,9 +57,8 @@ test "the tags' dialog keeps the quakes that a caption or a file name mentions"
     with scenarios, test_tabs {
   play(() => {
     admin = set_up_catalog()
-    tab = admin.open_tab("/topics/{topic_with(admin, "Clear arrivals", "top", arrivals())}")
-    tab.click("More for Admin's post")
-    tab.click("Change tags")
+    tab = admin.open_tab("/topics/{start_topic(admin, "Clear arrivals", "top", plots: arrivals())}")
+    choose_for(tab, "Admin", "Change tags")
     expect tab.has_text(css("dialog"), "The post names S0173a, S0173b, and S0235b")
     expect tab.count(css(".chip-remove")) == 0 and forecast_in(tab)[1] == "It waits for S0235b."
   })
@@ -206,18 +206,13 @@ test "a draft that had a figure keeps its words through a reload" with scenarios
 
 // ## Editing
 
-fn open_editor(tab: BrowserTab, author: Str) {
-  tab.click("More for {author}'s post")
-  tab.click("Edit")
-}
-
 test "an author is told when a new figure would hold their post, and can remove it again"
     with scenarios, test_tabs {
   play(() => {
     (_, ann) = (set_up_catalog(), joined("ann"))
-    topic = topic_with(ann, "Wind", "About S0173a", [png("first.png")])
+    topic = start_topic(ann, "Wind", "About S0173a", plots: [png("first.png")])
     tab = ann.open_tab("/topics/{topic}")
-    open_editor(tab, "ann")
+    choose_for(tab, "ann", "Edit")
     attach(tab, [png("S0173a,b.png", "Twins")])
     expect forecast_in(tab)[0].starts_with("Opens to visitors on Jan 1, 2999,")
     tab.click("Save")
@@ -226,12 +221,12 @@ test "an author is told when a new figure would hold their post, and can remove 
     asked = addresses(ann, topic)
     expect asked.all(address => is_missing(anonymous(), address))
 
-    open_editor(tab, "ann")
+    choose_for(tab, "ann", "Edit")
     tab.click("Remove S0173a,b.png")
     tab.click("Cancel")
     expect addresses(ann, topic) == asked
 
-    open_editor(tab, "ann")
+    choose_for(tab, "ann", "Edit")
     tab.click("Remove S0173a,b.png")
     expect forecast_in(tab)[1] == "It waits for S0173b."
     tab.click("Save")
@@ -242,8 +237,8 @@ test "an author is told when a new figure would hold their post, and can remove 
 test "an edit's forecast and question follow its figures" with scenarios, test_tabs {
   play(() => {
     admin = set_up_catalog()
-    tab = admin.open_tab("/topics/{topic_with(admin, "Wind", "top", [png("a.png")])}")
-    open_editor(tab, "Admin")
+    tab = admin.open_tab("/topics/{start_topic(admin, "Wind", "top", plots: [png("a.png")])}")
+    choose_for(tab, "Admin", "Edit")
     tab.type("Caption for a.png", "Like S235b")
     expect waits_for_june(tab)
 
@@ -264,9 +259,9 @@ test "an edit that's refused keeps its text, its captions and its new figure"
     with scenarios, test_tabs {
   play(() => {
     ann = joined("ann")
-    topic = topic_with(ann, "S1300a", "top", List.filled_by(4, i => png("{i}.png")))
+    topic = start_topic(ann, "S1300a", "top", plots: List.filled_by(4, i => png("{i}.png")))
     (tab, before) = (ann.open_tab("/topics/{topic}"), addresses(ann, topic))
-    open_editor(tab, "ann")
+    choose_for(tab, "ann", "Edit")
     tab.type("Text", "new")
     attach(tab, [png("4.png")])
     tab.click("Save")
@@ -288,10 +283,10 @@ test "an edit that's refused keeps its text, its captions and its new figure"
 test "an edit doesn't drop a figure that was added from another device" with scenarios, test_tabs {
   play(() => {
     ann = joined("ann")
-    address = "/topics/{topic_with(ann, "S1300a", "top", [png("a.png")])}"
+    address = "/topics/{start_topic(ann, "S1300a", "top", plots: [png("a.png")])}"
     (laptop, phone) = (ann.open_tab(address), ann.open_tab(address, browser: "phone"))
     for (tab, name) in [(laptop, "laptop.png"), (phone, "phone.png")] {
-      open_editor(tab, "ann")
+      choose_for(tab, "ann", "Edit")
       attach(tab, [png(name)])
     }
 
@@ -310,13 +305,12 @@ test "a manager's retag is stopped once by a new caption below" with scenarios, 
   play(() => {
     (admin, ann, bo) = (signed_in("admin"), joined("ann"), joined("bo"))
     topic = start_topic(ann, "Wind", "top", picked: ["S1300a", "S1301a"])
-    _ = reply_with(bo, topic, "leaf", [png("a.png")])
+    _ = reply(bo, topic, "leaf", plots: [png("a.png")])
     (office, desk) = (admin.open_tab("/topics/{topic}"), bo.open_tab("/topics/{topic}"))
-    office.click("More for ann's post")
-    office.click("Change tags")
+    choose_for(office, "ann", "Change tags")
     office.click("Remove: S1301a")
 
-    open_editor(desk, "bo")
+    choose_for(desk, "bo", "Edit")
     desk.type("Caption for a.png", "A magnitude 4.7")
     desk.click("Save")
     wait(5s)

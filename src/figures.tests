@@ -6,10 +6,10 @@ import ../share/opening { Opening }
 import ./account { joined, signed_in }
 import ./helpers/forums { set_up_catalog }
 import ./helpers/plot_files { Plot, arrivals, bytes_of, files_of, is_stored, labels_of, png }
-import ./helpers/post_calls { adding, reply, reply_with, seen, start_topic, topic_with }
+import ./helpers/post_calls { adding, reply, seen, start_topic }
 import ./helpers/quake_calls { day, set_date }
 import ./helpers/reads {
-  addresses, in_a_tab, is_missing, pictures, shown, tags_of, texts_in, titles_found,
+  addresses, in_a_tab, is_missing, pictures, shown, tags_of, texts_in, titles,
 }
 import ./main { play }
 import ./people { invited }
@@ -21,7 +21,7 @@ import ./topics { Search }
 test "captions and file names tag a post, and only the team gets its figures" with scenarios {
   play(() => {
     (admin, ann, (bo, bo_id)) = (set_up_catalog(), joined("ann"), invited("bo"))
-    topic = topic_with(ann, "Clear arrivals", "See the plots", arrivals())
+    topic = start_topic(ann, "Clear arrivals", "See the plots", plots: arrivals())
     asked = addresses(bo, topic)
     expect pictures(bo, asked) == bytes_of(arrivals())
     admin.send(Server.people.set_disabled(bo_id, true))
@@ -45,7 +45,7 @@ test "a figure opens at midnight with its post, which waits for those above" wit
     (admin, plots) = (set_up_catalog(), [png("below.png")])
     set_date(admin, "S0235b", "2027-03-02")
     topic = start_topic(admin, "Wind", "top")
-    id = reply_with(admin, reply(admin, topic, "S0235b"), "No quake here", plots)
+    id = reply(admin, reply(admin, topic, "S0235b"), "No quake here", plots: plots)
     [address] = addresses(admin, topic) else panic("there's one figure")
     wait(14h + 58m)
     expect is_missing(anonymous(), address) and addresses(anonymous(), topic).is_empty()
@@ -61,7 +61,7 @@ test "a figure that's held again is missing, however a visitor asks for it" with
   play(() => {
     admin = set_up_catalog()
     set_date(admin, "S0235b", "2027-03-01")
-    topic = topic_with(admin, "Arrivals", "S0235b", [png("plot.png")])
+    topic = start_topic(admin, "Arrivals", "S0235b", plots: [png("plot.png")])
     [address] = addresses(anonymous(), topic) else panic("there's one figure")
     first = anonymous().get(address)
     expect first.header("cache-control") == "private, no-cache"
@@ -88,7 +88,8 @@ test "a figure that's opened in a tab is on white, and its caption isn't taken f
     with scenarios {
   play(() => {
     (ann, plot) = (joined("ann"), png("</title><b>.png", `"><b>`))
-    [address] = addresses(ann, topic_with(ann, "Wind", "top", [plot])) else panic("there's one")
+    [address] =
+      addresses(ann, start_topic(ann, "Wind", "top", plots: [plot])) else panic("there's one")
     opened = in_a_tab(anonymous()).get(address)
     expect opened.body.contains("background: #fff")
       and opened.body.contains("<img src=\"{address}?picture\"")
@@ -103,7 +104,8 @@ test "each caption and file name is read for mentions on its own" with scenarios
   play(() => {
     admin = set_up_catalog()
     plots = [png(",b.png", "/b <i>S173a</i>"), png("S0173a", "/c S0173a"), png("/d S02", "35b")]
-    expect tags_of(admin, topic_with(admin, "Wind", "Wind during S0173a", plots)) == "S0173a"
+    expect tags_of(admin, start_topic(admin, "Wind", "Wind during S0173a", plots: plots))
+      == "S0173a"
   })
 }
 
@@ -111,7 +113,7 @@ test "a file's first bytes decide its kind, and its name is kept as it was" with
   play(() => {
     name: Str = each("plot.txt", "plot.html", "a\\b \"é\"\r\n%22/..", "", "é".repeat(200))
     ann = joined("ann")
-    topic = topic_with(ann, "Wind", "top", [png(name, "é".repeat(500))])
+    topic = start_topic(ann, "Wind", "top", plots: [png(name, "é".repeat(500))])
     expect shown(anonymous(), topic, "top").figures.map(figure => copy figure.name) == [name]
     answer = anonymous().get(addresses(ann, topic)[0])
     expect answer.header("content-type") == "image/png" and answer.bytes() == png(name).bytes
@@ -126,7 +128,7 @@ test "one file that isn't a PNG or a JPEG refuses the whole post" with scenarios
     contents: Str =
       each(`<svg xmlns="http://www.w3.org/2000/svg"/>`, "GIF89a....", "%PDF-1.7\n", "")
     plots = [png("good.png"), Plot { ..png("plot.png"), bytes: concat([contents]) }]
-    expect topic_with(ann, "Wind", "top", plots) fails e
+    expect start_topic(ann, "Wind", "top", plots: plots) fails e
       and e.message == "“plot.png” isn't a PNG or a JPEG."
     wait(1m)
     expect ann.send(Server.topics.list(Search {})).topics.is_empty() and not is_stored("good.png")
@@ -189,8 +191,8 @@ test "a post is saved with all its figures or not at all, whenever the power fai
 test "a deleted post's figure is gone for everyone, and from the disk" with scenarios {
   play(() => {
     (admin, ann) = (signed_in("admin"), joined("ann"))
-    topic = topic_with(ann, "Wind", "top", [png("stays.png")])
-    _ = reply_with(ann, topic, "leaf", [png("goes.png")])
+    topic = start_topic(ann, "Wind", "top", plots: [png("stays.png")])
+    _ = reply(ann, topic, "leaf", plots: [png("goes.png")])
     asked = addresses(ann, topic)
     expect is_stored("goes.png")
     each(ann, admin).send(Server.posts.delete(seen(shown(ann, topic, "leaf"))))
@@ -203,13 +205,14 @@ test "a deleted post's figure is gone for everyone, and from the disk" with scen
 test "a search finds words in the captions and file names that its reader may see" with scenarios {
   play(() => {
     admin = set_up_catalog()
-    _ = topic_with(admin, "Clear arrivals", "See the plots", arrivals())
-    wind = topic_with(admin, "Wind", "top", [png("gust.png", "Vertical")])
-    _ = reply_with(admin, wind, "S0235b", [png("secret.png", "Olivine")])
-    expect titles_found(admin, "vertical spectrum.jpg") == ["Clear arrivals"]
-    expect titles_found(admin, "olivine secret.png") == ["Wind"]
-    expect titles_found(anonymous(), each("vertical", "gust.png")) == ["Wind"]
-    expect titles_found(anonymous(), each("vertical spectrum.jpg", "olivine", "secret")).is_empty()
+    _ = start_topic(admin, "Clear arrivals", "See the plots", plots: arrivals())
+    wind = start_topic(admin, "Wind", "top", plots: [png("gust.png", "Vertical")])
+    _ = reply(admin, wind, "S0235b", plots: [png("secret.png", "Olivine")])
+    expect titles(admin, Search { words: "vertical spectrum.jpg" }) == ["Clear arrivals"]
+    expect titles(admin, Search { words: "olivine secret.png" }) == ["Wind"]
+    expect titles(anonymous(), Search { words: each("vertical", "gust.png") }) == ["Wind"]
+    expect titles(anonymous(), Search { words: each("vertical spectrum.jpg", "olivine", "secret") })
+      .is_empty()
   })
 }
 
@@ -239,7 +242,7 @@ test "a figure that names a quake holds its post until it's removed and the tag 
   play(() => {
     (admin, ann) = (set_up_catalog(), joined("ann"))
     topic = start_topic(ann, "Wind", "top")
-    _ = reply_with(ann, topic, "About S0173a", [png("first.png")])
+    _ = reply(ann, topic, "About S0173a", plots: [png("first.png")])
     (twins, due) = ([png("S0173a,b.png", "Twins")], Opening.on(day("2999-01-01")))
     expect ann.send(
       adding(shown(ann, topic, "About S0173a"), twins, :on(day("2027-02-01")))
@@ -265,7 +268,7 @@ test "only its author changes a post's figures, and that's an edit" with scenari
   play(() => {
     (ann, change) = (joined("ann"), each(Change.all))
     topic = start_topic(ann, "Wind", "top")
-    _ = reply_with(ann, topic, "leaf", [png("a.png"), png("b.png")])
+    _ = reply(ann, topic, "leaf", plots: [png("a.png"), png("b.png")])
     post = shown(ann, topic, "leaf")
     for other in [joined("bo"), invited("mia", :manager).0, signed_in("admin")] {
       expect other.send(changing(post, change, :at_once)) fails e and e.kind is :forbidden
@@ -291,8 +294,8 @@ test "only its author changes a post's figures, and that's an edit" with scenari
 test "an edit can't reorder, repeat, rename or borrow a figure" with scenarios {
   play(() => {
     ann = joined("ann")
-    topic = topic_with(joined("bo"), "Wind", "top", [png("bo.png")])
-    id = reply_with(ann, topic, "leaf", [png("a.png"), png("b.png")])
+    topic = start_topic(joined("bo"), "Wind", "top", plots: [png("bo.png")])
+    id = reply(ann, topic, "leaf", plots: [png("a.png"), png("b.png")])
     post = shown(ann, topic, "leaf")
     (was, first, second) =
       (Wording { text: "leaf", figures: post.figures }, post.figures[0], post.figures[1])
@@ -311,7 +314,7 @@ test "an edit whose new figure is refused saves nothing, and one can swap a four
   play(() => {
     ann = joined("ann")
     topic = start_topic(ann, "Wind", "top")
-    id = reply_with(ann, topic, "leaf", [png("a"), png("b"), png("c"), png("d")])
+    id = reply(ann, topic, "leaf", plots: [png("a"), png("b"), png("c"), png("d")])
     post = shown(ann, topic, "leaf")
     was = Wording { text: "leaf", figures: post.figures }
     swapping = Edit.of(was, Wording { text: "new", figures: post.figures[1..] })
@@ -345,7 +348,7 @@ test "a retag or a deletion is refused if a figure has changed since it was show
   play(() => {
     (admin, ann) = (signed_in("admin"), joined("ann"))
     topic = start_topic(ann, "Wind", "top", picked: ["S1300a"])
-    _ = reply_with(ann, topic, "leaf", [png("a.png")])
+    _ = reply(ann, topic, "leaf", plots: [png("a.png")])
     (top, leaf) = (shown(admin, topic, "top"), shown(admin, topic, "leaf"))
     _ = ann.send(changing(leaf, each(Change.all), :undated))
     expect admin.send(Server.posts.retag(seen(top), :at_once, [])) fails e

@@ -2,7 +2,7 @@ import test_tabs { css, open_tab }
 import server/scenarios { TestClient, anonymous }
 import ./helpers/forums { set_up_catalog }
 import ./helpers/plot_files { arrivals, png }
-import ./helpers/post_calls { reply_with, topic_with }
+import ./helpers/post_calls { reply, start_topic }
 import ./helpers/quake_calls { set_date }
 import ./helpers/reads { addresses }
 import ./main { play }
@@ -16,7 +16,7 @@ fn three_topics(author: TestClient) -> Text {
   var ids = List<Text>()
   for topic in 1..=3 {
     plots = List.filled_by(4, i => png("plot.png", "{topic}.{i + 1}"))
-    ids.push(topic_with(author, "Topic {topic}", "S0173a", plots))
+    ids.push(start_topic(author, "Topic {topic}", "S0173a", plots: plots))
   }
 
   copy ids[0]
@@ -28,7 +28,7 @@ test "a quake's screen has twelve figures at a time, and a visitor's has none th
     admin = set_up_catalog()
     first = three_topics(admin)
     before = open_tab("/quakes/S0173a", browser: "earlier").received_text()
-    id = reply_with(admin, first, "S0173a and S0235b", [png("held.png", "Like S235b")])
+    id = reply(admin, first, "S0173a and S0235b", plots: [png("held.png", "Like S235b")])
 
     team = admin.open_tab("/quakes/S0173a")
     expect team.is_visible("13 figures")
@@ -59,7 +59,7 @@ test "a page of figures that's out of range gives the nearest one" with scenario
   play(() => {
     admin = set_up_catalog()
     expect captions(admin, "S0173a", page: 2).is_empty()
-    _ = reply_with(admin, three_topics(admin), "S0173a and S0235b", [png("held.png")])
+    _ = reply(admin, three_topics(admin), "S0173a and S0235b", plots: [png("held.png")])
     expect captions(admin, "S0173a", page: each(3, Int.max_value())) == ["1.4"]
     expect captions(anonymous(), "S0173a", page: each(-1, 0, 2)) == captions(anonymous(), "S0173a")
   })
@@ -69,8 +69,8 @@ test "a quake's figures are those of the posts that have its tag, once they open
     with scenarios, test_tabs {
   play(() => {
     admin = set_up_catalog()
-    topic = topic_with(admin, "Clear arrivals", "See the plots", arrivals())
-    _ = reply_with(admin, topic, "Mine", [png("below.png")])
+    topic = start_topic(admin, "Clear arrivals", "See the plots", plots: arrivals())
+    _ = reply(admin, topic, "Mine", plots: [png("below.png")])
     expect captions(anonymous(), each("S0173a", "S0173b")).is_empty()
     expect not open_tab("/quakes/S0173a").screen().contains("igure")
 

@@ -3,7 +3,7 @@ import server/scenarios { TestClient, anonymous, wait }
 import ./account { joined, signed_in }
 import ./helpers/forums { set_up_catalog, staggered_topic }
 import ./helpers/plot_files { arrivals, png }
-import ./helpers/post_calls { reply, reply_with, start_topic, topic_with }
+import ./helpers/post_calls { reply, start_topic }
 import ./helpers/quake_calls { add_quake }
 import ./main { play }
 
@@ -57,9 +57,9 @@ test "a topic counts once for a quake, however many of its posts are tagged"
 test "a quake holds back the figures of its posts, and of those below" with scenarios, test_tabs {
   play(() => {
     admin = set_up_catalog()
-    topic = topic_with(admin, "Clear arrivals", "See the plots", arrivals())
-    _ = reply_with(joined("bo"), topic, "Mine", [png("below.png")])
-    _ = topic_with(admin, "Wind", "S0173a", [png("public.png")])
+    topic = start_topic(admin, "Clear arrivals", "See the plots", plots: arrivals())
+    _ = reply(joined("bo"), topic, "Mine", plots: [png("below.png")])
+    _ = start_topic(admin, "Wind", "S0173a", plots: [png("public.png")])
     tab = admin.open_tab("/releases")
     expect tab.texts(css("tbody .quake-code")) == ["S0173b", "S0235b"]
     expect column(tab, 3) == ["2", "2"] and column(tab, 4) == ["3", "3"]

@@ -6,7 +6,7 @@ import ./helpers/form_steps { attach, choose_for, replying }
 import ./helpers/forums { Spring, spring }
 import ./helpers/plot_files { png }
 import ./helpers/quake_calls { add_quake }
-import ./helpers/reads { is_public, saved_in }
+import ./helpers/reads { is_hidden, saved_in }
 import ./main { play }
 import ./state { Summary }
 
@@ -57,7 +57,7 @@ test "tags aren't saved until the quake that's typed has been picked" with scena
     tab.type("Also about", "S0235b")
     tab.click("S0235b Near Cerberus")
     tab.click("Save tags")
-    expect not tab.is_visible("Save tags") and not is_public(forum.wind)
+    expect not tab.is_visible("Save tags") and is_hidden(forum.wind)
   })
 }
 

@@ -3,7 +3,7 @@ import server/scenarios { TestClient, anonymous, kill, start }
 import ./account { joined, signed_in }
 import ./helpers/post_calls { reply, revise_reply, seen, send_post, start_topic }
 import ./helpers/quake_calls { add_dated_quake }
-import ./helpers/reads { shown, texts_in }
+import ./helpers/reads { is_hidden, shown, texts_in }
 import ./main { play }
 import ./threads
 
@@ -24,7 +24,7 @@ test "each quake of a hyphenated pair holds the post back, from its title or its
     (title, text) = each(("S0173a-S0235b", "Twins"), ("Twins", "S0173a-S0235b"))
     topic = admin.send(Server.posts.add(none, :undated, [], NewPost { title, text }))
     expect shown(admin, topic, text).tags.map(tag => copy tag.code) == ["S0173a", "S0235b"]
-    expect texts_in(anonymous(), topic) fails e and e.kind is :not_found
+    expect is_hidden(topic)
   })
 }
 
@@ -32,7 +32,7 @@ test "a quake that's named in a link or a file's name holds the post back" with 
   play(() => {
     text: Str = each("https://data.example/?q=event%20S0235b", "fig2s0235b.png", "plotS0235b.png")
     topic = start_topic(joined("ann"), "Magnitude 4.7", text)
-    expect texts_in(anonymous(), topic) fails e and e.kind is :not_found
+    expect is_hidden(topic)
   })
 }
 
@@ -112,7 +112,7 @@ test "a reply is saved once, even if it's sent again after the server is killed"
     start([])
     _ = same_call.send(posting)
     expect texts_in(ann, topic) == ["top", "once"]
-    expect texts_in(anonymous(), topic) fails e and e.kind is :not_found
+    expect is_hidden(topic)
   })
 }
 
@@ -142,7 +142,7 @@ test "once a post has replies, its author can add a tag but only a manager can t
     topic = start_topic(ann, "Wind", "top")
     _ = reply(admin, topic, "below")
     ann.send(Server.posts.retag(seen(shown(ann, topic, "top")), :undated, ["S1300a"]))
-    expect texts_in(anonymous(), topic) fails e and e.kind is :not_found
+    expect is_hidden(topic)
 
     untagging = Server.posts.retag(seen(shown(ann, topic, "top")), :at_once, [])
     expect ann.send(untagging) fails e

@@ -6,13 +6,14 @@ import ../share/codes { Code }
 import ./account { joined, signed_in }
 import ./helpers/forums { set_up_catalog, staggered_topic }
 import ./helpers/plot_files { png }
-import ./helpers/post_calls { reply, reply_with, revise_reply, seen, start_topic, topic_with }
+import ./helpers/post_calls { reply, revise_reply, seen, start_topic }
 import ./helpers/quake_calls { set_date }
-import ./helpers/reads { addresses, shown, titles_found }
+import ./helpers/reads { addresses, shown, titles }
 import ./main { play }
 import ./posts { Wording }
 import ./state { Body, Title, UserName }
 import ./threads
+import ./topics { Search }
 
 // Two public topics. Bo has replied to the manager's "Clear arrivals", and Ann is the scientist.
 data Forum {
@@ -141,7 +142,7 @@ test "a post says where its addresses lead, and each line goes there" with scena
 
     tab.visit("/quakes/S0173a")
     expect tab.texts(css(".topic h3")) == ["Clear arrivals"]
-    expect titles_found(reader, "arrivals") == ["Clear arrivals"]
+    expect titles(reader, Search { words: "arrivals" }) == ["Clear arrivals"]
   })
 }
 
@@ -188,7 +189,7 @@ test "lines come under the figures, in the order of the text and then the captio
   play(() => {
     forum = Forum()
     (w, a, r) = forum.addresses()
-    _ = reply_with(forum.ann, forum.wind, "{r} {a} {r}", [png("plot.png", "{w} {a}")])
+    _ = reply(forum.ann, forum.wind, "{r} {a} {r}", plots: [png("plot.png", "{w} {a}")])
     expect open_tab(w).texts(css(".figure ~ .references li"))
       == ["Clear arrivals · bo", "Clear arrivals", "Wind noise"]
   })
@@ -216,7 +217,7 @@ test "an address in a title or a file name has no line" with scenarios, test_tab
   play(() => {
     forum = Forum()
     (w, a, _) = forum.addresses()
-    tab = open_tab("/topics/{topic_with(forum.ann, a, "top", [png(w)])}")
+    tab = open_tab("/topics/{start_topic(forum.ann, a, "top", plots: [png(w)])}")
     expect tab.texts(css("h1, .file-name")) == [a, w] and not tab.is_visible("Refers to")
   })
 }
@@ -225,7 +226,7 @@ test "an address that stops short of a post's id is its topic's" with scenarios,
   play(() => {
     forum = Forum()
     (w, a, _) = forum.addresses()
-    _ = reply_with(forum.ann, forum.wind, "{a}{each(".", "#top", "#post-")}", [
+    _ = reply(forum.ann, forum.wind, "{a}{each(".", "#top", "#post-")}", plots: [
       png("plot.png", forum.answer),
     ])
     expect lines_in(open_tab(w)) == ["Clear arrivals"]

@@ -5,9 +5,9 @@ import server/scenarios { anonymous, kill, start, wait }
 import ./account { joined, signed_in }
 import ./helpers/forums { set_up_catalog, staggered_topic }
 import ./helpers/plot_files { arrivals, bytes_of, png }
-import ./helpers/post_calls { adding, reply, reply_with, start_topic, topic_with }
+import ./helpers/post_calls { adding, reply, start_topic }
 import ./helpers/quake_calls { add_dated_quake, add_quake, day, plan_of, set_date }
-import ./helpers/reads { addresses, is_missing, pictures, shown, texts_in }
+import ./helpers/reads { addresses, is_hidden, is_missing, pictures, shown, texts_in }
 import ./main { play }
 import ./people { invited }
 import ./posts { NewPost }
@@ -52,7 +52,7 @@ test "taking a release back hides its posts again" with scenarios {
     admin = signed_in("admin")
     topic = staggered_topic(admin, admin)
     set_date(admin, "S0001a", each("2027-03-02", ""))
-    expect texts_in(anonymous(), topic) fails e and e.kind is :not_found
+    expect is_hidden(topic)
     expect anonymous().send(Server.quakes.list()).is_empty()
   })
 }
@@ -177,8 +177,8 @@ test "a date's effect counts figures, and isn't saved if one has been added mean
     with scenarios, test_tabs {
   play(() => {
     (admin, bo) = (set_up_catalog(), joined("bo"))
-    topic = topic_with(joined("ann"), "Clear arrivals", "See the plots", arrivals())
-    _ = reply_with(bo, topic, "Mine", [png("3.png")])
+    topic = start_topic(joined("ann"), "Clear arrivals", "See the plots", plots: arrivals())
+    _ = reply(bo, topic, "Mine", plots: [png("3.png")])
     tab = admin.open_tab("/quakes/S0235b")
     tab.click("Set date")
     tab.type("Release date", "2027-03-01")

@@ -5,17 +5,18 @@ import server/scenarios { TestClient, anonymous }
 import ../share/codes { Code }
 import ../share/opening { Opening }
 import ./account { joined, signed_in }
-import ./helpers/form_steps { forecast_in, waits_for_june }
+import ./helpers/form_steps { choose_for, forecast_in, waits_for_june }
 import ./helpers/forums { set_up_catalog }
 import ./helpers/post_calls { reply, seen, start_topic }
 import ./helpers/quake_calls { add_quake, day, details_with, set_date }
-import ./helpers/reads { is_hidden, shown, tags_of, texts_in, titles_found }
+import ./helpers/reads { is_hidden, shown, tags_of, texts_in, titles }
 import ./holds
 import ./main { play }
 import ./people
 import ./posts
 import ./quakes
 import ./state { Summary, UserName }
+import ./topics { Search }
 import ./threads
 
 fn link_of(tab: BrowserTab, typed: Str) -> Text? {
@@ -41,10 +42,13 @@ test "a short code holds back its topic and the replies, and links to its quake"
 
     _ = reply(admin, topic, "Agreed")
     expect is_hidden(topic)
-    for words in ["", "S235b", "S0235b", "Agreed"] { expect titles_found(anonymous(), words) == [] }
+    for words in ["", "S235b", "S0235b", "Agreed"] {
+      expect titles(anonymous(), Search { words }) == []
+    }
+
     held = admin.send(Server.holds.overview()).holds.map(hold => "{hold.code} {hold.posts}")
     expect held == ["S0173b 0", "S0235b 2"]
-    expect titles_found(ann, "S0235b") == ["A clear one"]
+    expect titles(ann, Search { words: "S0235b" }) == ["A clear one"]
   })
 }
 
@@ -71,8 +75,7 @@ test "an edit that adds a short code hides the post, and no retag takes that tag
     topic = start_topic(ann, "Crust", "top", picked: ["S0173a"])
     expect texts_in(anonymous(), topic) == ["top"]
     tab = ann.open_tab("/topics/{topic}")
-    tab.click("More for ann's post")
-    tab.click("Edit")
+    choose_for(tab, "ann", "Edit")
     tab.type("Text", "See also S235b")
     expect waits_for_june(tab)
     tab.click("Save")
@@ -83,8 +86,7 @@ test "an edit that adds a short code hides the post, and no retag takes that tag
       and e.message.contains("has just changed")
 
     managers = admin.open_tab("/topics/{topic}")
-    managers.click("More for ann's post")
-    managers.click("Change tags")
+    choose_for(managers, "ann", "Change tags")
     managers.click("Remove: S0173a")
     expect managers.count(css(".chip-remove")) == 0 and waits_for_june(managers)
     managers.click("Save tags")

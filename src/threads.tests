@@ -3,11 +3,11 @@ import calls { Edit }
 import test_tabs { css, open_tab }
 import server/scenarios { anonymous, becomes_true, wait }
 import ./account { joined, sign_in_by_form, signed_in }
-import ./helpers/form_steps { forecast_in }
+import ./helpers/form_steps { choose_for, forecast_in }
 import ./helpers/forums { staggered_topic }
 import ./helpers/post_calls { reply, seen, start_topic }
 import ./helpers/quake_calls { add_dated_quake, set_date }
-import ./helpers/reads { texts_in }
+import ./helpers/reads { is_hidden, texts_in }
 import ./main { play }
 import ./people { invited }
 import ./posts
@@ -322,14 +322,13 @@ test "an author is told when an edit would hold their public post back" with sce
     add_dated_quake(signed_in("admin"), "S0002a", "2027-03-02")
     topic = start_topic(ann, "Wind", "A gust")
     tab = ann.open_tab("/topics/{topic}")
-    tab.click("More for ann's post")
-    tab.click("Edit")
+    choose_for(tab, "ann", "Edit")
     tab.type("Title", "Not wind, but S0002a")
     expect forecast_in(tab)
       == ["Opens to visitors on Mar 2, 2027, tomorrow", "It waits for S0002a."]
     tab.click("Save")
     expect tab.texts(css("h1")) == ["Not wind, but S0002a"] and tab.has_text(css(".post"), "edited")
-    expect texts_in(anonymous(), topic) fails e and e.kind is :not_found
+    expect is_hidden(topic)
   })
 }
 
@@ -340,8 +339,7 @@ test "an edit that visitors would read at once is saved only when its author agr
     add_dated_quake(signed_in("admin"), "S0001a", "2027-03-01")
     topic = start_topic(ann, each("Wind", "S0001a"), "A gust")
     tab = ann.open_tab("/topics/{topic}")
-    tab.click("More for ann's post")
-    tab.click("Edit")
+    choose_for(tab, "ann", "Edit")
     tab.type("Text", "It hid last night's big one")
     tab.click("Save")
     expect texts_in(anonymous(), topic) == ["A gust"]
@@ -361,8 +359,7 @@ test "an edit's forecast counts the post above, the tags that stay, and the new 
     topic = start_topic(signed_in("admin"), "S0001a", "top")
     _ = reply(ann, topic, "Like S0002a")
     tab = ann.open_tab("/topics/{topic}")
-    tab.click("More for ann's post")
-    tab.click("Edit")
+    choose_for(tab, "ann", "Edit")
     tab.type("Text", "No, like S0003a")
     expect forecast_in(tab)[1] == "It waits for S0002a, S0003a, and S0001a (from a post above)."
     tab.click("Save")
@@ -382,8 +379,7 @@ test "a retag's forecast counts the post above, and the codes in a title or a te
     )
 
     tab = admin.open_tab("/topics/{topic}")
-    tab.click("More for {author}'s post")
-    tab.click("Change tags")
+    choose_for(tab, author, "Change tags")
     tab.click(css(".chip-remove"))
     expect forecast_in(tab) == ["Held for the team, with no date yet", reason]
   })
@@ -396,8 +392,7 @@ test "an edit doesn't overwrite one from another device unasked" with scenarios,
     (laptop, phone) =
       (ann.open_tab("/topics/{topic}"), ann.open_tab("/topics/{topic}", browser: "phone"))
     for (tab, text) in [(laptop, "from the laptop"), (phone, "from the phone")] {
-      tab.click("More for ann's post")
-      tab.click("Edit")
+      choose_for(tab, "ann", "Edit")
       tab.type("Text", text)
     }
 
@@ -421,7 +416,7 @@ test "a manager takes a wrong tag off, and confirms that the post becomes public
     tab.click(css(".chip-remove"))
     tab.click("Save tags")
     tab.click("Go back")
-    expect texts_in(anonymous(), topic) fails e and e.kind is :not_found
+    expect is_hidden(topic)
 
     tab.click("Save tags")
     tab.click("Make it public")
@@ -436,8 +431,7 @@ test "a manager who agrees to open a post is stopped by a new title or reply"
     topic = start_topic(ann, "Wind", "A gust", picked: ["S1300a"])
     _ = reply(joined("bo"), topic, "Yes")
     tab = signed_in("admin").open_tab("/topics/{topic}")
-    tab.click("More for ann's post")
-    tab.click("Change tags")
+    choose_for(tab, "ann", "Change tags")
     tab.click(css(".chip-remove"))
     tab.click("Save tags")
 
@@ -451,7 +445,7 @@ test "a manager who agrees to open a post is stopped by a new title or reply"
 
     wait(5s)
     tab.click("Make it public")
-    expect texts_in(anonymous(), topic) fails e and e.kind is :not_found
+    expect is_hidden(topic)
     expect tab.has_text(css("dialog form"), "has changed since you opened it")
 
     tab.click("Save tags")
@@ -467,8 +461,7 @@ test "the tags' dialog takes off just what its user does, however the post is ed
     was = Wording { title: "S1300a", text: "S1301a" }
     topic = start_topic(ann, "S1300a", "S1301a", picked: ["S1302a", "S1303a"])
     tab = signed_in("admin").open_tab("/topics/{topic}")
-    tab.click("More for ann's post")
-    tab.click("Change tags")
+    choose_for(tab, "ann", "Change tags")
     var kept: List<Text> = ["S1300a", "S1301a", "S1302a", "S1303a"]
     if each(false, true) {
       tab.click("Remove: S1303a")
@@ -494,14 +487,12 @@ test "an author deletes a reply and then their topic, which others can't"
     _ = reply(bo, topic, "oops")
     (anns, bos) = (ann.open_tab("/topics/{topic}"), bo.open_tab("/topics/{topic}"))
     expect not anns.is_visible("More for bo's post")
-    bos.click("More for bo's post")
-    bos.click("Delete")
+    choose_for(bos, "bo", "Delete")
     bos.click("Delete it")
     expect bos.texts(css(".post-text")) == ["top"]
 
     anns.reload()
-    anns.click("More for ann's post")
-    anns.click("Delete")
+    choose_for(anns, "ann", "Delete")
     anns.click("Delete it")
     expect anns.address() == "/" and anns.is_visible("Nobody has started a topic yet.")
   })

@@ -9,38 +9,39 @@ import ../threads { ShownPost }
 import ./plot_files { Plot, files_of, labels_of }
 import ./reads { shown }
 
-// These two post as the page does, by asking for a forecast first. They return the post's id.
+// These three post as the page does, by asking for a forecast first. They return the post's id.
 
-pub fn start_topic(author: TestClient, title: Str, text: Str, picked: List<Code> = []) -> Text {
-  send_post(author, none, NewPost { title, text, picked })
+pub fn start_topic(
+  author: TestClient,
+  title: Str,
+  text: Str,
+  picked: List<Code> = [],
+  plots: [Plot] = [],
+) -> Text {
+  send_post(author, none, NewPost { title, text, picked }, plots: plots)
 }
 
-pub fn reply(author: TestClient, parent_id: Str, text: Str, picked: List<Code> = []) -> Text {
-  send_post(author, parent_id, NewPost { text, picked })
+pub fn reply(
+  author: TestClient,
+  parent_id: Str,
+  text: Str,
+  picked: List<Code> = [],
+  plots: [Plot] = [],
+) -> Text {
+  send_post(author, parent_id, NewPost { text, picked }, plots: plots)
 }
 
-pub fn send_post(author: TestClient, parent_id: Text?, post: NewPost) -> Text {
-  tags = codes.mentioned_in("{post.title else ""} {post.text}") + post.picked
-  told = author.send(Server.posts.forecast(parent_id, tags))
-  inherited = told.inherited.map(tag => copy tag.code)
-  author.send(Server.posts.add(parent_id, told.opening, inherited, post))
-}
-
-pub fn topic_with(author: TestClient, title: Str, text: Str, plots: [Plot]) -> Text {
-  post_with(author, none, NewPost { title, text }, plots)
-}
-
-pub fn reply_with(author: TestClient, parent_id: Str, text: Str, plots: [Plot]) -> Text {
-  post_with(author, parent_id, NewPost { text }, plots)
-}
-
-fn post_with(author: TestClient, parent_id: Text?, post: NewPost, plots: [Plot]) -> Text {
+pub fn send_post(author: TestClient, parent_id: Text?, post: NewPost, plots: [Plot] = []) -> Text {
   words = plots.map(plot => "{plot.name} {plot.caption}").join(" ")
-  tags = codes.mentioned_in("{post.title else ""} {post.text} {words}")
-  due = author.send(Server.posts.forecast(parent_id, tags)).opening
-  author.send(
-    Server.posts.add_with_figures(parent_id, due, [], post, labels_of(plots), files_of(plots))
-  )
+  tags = codes.mentioned_in("{post.title else ""} {post.text} {words}") + post.picked
+  told = author.send(Server.posts.forecast(parent_id, tags))
+  (due, inherited) = (told.opening, told.inherited.map(tag => copy tag.code))
+  if plots.is_empty() {
+    return author.send(Server.posts.add(parent_id, due, inherited, post))
+  }
+
+  (labels, files) = (labels_of(plots), files_of(plots))
+  author.send(Server.posts.add_with_figures(parent_id, due, inherited, post, labels, files))
 }
 
 pub fn seen(post: ShownPost) -> Seen<Version> {

@@ -31,20 +31,12 @@ pub fn saved_in(reader: TestClient, topic: Str) -> List<Text> {
   })
 }
 
+// Whether a visitor is told that there's no such topic.
 pub fn is_hidden(topic: Str) -> Bool {
   texts_in(anonymous(), topic) fails e and e.kind is :not_found
 }
 
-pub fn is_public(topic: Str) -> Bool {
-  anonymous().post_call(Server.threads.get(topic)).status() == 200
-}
-
 pub fn titles(reader: TestClient, search: Search = Search {}) -> List<Text> {
-  reader.send(Server.topics.list(search)).topics.map(topic => copy topic.title)
-}
-
-pub fn titles_found(reader: TestClient, words: Str) -> List<Text> {
-  search = Search { words: topics.SearchWords(words) }
   reader.send(Server.topics.list(search)).topics.map(topic => copy topic.title)
 }
 
