@@ -109,7 +109,7 @@ The rest:
 - src/state.stet has the saved data, and names its parts, which hold the rules. Most other files in src/ export what the page calls.
 - src/privacy/ has the proof that visitors learn no secret. Start with secrets.stet.
 - site/src/ has a file for each screen, and share/ what both sides use.
-- src/season.tests makes a realistic forum for screenshots, as in `season().manager.open_tab("/releases").screenshot("releases")` in `stet eval src/main.stet`.
+- src/demo.tests makes a realistic forum for screenshots, as in `demo_forum().manager.open_tab("/releases").screenshot("releases")` in `stet eval src/main.stet`.
 
 Public dates are worked out at each read, so they can't go stale. With 10,000 posts on 1,300 quakes, the team's front page took about 30 ms, and so did the manager's table. A quake's figures took 16 to 50 ms.
 

@@ -4,7 +4,7 @@ import server/scenarios { wait }
 import ../share/codes { Code }
 import ./account { joined }
 import ./helpers/form_steps { attach, choose_for, forecast_in, refusal_in, replying }
-import ./helpers/forums { spring }
+import ./helpers/forums { unreleased_forum }
 import ./helpers/plot_files { png }
 import ./helpers/post_calls { reply, retag, start_topic }
 import ./helpers/quake_calls { set_date }
@@ -18,7 +18,7 @@ fn stop_for(lost: Str, opens: Str) -> Text {
 test "a reply is stopped once if the quake above it is swapped, and keeps its words and figure"
     with scenarios, test_tabs {
   play(() => {
-    ann = spring().ann
+    ann = unreleased_forum().ann
     topic = start_topic(ann, "The deep one", "top", picked: ["S0235b"])
     tab = replying(joined("bo"), topic)
     (has_figure, is_on_its_way) = (each(false, true), each(false, true))
@@ -52,7 +52,7 @@ test "a reply is stopped once if the quake above it is swapped, and keeps its wo
 test "a reply further down is stopped by a swap that keeps the date, even on a double click"
     with scenarios, test_tabs {
   play(() => {
-    forum = spring()
+    forum = unreleased_forum()
     _ = reply(joined("bo"), forum.arrivals, "middle")
     tab = forum.ann.open_tab("/topics/{forum.arrivals}")
     tab.click("Reply to bo")
@@ -76,7 +76,7 @@ test "a reply further down is stopped by a swap that keeps the date, even on a d
 test "a draft is stopped if the quake that it was shown has gone by the time that it's reopened"
     with scenarios, test_tabs {
   play(() => {
-    (forum, bo) = (spring(), joined("bo"))
+    (forum, bo) = (unreleased_forum(), joined("bo"))
     tab = replying(bo, forum.arrivals)
     wait(5s)
     retag(forum.ann, forum.arrivals, ["S0240a"])
@@ -94,7 +94,7 @@ test "a draft is stopped if the quake that it was shown has gone by the time tha
 test "the reason for a stop is above the button, so it isn't off a phone's screen"
     with scenarios, test_tabs {
   play(() => {
-    forum = spring()
+    forum = unreleased_forum()
     tab = replying(forum.ann, forum.arrivals)
     retag(forum.admin, forum.arrivals, ["S0240a"])
     wait(3s)
@@ -110,7 +110,7 @@ type Harmless = added | moved | named
 test "a reply isn't stopped by an added tag, a moved date, or losing a quake that it names"
     with scenarios, test_tabs {
   play(() => {
-    (forum, change) = (spring(), each(Harmless.all))
+    (forum, change) = (unreleased_forum(), each(Harmless.all))
     if change is :named { retag(forum.ann, forum.arrivals, ["S0235b"]) }
     tab = replying(joined("bo"), forum.arrivals)
     (date, saved): (Str, Str) = match change {
@@ -158,7 +158,7 @@ test "a reply or its edit is stopped just when it has lost a quake that its form
 ) with scenarios, test_tabs {
   set_time_limit(3m)
   play(() => {
-    forum = spring()
+    forum = unreleased_forum()
     (admin, topic, bo) = (forum.admin, forum.arrivals, joined("bo"))
     var above = codes_of(at_first), named = List<Code>(), shown = List<Code>()
     retag(admin, topic, above)
@@ -219,7 +219,7 @@ test "a reply or its edit is stopped just when it has lost a quake that its form
 test "a reply's new tags are stopped once if it has lost the quake that took their place"
     with scenarios, test_tabs {
   play(() => {
-    (forum, bo) = (spring(), joined("bo"))
+    (forum, bo) = (unreleased_forum(), joined("bo"))
     retag(forum.ann, forum.arrivals, ["S0235b"])
     _ = reply(bo, forum.arrivals, "leaf", picked: ["S0235b"])
     tab = bo.open_tab("/topics/{forum.arrivals}")

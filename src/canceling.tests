@@ -4,7 +4,7 @@ import test_server
 import test_tabs { BrowserTab, css }
 import server/scenarios { wait }
 import ./helpers/form_steps { attach, choose_for, replying }
-import ./helpers/forums { Spring, spring }
+import ./helpers/forums { UnreleasedForum, unreleased_forum }
 import ./helpers/plot_files { bytes_of, png }
 import ./helpers/post_calls { start_topic }
 import ./helpers/reads { addresses, pictures, saved_in }
@@ -13,7 +13,7 @@ import ./topics { Search }
 
 test "an author who cancels an edit that's saved already is told so" with scenarios, test_tabs {
   play(() => {
-    ann = spring().ann
+    ann = unreleased_forum().ann
     topic = start_topic(ann, "S0173a", "top", plots: [png("old.png")])
     tab = ann.open_tab("/topics/{topic}")
     choose_for(tab, "ann", "Edit")
@@ -37,7 +37,7 @@ test "an author who cancels an edit that's saved already is told so" with scenar
 test "a form that isn't being sent is closed by Cancel, and its draft goes"
     with scenarios, test_tabs {
   play(() => {
-    forum = spring()
+    forum = unreleased_forum()
     tab = replying(forum.ann, forum.arrivals)
     attach(tab, [png("plot.png")])
     tab.click("Cancel")
@@ -59,7 +59,7 @@ table Form         | button: Str {
   release          | "Release now"
 }
 
-fn filled_in(forum: Spring, kind: Form) -> BrowserTab {
+fn filled_in(forum: UnreleasedForum, kind: Form) -> BrowserTab {
   tab = match kind {
     :topic => forum.ann.open_tab("/new")
     :release => forum.admin.open_tab("/quakes/S0173a")
@@ -94,7 +94,7 @@ fn filled_in(forum: Spring, kind: Form) -> BrowserTab {
   tab
 }
 
-fn everything_saved(forum: Spring) -> (List<Text>, Int) {
+fn everything_saved(forum: UnreleasedForum) -> (List<Text>, Int) {
   listed = forum.ann.send(Server.topics.list(Search {}))
   (saved_in(forum.ann, forum.arrivals), listed.topics.size)
 }
@@ -125,7 +125,7 @@ test "whatever looks canceled is never saved, and the page ends by saying what h
     with scenarios, test_tabs {
   set_time_limit(3m)
   play(() => {
-    (forum, kind) = (spring(), each(Form.all))
+    (forum, kind) = (unreleased_forum(), each(Form.all))
     (tab, before) = (filled_in(forum, kind), everything_saved(forum))
     break_network(tab, each(Fault.all))
     tab.click(kind.button)
@@ -155,7 +155,7 @@ test "whatever looks canceled is never saved, and the page ends by saying what h
 test "a reply that's still being sent can't be closed after a preview has drawn it afresh"
     with scenarios, test_tabs {
   play(() => {
-    forum = spring()
+    forum = unreleased_forum()
     tab = filled_in(forum, :reply_and_figure)
     tab.set_network(:late_request(49s))
     tab.click("Post to the team")

@@ -3,7 +3,7 @@ import test_tabs { BrowserTab, css }
 import server/scenarios { wait }
 import ./account { signed_in }
 import ./helpers/form_steps { attach, choose_for, replying }
-import ./helpers/forums { Spring, spring }
+import ./helpers/forums { UnreleasedForum, unreleased_forum }
 import ./helpers/plot_files { png }
 import ./helpers/quake_calls { add_quake }
 import ./helpers/reads { is_hidden, saved_in }
@@ -18,7 +18,7 @@ fn says_to_pick(tab: BrowserTab) -> Bool { tab.screen().contains(pick_or_clear) 
 
 test "a post is refused until the quake that's typed has been picked" with scenarios, test_tabs {
   play(() => {
-    (forum, field) = (spring(), each("Your reply", "First post"))
+    (forum, field) = (unreleased_forum(), each("Your reply", "First post"))
     tab = if field == "Your reply" {
       replying(forum.ann, forum.arrivals)
     } else {
@@ -46,7 +46,7 @@ test "a post is refused until the quake that's typed has been picked" with scena
 
 test "tags aren't saved until the quake that's typed has been picked" with scenarios, test_tabs {
   play(() => {
-    forum = spring()
+    forum = unreleased_forum()
     tab = forum.ann.open_tab("/topics/{forum.wind}")
     choose_for(tab, "ann", "Change tags")
     tab.type("Also about", "S0235b")
@@ -64,7 +64,7 @@ test "tags aren't saved until the quake that's typed has been picked" with scena
 test "Enter after something that isn't a code saves nothing and tags nothing"
     with scenarios, test_tabs {
   play(() => {
-    forum = spring()
+    forum = unreleased_forum()
     tab = replying(forum.ann, forum.arrivals)
     for typed in ["S235b", "S0235b, S0240a", "xyz"] {
       tab.type("Also about", typed)
@@ -108,7 +108,7 @@ type Tries = List<Try> where it.size <= 4
 type PickerForm = topic | reply | retag
 
 // Every form is about S0173a already, so none asks before it saves.
-fn open_picker(forum: Spring, kind: PickerForm) -> BrowserTab {
+fn open_picker(forum: UnreleasedForum, kind: PickerForm) -> BrowserTab {
   if kind is :reply { return replying(forum.ann, forum.arrivals) }
   tab = forum.ann.open_tab(if kind is :topic { "/new" } else { "/topics/{forum.arrivals}" })
   if kind is :retag {
@@ -131,7 +131,7 @@ test "whatever is typed stays until it's picked, and only the form's button save
 ) with scenarios, test_tabs {
   set_time_limit(3m)
   play(() => {
-    tab = open_picker(spring(), kind)
+    tab = open_picker(unreleased_forum(), kind)
     for Try { entry, keys, presses_save } in tries {
       (typed, before) = (typed_for(entry), picked_in(tab))
       tab.type("Also about", typed)
@@ -158,7 +158,7 @@ test "whatever is typed stays until it's picked, and only the form's button save
 
 test "text that a reply's draft can't keep is quoted" with scenarios, test_tabs {
   play(() => {
-    forum = spring()
+    forum = unreleased_forum()
     tab = replying(forum.ann, forum.arrivals)
     tab.type("Also about", "S0235b")
     wait(5s)
@@ -184,7 +184,7 @@ fn offered_for(tab: BrowserTab, typed: Str) -> List<Text> {
 test "a whole code is offered first and picked by Enter, however many summaries name it"
     with scenarios, test_tabs {
   play(() => {
-    forum = spring()
+    forum = unreleased_forum()
     for sol in 400..400 + each(0, 30) {
       add_quake(forum.admin, "S0{sol}a", "Aftershock of S0235b and S0300a")
     }
@@ -266,7 +266,7 @@ test "Enter picks a whole code, and never a quake whose summary only names what 
 test "Enter still picks by a summary's words, a code's start, or the arrows"
     with scenarios, test_tabs {
   play(() => {
-    forum = spring()
+    forum = unreleased_forum()
     tab = replying(forum.ann, forum.wind)
     (typed, downs, code) =
       each(("aftershock", 0, "S0240a"), ("S017", 0, "S0173a"), ("S0235b", 1, "S0240a"))

@@ -8,14 +8,15 @@ import ./helpers/forums { set_up_catalog, staggered_topic }
 import ./helpers/plot_files { png }
 import ./helpers/post_calls { reply, revise_reply, seen, start_topic }
 import ./helpers/quake_calls { set_date }
-import ./helpers/reads { addresses, shown, titles }
+import ./helpers/reads { shown, titles }
 import ./main { play }
 import ./posts { Wording }
 import ./state { Body, Title, UserName }
 import ./threads
 import ./topics { Search }
 
-// Two public topics. Bo has replied to the manager's "Clear arrivals", and Ann is the scientist.
+// Two public topics, Ann's "Wind noise" and the manager's "Clear arrivals", which Bo has answered.
+// `wind`, `clear` and `answer` are those three posts' ids.
 data Forum {
   admin: TestClient,
   ann: TestClient,
@@ -38,10 +39,11 @@ fn Forum.new() -> Forum {
   }
 }
 
-// The ticket's addresses W, A and R.
-fn Forum.addresses(self) -> (Text, Text, Text) {
-  ("/topics/{@wind}", "/topics/{@clear}", "/topics/{@clear}#post-{@answer}")
-}
+fn Forum.wind_address(self) -> Text { "/topics/{@wind}" }
+
+fn Forum.clear_address(self) -> Text { "/topics/{@clear}" }
+
+fn Forum.answer_address(self) -> Text { "/topics/{@clear}#post-{@answer}" }
 
 // What someone is sent of the addresses in a topic's posts.
 fn references_in(reader: TestClient, topic: Str) -> List<Text> {
@@ -51,11 +53,12 @@ fn references_in(reader: TestClient, topic: Str) -> List<Text> {
 test "a topic comes with where each address in its posts leads, once" with scenarios {
   play(() => {
     forum = Forum()
-    (w, a, r) = forum.addresses()
+    (wind, clear, answer) = (forum.wind_address(), forum.clear_address(), forum.answer_address())
     expect references_in(forum.ann, forum.wind) == []
 
-    _ = reply(forum.ann, forum.wind, "{r} {a} /topics/{forum.answer} {w}#post-{forum.answer}")
-    _ = reply(forum.bo, forum.wind, "{a} {w}#post-{forum.wind}")
+    misplaced = "/topics/{forum.answer} {wind}#post-{forum.answer}"
+    _ = reply(forum.ann, forum.wind, "{answer} {clear} {misplaced}")
+    _ = reply(forum.bo, forum.wind, "{clear} {wind}#post-{forum.wind}")
     expect references_in(each(forum.ann, anonymous()), forum.wind)
       == ["Clear arrivals/bo", "Clear arrivals/", "Wind noise/ann"]
   })
@@ -93,9 +96,8 @@ test "referring to a held topic leaves a post's words, tags and date as they wer
 test "a new title for what a post refers to doesn't stop its deletion" with scenarios {
   play(() => {
     forum = Forum()
-    (_, a, _) = forum.addresses()
-    _ = reply(forum.ann, forum.wind, a)
-    before = seen(shown(forum.ann, forum.wind, a))
+    _ = reply(forum.ann, forum.wind, forum.clear_address())
+    before = seen(shown(forum.ann, forum.wind, forum.clear_address()))
     retitle(forum, "Picks")
     forum.ann.send(Server.posts.delete(before))
     expect references_in(forum.ann, forum.wind) == []
@@ -118,27 +120,27 @@ fn lines_in(tab: BrowserTab) -> List<Text> { tab.texts(css(".references li")) }
 // Ann's reply in "Wind noise", which has both of the other topic's addresses. Returns its id and
 // its text.
 fn Forum.cite_both(self) -> (Text, Body) {
-  (_, a, r) = @addresses()
-  text = Body("https://forum.example.org{a}, ({r})")
+  text = Body("https://forum.example.org{@clear_address()}, ({@answer_address()})")
   (reply(@ann, @wind, text), text)
 }
 
 test "a post says where its addresses lead, and each line goes there" with scenarios, test_tabs {
   play(() => {
     forum = Forum()
-    ((w, a, r), (_, text)) = (forum.addresses(), forum.cite_both())
+    (_, text) = forum.cite_both()
     reader = each(forum.ann, anonymous())
-    tab = reader.open_tab(w)
+    tab = reader.open_tab(forum.wind_address())
     expect tab.texts(css(".post-text")) == ["A gust", "{text}"]
     expect tab.texts(css(".references h2")) == ["Refers to"]
     expect lines_in(tab) == ["Clear arrivals", "Clear arrivals · bo"]
     expect tab.count(css(".quake-chip")) == 0
 
     tab.click("Clear arrivals")
-    expect tab.address() == a and tab.texts(css("h1")) == ["Clear arrivals"]
+    expect tab.address() == forum.clear_address() and tab.texts(css("h1")) == ["Clear arrivals"]
     tab.back()
     tab.click("Clear arrivals · bo")
-    expect tab.address() == r and tab.texts(css("#post-{forum.answer} .post-text")) == ["Agreed"]
+    expect tab.address() == forum.answer_address()
+      and tab.texts(css("#post-{forum.answer} .post-text")) == ["Agreed"]
 
     tab.visit("/quakes/S0173a")
     expect tab.texts(css(".topic h3")) == ["Clear arrivals"]
@@ -170,16 +172,16 @@ test "a deleted post loses its line, and the heading goes with the last one"
     with scenarios, test_tabs {
   play(() => {
     forum = Forum()
-    ((w, _, r), (id, text)) = (forum.addresses(), forum.cite_both())
+    (id, text) = forum.cite_both()
     retitle(forum, "<b>P</b> and S picks")
     forum.bo.send(Server.posts.delete(seen(shown(forum.bo, forum.clear, "Agreed"))))
-    tab = forum.ann.open_tab(w)
+    tab = forum.ann.open_tab(forum.wind_address())
     expect tab.texts(css(".post-text")) == ["A gust", "{text}"]
     expect lines_in(tab) == ["<b>P</b> and S picks"]
 
-    revise_reply(forum.ann, id, text, Body(r), :at_once)
+    revise_reply(forum.ann, id, text, Body(forum.answer_address()), :at_once)
     wait(5s)
-    expect tab.texts(css(".post-text")) == ["A gust", r]
+    expect tab.texts(css(".post-text")) == ["A gust", forum.answer_address()]
     expect lines_in(tab) == [] and not tab.is_visible("Refers to")
   })
 }
@@ -188,9 +190,10 @@ test "lines come under the figures, in the order of the text and then the captio
     with scenarios, test_tabs {
   play(() => {
     forum = Forum()
-    (w, a, r) = forum.addresses()
-    _ = reply(forum.ann, forum.wind, "{r} {a} {r}", plots: [png("plot.png", "{w} {a}")])
-    expect open_tab(w).texts(css(".figure ~ .references li"))
+    (wind, clear, answer) = (forum.wind_address(), forum.clear_address(), forum.answer_address())
+    plots = [png("plot.png", "{wind} {clear}")]
+    _ = reply(forum.ann, forum.wind, "{answer} {clear} {answer}", plots: plots)
+    expect open_tab(wind).texts(css(".figure ~ .references li"))
       == ["Clear arrivals · bo", "Clear arrivals", "Wind noise"]
   })
 }
@@ -198,17 +201,16 @@ test "lines come under the figures, in the order of the text and then the captio
 test "an address that leads nowhere has no line" with scenarios, test_tabs {
   play(() => {
     forum = Forum()
-    (w, a, _) = forum.addresses()
     text = each<Text>(
       "/topics/",
       "/topics/0123456789abcdef01",
-      "{a}x",
+      "{forum.clear_address()}x",
       "/topics/{forum.answer}",
-      "{w}#post-{forum.answer}",
-      "{a}#post-0123456789abcdef01",
+      "{forum.wind_address()}#post-{forum.answer}",
+      "{forum.clear_address()}#post-0123456789abcdef01",
     )
     _ = reply(forum.ann, forum.wind, text)
-    tab = forum.ann.open_tab(w)
+    tab = forum.ann.open_tab(forum.wind_address())
     expect tab.texts(css(".post-text")) == ["A gust", text] and not tab.is_visible("Refers to")
   })
 }
@@ -216,20 +218,19 @@ test "an address that leads nowhere has no line" with scenarios, test_tabs {
 test "an address in a title or a file name has no line" with scenarios, test_tabs {
   play(() => {
     forum = Forum()
-    (w, a, _) = forum.addresses()
-    tab = open_tab("/topics/{start_topic(forum.ann, a, "top", plots: [png(w)])}")
-    expect tab.texts(css("h1, .file-name")) == [a, w] and not tab.is_visible("Refers to")
+    (title, file_name) = (forum.clear_address(), forum.wind_address())
+    tab = open_tab("/topics/{start_topic(forum.ann, title, "top", plots: [png(file_name)])}")
+    expect tab.texts(css("h1, .file-name")) == [title, file_name]
+      and not tab.is_visible("Refers to")
   })
 }
 
 test "an address that stops short of a post's id is its topic's" with scenarios, test_tabs {
   play(() => {
     forum = Forum()
-    (w, a, _) = forum.addresses()
-    _ = reply(forum.ann, forum.wind, "{a}{each(".", "#top", "#post-")}", plots: [
-      png("plot.png", forum.answer),
-    ])
-    expect lines_in(open_tab(w)) == ["Clear arrivals"]
+    text = "{forum.clear_address()}{each(".", "#top", "#post-")}"
+    _ = reply(forum.ann, forum.wind, text, plots: [png("plot.png", forum.answer)])
+    expect lines_in(open_tab(forum.wind_address())) == ["Clear arrivals"]
   })
 }
 
@@ -284,10 +285,11 @@ test "a held topic doesn't use up a line, for a visitor or in a preview" with sc
 test "a post's time links to its address, even in a preview" with scenarios, test_tabs {
   play(() => {
     forum = Forum()
-    (_, a, r) = forum.addresses()
-    tab = each(forum.ann, anonymous()).open_tab("{a}{each("", "?preview=2027-03-01")}")
-    expect tab.attribute(css("#post-{forum.clear} a:has(time)"), "href") == "{a}#post-{forum.clear}"
-    expect tab.attribute(css("#post-{forum.answer} a:has(time)"), "href") == r
+    tab = each(forum.ann, anonymous())
+      .open_tab("{forum.clear_address()}{each("", "?preview=2027-03-01")}")
+    expect tab.attribute(css("#post-{forum.clear} a:has(time)"), "href")
+      == "{forum.clear_address()}#post-{forum.clear}"
+    expect tab.attribute(css("#post-{forum.answer} a:has(time)"), "href") == forum.answer_address()
   })
 }
 

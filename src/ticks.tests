@@ -2,7 +2,7 @@
 import test_tabs { BrowserTab, css }
 import server/scenarios { TestClient, wait }
 import ./account { signed_in }
-import ./helpers/forums { spring }
+import ./helpers/forums { unreleased_forum }
 import ./helpers/quake_calls { add_dated_quake, add_quake, day }
 import ./main { play }
 import ./quakes
@@ -27,7 +27,7 @@ fn due_on(manager: TestClient, date: Str) -> List<Text> {
 
 test "quakes that are ticked in several searches all get the date" with scenarios, test_tabs {
   play(() => {
-    admin = spring().admin
+    admin = unreleased_forum().admin
     add_dated_quake(admin, "S0300a", "2027-05-01")
     tab = admin.open_tab("/quakes")
     var ticked: List<Text> = ["S0173a", "S0235b", "S0240a"]

@@ -4,11 +4,11 @@ import ../account { joined, signed_in }
 import ./post_calls { reply, start_topic }
 import ./quake_calls { add_dated_quake, add_quake, set_date }
 
-// Ann wrote both topics. "Clear arrivals" is tagged by hand with S0173a, and "Wind noise" is
-// public.
-pub data Spring { admin: TestClient, ann: TestClient, arrivals: Text, wind: Text }
+// Nothing is released yet: S0173a and S0240a are due on Apr 1, and S0235b on Jul 1. Ann wrote both
+// topics. "Clear arrivals" is tagged by hand with S0173a, and "Wind noise" is public.
+pub data UnreleasedForum { admin: TestClient, ann: TestClient, arrivals: Text, wind: Text }
 
-pub fn spring() -> Spring {
+pub fn unreleased_forum() -> UnreleasedForum {
   (admin, ann) = (signed_in("admin"), joined("ann"))
   add_dated_quake(admin, "S0173a", "2027-04-01")
   add_dated_quake(admin, "S0235b", "2027-07-01")
@@ -16,7 +16,7 @@ pub fn spring() -> Spring {
   set_date(admin, "S0240a", "2027-04-01")
   arrivals = start_topic(ann, "Clear arrivals", "top", picked: ["S0173a"])
   wind = start_topic(ann, "Wind noise", "top")
-  Spring { admin, ann, arrivals, wind }
+  UnreleasedForum { admin, ann, arrivals, wind }
 }
 
 // Of these, only S0173a is released. Returns the manager who added them.

@@ -13,7 +13,7 @@ import ./reset
 import ./state { Magnitude }
 
 // `topic` is the address of a topic whose posts open on several dates.
-pub data Season { manager: TestClient, scientist: TestClient, topic: Text }
+pub data DemoForum { manager: TestClient, scientist: TestClient, topic: Text }
 
 fn colleague(name: Str, role: Role = :scientist) -> TestClient {
   (login, since) = (name.cut(' ').0.lower_ascii(), checkpoint())
@@ -34,7 +34,7 @@ const catalog: [(Code, Str, Magnitude, Str, Str)] = [
   ("S0446b", "2027-02-27", 4.0, "", "Surface waves, perhaps an impact"),
 ]
 
-pub fn season() -> Season {
+pub fn demo_forum() -> DemoForum {
   (mira, tomas) = (colleague("Mira Okafor", :manager), colleague("Tomas Lindqvist"))
   (yuki, ines) = (colleague("Yuki Harada"), colleague("Ines Carvalho"))
   for (code, recorded_on, magnitude, release, summary) in catalog {
@@ -97,13 +97,13 @@ pub fn season() -> Season {
     "Gravity alone allows either, but a thin crust would have to be lighter than any meteorite that we have.",
   )
   wait(20m)
-  Season { manager: mira, scientist: tomas, topic: "/topics/{crust}" }
+  DemoForum { manager: mira, scientist: tomas, topic: "/topics/{crust}" }
 }
 
 test "no one's random clicks and typing break the page" with scenarios, test_tabs {
   set_time_limit(3m)
   play(() => {
-    team = season()
+    team = demo_forum()
     each(team.manager, team.scientist, anonymous()).open_tab(team.topic).run_random_steps(60)
   })
 }
