@@ -1,11 +1,11 @@
 // A tag above that changes while a reply is being written.
-import test_tabs { css }
+import test_tabs { BrowserTab, TabStorageArea, css }
 import server/scenarios { wait }
 import ../share/codes { Code }
 import ./account { joined }
 import ./helpers/form_steps { attach, choose_for, forecast_in, refusal_in, replying }
-import ./helpers/forums { unreleased_forum }
-import ./helpers/plot_files { png }
+import ./helpers/forums { unreleased_catalog, unreleased_forum }
+import ./helpers/plot_files { oversized, png }
 import ./helpers/post_calls { reply, retag, start_topic }
 import ./helpers/quake_calls { set_date }
 import ./helpers/reads { addresses, saved_in }
@@ -102,6 +102,80 @@ test "the reason for a stop is above the button, so it isn't off a phone's scree
     tab.click("Post to the team")
     expect 0.0 < tab.bounding_box(css(".form-error")).y < tab.bounding_box("Post to the team").y
     expect tab.bounding_box(css(".form-error")).y < tab.bounding_box(css("header nav")).y
+  })
+}
+
+test "a reply is stopped for its unpicked text, its figure and its lost quake in turn, and then asks"
+    with scenarios, test_tabs {
+  set_time_limit(2m)
+  play(() => {
+    (_, ann) = (unreleased_catalog(), joined("ann"))
+    topic = start_topic(ann, "The deep one", "top", picked: ["S0235b"])
+    tab = replying(joined("bo"), topic)
+    tab.type("Also about", "xyz")
+    attach(tab, [oversized("big.png")])
+    retag(ann, topic, [])
+    wait(3s)
+    tab.click("Post publicly")
+    expect refusal_in(tab)
+      == "Nothing was saved. Under “Also about”, pick a quake or clear the field."
+
+    tab.type("Also about", "")
+    tab.click("Your reply")
+    tab.click("Post publicly")
+    expect refusal_in(tab) == "“big.png” is over 5,000,000 bytes."
+
+    tab.click("Remove big.png")
+    tab.click("Post publicly")
+    expect refusal_in(tab) == stop_for("S0235b", "at once")
+
+    tab.click("Post publicly")
+    expect tab.is_visible("Visitors will be able to read this at once")
+    expect saved_in(ann, topic) == ["top public"]
+    tab.click("Make it public")
+    expect saved_in(ann, topic) == ["top public", "leaf public"]
+  })
+}
+
+test "an edit or a retag that loses a quake on its way is refused for its date, and then stopped"
+    with scenarios, test_tabs {
+  play(() => {
+    (forum, bo) = (unreleased_forum(), joined("bo"))
+    _ = reply(bo, forum.arrivals, "old")
+    (tab, button) = (bo.open_tab("/topics/{forum.arrivals}"), each("Save", "Save tags"))
+    choose_for(tab, "bo", if button == "Save" { "Edit" } else { "Change tags" })
+    if button == "Save" { tab.type("Text", "new") }
+    tab.set_network(:late_request(1s))
+    tab.click(button)
+    retag(forum.admin, forum.arrivals, ["S0235b"])
+    wait(5s)
+    expect refusal_in(tab).starts_with("The date on which this would open has just changed")
+
+    tab.set_network(:ok)
+    tab.click(button)
+    expect refusal_in(tab) == stop_for("S0173a", "on Jul 1, 2027")
+    expect saved_in(bo, forum.arrivals).last() == "old 2027-07-01"
+  })
+}
+
+// The keys and values of all that the page has stored on its device.
+fn stored_by(tab: BrowserTab) -> Text {
+  areas: List<TabStorageArea> = [:local, :session, :device, :tab, :unsent]
+  areas
+    .flat_map(area => tab.stored_keys(area).map(key => "{key} {tab.stored(area, key) else ""}"))
+    .join(" ")
+}
+
+test "the quakes that a draft has shown are erased when its author signs out"
+    with scenarios, test_tabs {
+  play(() => {
+    (_, ann) = (unreleased_catalog(), joined("ann"))
+    tab = replying(joined("bo"), start_topic(ann, "The deep one", "top", picked: ["S0235b"]))
+    tab.type("Your reply", "Half a thought")
+    wait(5s)
+    expect stored_by(tab).contains("Half a thought") and stored_by(tab).contains("S0235b")
+    tab.click("Sign out")
+    expect not stored_by(tab).contains(each("Half a thought", "S0235b"))
   })
 }
 

@@ -3,8 +3,9 @@
 import test_server
 import test_tabs { BrowserTab, css }
 import server/scenarios { wait }
+import ./account { joined }
 import ./helpers/form_steps { attach, choose_for, replying }
-import ./helpers/forums { UnreleasedForum, unreleased_forum }
+import ./helpers/forums { UnreleasedForum, unreleased_catalog, unreleased_forum }
 import ./helpers/plot_files { bytes_of, png }
 import ./helpers/post_calls { start_topic }
 import ./helpers/reads { addresses, pictures, saved_in }
@@ -44,6 +45,42 @@ test "a form that isn't being sent is closed by Cancel, and its draft goes"
     expect not tab.is_visible("Your reply") and tab.count(css(".toast")) == 0
     tab.click("Reply to ann")
     expect tab.value("Your reply") == "" and saved_in(forum.ann, forum.arrivals).size == 1
+  })
+}
+
+test "Escape leaves a dialog open while it's being sent, and the page says that it was too late"
+    with scenarios, test_tabs {
+  play(() => {
+    (admin, ann) = (unreleased_catalog(), joined("ann"))
+    (topic, is_retag) = (start_topic(ann, "S0173a", "top"), each(true, false))
+    tab = if is_retag { ann.open_tab("/topics/{topic}") } else { admin.open_tab("/quakes/S0173a") }
+    (button, what, saved): (Str, Str, Str) = if is_retag {
+      choose_for(tab, "ann", "Change tags")
+      tab.type("Also about", "S0235b")
+      tab.click("S0235b Near Cerberus")
+      ("Save tags", "The change of tags", "top S0173a S0235b 2027-07-01")
+    } else {
+      tab.click("Set date")
+      tab.type("Release date", "2027-05-01")
+      ("Save date", "The date", "top S0173a 2027-05-01")
+    }
+
+    tab.set_network(:late_reply(45s))
+    tab.click(button)
+    for second in 0..44 {
+      // The page tries again by itself, and those answers mustn't come any sooner.
+      tab.set_network(:late_reply(1s * (45 - second)), optional: true)
+      if second == 34 { tab.press("escape") }
+      wait(1s)
+      expect tab.has_text(css("dialog"), "Trying to stop it. It may still be saved.")
+        == (second >= 34)
+    }
+
+    expect saved_in(ann, topic) == [saved]
+    tab.set_network(:ok)
+    wait(5s)
+    expect not tab.is_visible(css("dialog"))
+    expect tab.is_visible("It was too late to cancel. {what} was saved.")
   })
 }
 

@@ -4,7 +4,7 @@ import server/scenarios { anonymous, becomes_true, wait }
 import ./account { joined, signed_in }
 import ./helpers/form_steps { attach, choose_for, forecast_in, waits_for_june }
 import ./helpers/forums { set_up_catalog }
-import ./helpers/plot_files { Plot, arrivals, bytes_of, png }
+import ./helpers/plot_files { Plot, arrivals, bytes_of, oversized, png }
 import ./helpers/post_calls { reply, start_topic }
 import ./helpers/quake_calls { set_date }
 import ./helpers/reads { addresses, is_missing, pictures, tags_of, texts_in }
@@ -138,10 +138,7 @@ fn misfit(kind: Misfit) -> (Plot, Text) {
   no_caption = "Give “plot.png” a caption of up to 500 characters."
   match kind {
     :fifth => (plot, "A post can have up to four figures.")
-    :too_large => (
-      Plot { ..plot, bytes: plot.bytes + List.filled(5_000_001 - plot.bytes.size, u8(0)) },
-      "“plot.png” is over 5,000,000 bytes.",
-    )
+    :too_large => (oversized("plot.png"), "“plot.png” is over 5,000,000 bytes.")
     :svg => (Plot { ..plot, bytes: concat(["<svg></svg>"]) }, no_picture)
     :gif => (Plot { ..plot, bytes: concat(["GIF89a...."]) }, no_picture)
     :pdf => (Plot { ..plot, bytes: concat(["%PDF-1.7"]) }, no_picture)

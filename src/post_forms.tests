@@ -4,9 +4,10 @@ import test_tabs { css, open_tab }
 import server/scenarios { anonymous, wait }
 import ./account { joined, signed_in }
 import ./helpers/form_steps { choose_for, forecast_in }
+import ./helpers/forums { unreleased_catalog }
 import ./helpers/post_calls { reply, start_topic }
-import ./helpers/quake_calls { add_dated_quake }
-import ./helpers/reads { is_hidden, shown, texts_in }
+import ./helpers/quake_calls { add_dated_quake, set_date }
+import ./helpers/reads { is_hidden, saved_in, shown, texts_in }
 import ./main { play }
 import ./posts { Wording }
 
@@ -115,6 +116,22 @@ test "a manager takes a wrong tag off, and confirms that the post becomes public
     tab.click("Save tags")
     tab.click("Make it public")
     expect tab.texts(css(".opening")) == ["Public"] and texts_in(anonymous(), topic) == ["A gust"]
+  })
+}
+
+test "new tags for a post that's public already are saved with no question"
+    with scenarios, test_tabs {
+  play(() => {
+    (admin, ann) = (unreleased_catalog(), joined("ann"))
+    set_date(admin, "S0173a", "2027-03-01")
+    topic = start_topic(ann, "Wind", "top")
+    tab = ann.open_tab("/topics/{topic}")
+    choose_for(tab, "ann", "Change tags")
+    tab.type("Also about", "S0173a")
+    tab.click("S0173a Near Cerberus")
+    tab.click("Save tags")
+    expect not tab.is_visible(css("dialog"))
+    expect saved_in(anonymous(), topic) == ["top S0173a 2027-03-01"]
   })
 }
 

@@ -4,14 +4,20 @@ import ../account { joined, signed_in }
 import ./post_calls { reply, start_topic }
 import ./quake_calls { add_dated_quake, add_quake, set_date }
 
-// Nothing is released yet: S0173a and S0240a are due on Apr 1, and S0235b on Jul 1. Ann wrote both
-// topics. "Clear arrivals" is tagged by hand with S0173a, and "Wind noise" is public.
+// Returns the manager who added these two.
+pub fn unreleased_catalog() -> TestClient {
+  admin = signed_in("admin")
+  add_dated_quake(admin, "S0173a", "2027-04-01")
+  add_dated_quake(admin, "S0235b", "2027-07-01")
+  admin
+}
+
+// That catalog, with S0240a due on Apr 1 too, and two topics by Ann. "Clear arrivals" is tagged by
+// hand with S0173a, and "Wind noise" is public.
 pub data UnreleasedForum { admin: TestClient, ann: TestClient, arrivals: Text, wind: Text }
 
 pub fn unreleased_forum() -> UnreleasedForum {
-  (admin, ann) = (signed_in("admin"), joined("ann"))
-  add_dated_quake(admin, "S0173a", "2027-04-01")
-  add_dated_quake(admin, "S0235b", "2027-07-01")
+  (admin, ann) = (unreleased_catalog(), joined("ann"))
   add_quake(admin, "S0240a", "Aftershock of S0235b")
   set_date(admin, "S0240a", "2027-04-01")
   arrivals = start_topic(ann, "Clear arrivals", "top", picked: ["S0173a"])

@@ -19,6 +19,12 @@ pub fn jpeg(name: Str, caption: Str = "A plot") -> Plot {
   Plot { name, caption, bytes: concat([jpeg_start, "pixels of {name}"]) }
 }
 
+// This is one byte over the limit.
+pub fn oversized(name: Str) -> Plot {
+  plot = png(name)
+  Plot { ..plot, bytes: plot.bytes + List.filled(5_000_001 - plot.bytes.size, u8(0)) }
+}
+
 pub fn arrivals() -> List<Plot> {
   [png("run_S235b.png", "Vertical component"), jpeg("spectrum.jpg", "S0173a/b compared")]
 }
