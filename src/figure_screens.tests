@@ -1,14 +1,17 @@
 // Figures, through the page.
+import codec
 import test_tabs { BrowserTab, css, open_tab }
 import server/scenarios { anonymous, becomes_true, wait }
 import ./account { joined, signed_in }
-import ./helpers/form_steps { attach, choose_for, forecast_in, waits_for_june }
-import ./helpers/forums { set_up_catalog }
+import ./helpers/form_steps { attach, choose_for, forecast_in, refusal_in, waits_for_june }
+import ./helpers/forums { set_up_catalog, unreleased_catalog }
 import ./helpers/plot_files { Plot, arrivals, bytes_of, oversized, png }
-import ./helpers/post_calls { reply, start_topic }
+import ./helpers/post_calls { reply, seen, start_topic }
 import ./helpers/quake_calls { set_date }
-import ./helpers/reads { addresses, is_missing, pictures, tags_of, texts_in }
+import ./helpers/reads { addresses, is_missing, pictures, shown, tags_of, texts_in }
 import ./main { play }
+import ./posts
+import ./threads
 
 test "figures come under their post's text, in order, and each opens at its own address"
     with scenarios, test_tabs {
@@ -316,5 +319,59 @@ test "a manager's retag is stopped once by a new caption below" with scenarios, 
     expect tags_of(ann, topic) == "S1300a S1301a"
     office.click("Save tags")
     expect tags_of(ann, topic) == "S1300a"
+  })
+}
+
+test "a picture that's swapped for another with the same name and caption stops a retag or a deletion"
+    with scenarios, test_tabs {
+  play(() => {
+    (admin, ann) = (unreleased_catalog(), joined("ann"))
+    topic = start_topic(ann, "Wind", "top", picked: ["S0173a", "S0235b"], plots: [png("a.png")])
+    before = seen(shown(admin, topic, "top"))
+    (office, desk) = (admin.open_tab("/topics/{topic}"), ann.open_tab("/topics/{topic}"))
+    choose_for(office, "ann", "Change tags")
+    office.click("Remove: S0235b")
+
+    other = Plot { ..png("a.png"), bytes: png("other.png").bytes }
+    choose_for(desk, "ann", "Edit")
+    desk.click("Remove a.png")
+    attach(desk, [copy other])
+    desk.click("Save")
+    wait(5s)
+    expect pictures(ann, addresses(ann, topic)) == [other.bytes]
+    expect admin.send(Server.posts.delete(before)) fails e and e.code == "changed_elsewhere"
+
+    office.click("Save tags")
+    expect office.has_text(css("dialog form"), "has changed since you opened it")
+    expect tags_of(ann, topic) == "S0173a S0235b"
+    office.click("Save tags")
+    expect tags_of(ann, topic) == "S0173a"
+  })
+}
+
+// A whole lossless WebP picture, of one pixel.
+const webp = "UklGRhoAAABXRUJQVlA4TA0AAAAvAAAAEAcQERGIiP4HAA=="
+
+test "a WebP picture that's named as a PNG is refused, in a reply or an edit"
+    with scenarios, test_tabs {
+  play(() => {
+    (_, ann) = (unreleased_catalog(), joined("ann"))
+    topic = start_topic(ann, "S0173a", "top", plots: [png("old.png")])
+    (tab, before) = (ann.open_tab("/topics/{topic}"), shown(ann, topic, "top"))
+    button: Str = each("Post to the team", "Save")
+    if button == "Save" {
+      choose_for(tab, "ann", "Edit")
+      tab.click("Remove old.png")
+    } else {
+      tab.click("Reply to ann")
+      tab.type("Your reply", "leaf")
+    }
+
+    bytes = codec.from_base64(webp) else panic("it's base64")
+    attach(tab, [Plot { ..png("plot.png"), bytes }])
+    tab.click(button)
+    expect refusal_in(tab) == "“plot.png” isn't a PNG or a JPEG."
+    expect ann.send(Server.threads.get(topic)).posts == [before]
+    expect pictures(ann, addresses(ann, topic)) == bytes_of([png("old.png")])
   })
 }

@@ -3,7 +3,7 @@ import test_tabs { BrowserTab, css }
 import server/scenarios { wait }
 import ./account { signed_in }
 import ./helpers/form_steps { attach, choose_for, replying }
-import ./helpers/forums { UnreleasedForum, unreleased_forum }
+import ./helpers/forums { UnreleasedForum, unreleased_catalog, unreleased_forum }
 import ./helpers/plot_files { png }
 import ./helpers/quake_calls { add_quake }
 import ./helpers/reads { is_hidden, saved_in }
@@ -204,6 +204,15 @@ test "a whole code is offered first and picked by Enter, however many summaries 
     tab.click("Your reply")
     tab.click("Post to the team")
     expect saved_in(forum.ann, forum.arrivals).last() == saved
+  })
+}
+
+test "only the newest thirty quakes that match are offered" with scenarios, test_tabs {
+  play(() => {
+    admin = unreleased_catalog()
+    for sol in 400..=430 { add_quake(admin, "S0{sol}a", "Aftershock") }
+    expect offered_for(admin.open_tab("/new"), "aftershock")
+      == List.filled_by(30, i => "S0{430 - i}a Aftershock")
   })
 }
 

@@ -1,7 +1,7 @@
 import test_tabs { css, open_tab }
 import server/scenarios { TestClient, anonymous, wait }
 import ./account { joined, signed_in }
-import ./helpers/forums { staggered_topic }
+import ./helpers/forums { staggered_topic, unreleased_catalog }
 import ./helpers/post_calls { reply, start_topic }
 import ./helpers/quake_calls { add_dated_quake }
 import ./helpers/reads { titles }
@@ -64,6 +64,25 @@ test "a quake that's released today is among the latest, and not those to come"
     add_dated_quake(admin, "S0003a", "2027-03-02")
     expect admin.open_tab("/").texts(css(".release-day a")) == ["S0003a"]
     expect open_tab("/").texts(css(".release-day a")) == ["S0002a", "S0001a"]
+  })
+}
+
+test "the front page shows five of a topic's quakes, and the next four days of releases"
+    with scenarios, test_tabs {
+  play(() => {
+    admin = unreleased_catalog()
+    tags = List.filled_by(7, i => Code("S040{i}a"))
+    add_dated_quake(admin, tags[0], "2027-05-01")
+    add_dated_quake(admin, tags[1], "2027-06-01")
+    for code in tags[2..] { add_dated_quake(admin, code, "2027-08-01") }
+    _ = start_topic(admin, "A swarm", "top", picked: tags)
+
+    tab = joined("ann").open_tab("/")
+    expect tab.texts(css(".topic .quake-code"))
+      == ["S0400a", "S0401a", "S0402a", "S0403a", "S0404a"]
+    expect tab.is_visible("and 2 more") and tab.texts(css("aside h2")) == ["Coming releases"]
+    expect tab.texts(css(".release-day strong"))
+      == ["Apr 1, 2027", "May 1, 2027", "Jun 1, 2027", "Jul 1, 2027"]
   })
 }
 
