@@ -8,7 +8,7 @@ import ../../src/posts { NewPost }
 import ./figure_fields { Chosen, FigureFields }
 import ./forecast { ForecastPanel, SaveButton }
 import ./layout { Field }
-import ./sending { SendingFooter, SendingStatus }
+import ./sending { SendingForm }
 import ./tag_picker { TagPicker }
 
 // `parent_id` is none for a new topic. `on.posted` is given the new post's id.
@@ -45,7 +45,10 @@ pub view Composer(parent_id: Text?, today: time.Date, on.posted: Text, on.cancel
   }
 
   <uploads.DropZone class="card" on.files={@chosen.append(figure_fields.choose(value))}>
-    <form
+    <SendingForm
+      name={@name}
+      has_stored_draft={true}
+      on.cancel={on.cancel()}
       class="composer"
       edits={edit @draft}
       key={parent_id else ""}
@@ -77,18 +80,7 @@ pub view Composer(parent_id: Text?, today: time.Date, on.posted: Text, on.cancel
       />
       <ForecastPanel forecast={@outlook} today={today}/>
       <drafts.Autosave name={@name}/>
-      <SendingStatus name={@name}/>
-      <footer hidden={sending.is_under_way(@name)}>
-        <button
-          type="button"
-          on.click={
-            if not sending.cancel(@name) { return }
-            form.reset()
-            on.cancel()
-          }
-        >
-          "Cancel"
-        </button>
+      view button() {
         <SaveButton forecast={@outlook}>
           if @outlook?.opening.has_come(today) == true {
             "Post publicly"
@@ -96,8 +88,7 @@ pub view Composer(parent_id: Text?, today: time.Date, on.posted: Text, on.cancel
             "Post to the team"
           }
         </SaveButton>
-      </footer>
-    </form>
-    <SendingFooter name={@name}/>
+      }
+    </SendingForm>
   </uploads.DropZone>
 }

@@ -12,7 +12,7 @@ import ./figure_fields { Chosen, FigureFields, FigureRow }
 import ./figure_views { Picture }
 import ./forecast { ForecastPanel, SaveButton }
 import ./layout { Field }
-import ./sending { SendingFooter, SendingStatus }
+import ./sending { SendingForm }
 import ./tag_picker { TagPicker }
 
 pub fn tags_of(post: ShownPost) -> List<Code> { post.tags.map(tag => copy tag.code) }
@@ -48,7 +48,14 @@ pub view PostEditor(post: ShownPost, title: Text?, today: time.Date, on.close) {
   }
 
   <uploads.DropZone on.files={@chosen.append(figure_fields.choose(value))}>
-    <form class="composer" edits={edit @draft} key={post.id} on.submit={await save(form)}>
+    <SendingForm
+      name={@name}
+      on.cancel={on.close()}
+      class="composer"
+      edits={edit @draft}
+      key={post.id}
+      on.submit={await save(form)}
+    >
       if title is not none { <Field label="Title" value={edit @draft.title} required/> }
       <label>"Text" <textarea value={edit @draft.text} required autofocus></textarea></label>
       for at, figure in @draft.figures {
@@ -67,15 +74,10 @@ pub view PostEditor(post: ShownPost, title: Text?, today: time.Date, on.close) {
         </small>
       }
       <ForecastPanel forecast={@outlook} today={today}/>
-      <SendingStatus name={@name}/>
-      <footer hidden={sending.is_under_way(@name)}>
-        <button type="button" on.click={if sending.cancel(@name) { on.close() }}>
-          "Cancel"
-        </button>
+      view button() {
         <SaveButton forecast={@outlook}>"Save"</SaveButton>
-      </footer>
-    </form>
-    <SendingFooter name={@name}/>
+      }
+    </SendingForm>
   </uploads.DropZone>
 }
 
@@ -110,12 +112,8 @@ pub view RetagDialog(
     if saved is not none { await on.close() }
   }
 
-  fn cancel() {
-    if sending.cancel(@name) { on.close() }
-  }
-
-  <dialog.Dialog aria-label="Change tags" on.close={cancel()}>
-    <form on.submit={await save()}>
+  <dialog.Dialog aria-label="Change tags" on.close={if sending.cancel(@name) { on.close() }}>
+    <SendingForm name={@name} on.cancel={on.close()} on.submit={await save()}>
       <h2>"Change tags"</h2>
       if not @named.is_empty() {
         <p>
@@ -134,12 +132,9 @@ pub view RetagDialog(
           "Every reply below this post waits for its tags too, so their dates may change with it. Only a data manager can take a tag off now."
         </p>
       }
-      <SendingStatus name={@name}/>
-      <footer hidden={sending.is_under_way(@name)}>
-        <button type="button" on.click={cancel()}>"Cancel"</button>
+      view button() {
         <SaveButton forecast={@outlook}>"Save tags"</SaveButton>
-      </footer>
-    </form>
-    <SendingFooter name={@name}/>
+      }
+    </SendingForm>
   </dialog.Dialog>
 }

@@ -8,7 +8,7 @@ import ../../share/codes { Code }
 import ../../src/releases { Plan }
 import ./layout { Field }
 import ./marks { QuakeChip, figure_count, post_count }
-import ./sending { SendingFooter, SendingStatus }
+import ./sending { SendingForm }
 
 const no_plan_yet = Plan { quakes: [], to: none, releases_now: false }
 
@@ -22,12 +22,10 @@ pub view ReleaseDialog(chosen: List<Code>, today: time.Date, current: time.Date?
   // next press after one is stopped.
   live decision = calls.deciding_on(@plan else no_plan_yet)
 
-  fn cancel() {
-    if sending.cancel(@name) { on.close() }
-  }
-
-  <dialog.Dialog aria-label="Set a release date" on.close={cancel()}>
-    <form
+  <dialog.Dialog aria-label="Set a release date" on.close={if sending.cancel(@name) { on.close() }}>
+    <SendingForm
+      name={@name}
+      on.cancel={on.close()}
       on.submit={
         if @plan is none { return }
         saved = await sending.send(@name, "The date", [], () => {
@@ -50,9 +48,7 @@ pub view ReleaseDialog(chosen: List<Code>, today: time.Date, current: time.Date?
       <div class="effect" role="status">
         if @plan is some(plan) { <Effect plan={plan}/> }
       </div>
-      <SendingStatus name={@name}/>
-      <footer hidden={sending.is_under_way(@name)}>
-        <button type="button" on.click={cancel()}>"Cancel"</button>
+      view button() {
         <button class="primary" disabled={@plan is none}>
           if @day is none {
             "Hold with no date"
@@ -62,9 +58,8 @@ pub view ReleaseDialog(chosen: List<Code>, today: time.Date, current: time.Date?
             "Save date"
           }
         </button>
-      </footer>
-    </form>
-    <SendingFooter name={@name}/>
+      }
+    </SendingForm>
   </dialog.Dialog>
 }
 

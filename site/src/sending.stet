@@ -18,7 +18,7 @@ var stages = Map<Text, Stage>()
 
 fn stage_of(name: Str) -> Stage { @stages.get(name) else :idle }
 
-pub fn is_under_way(name: Str) -> Bool { stage_of(name).is_under_way }
+fn is_under_way(name: Str) -> Bool { stage_of(name).is_under_way }
 
 // Runs `save`, which calls one mutation with `files`. Returns none if the person cancels it and
 // it isn't known to be saved. `what` begins a sentence, as "The edit" does.
@@ -87,18 +87,40 @@ pub fn cancel(name: Str) -> Bool {
   true
 }
 
-// This goes at the end of the form.
-pub view SendingStatus(name: Str) {
-  live message = stage_of(name).message
+// A form that saves by `send`. `button` is the one that sends it, and `on.cancel` comes only once
+// the form may close. If it `has_stored_draft`, canceling erases that too.
+pub view SendingForm(
+  name: Str,
+  has_stored_draft: Bool = false,
+  children: view(),
+  button: view(),
+  on.cancel,
+  ...form,
+) {
+  live stage = stage_of(name)
 
-  <div class="sending-status" role="status">
-    if @message != "" { <p class="alert warning">{@message}</p> }
-  </div>
-}
+  <form ...>
+    children()
+    <div class="sending-status" role="status">
+      if @stage.message != "" { <p class="alert warning">{@stage.message}</p> }
+    </div>
+    <footer hidden={@stage.is_under_way}>
+      <button
+        type="button"
+        on.click={
+          if not cancel(name) { return }
+          if has_stored_draft { form.reset() }
+          on.cancel()
+        }
+      >
+        "Cancel"
+      </button>
+      button()
+    </footer>
+  </form>
 
-// A form takes no presses while it's being sent, so this goes after it, in place of its own footer.
-pub view SendingFooter(name: Str) {
-  if is_under_way(name) {
+  // A form takes no presses while it's being sent, so these stand in for its own buttons.
+  if @stage.is_under_way {
     <div class="row sending-footer">
       <button on.click={_ = cancel(name)}>"Cancel"</button>
       <button class="primary" disabled>"Sending…"</button>
