@@ -6,8 +6,9 @@ import uploads
 import ../../share/codes
 import ../../src/posts { NewPost }
 import ./figure_fields { Chosen, FigureFields }
-import ./forecast { ForecastPanel, SaveButton }
+import ./forecast { ForecastPanel }
 import ./layout { Field }
+import ./saving { Agreed, SaveButton }
 import ./sending { SendingForm }
 import ./tag_picker { TagPicker }
 
@@ -17,31 +18,21 @@ pub view Composer(parent_id: Text?, today: time.Date, on.posted: Text, on.cancel
   var chosen = List<Chosen>()
   var unpicked = ""
   live name = "post {parent_id else ""}"
-  live labels = figure_fields.captions_and_names(@chosen)
+  live figure_words = figure_fields.captions_and_names(@chosen)
   live picked = @draft.picked.value() else []
-  live named = codes.mentioned_in_post(@draft.title.text(), @draft.text.text(), @labels)
-  live outlook = Server.posts.forecast(parent_id, @named + @picked)
-  live above = forecast.relying_on(@name, @outlook, today)
+  live named = codes.mentioned_in_post(@draft.title.text(), @draft.text.text(), @figure_words)
+  live saver = saving.saver(:post, @name, parent_id, @named + @picked, today)
 
   // Returns none if the author decides not to post.
   fn send(post: NewPost) -> Text? {
-    tag_picker.check_picked(@unpicked)
-    shown = copy try @outlook
-    (labeled, files) = (figure_fields.labels_for(@chosen), @chosen.map(it => it.file))
-    @above.check_none_lost(shown)
-    if not await forecast.is_agreed(shown, today, has_figures: not files.is_empty()) { return none }
-    inherited = shown.inherited.map(tag => copy tag.code)
-    await sending.send(@name, "The post", files, () => {
+    await @saver.save(unpicked: @unpicked, chosen: @chosen, agreed => {
+      Agreed { expected, inherited, labels, files } = agreed
       if files.is_empty() {
-        return await Server.posts.add(parent_id, shown.opening, inherited, post)
+        return await Server.posts.add(parent_id, expected, inherited, post)
       }
 
-      await Server.posts.add_with_figures(parent_id, shown.opening, inherited, post, labeled, files)
-    }) catch error {
-      // The server may have known of a change above before the page did.
-      if error.kind is :invalid and @outlook is some(now) { @above.check_none_lost(now) }
-      fail error
-    }
+      await Server.posts.add_with_figures(parent_id, expected, inherited, post, labels, files)
+    })
   }
 
   <uploads.DropZone class="card" on.files={@chosen.append(figure_fields.choose(value))}>
@@ -78,11 +69,11 @@ pub view Composer(parent_id: Text?, today: time.Date, on.posted: Text, on.cancel
         typed={edit @unpicked}
         on.change={@draft.picked.set(value)}
       />
-      <ForecastPanel forecast={@outlook} today={today}/>
+      <ForecastPanel forecast={@saver.forecast} today={today}/>
       <drafts.Autosave name={@name}/>
       view button() {
-        <SaveButton forecast={@outlook}>
-          if @outlook?.opening.has_come(today) == true {
+        <SaveButton forecast={@saver.forecast}>
+          if @saver.forecast?.opening.has_come(today) == true {
             "Post publicly"
           } else {
             "Post to the team"

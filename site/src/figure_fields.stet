@@ -25,7 +25,7 @@ pub fn captions_and_names(chosen: [Chosen]) -> List<Text> {
 }
 
 // Fails with the reason if they don't fit. `kept` is how many figures the post has besides.
-pub fn labels_for(chosen: [Chosen], kept: Int = 0) -> List<Label> {
+pub fn labels_for(chosen: [Chosen], kept: Int) -> List<Label> {
   if kept + chosen.size > max_figures { fail calls.invalid(figure_limits.too_many) }
   chosen.map(label_for)
 }

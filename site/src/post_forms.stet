@@ -10,8 +10,9 @@ import ../../src/posts { Version, Wording }
 import ../../src/threads { ShownPost }
 import ./figure_fields { Chosen, FigureFields, FigureRow }
 import ./figure_views { Picture }
-import ./forecast { ForecastPanel, SaveButton }
+import ./forecast { ForecastPanel }
 import ./layout { Field }
+import ./saving { Agreed, SaveButton }
 import ./sending { SendingForm }
 import ./tag_picker { TagPicker }
 
@@ -24,24 +25,16 @@ pub view PostEditor(post: ShownPost, title: Text?, today: time.Date, on.close) {
   live name = "edit {post.id}"
 
   // The names of the figures that it has already are among its tags.
-  live labels = @draft.figures.map(figure => "{figure.caption.text()}")
+  live figure_words = @draft.figures.map(figure => "{figure.caption.text()}")
     + figure_fields.captions_and_names(@chosen)
-  live named = codes.mentioned_in_post(@draft.title.text(), @draft.text.text(), @labels)
-  live outlook = Server.posts.forecast(post.parent_id, tags_of(post) + @named)
-  live above = forecast.relying_on(@name, @outlook, today)
+  live named = codes.mentioned_in_post(@draft.title.text(), @draft.text.text(), @figure_words)
+  live saver = saving.saver(:revision, @name, post.parent_id, tags_of(post) + @named, today)
 
   fn save(change: Edit<Wording>) {
-    shown = copy (@outlook else return)
-    (kept, files) = (@draft.figures.size, @chosen.map(it => it.file))
-    labeled = figure_fields.labels_for(@chosen, kept: kept)
-    @above.check_none_lost(shown)
-    if not await forecast.is_agreed(shown, today, has_figures: kept + files.size > 0) { return }
-    saved = await sending.send(@name, "The edit", files, () => {
-      if files.is_empty() {
-        return await Server.posts.revise(post.id, shown.opening, change)
-      }
-
-      await Server.posts.revise_with_figures(post.id, shown.opening, change, labeled, files)
+    saved = await @saver.save(chosen: @chosen, kept: @draft.figures.size, agreed => {
+      Agreed { expected, labels, files, .. } = agreed
+      if files.is_empty() { return await Server.posts.revise(post.id, expected, change) }
+      await Server.posts.revise_with_figures(post.id, expected, change, labels, files)
     })
 
     if saved is not none { await on.close() }
@@ -73,9 +66,9 @@ pub view PostEditor(post: ShownPost, title: Text?, today: time.Date, on.close) {
           "An edit never takes a tag off. For that, choose “Change tags”."
         </small>
       }
-      <ForecastPanel forecast={@outlook} today={today}/>
+      <ForecastPanel forecast={@saver.forecast} today={today}/>
       view button() {
-        <SaveButton forecast={@outlook}>"Save"</SaveButton>
+        <SaveButton forecast={@saver.forecast}>"Save"</SaveButton>
       }
     </SendingForm>
   </uploads.DropZone>
@@ -89,24 +82,21 @@ pub view RetagDialog(
   today: time.Date,
   on.close,
 ) {
-  live labels = post.figures.map(it => "{it.caption}") + post.figures.map(it => copy it.name)
-  live named = codes.mentioned_in_post(title else "", post.text, @labels)
+  live figure_words = post.figures.map(it => "{it.caption}") + post.figures.map(it => copy it.name)
+  live named = codes.mentioned_in_post(title else "", post.text, @figure_words)
 
   // This has the named quakes too, so that one stays if an edit takes its code out meanwhile.
   var kept = tags_of(post)
   var unpicked = ""
   live name = "retag {post.id}"
   live picked = codes.without(@kept, @named)
-  live outlook = Server.posts.forecast(post.parent_id, @named + @picked)
-  live above = forecast.relying_on(@name, @outlook, today)
+  live saver = saving.saver(:retag, @name, post.parent_id, @named + @picked, today)
 
   fn save() {
-    tag_picker.check_picked(@unpicked)
-    shown = copy (@outlook else return)
-    @above.check_none_lost(shown)
-    if not post.opening.has_come(today) and not await forecast.is_agreed(shown, today) { return }
-    saved = await sending.send(@name, "The change of tags", [], () => {
-      await Server.posts.retag(seen, shown.opening, @picked)
+    // New tags show visitors nothing more of a post that they can read already.
+    is_held = not post.opening.has_come(today)
+    saved = await @saver.save(unpicked: @unpicked, asks: is_held, agreed => {
+      await Server.posts.retag(seen, agreed.expected, @picked)
     })
 
     if saved is not none { await on.close() }
@@ -126,14 +116,14 @@ pub view RetagDialog(
         typed={edit @unpicked}
         on.change={@kept = value + @named}
       />
-      <ForecastPanel forecast={@outlook} today={today}/>
+      <ForecastPanel forecast={@saver.forecast} today={today}/>
       if post.has_replies {
         <p class="muted">
           "Every reply below this post waits for its tags too, so their dates may change with it. Only a data manager can take a tag off now."
         </p>
       }
       view button() {
-        <SaveButton forecast={@outlook}>"Save tags"</SaveButton>
+        <SaveButton forecast={@saver.forecast}>"Save tags"</SaveButton>
       }
     </SendingForm>
   </dialog.Dialog>
