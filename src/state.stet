@@ -1,14 +1,16 @@
 // What the server saves. The tables that hold the team's secrets are private to this module, whose
 // parts each have one job:
-// - access.stet says who may see what, and is the only way to read those tables.
+// - access.stet says who may see what. Every read of those tables for a viewer starts there.
 // - chain.stet works out when a post opens.
 // - changes.stet says who may change what, and is the only way to write them.
 // - privacy/secrets.stet says what visitors mustn't be able to tell.
+// - refers_to.stet looks up the addresses in posts.
 // - rules.stet has the rules that every change has to follow.
 part access
 part chain
 part changes
 part privacy/secrets
+part refers_to
 part rules
 
 import calls { Edit }
