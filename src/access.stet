@@ -15,22 +15,22 @@ pub fn Viewer.new(user: User?, now: Moment) -> Viewer {
   claim result.is_team == (user is not none) and result.today == time.date(now)
   claim result.is_manager == (user is some(member) and member.role >= Role.manager.rank())
 
-  Viewer {
-    user_id: user?.id,
-    is_team: user is not none,
-    is_manager: user is some(member) and member.role >= Role.manager.rank(),
-    today: time.date(now),
-  }
+  viewer_for(user?.id, user?.role, now)
 }
 
 // The same, for a plain route, which isn't given a User.
 pub fn Viewer.of_caller(caller: http.PublicCaller<Text>?, now: Moment) -> Viewer {
   claim result.is_team == (caller is not none) and result.today == time.date(now)
 
+  viewer_for(caller?.id, caller?.role, now)
+}
+
+// A visitor has neither an id nor a role.
+fn viewer_for(user_id: Text?, role: Int?, now: Moment) -> Viewer {
   Viewer {
-    user_id: caller?.id,
-    is_team: caller is not none,
-    is_manager: caller is some(member) and member.role >= Role.manager.rank(),
+    user_id,
+    is_team: user_id is not none,
+    is_manager: role is some(rank) and rank >= Role.manager.rank(),
     today: time.date(now),
   }
 }
@@ -173,12 +173,16 @@ spec fn State.may_read(self, viewer: Viewer, id: Str) -> Bool {
 
 pub fn State.writing(self, viewer: Viewer, id: Str) -> Writing? {
   claim (result is not none) == (@may_read(viewer, id) and @writings.row(id) is not none)
-  claim if result is some(words) {
-    @writings.row(id) is some(saved) and saved.read(private_rows.read_as(saved.owner)) == words
-  }
+  claim if result is some(writing) { @saved_writing(id) == writing }
 
   _ = try @post(viewer, id)
   @unlock(viewer, id)
+}
+
+// What the claims take a post's author to have written. The code reads that by `unlock`.
+spec fn State.saved_writing(self, id: Str) -> Writing? {
+  saved = try @writings.row(id)
+  saved.read(private_rows.read_as(saved.owner))
 }
 
 // To a visitor, a figure that's held back is the same as one that doesn't exist.
@@ -195,14 +199,11 @@ pub fn State.figure(self, viewer: Viewer, post_id: Str, id: Str) -> Figure? {
     }
   }
 
-  words = try @writing(viewer, post_id)
-  copy words.figures.first_where(figure => figure.id == id)
+  writing = try @writing(viewer, post_id)
+  copy writing.figures.first_where(figure => figure.id == id)
 }
 
-spec fn State.figures_of(self, id: Str) -> [Figure] {
-  saved = @writings.row(id) else return []
-  saved.read(private_rows.read_as(saved.owner))?.figures else []
-}
+spec fn State.figures_of(self, id: Str) -> [Figure] { @saved_writing(id)?.figures else [] }
 
 // No query can look inside a post's words but through this.
 fn State.unlock(self, viewer: Viewer, id: Str) -> Writing? {
@@ -212,12 +213,12 @@ fn State.unlock(self, viewer: Viewer, id: Str) -> Writing? {
   stored.read(private_rows.read_as(stored.owner))
 }
 
-// A post's words, and the name that they're signed with.
-pub data Signed { title: Title?, text: Body, figures: List<Figure>, author: Text }
+// `author` is the present name of whoever wrote it.
+pub data Signed { writing: Writing, author: Text }
 
 pub fn State.signed(self, viewer: Viewer, id: Str) -> Signed? {
   claim (result is not none) == (@may_read(viewer, id) and @writings.row(id) is not none)
-  claim if result is some(shown) { @is_signed_as(id, shown) }
+  claim if result is some(signed) { @is_signed_as(id, signed) }
 
   _ = try @post(viewer, id)
   @unlock_signed(viewer, id)
@@ -226,16 +227,14 @@ pub fn State.signed(self, viewer: Viewer, id: Str) -> Signed? {
 fn State.unlock_signed(self, viewer: Viewer, id: Str) -> Signed? {
   proved require @may_read(viewer, id)
 
-  Writing { title, text, figures } = try @unlock(viewer, id)
+  writing = try @unlock(viewer, id)
   author_id = try @posts.read(id, post => copy post.author_id)
-  Signed { title, text, figures, author: @names.get(author_id) else "" }
+  Signed { writing, author: @names.get(author_id) else "" }
 }
 
-spec fn State.is_signed_as(self, id: Str, shown: Signed) -> Bool {
-  (some(post), some(saved)) = (@posts.row(id), @writings.row(id)) else return false
-  saved.read(private_rows.read_as(saved.owner))
-      == Writing { title: shown.title, text: shown.text, figures: shown.figures }
-    and shown.author == (@names.row(post.author_id) else "")
+spec fn State.is_signed_as(self, id: Str, signed: Signed) -> Bool {
+  post = @posts.row(id) else return false
+  @saved_writing(id) == signed.writing and signed.author == (@names.row(post.author_id) else "")
 }
 
 // A visitor is never told, since the replies may be hidden.
@@ -269,13 +268,13 @@ fn State.posts_in(self, viewer: Viewer, topic_id: Str) -> List<Readable> {
   @readable(viewer, @posts.all_with_key(it => it.topic, topic_id).keys())
 }
 
-pub data WholePost { found: Readable, words: Signed }
+pub data WholePost { found: Readable, signed: Signed }
 
 // A topic's posts with their words. Asking `signed` for each would walk each one's chain again.
 pub fn State.whole_posts_in(self, viewer: Viewer, topic_id: Str) -> List<WholePost> {
   claim result.map(whole => whole.found) == @posts_in(viewer, topic_id)
   claim every whole in result {
-    @may_read(viewer, whole.found.id) and @is_signed_as(whole.found.id, whole.words)
+    @may_read(viewer, whole.found.id) and @is_signed_as(whole.found.id, whole.signed)
   }
 
   @with_words(viewer, @posts_in(viewer, topic_id))
@@ -286,7 +285,7 @@ pub fn State.whole_posts_about(self, viewer: Viewer, code: Code) -> List<WholePo
   claim result.map(whole => whole.found)
     == @all_posts(viewer).filter(found => found.post.tags.has(code))
   claim every whole in result {
-    @may_read(viewer, whole.found.id) and @is_signed_as(whole.found.id, whole.words)
+    @may_read(viewer, whole.found.id) and @is_signed_as(whole.found.id, whole.signed)
   }
 
   @with_words(viewer, @all_posts(viewer).filter(found => found.post.tags.has(code)))
@@ -297,7 +296,8 @@ fn State.with_words(self, viewer: Viewer, listed: [Readable]) -> List<WholePost>
 
   listed.map(found => WholePost {
     found,
-    words: @unlock_signed(viewer, found.id) else panic("a post and its words come and go together"),
+    signed: @unlock_signed(viewer, found.id)
+      else panic("a post and its words come and go together"),
   })
 }
 

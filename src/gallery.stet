@@ -36,12 +36,12 @@ pub fn gallery_of(posts: [WholePost], wanted_page: Int) -> Gallery {
 }
 
 fn exhibits_of(whole: WholePost) -> List<Exhibit> {
-  WholePost { found, words } = whole
-  words.figures.map(figure => Exhibit {
+  WholePost { found, signed } = whole
+  signed.writing.figures.map(figure => Exhibit {
     figure: threads.shown_figure(figure),
     topic_id: found.post.topic_id,
     post_id: found.id,
-    author: words.author,
+    author: signed.author,
     opening: found.opening,
   })
 }

@@ -48,7 +48,7 @@ pub fn State.references(self, viewer: Viewer, cited: [Address]) -> List<Referenc
 spec fn State.leads_somewhere(self, viewer: Viewer, address: Address) -> Bool {
   id = address.post_id else address.topic_id
   @may_read(viewer, address.topic_id)
-    and @title_of(address.topic_id) is not none
+    and @saved_writing(address.topic_id)?.title is not none
     and @may_read(viewer, id)
     and @posts.row(id)?.topic_id == address.topic_id
 }
@@ -57,17 +57,12 @@ spec fn State.leads_somewhere(self, viewer: Viewer, address: Address) -> Bool {
 // address leads to."
 spec fn State.is_true_reference(self, reference: Reference) -> Bool {
   Address { topic_id, post_id } = reference.address
-  @title_of(topic_id) == reference.title and match post_id {
+  @saved_writing(topic_id)?.title == reference.title and match post_id {
     none => reference.author is none and @is_public_date(topic_id, reference.opening)
     some(id) => @posts.row(id) is some(post)
       and reference.author == Text(@names.row(post.author_id) else "")
       and @is_public_date(id, reference.opening)
   }
-}
-
-spec fn State.title_of(self, id: Str) -> Title? {
-  saved = try @writings.row(id)
-  saved.read(private_rows.read_as(saved.owner))?.title
 }
 
 fn target_of(address: Address) -> Text { copy (address.post_id else address.topic_id) }

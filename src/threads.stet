@@ -12,7 +12,7 @@ import ../share/opening { Opening }
 import ../share/references { Reference }
 import ./privacy/outcomes
 import ./quakes { Tag }
-import ./state { Figure, Readable, State, Viewer, WholePost }
+import ./state { Figure, Readable, Signed, State, Viewer, WholePost }
 
 // Its picture is at /figures/POST/ID.
 pub data ShownFigure { key id: Text, name: Text, caption: Caption }
@@ -69,7 +69,8 @@ pub fn shown_posts(db: State, viewer: Viewer, topic_id: Str) -> List<ShownPost> 
 
 fn shown(db: State, viewer: Viewer, whole: WholePost) -> ShownPost {
   Readable { id, post, waits_for, opening: opens } = whole.found
-  (writing, has_replies) = (whole.words, db.is_answered(viewer, id))
+  Signed { writing, author } = whole.signed
+  has_replies = db.is_answered(viewer, id)
 
   // A figure's id stands for its file and its name, which never change.
   captions = writing.figures.map(figure => digest_of([figure.id, figure.caption])).join("")
@@ -77,7 +78,7 @@ fn shown(db: State, viewer: Viewer, whole: WholePost) -> ShownPost {
     id,
     parent_id: post.parent_id,
     depth: post.depth,
-    author: writing.author,
+    author,
     posted_at: post.posted_at,
     text: writing.text,
     figures: writing.figures.map(shown_figure),

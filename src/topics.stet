@@ -111,9 +111,9 @@ fn has_words(db: State, viewer: Viewer, topic_id: Str, words: Str) -> Bool {
 }
 
 fn searched_text(whole: WholePost) -> Text {
-  WholePost { found, words } = whole
-  labels = words.figures.map(figure => "{figure.caption} {figure.name}").join(" ")
-  "{words.title else ""} {words.text} {labels} {words.author} {found.post.tags.join(" ")}"
+  Signed { writing, author } = whole.signed
+  figures = writing.figures.map(figure => "{figure.caption} {figure.name}").join(" ")
+  "{writing.title else ""} {writing.text} {figures} {author} {whole.found.post.tags.join(" ")}"
 }
 
 fn contains_all(haystack: Str, words: Str) -> Bool {
@@ -140,20 +140,21 @@ fn newest(viewer: Viewer, posts: [Readable]) -> read Readable {
   posts.max_by(it => recency(viewer, it)) else panic("a topic has a post")
 }
 
-fn writing_of(db: State, viewer: Viewer, found: Readable) -> Signed {
+fn signed_of(db: State, viewer: Viewer, found: Readable) -> Signed {
   db.signed(viewer, found.id) else panic("a post and its words come and go together")
 }
 
 fn listed(db: State, viewer: Viewer, posts: [Readable]) -> ListedTopic {
   first = posts.first_where(it => it.post.parent_id is none)
     else panic("a reply can only be read if the post above it can")
-  (writing, latest) = (writing_of(db, viewer, first), newest(viewer, posts))
+  Signed { writing, author } = signed_of(db, viewer, first)
+  latest = newest(viewer, posts)
   news_at = appeared_at(viewer, latest)
   ListedTopic {
     id: first.id,
     title: writing.title else panic("a topic has a title"),
     excerpt: writing.text.first_bytes(excerpt_bytes),
-    author: writing.author,
+    author,
     opening: first.opening,
     tags: quakes.tags(db, viewer, codes.distinct(posts.flat_map(it => it.post.tags))),
     post_count: posts.size,
@@ -161,7 +162,7 @@ fn listed(db: State, viewer: Viewer, posts: [Readable]) -> ListedTopic {
     news: if news_at > latest.post.posted_at {
       :opened
     } else {
-      :posted(writing_of(db, viewer, latest).author)
+      :posted(signed_of(db, viewer, latest).author)
     },
     news_at,
   }

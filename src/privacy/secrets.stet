@@ -161,7 +161,7 @@ pub proof fn same_thread(a: State, b: State, visitor: Viewer, id: Str) {
 
   same_posts_in(a, b, visitor, id)
   if a.whole_posts_in(visitor, id) returns first and b.whole_posts_in(visitor, id) returns second {
-    prove every i in 0..first.size { first[i].words == second[i].words }
+    prove every i in 0..first.size { first[i].signed == second[i].signed }
   }
 }
 
@@ -175,7 +175,7 @@ pub proof fn same_posts_about(a: State, b: State, visitor: Viewer, code: Code) {
   same_posts(a, b, visitor)
   if a.whole_posts_about(visitor, code) returns first
       and b.whole_posts_about(visitor, code) returns second {
-    prove every i in 0..first.size { first[i].words == second[i].words }
+    prove every i in 0..first.size { first[i].signed == second[i].signed }
   }
 }
 
