@@ -213,17 +213,21 @@ pub fn mentioned_in(text: Str) -> List<Code> {
   distinct(mentions(text).map(mention => copy mention.code))
 }
 
-// The server tags a post with these, and the page's forms ask for a forecast of the same.
-// `labels` has its figures' captions and file names, each of which is read on its own.
-pub fn mentioned_in_post(title: Str, text: Str, labels: [Text] = []) -> List<Code> {
+// The parts of a figure that can tag its post.
+pub data FigureWords { name: Text, caption: Text }
+
+// The server tags a post with these, and the page's forms ask for a forecast of the same. The
+// title, the text, each file name and each caption are read on their own.
+pub fn mentioned_in_post(title: Str, text: Str, figures: [FigureWords]) -> List<Code> {
   claim every code: Code {
     result.has(code)
-      == (is_named_in(title, code)
-        or is_named_in(text, code)
-        or any label in labels { is_named_in(label, code) })
+      == (is_named_in(title, code) or is_named_in(text, code) or any figure in figures {
+        is_named_in(figure.name, code) or is_named_in(figure.caption, code)
+      })
   }
 
-  distinct(mentioned_in(title) + mentioned_in(text) + labels.flat_map(label => mentioned_in(label)))
+  in_figures = figures.flat_map(figure => mentioned_in(figure.name) + mentioned_in(figure.caption))
+  distinct(mentioned_in(title) + mentioned_in(text) + in_figures)
 }
 
 pub fn distinct(found: [Code]) -> List<Code> {

@@ -143,7 +143,8 @@ fn tags_for(writing: Writing, picked: [Code]) -> List<Code> {
   codes.distinct(writing.mentions() + picked)
 }
 
-// Starts a topic, or answers `parent_id`. Returns the new post's id.
+// Starts a topic, or answers `parent_id`. `expected` and `inherited` are from the forecast that its
+// author was shown. Returns the new post's id.
 pub fn State.add_post(
   edit self,
   edit tx: Tx,
@@ -151,13 +152,13 @@ pub fn State.add_post(
   writing: Writing,
   picked: [Code],
   expected: Opening,
-  relied_on: [Code],
+  inherited: [Code],
 ) -> Text {
   claim if succeeds { @is_public_date(result, expected) }
 
   // Many quakes share a date, so that alone doesn't show that it waits for the right ones.
   claim if succeeds {
-    every code in relied_on { @is_in_chain(result, code) }
+    every code in inherited { @is_in_chain(result, code) }
   }
 
   if tx.user_id == "" { fail calls.forbidden("Sign in to post.") }
@@ -184,7 +185,7 @@ pub fn State.add_post(
   @posts.insert(id, post)
   @writings.insert(id, Private(tx.user_id, writing))
   @check_opens(id, expected)
-  if not codes.without(relied_on, @chain_tags(id)).is_empty() {
+  if not codes.without(inherited, @chain_tags(id)).is_empty() {
     fail calls.invalid(
       "A tag above has just changed, so nothing was saved. Check what this would wait for, and try again."
     )
@@ -208,17 +209,27 @@ pub fn State.revise_post(edit self, tx: Tx, id: Str, writing: Writing, expected:
   @check_opens(id, expected)
 }
 
-pub fn State.retag_post(edit self, tx: Tx, id: Str, tags: [Code], expected: Opening) {
+// The post's tags become `picked` and the quakes that it names, as `viewer` reads it.
+pub fn State.retag_post(
+  edit self,
+  tx: Tx,
+  viewer: Viewer,
+  id: Str,
+  picked: [Code],
+  expected: Opening,
+) {
   claim if succeeds { @is_public_date(id, expected) }
 
   post = @post_to_change(tx, id, :retag)
+  writing = @writing(viewer, id) else fail post_is_gone()
+  tags = tags_for(writing, picked)
   if not is_manager(tx) and @has_replies(id) and not codes.without(post.tags, tags).is_empty() {
     fail calls.forbidden(
       "People have replied to this, so only a data manager can take a tag off it."
     )
   }
 
-  @posts.put(id, Post { ..post, tags: codes.distinct(tags) })
+  @posts.put(id, Post { ..post, tags })
   @check_opens(id, expected)
 }
 

@@ -168,7 +168,13 @@ fn take_step(edit db: State, edit model: Model, edit tx: saved_state.Tx, step: S
       in_figures = model.posts[pick % size].figures.flat_map(figure => copy figure.named)
       model.posts[pick % size].tags = few(tags) + model.posts[pick % size].named + in_figures
       post = model.posts[pick % size]
-      db.retag_post(tx, post.id, post.tags.map(code_of), model.opening(post))
+      db.retag_post(
+        tx,
+        manager_on(date_of(1)),
+        post.id,
+        few(tags).map(code_of),
+        model.opening(post),
+      )
     }
     :revise(pick, quake, spelling) if size > 0 => {
       (words, named) = spelled(quake, spelling)

@@ -200,10 +200,9 @@ export mutation retag(
   expected: Opening,
   picked: List<Code>,
 ) {
-  (viewer, id) = (Viewer(user, tx.now), seen.value.id)
+  viewer = Viewer(user, tx.now)
   check_unchanged(db, viewer, seen)
-  writing = db.writing(viewer, id) else fail state.post_is_gone()
-  db.retag_post(tx, id, writing.mentions() + picked, expected)
+  db.retag_post(tx, viewer, seen.value.id, picked, expected)
 }
 
 export mutation delete(user: User, edit db: State, edit tx: Tx, seen: Seen<Version>) {

@@ -23,7 +23,7 @@ import server/private_rows { Private }
 import server/saved_state { Tx }
 import server/store
 import ../share/addresses { Address }
-import ../share/codes { Code }
+import ../share/codes { Code, FigureWords }
 import ../share/figure_limits { Caption, FileName }
 import ../share/opening { Opening }
 import ../share/references { Reference }
@@ -68,8 +68,8 @@ pub fn Writing.mentions(self) -> List<Code> {
   // The rules and the code both call this, so only this claim would notice a mistake in it.
   claim every code: Code { result.has(code) == @names(code) }
 
-  labels = @figures.map(figure => "{figure.caption}") + @figures.map(figure => "{figure.name}")
-  codes.mentioned_in_post(@title else "", @text, labels)
+  figure_words = @figures.map(it => FigureWords { name: it.name, caption: it.caption })
+  codes.mentioned_in_post(@title else "", @text, figure_words)
 }
 
 spec fn Writing.names(self, code: Code) -> Bool {

@@ -213,11 +213,16 @@ test "nobody changes someone else's figures" {
     == "nobody changes someone else's words"
 }
 
-test "a post that was saved before shorthand counted gets its tags at its next edit" {
+test "a post that was saved before shorthand counted gets its tags at its next edit or retag" {
   var db = sample_state()
   force_post(edit db, "reply", reply_by("bo"), "Like S004a/b")
   tx = saved_state.fake_tx("bo", Moment.epoch(), Role.scientist.rank())
-  db.revise_post(tx, "reply", Writing { text: "Just like S004a/b" }, :undated)
+  if each(true, false) {
+    db.revise_post(tx, "reply", Writing { text: "Just like S004a/b" }, :undated)
+  } else {
+    db.retag_post(tx, viewer_for("bo", tx.role, tx.now), "reply", ["S0003a"], :undated)
+  }
+
   expect db.posts.get("reply")?.tags == ["S0003a", "S0004a", "S0004b"]
 }
 

@@ -18,7 +18,7 @@ pub view Composer(parent_id: Text?, today: time.Date, on.posted: Text, on.cancel
   var chosen = List<Chosen>()
   var unpicked = ""
   live name = "post {parent_id else ""}"
-  live figure_words = figure_fields.captions_and_names(@chosen)
+  live figure_words = figure_fields.words_of(@chosen)
   live picked = @draft.picked.value() else []
   live named = codes.mentioned_in_post(@draft.title.text(), @draft.text.text(), @figure_words)
   live saver = saving.saver(:post, @name, parent_id, @named + @picked, today)

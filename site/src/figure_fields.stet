@@ -3,6 +3,7 @@ import calls
 import icons { Icon }
 import page { Files }
 import uploads
+import ../../share/codes { FigureWords }
 import ../../share/figure_limits { Caption, FileName, max_bytes, max_figures }
 import ../../src/posts { Label }
 
@@ -20,8 +21,8 @@ pub fn choose(files: [File]) -> List<Chosen> {
   chosen
 }
 
-pub fn captions_and_names(chosen: [Chosen]) -> List<Text> {
-  chosen.map(figure => copy figure.caption) + chosen.map(figure => copy figure.name)
+pub fn words_of(chosen: [Chosen]) -> List<FigureWords> {
+  chosen.map(it => FigureWords { name: it.name, caption: it.caption })
 }
 
 // Fails with the reason if they don't fit. `kept` is how many figures the post has besides.

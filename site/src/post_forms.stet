@@ -5,7 +5,7 @@ import locale
 import time
 import uploads
 import widgets/dialog
-import ../../share/codes { Code }
+import ../../share/codes { Code, FigureWords }
 import ../../src/posts { Version, Wording }
 import ../../src/threads { ShownPost }
 import ./figure_fields { Chosen, FigureFields, FigureRow }
@@ -24,9 +24,9 @@ pub view PostEditor(post: ShownPost, title: Text?, today: time.Date, on.close) {
   var chosen = List<Chosen>()
   live name = "edit {post.id}"
 
-  // The names of the figures that it has already are among its tags.
-  live figure_words = @draft.figures.map(figure => "{figure.caption.text()}")
-    + figure_fields.captions_and_names(@chosen)
+  // A saved figure's name can't be edited, so its quakes are among the post's tags already.
+  live figure_words = @draft.figures.map(it => FigureWords { name: "", caption: it.caption.text() })
+    + figure_fields.words_of(@chosen)
   live named = codes.mentioned_in_post(@draft.title.text(), @draft.text.text(), @figure_words)
   live saver = saving.saver(:revision, @name, post.parent_id, tags_of(post) + @named, today)
 
@@ -82,7 +82,7 @@ pub view RetagDialog(
   today: time.Date,
   on.close,
 ) {
-  live figure_words = post.figures.map(it => "{it.caption}") + post.figures.map(it => copy it.name)
+  live figure_words = post.figures.map(it => FigureWords { name: it.name, caption: it.caption })
   live named = codes.mentioned_in_post(title else "", post.text, @figure_words)
 
   // This has the named quakes too, so that one stays if an edit takes its code out meanwhile.
