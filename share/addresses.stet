@@ -1,4 +1,5 @@
-// The addresses of topics and posts, as people paste them into what they write.
+// The addresses of topics and posts, as the page links to them and people paste them into what
+// they write.
 
 const topic_mark = "/topics/"
 const post_mark = "#post-"
@@ -6,6 +7,13 @@ const id_bytes = ascii_set_where(byte => byte is 'a'..='z' | 'A'..='Z' | '0'..='
 
 // `post_id` is none in a topic's address.
 pub data Address { topic_id: Text, post_id: Text? = none }
+
+pub fn Address.href(self) -> Href {
+  match @post_id {
+    none => "/topics/{@topic_id}"
+    some(id) => "/topics/{@topic_id}#post-{id}"
+  }
+}
 
 // These spec functions share nothing with the code that finds addresses.
 pub spec fn is_in_post(text: Str, captions: [Text], address: Address) -> Bool {

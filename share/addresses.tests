@@ -2,6 +2,11 @@ fn topic(id: Str) -> Address { Address { topic_id: id } }
 
 fn post(topic_id: Str, id: Str) -> Address { Address { topic_id, post_id: id } }
 
+test "a link that the page makes is found again when it's pasted" {
+  address = each(topic("1f"), post("1f", "2e"))
+  expect found_in("{address.href()}") == [address]
+}
+
 test "what comes before an address makes no difference" {
   before: Str = each("", "See ", "https://forum.example.org", "(", "é", "x", "/", "/topics/ ")
   expect found_in("{before}/topics/1f") == [topic("1f")]

@@ -19,6 +19,11 @@ pub table Opening.has_come(self, today: time.Date) -> Bool {
   :undated | _ => false
 }
 
+// Whether a quake with this date is released. One with no date isn't.
+pub fn is_released(release: time.Date?, today: time.Date) -> Bool {
+  of_release(release).has_come(today)
+}
+
 // Sorts openings from the earliest to the latest.
 pub fn Opening.order(self) -> (Int, Int) {
   match self {

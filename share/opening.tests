@@ -19,3 +19,8 @@ test "a post opens on its date, and not the day before" {
   expect not Opening.on(new_year).has_come(new_years_eve)
   expect Opening.on(new_year).has_come(each(new_year, last_day))
 }
+
+test "a quake is released from its date, and never without one" {
+  expect is_released(new_year, each(new_year, last_day))
+  expect not is_released(new_year, new_years_eve) and not is_released(none, last_day)
+}

@@ -56,7 +56,7 @@ pub fn State.quake(self, viewer: Viewer, code: Code) -> Quake? {
 
   var quake = try @quakes.get(code)
   if viewer.is_team { return quake }
-  if not opening.of_release(quake.release).has_come(viewer.today) { return none }
+  if not opening.is_released(quake.release, viewer.today) { return none }
   if not @opening_after(codes.mentioned_in(quake.details.summary)).has_come(viewer.today) {
     quake.details.summary = ""
   }

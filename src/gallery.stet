@@ -5,6 +5,7 @@ part privacy/gallery
 import server/backend { Now, User }
 import ../share/codes { Code }
 import ../share/opening { Opening }
+import ./paging
 import ./state { State, Viewer, WholePost }
 import ./threads { ShownFigure }
 
@@ -29,10 +30,9 @@ export query get(user: User?, db: State, now: Now, code: Code, page: Int) -> Gal
 
 pub fn gallery_of(posts: [WholePost], wanted_page: Int) -> Gallery {
   all = posts.sorted_by(whole => whole.found.post.posted_at).reversed().flat_map(exhibits_of)
-  page_count = max(1, all.size.ceil_div(page_size))
-  page = wanted_page.clamp(1, page_count)
-  exhibits = all[(page - 1) * page_size..min(page * page_size, all.size)]
-  Gallery { exhibits, total: all.size, page, page_count }
+  page = paging.nearest_page(wanted_page, all.size, page_size)
+  exhibits = all[page.start..page.end]
+  Gallery { exhibits, total: all.size, page: page.number, page_count: page.count }
 }
 
 fn exhibits_of(whole: WholePost) -> List<Exhibit> {

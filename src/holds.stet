@@ -48,11 +48,8 @@ pub fn overview_for(db: State, viewer: Viewer) -> Overview {
 // This includes a quake that posts name but the catalog lacks, since that holds them back too.
 fn unreleased_codes(db: State, viewer: Viewer, held: [Readable]) -> List<Code> {
   known = db.catalog(viewer).map(entry => copy entry.0) + held.flat_map(found => found.post.tags)
-  codes.distinct(known).filter(code => not is_released(db, viewer, code))
-}
-
-fn is_released(db: State, viewer: Viewer, code: Code) -> Bool {
-  opening.of_release(db.release(viewer, code)).has_come(viewer.today)
+  codes.distinct(known)
+    .filter(code => not opening.is_released(db.release(viewer, code), viewer.today))
 }
 
 fn holds_of(db: State, viewer: Viewer, held: [Readable]) -> List<Hold> {

@@ -40,7 +40,7 @@ pub fn plan_for(db: State, viewer: Viewer, chosen: [Code], to: time.Date?) -> Pl
   var proposed = Plan {
     quakes: quakes.tags(db, viewer, codes.distinct(chosen)),
     to,
-    releases_now: opening.of_release(to).has_come(viewer.today),
+    releases_now: opening.is_released(to, viewer.today),
   }
 
   moving = Set.of(chosen)

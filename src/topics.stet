@@ -6,6 +6,7 @@ import text_search
 import server/backend { Now, User }
 import ../share/codes { Code }
 import ../share/opening { Opening }
+import ./paging
 import ./quakes { Tag }
 import ./state { Readable, Signed, State, Viewer, WholePost }
 
@@ -49,10 +50,9 @@ pub data TopicPage { topics: List<ListedTopic>, page: Size, page_count: Size }
 export query list(user: User?, db: State, now: Now, search: Search) -> TopicPage by anyone {
   viewer = Viewer(user, now)
   found = latest_first(viewer, matching(db, viewer, search))
-  page_count = max(1, found.size.ceil_div(page_size))
-  page = search.page.clamp(1, page_count)
-  on_page = found[(page - 1) * page_size..min(page * page_size, found.size)]
-  TopicPage { topics: on_page.map(posts => listed(db, viewer, posts)), page, page_count }
+  page = paging.nearest_page(search.page, found.size, page_size)
+  on_page = found[page.start..page.end].map(posts => listed(db, viewer, posts))
+  TopicPage { topics: on_page, page: page.number, page_count: page.count }
 }
 
 // Each topic that the search finds, as a list of its posts.

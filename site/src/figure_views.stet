@@ -1,5 +1,6 @@
 // Figures as readers see them.
 import extra/data_table/pagination { Pagination }
+import ../../share/addresses { Address }
 import ../../src/account { Me }
 import ../../src/gallery { Exhibit, Gallery }
 import ../../src/threads { ShownFigure }
@@ -44,7 +45,7 @@ view Tile(exhibit: Exhibit, me: Me) {
   Exhibit { figure, topic_id, post_id, author, opening } = exhibit
 
   <figure class="figure">
-    <a class="figure-frame" href="/topics/{topic_id}#post-{post_id}" title="Go to its post">
+    <a class="figure-frame" href={Address { topic_id, post_id }.href()} title="Go to its post">
       <Picture post_id={post_id} id={figure.id} alt={figure.caption}/>
     </a>
     <figcaption>

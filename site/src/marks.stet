@@ -6,10 +6,6 @@ import ../../share/codes
 import ../../share/opening { Opening }
 import ../../src/quakes { Tag }
 
-pub fn is_released(tag: Tag, today: time.Date) -> Bool {
-  opening.of_release(tag.release).has_come(today)
-}
-
 pub fn post_count(count: Int) -> Text { count.with_noun("post", "posts") }
 
 pub fn figure_count(count: Int) -> Text { count.with_noun("figure", "figures") }
@@ -35,7 +31,7 @@ pub fn date_text(release: time.Date?) -> Text {
 
 // A quake's date. It's amber until the day comes.
 pub view ReleaseBadge(release: time.Date?, today: time.Date) {
-  live has_come = opening.of_release(release).has_come(today)
+  live has_come = opening.is_released(release, today)
 
   <span class="badge" class.success={@has_come} class.warning={not @has_come}>
     <Icon name={if @has_come { icons.globe } else { icons.lock }}/>
@@ -44,7 +40,7 @@ pub view ReleaseBadge(release: time.Date?, today: time.Date) {
 }
 
 pub view QuakeChip(tag: Tag, today: time.Date) {
-  live is_held = not is_released(tag, today)
+  live is_held = not opening.is_released(tag.release, today)
 
   <a class="badge quake-chip" class.warning={@is_held} href="/quakes/{tag.code}">
     <span class="quake-code">{tag.code}</span>

@@ -1,4 +1,5 @@
 import router
+import ../../share/addresses { Address }
 import ../../src/account
 import ./composer { Composer }
 import ./layout { Shell }
@@ -18,7 +19,7 @@ view NewTopicScreen() at "/new" in Shell {
     <Composer
       parent_id={none}
       today={@me.today}
-      on.posted={router.push("/topics/{value}")}
+      on.posted={router.push(Address { topic_id: value }.href())}
       on.cancel={router.push("/")}
     />
   </div>

@@ -7,6 +7,8 @@ import router
 import widgets/dialog
 import widgets/menus
 import widgets/relative_time { RelativeTime }
+import ../../share/addresses { Address }
+import ../../share/opening
 import ../../share/references { Reference }
 import ../../src/account { Me }
 import ../../src/posts { Version }
@@ -94,15 +96,10 @@ view RefersTo(lines: List<Reference>) {
     <ul>
       for line in lines {
         <li>
-          if line.address.post_id is some(post_id) {
-            <a href="/topics/{line.address.topic_id}#post-{post_id}">
-              <bdi>{line.title}</bdi>
-              " · "
-              <bdi>{line.author else ""}</bdi>
-            </a>
-          } else {
-            <a href="/topics/{line.address.topic_id}"><bdi>{line.title}</bdi></a>
-          }
+          <a href={line.address.href()}>
+            <bdi>{line.title}</bdi>
+            if line.author is some(author) { " · " <bdi>{author}</bdi> }
+          </a>
         </li>
       }
     </ul>
@@ -142,7 +139,7 @@ view Byline(topic_id: Str, post: ShownPost, answers: Str?, me: Me) {
           <a href="#post-{parent_id}">"to {name}"</a>
           " · "
         }
-        <a class="post-time" href="/topics/{topic_id}#post-{post.id}">
+        <a class="post-time" href={Address { topic_id, post_id: post.id }.href()}>
           <RelativeTime at={post.posted_at} is_past={true}/>
         </a>
         if post.is_edited { " · edited" }
@@ -155,7 +152,7 @@ view Byline(topic_id: Str, post: ShownPost, answers: Str?, me: Me) {
 }
 
 view Tags(post: ShownPost, me: Me) {
-  live from_above = post.inherited.filter(tag => not marks.is_released(tag, me.today))
+  live from_above = post.inherited.filter(tag => not opening.is_released(tag.release, me.today))
 
   <div class="chips">
     for tag in post.tags { <QuakeChip tag={tag} today={me.today}/> }

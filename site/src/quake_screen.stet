@@ -75,7 +75,7 @@ view Facts(details: Details, release: time.Date?, today: time.Date) {
     </div>
     <div>
       <dt>
-        if opening.of_release(release).has_come(today) { "Released" } else { "Release" }
+        if opening.is_released(release, today) { "Released" } else { "Release" }
       </dt>
       <dd>{marks.date_text(release)}</dd>
     </div>

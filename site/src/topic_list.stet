@@ -1,6 +1,7 @@
 // A page of topics, as the front page and a quake's screen show it.
 import extra/data_table/pagination { Pagination }
 import widgets/relative_time { RelativeTime }
+import ../../share/addresses { Address }
 import ../../src/account { Me }
 import ../../src/topics { ListedTopic, TopicPage }
 import ./marks { OpeningBadge, QuakeChip }
@@ -20,7 +21,7 @@ pub view TopicList(found: TopicPage, me: Me, empty: Str, on.page: Int) {
 view TopicRow(topic: ListedTopic, me: Me) {
   <li class="topic">
     <div class="topic-main">
-      <h3><a href="/topics/{topic.id}">{topic.title}</a></h3>
+      <h3><a href={Address { topic_id: topic.id }.href()}>{topic.title}</a></h3>
       <p class="excerpt">{topic.excerpt}</p>
       <small class="muted news">
         "Started by {topic.author} · "
