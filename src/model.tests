@@ -118,14 +118,16 @@ fn Model.tags(self, wanted: [Quake]) -> List<Tag> {
     .map(quake => Tag { code: code_of(quake), release: @dates[quake].map(date_of) })
 }
 
+// The post that a step means. There has to be one.
+fn Model.post(self, pick: Pick) -> edit ModelPost { @posts[pick % @posts.size] }
+
 fn Model.address(self, citation: Citation) -> Address {
-  size = @posts.size
   match citation {
-    :as_topic(pick) => Address { topic_id: @posts[pick % size].id }
+    :as_topic(pick) => Address { topic_id: @post(pick).id }
     :as_post(pick) => @address(:misplaced(pick, pick))
     :misplaced(pick, beside) => Address {
-      topic_id: @topic_of(@posts[beside % size]),
-      post_id: @posts[pick % size].id,
+      topic_id: @topic_of(@post(beside)),
+      post_id: @post(pick).id,
     }
   }
 }
@@ -155,80 +157,94 @@ fn spelled(quake: Quake, spelling: Spelling) -> (Text, List<Quake>) {
   }
 }
 
+// ## What each change does to a post
+
+fn ModelPost.retag(edit self, picked: [Quake]) {
+  @tags = picked + @named + @figures.flat_map(figure => copy figure.named)
+}
+
+fn ModelPost.reword(edit self, quake: Quake, spelling: Spelling) {
+  (words, named) = spelled(quake, spelling)
+  @tags.extend(named)
+  @named = named
+  @text = "Text {words}"
+}
+
+fn ModelPost.add_figure(edit self, id: Text, quake: Quake, spelling: Spelling, place: Place) {
+  (words, named) = spelled(quake, spelling)
+  figure = match place {
+    :caption => ModelFigure { id, caption: "Plot of {words}", named }
+    :file_name => ModelFigure { id, name: "run_{words}.png", named }
+    :nowhere => ModelFigure { id }
+  }
+
+  @tags.extend(figure.named)
+  @figures.push(figure)
+}
+
+// The new title shows whether other posts' lines follow it.
+fn ModelPost.cite(edit self, cited: List<Address>, in_caption: Bool, new_title: Text) {
+  if in_caption and not @figures.is_empty() {
+    @figures[@figures.size - 1].cited = cited
+  } else {
+    @cited = cited
+  }
+
+  @title = new_title
+}
+
 // ## Playing a history
 
 // The State refuses a post unless it would open when the model says so.
 fn take_step(edit db: State, edit model: Model, edit tx: saved_state.Tx, step: Step) {
-  size = model.posts.size
+  if model.posts.is_empty() and step is not :start(_) | :set_date(_, _) { return }
+
   match step {
     :start(tags) => add_post(edit db, edit model, edit tx, none, tags)
-    :answer(pick, tags) if size > 0 =>
-      add_post(edit db, edit model, edit tx, copy model.posts[pick % size].id, tags)
-    :retag(pick, tags) if size > 0 => {
-      in_figures = model.posts[pick % size].figures.flat_map(figure => copy figure.named)
-      model.posts[pick % size].tags = few(tags) + model.posts[pick % size].named + in_figures
-      post = model.posts[pick % size]
-      db.retag_post(
-        tx,
-        manager_on(date_of(1)),
-        post.id,
-        few(tags).map(code_of),
-        model.opening(post),
-      )
+    :answer(pick, tags) => add_post(edit db, edit model, edit tx, copy model.post(pick).id, tags)
+    :retag(pick, tags) => {
+      model.post(pick).retag(few(tags))
+      (post, mia) = (model.post(pick), manager_on(time.date(tx.now)))
+      db.retag_post(tx, mia, post.id, few(tags).map(code_of), model.opening(post))
     }
-    :revise(pick, quake, spelling) if size > 0 => {
-      (words, named) = spelled(quake, spelling)
-      model.posts[pick % size].tags.extend(named)
-      model.posts[pick % size].named = named
-      model.posts[pick % size].text = "Text {words}"
-      post = model.posts[pick % size]
-      db.revise_post(tx, post.id, writing_for(post), model.opening(post))
+    :revise(pick, quake, spelling) =>
+      edit_post(edit db, edit model, tx, pick, post => post.reword(quake, spelling))
+    :add_figure(pick, quake, spelling, place) => if model.post(pick).figures.size < 4 {
+      id = tx.new_id()
+      edit_post(edit db, edit model, tx, pick, post => post.add_figure(id, quake, spelling, place))
     }
-    :add_figure(pick, quake, spelling, place) if size > 0 => {
-      if model.posts[pick % size].figures.size == 4 { return }
-      ((words, named), id) = (spelled(quake, spelling), tx.new_id())
-      figure = match place {
-        :caption => ModelFigure { id, caption: "Plot of {words}", named }
-        :file_name => ModelFigure { id, name: "run_{words}.png", named }
-        :nowhere => ModelFigure { id }
-      }
-
-      model.posts[pick % size].tags.extend(figure.named)
-      model.posts[pick % size].figures.push(figure)
-      post = model.posts[pick % size]
-      db.revise_post(tx, post.id, writing_for(post), model.opening(post))
-    }
-    :remove_figure(pick) if size > 0 => {
-      _ = model.posts[pick % size].figures.pop()
-      post = model.posts[pick % size]
-      db.revise_post(tx, post.id, writing_for(post), model.opening(post))
-    }
-    :cite(pick, citations, in_caption) if size > 0 => {
+    :remove_figure(pick) =>
+      edit_post(edit db, edit model, tx, pick, post => { _ = post.figures.pop() })
+    :cite(pick, citations, in_caption) => {
       // A caption has room for nine.
       cited = citations[..min(9, citations.size)].map(citation => model.address(citation))
-      figures = model.posts[pick % size].figures.size
-      if in_caption and figures > 0 {
-        model.posts[pick % size].figures[figures - 1].cited = cited
-      } else {
-        model.posts[pick % size].cited = cited
-      }
-
-      model.posts[pick % size].title = "Title {tx.now.ms()}"
-      post = model.posts[pick % size]
-      db.revise_post(tx, post.id, writing_for(post), model.opening(post))
+      title = "Title {tx.now.ms()}"
+      edit_post(edit db, edit model, tx, pick, post => post.cite(cited, in_caption, title))
     }
-    :delete(pick) if size > 0 => {
-      id = copy model.posts[pick % size].id
+    :delete(pick) => {
+      id = copy model.post(pick).id
       is_answered = model.posts.any(post => post.parent_id == id)
       expect (db.delete_post(tx, id) fails _) == is_answered
-      if not is_answered { model.posts.remove(pick % size) }
+      if not is_answered { model.posts.retain(post => post.id != id) }
     }
     :set_date(quake, day) => {
       model.dates[quake] = day
       db.set_releases(tx, [code_of(quake)], day.map(date_of))
     }
-    else => {}
   }
+}
+
+// Changes a post in the model, and gives the State its new words as an edit.
+fn edit_post(
+  edit db: State,
+  edit model: Model,
+  tx: saved_state.Tx,
+  pick: Pick,
+  change: fn(edit ModelPost),
+) {
+  change(edit model.post(pick))
+  post = model.post(pick)
+  db.revise_post(tx, post.id, writing_for(post), model.opening(post))
 }
 
 // With more tags than this, nearly every post would wait for every quake.
@@ -433,4 +449,21 @@ test "an author's forecast agrees with the model" (
     expect told.opening == model.opening(draft) and told.own == model.tags(draft.tags)
     expect told.inherited == model.tags(model.chain(draft).filter(it => not draft.tags.has(it)))
   }
+}
+
+// A step that changed neither side would pass every comparison above.
+test "each kind of edit reaches both the model and the State" {
+  (db, model) = replay([
+    :start([]),
+    :revise(0, 1, :full),
+    :add_figure(0, 2, :short, :caption),
+    :add_figure(0, 3, :full, :nowhere),
+    :remove_figure(0),
+    :cite(0, [:as_topic(0)], true),
+  ])
+
+  post = model.post(0)
+  expect post.tags == [1, 2] and post.figures.map(figure => figure.cited.size) == [1]
+  expect db.writing(manager_on(date_of(1)), post.id)?.figures.map(figure => "{figure.caption}")
+    == ["Plot of s001A /topics/{post.id}"]
 }
