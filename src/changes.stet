@@ -204,7 +204,14 @@ pub fn State.revise_post(edit self, tx: Tx, id: Str, writing: Writing, expected:
   post = @post_to_change(tx, id, :revise)
   check_title(writing, starts_topic: post.parent_id is none)
   check_figures(writing)
-  @posts.put(id, Post { ..post, tags: tags_for(writing, post.tags), is_edited: true })
+  revised = Post { ..post, tags: tags_for(writing, post.tags), is_edited: true }
+
+  // The proof of the rule on mentions, in rules.stet, needs this said.
+  prove every code: Code {
+    if writing.names(code) { revised.tags.has(code) }
+  }
+
+  @posts.put(id, revised)
   @writings.put(id, Private(tx.user_id, writing))
   @check_opens(id, expected)
 }
