@@ -4,7 +4,7 @@ A **limit** is one of those under "Known limits" in README.md. Each is an except
 
 ## Rules that must always hold
 Who may do what:
-- A **visitor** has no account, and changes nothing. A **scientist** is invited, reads everything that the team has written, starts topics and replies, and edits, retags or deletes their own posts. A **data manager** is a scientist who also sees what each quake is holding back, retags or deletes anyone's post, and invites or disables scientists. An **admin** is a data manager who also gives out roles.
+- A **visitor** has no account, and changes nothing. A **scientist** is invited, reads everything that the team has written, starts topics and replies, and edits, retags or deletes their own posts. A **data manager** is a scientist who also sees what each quake is holding back, retags or deletes anyone's post, and invites or disables scientists. An **admin** is a data manager who also gives out roles, and admins can demote or disable each other.
 - Only a data manager changes the catalog or a date. Every change of a date is recorded with who made it, and that record is never altered. Only the team sees it.
 - Nobody posts in someone else's name, or changes someone else's words, figures or captions. So nobody can take a name that looks like another account's, even a disabled one's, but see the limits on names.
 - A post never moves to another place in a thread. Once it has replies it isn't deleted, and only a data manager can take a tag off it, since those who replied relied on it.
@@ -41,6 +41,7 @@ Mentions and tags:
 
 Writing and changing posts:
 - A title has up to 150 characters, and a post up to 10,000, as plain text. A post may add up to four figures to its text. Each is a PNG or a JPEG of up to 5,000,000 bytes, by its first bytes and never its name, with a file name of up to 200 characters and a plain-text caption of up to 500 that isn't blank. A file that doesn't fit stays in the form, and the whole post is refused, with the reason, until it's removed.
+- The page asks before a post, an edit or new tags show visitors anything at once. So new tags on a post that's public already are saved with no question.
 - A form has **shown** a quake from above once its forecast has named it so, which it does for those that decide the date. If a reply, its edit or its new tags would no longer wait for one, even with the same date, the next press saves nothing, names it and gives the new date. Pressing again goes ahead, but a double click doesn't.
 - An unsent draft is kept on the device, with the quakes that it has shown, and both are erased when its author signs out. It loses its figures at a reload, or when its form is closed.
 - An edit adds a tag for each quake that the post names, and never takes one off. Adding a figure, removing one or changing a caption is an edit too. An edited post says so, and its earlier words aren't kept. A removed figure, or a deleted post's, is gone for everyone, and so is its stored file.

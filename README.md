@@ -1,100 +1,72 @@
 # Open When the Data Is
 
-A forum for a planetary quake team, whose posts become public when the data that they discuss is released.
+This is a forum for a team that studies quakes on another planet, and whose data stays private until its release date. Scientists discuss the data at once, and each post opens to the public by itself when the quakes that it discusses are released. A reply also waits for the post that it answers. A data manager keeps the dates, and sees how much each quake is holding back. Visitors need no account, and see only what has opened.
 
-- **Scientists** name a quake by its code, such as S0173a, or in shorthand, as S173a or S0173a/b, and the post is tagged with it. They can add up to four figures to a post, whose captions and file names tag it too. They see when a post would open as they write it, and can read any topic as a visitor will on each date.
-- **The data manager** keeps the catalog and its dates, sees how many posts and figures each unreleased quake is holding back, and is shown what a new date would open or hide before saving it.
-- **Visitors** need no account. They read and search what's public, and can't tell that the rest exists.
+## Trying it
+Start the forum from this folder. You need Stet, and Node 22.15 or later.
 
-Nothing else is guessed at, so **tag a quake by hand, under "Also about",** if a post only describes it or writes it in another way. That goes for one or two digits ("S2a" is a paper's figure), "S0173", "sol 173", the c in "S0173a-c", full-width letters and a code with a soft hyphen in it. Until it's tagged, the post can open before the quake does, which is why the page asks before it makes anything public. A summary has no tags, so write the code in full there.
+    ADMIN_EMAIL=you@example.com ADMIN_PASSWORD=a-long-password stet run --watch
+
+1. **Sign in.** Open http://127.0.0.1:8081, press "Team sign-in", and use that address and password.
+2. **Add a quake with a date.** Under "Quakes", press "Add a quake". Give it the code `S0235b` and any day for "Recorded on", and press "Add to the catalog". Then open S0235b, press "Set date", enter January 1, 2099, and press "Save date".
+3. **Write a public topic.** Under "Discussions", press "Start a topic". Call it `Wind noise`, and write `Gusts peak at noon.` It names no quake, so the form says "Public at once". Press "Post publicly". The page asks before it makes anything public, so press "Make it public" too.
+4. **Write a reply that waits.** Press "Reply", and write `A gust hid the start of S0235b.` The code tags the reply, so the form says that it opens on Jan 1, 2099. Press "Post to the team". The topic now says "2 posts, 1 held back".
+5. **See what a visitor gets.** Open the forum in a private window. "Wind noise" has "1 post" there, and nothing shows that the reply or the quake exists. The team can also preview a topic on each of its dates, under "Read as".
+6. **Release the quake.** In your own window, go to "Releases", where S0235b is holding back one post. Press "Set date", and enter a day that has passed. The dialog says "1 post will open to visitors at once." Press "Release now", and reload the private window, which now has both posts.
+
+You can then invite the team under "People". `stet run` prints each invitation instead of mailing it. NOTES.md has the rules in full.
+
+## When to tag by hand
+A post is tagged with each quake that it names by its code, such as S0173a, or in shorthand, as S173a or S0173a/b. The captions and file names of its figures count too.
+
+Nothing else is guessed at, so **tag a quake by hand, under "Also about",** if a post only describes it or writes it in another way. That goes for one or two digits ("S2a" is a paper's figure), "S0173", "sol 173", the c in "S0173a-c", full-width letters and a code with a soft hyphen in it. Until it's tagged, the post can open before the quake does. A quake's summary has no tags, so write the code in full there.
 
 **The forum doesn't look inside a picture,** and sends it byte for byte as it came, metadata included. So a quake that only the picture shows must be tagged by hand too. When editing, name it in the caption, or choose "Change tags" first.
 
-**To cite a topic or a post, paste its address.** A post's time links to its own. "Refers to" then says where it leads, though a visitor gets no line for one that's held back. Citing a held discussion doesn't hold your post back, so tag its quake if you repeat what it says.
-
-NOTES.md has the rules in full.
-
-## Starting it
-
-    ADMIN_EMAIL=you@example.com ADMIN_PASSWORD=… stet run --watch
-
-Open http://127.0.0.1:8081, sign in, add quakes under Quakes, and invite the team under People. `stet run` prints each invitation instead of mailing it, and needs Node 22.15 or later. With no settings the server still starts, but nobody can sign in. Admins give roles, and can demote or disable each other.
-
-To check a change, run `stet prove --thorough` and `stet test --thorough --scripts`. Some of the tests need Chromium, and four need Python 3. slow/cancel_upload.sh takes about six minutes, so run it by hand when you change how a form is sent.
+**Citing a held discussion doesn't hold your post back,** so tag its quake if you repeat what it says. To cite a topic or a post, paste its address, which a post's time links to.
 
 ## What's proved, and what's only tested
+The proofs go by the tags that a post was saved with, so none stops a public post from giving a secret away in a picture, an address or words about an untagged quake. They take Stet's store, stored files and sign-in on trust.
 
-A post's quakes are the tags that it was saved with. No proof stops a public post from giving a secret away by itself, in a picture, a pasted address or words about a quake that isn't tagged.
-
-Proved of who can read what (src/access.stet, against the spec's own words in src/chain.stet):
-- A visitor gets a post or its words exactly when all its quakes are released and the post that it answers is public. So they never get one that has an unreleased quake anywhere above it.
-- A visitor gets a figure, with its caption and its file name, exactly when they can read its post.
-- A post's public date is the latest release date among its own tags and those above it. It has none while one of those quakes has none.
+These are proved:
+- A visitor gets a post, its words and its figures exactly when all its quakes are released and the post that it answers is public. Its public date is the latest release date among its own tags and those above it.
 - A visitor gets a quake exactly when it's released, and its summary exactly when the quakes that it names are released too.
+- The answers to the six queries that a visitor can call, and the lookup of a figure, depend only on what's public. That doesn't cover how long an answer takes, a query that panics, or one that's added later.
+- Every mention that NOTES.md counts is found, and nothing else is. Cutting a text into words and links changes no character.
+- Every address in a post's text or captions is found. Looking one up gives its topic's present title and a post's present author, or nothing if the reader may not read what's there. A post gets at most five lines under "Refers to". Joining those three steps up is only tested.
+- Every mutation keeps these rules, though they say nothing of what an earlier release saved:
+  - A post is tagged with every quake that it mentions.
+  - Only a data manager changes the catalog or a date, and each change of a date goes in a record that's never altered.
+  - Only its author changes a post's words or figures, and only they or a data manager retag or delete it.
+  - A post never moves. Once it has replies it isn't deleted, and only a data manager takes a tag off it.
+  - Nobody is given a name that mentions a quake or looks like another's. Judging what looks alike is only tested.
 
-Proved of all six queries that a visitor can call, and of looking up a figure (src/privacy/):
-- A visitor's answers depend only on what's public: the public posts, their figures and authors' names, and the released quakes. So no count, order, search, reference or refusal gives a held post, its figures or an unreleased quake away.
-- Sending those answers and figures is only tested, and so is telling a visitor from the team. The proof doesn't cover a query that panics, or one that's added later.
-- Nor does it cover how long an answer takes. A visitor who times many calls may estimate how many posts are held, in the whole forum or in one topic.
+These are checked on every call, which is refused otherwise:
+- A post, an edit or a retag has to open on the date that the page sent with it, and a new reply has to wait for the quakes above that the page sent.
+- A new date has to open, hide and move as many posts as the page said, and open and hide as many figures.
+- Figures have to fit their limits, and only a data manager sets someone else's name.
 
-Proved of finding codes (share/codes.stet):
-- A code that's written as the catalog has it is always found, whatever is round it.
-- So are the other forms that NOTES.md counts, and nothing else: a code in another mix of cases that doesn't follow an ASCII letter, a short code such as S235b that stands apart, and each further letter, as in S0173a/b,c.
-- Cutting a post's text or a caption into words and links doesn't add, drop or change a character. Where each link leads, and that the page draws those pieces, is only tested.
+Everything else is only tested, and that includes these:
+- The whole server keeps those secrets on every route, and tells a visitor from the team. The tests compare all that a visitor is sent with a secret and without it.
+- A valid change is accepted, and is saved as it was typed, with all its figures or not at all, through races, lost replies and restarts. A removed figure's file leaves the disk, though earlier backups still have it.
+- Forecasts, a new date's effect, the manager's counts, a quake's figures and the lines under "Refers to" agree with a slow model, on random forums.
+- A retag or a deletion is refused if the post has changed, and only the right people invite, disable or give roles.
+- The page does what NOTES.md says, and what the example above shows. That includes its question before anything is made public, its stop for a lost quake, and "Cancel".
+- Reads take time in proportion to the size of the forum, when it grows in one way at a time.
 
-Proved of the three steps behind "Refers to" (share/addresses.stet, src/access.stet and share/references.stet):
-- Every address in a post's text or captions is found, once, and nothing else is.
-- Looking one up gives the topic's present title, and for a post its author's present name. It gives nothing exactly when that topic or post is missing, the reader may not read it, or the post is in another topic.
-- A post gets at most five lines, each for one of its own addresses. An address that leads somewhere is left out only if there are five.
-- Joining those steps up is only tested. So are the lines' order, and that a repeated address has one line.
-
-Proved for every mutation (src/rules.stet):
-- A post is tagged with every quake that's found in its title, its text, a caption or a file name. Each of those is read on its own.
-- Only a data manager changes the catalog or a date. Every change of a date is recorded with who made it, and that record is never altered.
-- A post belongs to the account that wrote it, and only that account changes its words, its figures or their captions. Only it or a data manager retags or deletes the post.
-- Nobody is given a name that mentions a quake, that another account has, or that looks like another's. Judging what looks alike (src/lookalikes.stet) is only tested, and a colleague who sets out to can fool it. Refusing a word that mixes alphabets is only tested too.
-- Once a post has replies, it isn't deleted, and only a data manager takes a tag off it.
-- A reply is saved just below the post that it answers, and never moves.
-
-Those rules are about changes, so they say nothing of what an earlier release saved, such as two people with one name, or a post with no tag for its shorthand. All the proofs take Stet's store, its stored files and its sign-in on trust.
-
-Checked on every call, which is refused otherwise:
-- A post is saved, edited or retagged only if it would open on the date that the page sent with it.
-- A new reply is saved only if it waits for every quake above it that the page sent with it. An edit is only checked by its date.
-- A date is saved only if it would open, hide and move as many posts as the page said, and open and hide as many figures. They needn't be the same ones.
-- A post or an edit is saved only if it has at most four figures, each a PNG or a JPEG within the limits on its size, name and caption.
-- Only a data manager sets someone else's name.
-
-Only tested:
-- That the whole server keeps those secrets, on every route. The tests compare all that a visitor is sent with a secret and without it. The secrets are a new held post, an edit, retag or deletion of one, its author's new name, a public post that's held again, a held figure that's added, removed or recaptioned, and an unreleased quake, its date or a summary that names it. The posts that are edited, retagged, deleted or held again include ones that a public post refers to.
-- That a held figure's address answers exactly as a made-up one, whether it's asked for whole, by a range, in a tab, or to see if a copy is still good. That a public one gives the bytes that were sent, and tells browsers and proxies to ask again before each use.
-- That a post and its figures are saved together or not at all, and that a removed figure's file leaves the disk. Earlier backups still have it.
-- That the queries put each public post and figure on the screen, in order and under its author's name.
-- That a valid change is accepted, and that a post is saved as it was typed, with the quakes that were picked under "Also about".
-- The forecast that an author sees, a new date's effect, each of the manager's counts, the order and total of a quake's figures, and each post's lines under "Refers to". All are also compared with a slow model, on random forums.
-- That referring to something leaves a post's words, tags and public date alone. Lines are worked out at each read, and never saved.
-- That a retag or a deletion is refused if that post, or one below it, has changed since it was shown.
-- That reads take time in proportion to a chain's length, or to the number of replies, quakes, tags, figures or addresses, when just one of those grows.
-- Who may invite or disable people, or give a role.
-- That text under "Also about" is picked or stops the save, that Enter picks the code that was typed, and that ticks under Quakes last. All are also tried with random steps.
-- That a reply is stopped once if it loses a quake that its form has shown from above. The page does that, and it's also tried with random steps.
-- That nothing which looks canceled is saved, in each form that can open a post, when calls are late or lost. Cutting a figure off is tested in Chromium, on a slowed link, and rests on the browser's reports of how much has gone.
-- Everything else on the page, including "Read as", and that it asks before a post, an edit or a retag shows visitors anything at once.
-- Races, lost replies and restarts.
-
-Pasting a figure, and how a loaded picture fits its frame, were only tried by hand in Chromium, since a test's tab can't paste a file or fetch a figure.
+Pasting a figure, and how a loaded picture fits its frame, were only tried by hand in Chromium.
 
 ## Known limits
 These can let a post open early:
-- **More spellings don't tag a quake,** besides those at the top of this page: a short code that touches a letter or a digit, as in `plotS235b.png` or `S235bBHZ.png`, and `S0235 b`. `S0235a, b`, `S0235ab` and `S0235a/B` tag only S0235a. The author is asked only if the post would be public at once.
+- **More spellings don't tag a quake,** besides those under "When to tag by hand": a short code that touches a letter or a digit, as in `plotS235b.png` or `S235bBHZ.png`, and `S0235 b`. `S0235a, b`, `S0235ab` and `S0235a/B` tag only S0235a. The author is asked only if the post would be public at once.
 - **A draft that loses a figure loses that figure's tags,** as at a reload or in a preview. Its caption is quoted, but nothing says that a figure has gone.
-- **Nothing finds the posts that were saved before shorthand counted,** and lack a tag for it. They open by their saved tags, and the manager's table leaves them out for that quake. The editor forecasts the missing tag, but "Save" with no change closes it and adds none. Choose "Change tags" and save there.
+- **Nothing finds the posts that were saved before shorthand counted,** and lack a tag for it. They open by their saved tags, and the manager's table leaves them out for that quake. The editor forecasts the missing tag, but "Save" with no change closes it and adds none. Choose "Change tags" and save there, or make an edit that changes its words.
 - **A reply can still lose a quake above it unasked:** if the forecast never named it because another quake was later, or if it's swapped for one of the same date while an edit or a retag is on its way.
 - **A new date is checked by counts alone.** If one held reply is deleted and another written after the manager has seen the effect, the release goes ahead and opens the new one.
 - **"Cancel" can't stop a post that has no figure,** or one whose figures have all left the browser, even if a proxy or a tunnel is still passing them on. It then says that it was too late.
 - **"Cancel" trusts the browser's reports of progress.** It wrongly says that nothing was saved if a whole upload went between two reports, its answer was lost, and the browser is sending it again by itself on a far slower link. The topic then shows the post.
 
-The rest:
+These are the rest:
 - A visitor who times many calls may estimate how many posts are held, in the whole forum or in one topic, since each adds about a microsecond. That doesn't tell them what those say or who wrote them, and the owner accepts it.
 - There's no quota on posts, figures, tags or calls. Reading takes time in proportion to the posts and the quakes that each waits for, so a member's script could fill the server.
 - A held post's address stays in a public post's text, so a visitor can guess that there's a discussion that they can't read.
@@ -105,15 +77,16 @@ The rest:
 - A name in two alphabets is refused as one mixed word if a full-width or no-break space parts its words. Use a plain space.
 - A very long link in a quake's summary runs off a phone's screen.
 
-## Finding your way
-- src/state.stet has the saved data, and names its parts, which hold the rules. Most other files in src/ export what the page calls.
-- src/privacy/ has the proof that visitors learn no secret. Start with secrets.stet.
-- site/src/ has a file for each screen, and share/ what both sides use.
-- src/demo.tests makes a realistic forum for screenshots, as in `demo_forum().manager.open_tab("/releases").screenshot("releases")` in `stet eval src/main.stet`.
+## Working on it
+AGENTS.md says where things are. To check a change, run `stet prove --thorough` and `stet test --thorough --scripts`, which need Chromium and Python 3.
 
-Public dates are worked out at each read, so they can't go stale. With 10,000 posts on 1,300 quakes, the team's front page took about 30 ms, and so did the manager's table. A quake's figures took 16 to 50 ms.
+Public dates are worked out at each read, so they can't go stale. With 10,000 posts on 1,300 quakes, the team's front page and the manager's table each took about 30 ms.
 
-The page uses Stet's look, data table, pagination, combobox, dialogs, menus, toasts, avatars, icons, relative times, and the button, drop zone and queue from uploads. It leaves out that package's list, which cancels or retries each file by itself, where a post and its figures have to go together, and the data table's own checkboxes, which drop the rows that a search hides. extra/zoomable isn't needed, since a figure opens at full size at its own address. The page also leaves out extra/tree_view, whose rows are labels to select and not posts to read, and widgets/tabs, since the filters narrow one list and don't switch panels. People is the starter's list, with no columns for a data table to sort.
+The page uses Stet's own parts, but leaves these out:
+- The list in uploads cancels or retries each file by itself, where a post and its figures have to go together.
+- The data table's own checkboxes drop the rows that a search hides, and People has no columns for a table to sort.
+- extra/zoomable isn't needed, since a figure opens at full size at its own address.
+- extra/tree_view has labels to select and not posts to read, and widgets/tabs switches panels, where the filters narrow one list.
 
 ## Putting it online
 Stet's pages are experimental. Releases go by the server's clock, so keep that right.
