@@ -30,6 +30,7 @@ pub helper saver(change: Change, name: Text, parent_id: Text?, tags: List<Code>,
 
   // Runs `call`, unless a check fails first. Returns none if the person goes back or cancels.
   // `unpicked` is the text under "Also about", and `kept` counts an edit's earlier figures.
+  // Unless it `asks`, a post that visitors could read at once is saved with no question.
   pub fn save<T: Owned + Copy>(
     call: fn(Agreed) -> T fails CallError,
     unpicked: Str = "",

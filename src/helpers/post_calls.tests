@@ -54,6 +54,7 @@ pub fn revise_reply(author: TestClient, id: Str, was: Body, text: Body, expected
   )
 }
 
+// The call that adds these figures to a reply, and changes nothing else.
 pub fn adding(post: ShownPost, plots: [Plot], due: Opening) -> ExportCall<Wording> {
   was = Wording { text: Body(post.text), figures: post.figures }
   Server.posts.revise_with_figures(
